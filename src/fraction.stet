@@ -1,0 +1,196 @@
+// Exact fractions of any size. One whose parts fit in an Int is stored inline, and its arithmetic
+// doesn't allocate. A result that outgrows that moves to big integers, and moves back when it can.
+
+import big { Integer }
+
+// The lowest Int is left out, so that any Word can be negated.
+type Word = Int where it > Int.min_value()
+type Positive = Int where it > 0
+
+data Small { top: Word, bottom: Positive }
+data Large { top: Integer, bottom: Integer }
+
+// Both forms are in lowest terms with a positive bottom, and a fraction is large only if it has to
+// be. So each number has one representation, and `==` compares values.
+type Form = small(Small) | large(Frozen<Large>)
+
+pub type Fraction { form: Form }
+
+pub Fraction is Equal
+
+// Returns a whole number as a fraction.
+pub fn Fraction.whole(number: Int) -> Fraction {
+  top = Word.of(number) else return from_large(whole_large(number))
+  from_small(Small { top, bottom: 1 })
+}
+
+// Returns `numerator / denominator`, in lowest terms.
+pub fn Fraction.new(numerator: Int, denominator: Int = 1) -> Fraction {
+  require denominator != 0
+
+  Fraction.whole(numerator).over(Fraction.whole(denominator))
+}
+
+// The same as `new`, for integers of any size.
+pub fn Fraction.from_integers(numerator: Integer, denominator: Integer) -> Fraction {
+  require not denominator.is_zero()
+
+  common = gcd(numerator, denominator).mul_int(denominator.sign())
+  from_large(Large { top: quotient(numerator, common), bottom: quotient(denominator, common) })
+}
+
+// The numerator in lowest terms, which carries the sign.
+pub fn Fraction.numerator(self) -> Integer { @widened().top }
+
+// The denominator in lowest terms, which is positive.
+pub fn Fraction.denominator(self) -> Integer { @widened().bottom }
+
+// Returns none unless this is a whole number that fits in an Int.
+pub fn Fraction.to_int(self) -> Int? {
+  match @form {
+    :small(small) => if small.bottom == 1 { small.top } else { none }
+    :large(large) => if large.bottom.to_int() == 1 { large.top.to_int() } else { none }
+  }
+}
+
+pub fn Fraction.is_zero(self) -> Bool { @form is :small(small) and small.top == 0 }
+
+// Returns -1, 0 or 1.
+pub fn Fraction.sign(self) -> Int {
+  match @form {
+    :small(small) => small.top.sign()
+    :large(large) => large.top.sign()
+  }
+}
+
+// Returns -1, 0 or 1, as this is less than, equal to or greater than `other`.
+pub fn Fraction.compare(self, other: Fraction) -> Int { @minus(other).sign() }
+
+pub fn Fraction.negated(self) -> Fraction {
+  match @form {
+    :small(small) => from_small(Small { top: -small.top, bottom: small.bottom })
+    :large(large) => from_large(Large { top: large.top.neg(), bottom: large.bottom })
+  }
+}
+
+pub fn Fraction.reciprocal(self) -> Fraction {
+  require not @is_zero()
+
+  match @form {
+    :small(small) =>
+      from_small(Small { top: small.bottom * small.top.sign(), bottom: small.top.abs() })
+    :large(large) =>
+      from_large(Large { top: large.bottom.mul_int(large.top.sign()), bottom: large.top.abs() })
+  }
+}
+
+pub fn Fraction.plus(self, other: Fraction) -> Fraction {
+  if @form is :small(a) and other.form is :small(b) and small_sum(a, b) is some(sum) {
+    return from_small(sum)
+  }
+
+  from_large(large_sum(@widened().value, other.widened().value))
+}
+
+pub fn Fraction.minus(self, other: Fraction) -> Fraction { @plus(other.negated()) }
+
+pub fn Fraction.times(self, other: Fraction) -> Fraction {
+  if @form is :small(a) and other.form is :small(b) and small_product(a, b) is some(product) {
+    return from_small(product)
+  }
+
+  from_large(large_product(@widened().value, other.widened().value))
+}
+
+// Returns this fraction divided by `divisor`.
+pub fn Fraction.over(self, divisor: Fraction) -> Fraction {
+  require not divisor.is_zero()
+
+  @times(divisor.reciprocal())
+}
+
+// The sums and products below cancel common factors before they multiply (Knuth, TAOCP 4.5.1),
+// which keeps the numbers short and leaves the result in lowest terms. The small ones return none
+// if any step overflows.
+
+fn small_sum(a: Small, b: Small) -> Small? {
+  if a.bottom == 1 and b.bottom == 1 {
+    return Small { top: try Word.of(try a.top.checked_add(b.top)), bottom: 1 }
+  }
+
+  shared = a.bottom.gcd(b.bottom)
+  a_rest = a.bottom / shared
+  left = try a.top.checked_mul(b.bottom / shared)
+  right = try b.top.checked_mul(a_rest)
+  top = try Word.of(try left.checked_add(right))
+  common = top.gcd(shared)
+  Small { top: top / common, bottom: try a_rest.checked_mul(b.bottom / common) }
+}
+
+fn large_sum(a: Large, b: Large) -> Large {
+  shared = gcd(a.bottom, b.bottom)
+  a_rest = quotient(a.bottom, shared)
+  top = a.top.mul(quotient(b.bottom, shared)).add(b.top.mul(a_rest))
+  common = gcd(top, shared)
+  Large { top: quotient(top, common), bottom: a_rest.mul(quotient(b.bottom, common)) }
+}
+
+fn small_product(a: Small, b: Small) -> Small? {
+  if a.bottom == 1 and b.bottom == 1 {
+    return Small { top: try Word.of(try a.top.checked_mul(b.top)), bottom: 1 }
+  }
+
+  first = a.top.gcd(b.bottom)
+  second = b.top.gcd(a.bottom)
+  Small {
+    top: try Word.of(try (a.top / first).checked_mul(b.top / second)),
+    bottom: try (a.bottom / second).checked_mul(b.bottom / first),
+  }
+}
+
+fn large_product(a: Large, b: Large) -> Large {
+  first = gcd(a.top, b.bottom)
+  second = gcd(b.top, a.bottom)
+  Large {
+    top: quotient(a.top, first).mul(quotient(b.top, second)),
+    bottom: quotient(a.bottom, second).mul(quotient(b.bottom, first)),
+  }
+}
+
+fn gcd(a: Integer, b: Integer) -> Integer { a.magnitude.gcd(b.magnitude).to_integer() }
+
+fn quotient(multiple: Integer, factor: Integer) -> Integer {
+  division = multiple.div_rem_truncated(factor) else panic("a common factor isn't zero")
+  division.quotient
+}
+
+fn from_small(small: Small) -> Fraction { Fraction { form: :small(small) } }
+
+fn from_large(take large: Large) -> Fraction {
+  if narrowed(large) is some(small) { return from_small(small) }
+  Fraction { form: :large(Frozen.of(large)) }
+}
+
+fn narrowed(large: Large) -> Small? {
+  Small { top: try Word.of(try large.top.to_int()), bottom: try large.bottom.to_int() }
+}
+
+fn whole_large(number: Int) -> Large {
+  Large { top: Integer.from_int(number), bottom: Integer.from_int(1) }
+}
+
+fn Fraction.widened(self) -> Frozen<Large> {
+  match @form {
+    :small(small) =>
+      Frozen.of(Large { top: Integer.from_int(small.top), bottom: Integer.from_int(small.bottom) })
+    :large(large) => large
+  }
+}
+
+// Prints as "-3/8", or as "12" if it's whole.
+pub Fraction is Shown {
+  fn text(self) -> Text {
+    large = @widened()
+    if large.bottom.to_int() == 1 { "{large.top}" } else { "{large.top}/{large.bottom}" }
+  }
+}
