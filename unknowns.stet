@@ -6,3 +6,4 @@ pub module
 import ./src/fraction
 
 pub type Fraction = fraction.Fraction
+pub type NotANumber = fraction.NotANumber

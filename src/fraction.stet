@@ -1,7 +1,8 @@
 // Exact fractions of any size. One whose parts fit in an Int is stored inline, and its arithmetic
 // doesn't allocate. A result that outgrows that moves to big integers, and moves back when it can.
 
-import big { Integer }
+import big { Integer, Nat }
+import system
 
 // The lowest Int is left out, so that any Word can be negated.
 type Word = Int where it > Int.min_value()
@@ -194,3 +195,44 @@ pub Fraction is Shown {
     if large.bottom.to_int() == 1 { "{large.top}" } else { "{large.top}/{large.bottom}" }
   }
 }
+
+// Returns the number as a decimal with this many places, such as "33.33" for a scale's display.
+pub fn Fraction.to_fixed(self, places: Size, rounding: Round = :half_even) -> Text {
+  scaled = @numerator().mul(power_of_ten(places))
+  rounded = scaled.div_rounded(@denominator(), rounding) else panic("a denominator isn't zero")
+  var text = rounded.magnitude.decimal().pad_start(places + 1, '0')
+  if places > 0 { text.insert(text.size - places, ".") }
+  if rounded.negative { "-{text}" } else { text }
+}
+
+pub data NotANumber { input: Text }
+
+NotANumber is Shown {
+  fn text(self) -> Text { "\"{@input}\" isn't a number such as 12, -0.25 or 3/8" }
+}
+
+// Reads a figure such as "12", "-0.25", ".5" or "3/8", exactly. Spaces and exponents are refused.
+pub fn Fraction.parse(text: Str) -> Fraction fails NotANumber {
+  unsigned = text.strip_prefix("-") else text.trim_prefix("+")
+  magnitude = parse_unsigned(unsigned) else fail NotANumber { input: text }
+  if text.starts_with("-") { magnitude.negated() } else { magnitude }
+}
+
+fn parse_unsigned(text: Str) -> Fraction? {
+  if text.cut('/') is (top, some(bottom)) {
+    denominator = try parse_digits(bottom)
+    if denominator.is_zero() { return none }
+    return Fraction.from_integers(try parse_digits(top), denominator)
+  }
+
+  (whole, after_point) = text.cut('.')
+  places = after_point else ""
+  Fraction.from_integers(try parse_digits(whole + places), power_of_ten(places.size))
+}
+
+// There's no limit on the digits, so that any fraction that's printed can be read back.
+fn parse_digits(digits: Str) -> Integer? {
+  (try Nat.parse_decimal(digits, system.no_limit)).to_integer()
+}
+
+fn power_of_ten(exponent: Size) -> Integer { Integer.from_int(10).pow(exponent) }

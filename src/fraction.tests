@@ -58,3 +58,45 @@ test "arithmetic is right at the edges of an Int" {
     }
   }
 }
+
+test Fraction.parse {
+  "12"    => Fraction.new(12)
+  "-0.25" => Fraction.new(-1, 4)
+  "+.5"   => Fraction.new(1, 2)
+  "68.50" => Fraction.new(137, 2)
+  "7."    => Fraction.new(7)
+  "-6/16" => Fraction.new(-3, 8)
+  "-0"    => Fraction.new(0)
+}
+
+test "text that isn't a number is refused" {
+  input = each(
+    "",
+    ".",
+    "-",
+    "--1",
+    "-+1",
+    "1/0",
+    "1/-2",
+    "/2",
+    "1/",
+    "1.5/2",
+    "1.2.3",
+    "1,5",
+    " 1",
+    "1e3",
+    "1.-5",
+  )
+  expect Fraction.parse(input) fails NotANumber { .. }
+}
+
+test "a printed fraction reads back the same" (sample: Sample) {
+  fraction = Fraction.from_integers(product(sample.top), product(sample.bottom))
+  expect Fraction.parse("{fraction}") == fraction
+}
+
+expect Fraction(100, 3).to_fixed(2) == "33.33"
+expect Fraction(-1, 16).to_fixed(3) == "-0.062"
+expect Fraction(-1, 16).to_fixed(3, :half_up) == "-0.063"
+expect Fraction(-1, 1000).to_fixed(2) == "0.00"
+expect Fraction(199, 2).to_fixed(0) == "100"
