@@ -4,6 +4,10 @@
 pub module
 
 import ./src/fraction
+import ./src/solution
 
 pub type Fraction = fraction.Fraction
 pub type NotANumber = fraction.NotANumber
+
+pub type Solution = solution.Solution
+pub type Formula = solution.Formula
