@@ -4,6 +4,8 @@
 pub module
 
 import ./src/fraction
+import ./src/machine
+import ./src/problem
 import ./src/solution
 
 pub type Fraction = fraction.Fraction
@@ -11,3 +13,6 @@ pub type NotANumber = fraction.NotANumber
 
 pub type Solution = solution.Solution
 pub type Formula = solution.Formula
+
+pub type Machine = machine.Machine
+pub type Problem = problem.Problem

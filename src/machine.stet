@@ -1,0 +1,141 @@
+// The interpreter, which runs a program over a solver's memory.
+
+import ./bytecode { Operand, Program, Slot }
+import ./fraction { Fraction }
+import ./linear { Linear, Unknown }
+import ./problem { Problem }
+import ./solution { Formula, Solution }
+import ./solver { Cell, Solver }
+
+// Everything that an instruction can name. It's apart from the accumulator, so that one can be read
+// while the other is edited, with no copy.
+type Memory {
+  solver: Solver = Solver.new(),
+
+  // Partial results. None of them outlives its statement, so no equation has to update them. The
+  // entries from `depth` on are kept for their capacity, and the first of those is `popped`.
+  stack: List<Linear> = [],
+  depth: Size = 0,
+}
+
+fn Memory.cell(self, slot: Slot) -> Cell {
+  match slot {
+    :global(cell) => cell
+  }
+}
+
+fn Memory.get(self, operand: Operand) -> read Linear {
+  match operand {
+    :slot(slot) => @solver.value(@cell(slot))
+    :popped => @stack[@depth]
+  }
+}
+
+fn Memory.push(edit self, edit value: Linear) {
+  if @depth == @stack.size { @stack.push(Linear.zero()) }
+  swap(edit @stack[@depth], edit value)
+  @depth += 1
+}
+
+fn Memory.pop(edit self, edit value: Linear) {
+  @depth -= 1
+  swap(edit @stack[@depth], edit value)
+}
+
+pub type Machine {
+  program: Program,
+  next: Size = 0,  // The position of the next instruction.
+  accumulator: Linear = Linear.zero(),
+  memory: Memory = Memory {},
+  unknowns: Map<Text, Cell> = Map(),  // An entry's position is its unknown's number.
+}
+
+internal fn Machine.new(take program: Program) -> Machine {
+  var machine = Machine { program: Program {} }
+  for number in program.globals {
+    var value = Linear.known(number)
+    machine.memory.solver.exchange(machine.memory.solver.add_cells(1), edit value)
+  }
+
+  for name, cell in program.unknowns { machine.add_unknown(name, cell) }
+  machine.program = program
+  machine
+}
+
+fn Machine.add_unknown(edit self, name: Str, cell: Cell) {
+  require not @unknowns.has(name)
+
+  @unknowns[name] = cell
+  @memory.solver.add_unknown(cell)
+}
+
+// Returns what's known so far about every amount.
+pub fn Machine.solution(self) -> Solution {
+  var solution = Solution { amounts: Map(), free: [] }
+  for number in 0..@unknowns.size {
+    name = @unknowns.key_at(number)
+    solution.amounts[name] = @formula(@memory.solver.value(@unknowns.value_at(number)))
+    if @memory.solver.is_free(Unknown(number)) { solution.free.push(name) }
+  }
+
+  solution
+}
+
+fn Machine.formula(self, value: Linear) -> Formula {
+  var multiples = Map<Text, Fraction>()
+  for term in value.terms {
+    multiples[@unknowns.key_at(Int(term.unknown))] = term.coefficient
+  }
+
+  Formula { constant: value.constant, multiples }
+}
+
+// Runs to the end of the recipe.
+pub fn Machine.run(edit self) fails Problem {
+  while @next < @program.ops.size { @execute_next() }
+}
+
+inline fn Machine.execute_next(edit self) {
+  op = @program.ops[@next]
+  @next += 1
+  match op {
+    :load(slot) => @accumulator.copy_from(@memory.get(:slot(slot)))
+    :push => @memory.push(edit @accumulator)
+    :pop => @memory.pop(edit @accumulator)
+    :add(operand) => @accumulator.add_multiple(@memory.get(operand), Fraction.whole(1), _ => {})
+    :subtract(operand) =>
+      @accumulator.add_multiple(@memory.get(operand), Fraction.whole(-1), _ => {})
+    :multiply(operand) => @multiply(operand)
+    :divide(operand) => @divide(operand)
+    :equate => if @memory.solver.equate(edit @accumulator) is :contradictory(mismatch) {
+      fail Problem.contradiction(mismatch)
+    }
+  }
+}
+
+fn Machine.multiply(edit self, operand: Operand) {
+  claim fails == (not (old @accumulator).is_known() and not (old @memory).get(operand).is_known())
+  claim if fails { identical(self, old self) }
+
+  other = @memory.get(operand)
+  if other.is_known() {
+    @accumulator.scale(other.constant)
+  } else if @accumulator.is_known() {
+    factor = copy @accumulator.constant
+    @accumulator.copy_from(other)
+    @accumulator.scale(factor)
+  } else {
+    fail Problem.product_of_unknowns(@formula(@accumulator), @formula(other))
+  }
+}
+
+fn Machine.divide(edit self, operand: Operand) {
+  claim succeeds
+    == ((old @memory).get(operand).is_known() and not (old @memory).get(operand).constant.is_zero())
+  claim if fails { identical(self, old self) }
+
+  divisor = @memory.get(operand)
+  if not divisor.is_known() { fail Problem.division_by_unknown(@formula(divisor)) }
+  if divisor.constant.is_zero() { fail Problem.division_by_zero }
+  @accumulator.scale(divisor.constant.reciprocal())
+}

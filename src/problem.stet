@@ -1,0 +1,21 @@
+// The reasons why a machine stops before the end of its recipe.
+
+import ./fraction { Fraction }
+import ./solution { Formula }
+
+pub type Problem =
+  | contradiction(Fraction)  // The mismatch, which is the equation's left side minus its right.
+  | product_of_unknowns(Formula, Formula)
+  | division_by_unknown(Formula)
+  | division_by_zero
+
+Problem is Shown {
+  fn text(self) -> Text {
+    match self {
+      :contradiction(mismatch) => "the equation is off by {mismatch}"
+      :product_of_unknowns(left, right) => "can't multiply the unknowns ({left}) and ({right})"
+      :division_by_unknown(divisor) => "can't divide by the unknown ({divisor})"
+      :division_by_zero => "can't divide by zero"
+    }
+  }
+}
