@@ -3,16 +3,23 @@
 
 pub module
 
+import ./src/amount
 import ./src/fraction
 import ./src/machine
+import ./src/mistake
 import ./src/problem
+import ./src/recipe
 import ./src/solution
 
 pub type Fraction = fraction.Fraction
 pub type NotANumber = fraction.NotANumber
 
-pub type Solution = solution.Solution
-pub type Formula = solution.Formula
+pub type Recipe = recipe.Recipe
+pub type Amount = amount.Amount
+pub trait ToAmount = amount.ToAmount
+pub type Mistake = mistake.Mistake
 
 pub type Machine = machine.Machine
 pub type Problem = problem.Problem
+pub type Solution = solution.Solution
+pub type Formula = solution.Formula

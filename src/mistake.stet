@@ -1,0 +1,12 @@
+// The reasons why a recipe refuses a call that would build it.
+
+pub type Mistake = duplicate_name(Text) | out_of_scope
+
+Mistake is Shown {
+  fn text(self) -> Text {
+    match self {
+      :duplicate_name(name) => "there's already an unknown named \"{name}\""
+      :out_of_scope => "something was used outside the recipe, block or subroutine that made it"
+    }
+  }
+}

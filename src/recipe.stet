@@ -1,0 +1,95 @@
+// Builds a program by calls. Each call adds a statement, and nothing runs until the recipe is
+// solved.
+
+import ./amount { Amount, Binding, Operator, ToAmount }
+import ./bytecode { Op, Operand, Program, Slot }
+import ./fraction { Fraction }
+import ./machine { Machine }
+import ./mistake { Mistake }
+import ./problem { Problem }
+import ./solution { Solution }
+
+pub type Recipe {
+  program: Program = Program {},
+  slots: List<Slot> = [],  // Where each Binding is stored.
+}
+
+pub fn Recipe.new() -> Recipe { Recipe {} }
+
+// Adds an amount that the equations are to fill in, and that the solution gives under this name.
+pub fn Recipe.unknown(edit self, name: Str) -> Amount fails Mistake {
+  if @program.unknowns.has(name) { fail :duplicate_name(name) }
+  global = @add_global(Fraction.whole(0))
+  @program.unknowns[name] = global
+  @slots.push(:global(global))
+  Amount.stored(Binding(@slots.size - 1))
+}
+
+// Adds the equation `left = right`.
+pub fn Recipe.equate(edit self, left: any ToAmount, right: any ToAmount) fails Mistake {
+  @add_statement(@compile(left.amount().minus(right)), :equate)
+}
+
+// Returns a machine that's ready to run the recipe as it stands.
+pub fn Recipe.start(self) -> Machine { Machine.new(@program) }
+
+// Runs the recipe on a new machine. To look at a machine that has stopped, use `start`.
+pub fn Recipe.solve(self) -> Solution fails Problem {
+  var machine = @start()
+  machine.run()
+  machine.solution()
+}
+
+fn Recipe.add_global(edit self, take value: Fraction) -> u32 {
+  @program.globals.push(value)
+  u32(@program.globals.size - 1)
+}
+
+// A statement works out some values, which changes nothing, and then acts on them in its last op.
+fn Recipe.add_statement(edit self, take evaluation: List<Op>, action: Op) {
+  @program.ops.append(evaluation)
+  @program.ops.push(action)
+}
+
+// Returns the ops that leave an amount in the accumulator.
+fn Recipe.compile(edit self, value: any ToAmount) -> List<Op> fails Mistake {
+  var ops = List<Op>()
+  for node in value.amount().nodes {
+    match node {
+      :number(number) => add_load(edit ops, :global(@add_global(number)))
+      :stored(binding) => add_load(edit ops, @slots.get(Int(binding)) else fail :out_of_scope)
+      :arithmetic(operator) => {
+        right = take_right_operand(edit ops)
+        ops.push(arithmetic_op(operator, right))
+      }
+    }
+  }
+
+  ops
+}
+
+fn add_load(edit ops: List<Op>, slot: Slot) {
+  if not ops.is_empty() { ops.push(:push) }
+  ops.push(:load(slot))
+}
+
+// Given ops that work out two values, arranges for the first to be in the accumulator, and returns
+// where the second is. If that was only loaded, it's read from its slot and the stack isn't used.
+fn take_right_operand(edit ops: List<Op>) -> Operand {
+  if ops.last_items(2) is [:push, :load(slot)] {
+    ops.truncate(ops.size - 2)
+    return :slot(slot)
+  }
+
+  ops.push(:pop)
+  :popped
+}
+
+fn arithmetic_op(operator: Operator, right: Operand) -> Op {
+  match operator {
+    :add => :add(right)
+    :subtract => :subtract(right)
+    :multiply => :multiply(right)
+    :divide => :divide(right)
+  }
+}
