@@ -16,6 +16,7 @@ pub type NotANumber = fraction.NotANumber
 
 pub type Recipe = recipe.Recipe
 pub type Amount = amount.Amount
+pub type Variable = amount.Variable
 pub trait ToAmount = amount.ToAmount
 pub type Mistake = mistake.Mistake
 

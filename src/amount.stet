@@ -14,7 +14,7 @@ internal type Node = number(Fraction) | stored(Binding) | arithmetic(Operator)
 // Amount only with the recipe that its parts came from, or a copy of that recipe.
 pub type Amount { internal nodes: List<Node> }
 
-// Lets an Int or a Fraction be passed wherever an Amount can.
+// Lets an Int, a Fraction or a Variable be passed wherever an Amount can.
 pub trait ToAmount { amount(self) -> Amount uses nothing }
 
 pub Amount is ToAmount {
@@ -55,4 +55,14 @@ fn Amount.combined(take self, right: any ToAmount, take node: Node) -> Amount {
   nodes.append(right.amount().nodes)
   nodes.push(node)
   Amount { nodes }
+}
+
+// A place that a recipe can assign to. It may hold a value that isn't known yet.
+pub type Variable { internal binding: Binding }
+
+// What the variable holds when the statement that uses this Amount runs.
+pub fn Variable.value(self) -> Amount { Amount.stored(@binding) }
+
+pub Variable is ToAmount {
+  fn amount(self) -> Amount { @value() }
 }

@@ -16,7 +16,9 @@ pub type Op =
   | subtract(Operand)
   | multiply(Operand)
   | divide(Operand)
-  | equate  // Imposes the equation "accumulator = 0".
+  | store(Slot)     // Moves the accumulator to the slot, and leaves it unspecified.
+  | increase(Slot)  // Adds the accumulator to the slot.
+  | equate          // Imposes the equation "accumulator = 0".
 
 // The machine trusts a program to be well formed, so programs don't come from outside the package.
 pub data Program {

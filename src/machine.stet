@@ -7,6 +7,9 @@ import ./problem { Problem }
 import ./solution { Formula, Solution }
 import ./solver { Cell, Solver }
 
+const one = Fraction.whole(1)
+const minus_one = Fraction.whole(-1)
+
 // Everything that an instruction can name. It's apart from the accumulator, so that one can be read
 // while the other is edited, with no copy.
 type Memory {
@@ -102,11 +105,12 @@ inline fn Machine.execute_next(edit self) {
     :load(slot) => @accumulator.copy_from(@memory.get(:slot(slot)))
     :push => @memory.push(edit @accumulator)
     :pop => @memory.pop(edit @accumulator)
-    :add(operand) => @accumulator.add_multiple(@memory.get(operand), Fraction.whole(1), _ => {})
-    :subtract(operand) =>
-      @accumulator.add_multiple(@memory.get(operand), Fraction.whole(-1), _ => {})
+    :add(operand) => @accumulator.add_multiple(@memory.get(operand), one, _ => {})
+    :subtract(operand) => @accumulator.add_multiple(@memory.get(operand), minus_one, _ => {})
     :multiply(operand) => @multiply(operand)
     :divide(operand) => @divide(operand)
+    :store(slot) => @memory.solver.exchange(@memory.cell(slot), edit @accumulator)
+    :increase(slot) => @memory.solver.add_multiple(@memory.cell(slot), @accumulator, one)
     :equate => if @memory.solver.equate(edit @accumulator) is :contradictory(mismatch) {
       fail Problem.contradiction(mismatch)
     }

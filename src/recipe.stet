@@ -1,7 +1,7 @@
 // Builds a program by calls. Each call adds a statement, and nothing runs until the recipe is
 // solved.
 
-import ./amount { Amount, Binding, Operator, ToAmount }
+import ./amount { Amount, Binding, Operator, ToAmount, Variable }
 import ./bytecode { Op, Operand, Program, Slot }
 import ./fraction { Fraction }
 import ./machine { Machine }
@@ -21,13 +21,30 @@ pub fn Recipe.unknown(edit self, name: Str) -> Amount fails Mistake {
   if @program.unknowns.has(name) { fail :duplicate_name(name) }
   global = @add_global(Fraction.whole(0))
   @program.unknowns[name] = global
-  @slots.push(:global(global))
-  Amount.stored(Binding(@slots.size - 1))
+  Amount.stored(@bind(:global(global)))
 }
 
 // Adds the equation `left = right`.
 pub fn Recipe.equate(edit self, left: any ToAmount, right: any ToAmount) fails Mistake {
   @add_statement(@compile(left.amount().minus(right)), :equate)
+}
+
+// Adds a variable, which is given its first value each time that this statement runs.
+pub fn Recipe.variable(edit self, initial: any ToAmount) -> Variable fails Mistake {
+  evaluation = @compile(initial)
+  slot = @add_slot()
+  @add_statement(evaluation, :store(slot))
+  Variable { binding: @bind(slot) }
+}
+
+// Replaces a variable's value. Unlike an equation, this says nothing about any unknown.
+pub fn Recipe.set(edit self, variable: Variable, value: any ToAmount) fails Mistake {
+  @add_statement(@compile(value), :store(@slot(variable.binding)))
+}
+
+// Adds to a variable in place, so a long sum isn't copied for each of its terms.
+pub fn Recipe.increase(edit self, variable: Variable, extra: any ToAmount) fails Mistake {
+  @add_statement(@compile(extra), :increase(@slot(variable.binding)))
 }
 
 // Returns a machine that's ready to run the recipe as it stands.
@@ -45,6 +62,17 @@ fn Recipe.add_global(edit self, take value: Fraction) -> u32 {
   u32(@program.globals.size - 1)
 }
 
+fn Recipe.add_slot(edit self) -> Slot { :global(@add_global(Fraction.whole(0))) }
+
+fn Recipe.bind(edit self, slot: Slot) -> Binding {
+  @slots.push(slot)
+  Binding(@slots.size - 1)
+}
+
+fn Recipe.slot(self, binding: Binding) -> Slot fails Mistake {
+  @slots.get(Int(binding)) else fail :out_of_scope
+}
+
 // A statement works out some values, which changes nothing, and then acts on them in its last op.
 fn Recipe.add_statement(edit self, take evaluation: List<Op>, action: Op) {
   @program.ops.append(evaluation)
@@ -57,7 +85,7 @@ fn Recipe.compile(edit self, value: any ToAmount) -> List<Op> fails Mistake {
   for node in value.amount().nodes {
     match node {
       :number(number) => add_load(edit ops, :global(@add_global(number)))
-      :stored(binding) => add_load(edit ops, @slots.get(Int(binding)) else fail :out_of_scope)
+      :stored(binding) => add_load(edit ops, @slot(binding))
       :arithmetic(operator) => {
         right = take_right_operand(edit ops)
         ops.push(arithmetic_op(operator, right))
