@@ -17,6 +17,7 @@ pub type NotANumber = fraction.NotANumber
 pub type Recipe = recipe.Recipe
 pub type Amount = amount.Amount
 pub type Variable = amount.Variable
+pub type Condition = amount.Condition
 pub trait ToAmount = amount.ToAmount
 pub type Mistake = mistake.Mistake
 

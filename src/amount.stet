@@ -1,6 +1,7 @@
 // Expressions, which a recipe compiles. An Amount says how to work a value out, and the machine
 // does that each time it reaches a statement that uses it.
 
+import ./bytecode { Comparison }
 import ./fraction { Fraction }
 
 internal type Operator = add | subtract | multiply | divide
@@ -65,4 +66,28 @@ pub fn Variable.value(self) -> Amount { Amount.stored(@binding) }
 
 pub Variable is ToAmount {
   fn amount(self) -> Amount { @value() }
+}
+
+// A test for a branch or a loop. The difference between its two sides has to be known by the time
+// that the machine tests it.
+pub type Condition { internal difference: Amount, internal comparison: Comparison }
+
+pub fn Amount.is_below(take self, other: any ToAmount) -> Condition { @compared(:less, other) }
+
+pub fn Amount.is_at_most(take self, other: any ToAmount) -> Condition { @compared(:at_most, other) }
+
+pub fn Amount.is_exactly(take self, other: any ToAmount) -> Condition { @compared(:equal, other) }
+
+pub fn Amount.differs_from(take self, other: any ToAmount) -> Condition {
+  @compared(:unequal, other)
+}
+
+pub fn Amount.is_at_least(take self, other: any ToAmount) -> Condition {
+  @compared(:at_least, other)
+}
+
+pub fn Amount.is_above(take self, other: any ToAmount) -> Condition { @compared(:greater, other) }
+
+fn Amount.compared(take self, comparison: Comparison, other: any ToAmount) -> Condition {
+  Condition { difference: @minus(other), comparison }
 }

@@ -8,6 +8,23 @@ pub type Slot = global(u32)
 // `popped` is the value that the last `pop` moved out of the accumulator.
 pub type Operand = slot(Slot) | popped
 
+// The position of an op in its program.
+pub type Target = u32
+
+pub type Comparison = less | at_most | equal | unequal | at_least | greater
+
+// Whether the comparison holds between two numbers whose difference has this sign.
+pub fn Comparison.holds(self, sign: Int) -> Bool {
+  match self {
+    :less => sign < 0
+    :at_most => sign <= 0
+    :equal => sign == 0
+    :unequal => sign != 0
+    :at_least => sign >= 0
+    :greater => sign > 0
+  }
+}
+
 pub type Op =
   | load(Slot)
   | push  // Moves the accumulator to the stack, and leaves it unspecified.
@@ -19,6 +36,8 @@ pub type Op =
   | store(Slot)     // Moves the accumulator to the slot, and leaves it unspecified.
   | increase(Slot)  // Adds the accumulator to the slot.
   | equate          // Imposes the equation "accumulator = 0".
+  | jump(Target)
+  | jump_unless(Comparison, Target)  // Compares the accumulator with 0.
 
 // The machine trusts a program to be well formed, so programs don't come from outside the package.
 pub data Program {

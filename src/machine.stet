@@ -1,6 +1,6 @@
 // The interpreter, which runs a program over a solver's memory.
 
-import ./bytecode { Operand, Program, Slot }
+import ./bytecode { Comparison, Operand, Program, Slot }
 import ./fraction { Fraction }
 import ./linear { Linear, Unknown }
 import ./problem { Problem }
@@ -114,6 +114,8 @@ inline fn Machine.execute_next(edit self) {
     :equate => if @memory.solver.equate(edit @accumulator) is :contradictory(mismatch) {
       fail Problem.contradiction(mismatch)
     }
+    :jump(target) => @next = target
+    :jump_unless(comparison, target) => if not @decide(comparison) { @next = target }
   }
 }
 
@@ -142,4 +144,11 @@ fn Machine.divide(edit self, operand: Operand) {
   if not divisor.is_known() { fail Problem.division_by_unknown(@formula(divisor)) }
   if divisor.constant.is_zero() { fail Problem.division_by_zero }
   @accumulator.scale(divisor.constant.reciprocal())
+}
+
+fn Machine.decide(self, comparison: Comparison) -> Bool {
+  claim succeeds == @accumulator.is_known()
+
+  if not @accumulator.is_known() { fail Problem.branch_on_unknown(@formula(@accumulator)) }
+  comparison.holds(@accumulator.constant.sign())
 }

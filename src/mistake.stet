@@ -1,12 +1,13 @@
 // The reasons why a recipe refuses a call that would build it.
 
-pub type Mistake = duplicate_name(Text) | out_of_scope
+pub type Mistake = duplicate_name(Text) | out_of_scope | not_at_top_level
 
 Mistake is Shown {
   fn text(self) -> Text {
     match self {
       :duplicate_name(name) => "there's already an unknown named \"{name}\""
       :out_of_scope => "something was used outside the recipe, block or subroutine that made it"
+      :not_at_top_level => "this can't be declared inside a branch, a loop or a subroutine"
     }
   }
 }

@@ -8,6 +8,7 @@ pub type Problem =
   | product_of_unknowns(Formula, Formula)
   | division_by_unknown(Formula)
   | division_by_zero
+  | branch_on_unknown(Formula)  // The difference between the two sides of the condition.
 
 Problem is Shown {
   fn text(self) -> Text {
@@ -16,6 +17,7 @@ Problem is Shown {
       :product_of_unknowns(left, right) => "can't multiply the unknowns ({left}) and ({right})"
       :division_by_unknown(divisor) => "can't divide by the unknown ({divisor})"
       :division_by_zero => "can't divide by zero"
+      :branch_on_unknown(difference) => "can't branch on the unknown ({difference})"
     }
   }
 }

@@ -1,8 +1,10 @@
 // Builds a program by calls. Each call adds a statement, and nothing runs until the recipe is
 // solved.
 
-import ./amount { Amount, Binding, Operator, ToAmount, Variable }
-import ./bytecode { Op, Operand, Program, Slot }
+part control
+
+import ./amount { Amount, Binding, Condition, Operator, ToAmount, Variable }
+import ./bytecode { Op, Operand, Program, Slot, Target }
 import ./fraction { Fraction }
 import ./machine { Machine }
 import ./mistake { Mistake }
@@ -11,13 +13,15 @@ import ./solution { Solution }
 
 pub type Recipe {
   program: Program = Program {},
-  slots: List<Slot> = [],  // Where each Binding is stored.
+  slots: List<Slot?> = [],  // Where each Binding is stored, or none once its block has ended.
+  open_blocks: Size = 0,
 }
 
 pub fn Recipe.new() -> Recipe { Recipe {} }
 
 // Adds an amount that the equations are to fill in, and that the solution gives under this name.
 pub fn Recipe.unknown(edit self, name: Str) -> Amount fails Mistake {
+  if @open_blocks > 0 { fail :not_at_top_level }
   if @program.unknowns.has(name) { fail :duplicate_name(name) }
   global = @add_global(Fraction.whole(0))
   @program.unknowns[name] = global
@@ -47,8 +51,13 @@ pub fn Recipe.increase(edit self, variable: Variable, extra: any ToAmount) fails
   @add_statement(@compile(extra), :increase(@slot(variable.binding)))
 }
 
-// Returns a machine that's ready to run the recipe as it stands.
-pub fn Recipe.start(self) -> Machine { Machine.new(@program) }
+// Returns a machine that's ready to run the recipe as it stands. Don't call this from a body
+// that's still being built.
+pub fn Recipe.start(self) -> Machine {
+  require @open_blocks == 0
+
+  Machine.new(@program)
+}
 
 // Runs the recipe on a new machine. To look at a machine that has stopped, use `start`.
 pub fn Recipe.solve(self) -> Solution fails Problem {
@@ -70,7 +79,8 @@ fn Recipe.bind(edit self, slot: Slot) -> Binding {
 }
 
 fn Recipe.slot(self, binding: Binding) -> Slot fails Mistake {
-  @slots.get(Int(binding)) else fail :out_of_scope
+  some(some(slot)) = @slots.get(Int(binding)) else fail :out_of_scope
+  slot
 }
 
 // A statement works out some values, which changes nothing, and then acts on them in its last op.

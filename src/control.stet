@@ -1,0 +1,56 @@
+// Branches and loops. Each takes its body as a closure, which is called once, to add the body's
+// statements. If the closure fails, the whole branch or loop is left out of the recipe.
+
+part of recipe
+
+// Runs the body only if the condition holds.
+pub fn Recipe.when<E>(edit self, condition: Condition, body: fn(edit Recipe) fails E)
+    fails E | Mistake {
+  start = @here()
+  test = @add_placeholder(@compile(condition.difference))
+  @add_block(start, body)
+  @program.ops[test] = :jump_unless(condition.comparison, @here())
+}
+
+// Runs `body` if the condition holds, and `otherwise` if it doesn't.
+pub fn Recipe.when_else<E>(
+  edit self,
+  condition: Condition,
+  body: fn(edit Recipe) fails E,
+  otherwise: fn(edit Recipe) fails E,
+) fails E | Mistake {
+  start = @here()
+  test = @add_placeholder(@compile(condition.difference))
+  @add_block(start, body)
+  skip = @add_placeholder([])
+  @program.ops[test] = :jump_unless(condition.comparison, @here())
+  @add_block(start, otherwise)
+  @program.ops[skip] = :jump(@here())
+}
+
+fn Recipe.here(self) -> Target { u32(@program.ops.size) }
+
+// Adds a statement that will jump forward, and returns the position of its last op, which the
+// caller replaces once it knows the target.
+fn Recipe.add_placeholder(edit self, take evaluation: List<Op>) -> Target {
+  @add_statement(evaluation, :jump(0))
+  @here() - 1
+}
+
+// Adds a body whose variables end with it. If it fails, everything from `start` on is taken back.
+fn Recipe.add_block<E>(edit self, start: Target, body: fn(edit Recipe) fails E) fails E {
+  first_binding = @slots.size
+  @open_blocks += 1
+  body(edit self) catch failure {
+    @close_block(first_binding)
+    @program.ops.truncate(start)
+    fail failure
+  }
+
+  @close_block(first_binding)
+}
+
+fn Recipe.close_block(edit self, first_binding: Size) {
+  @slots[first_binding..].fill(none)
+  @open_blocks -= 1
+}
