@@ -38,6 +38,9 @@ pub type Op =
   | equate          // Imposes the equation "accumulator = 0".
   | jump(Target)
   | jump_unless(Comparison, Target)  // Compares the accumulator with 0.
+  // A counted loop keeps its counter in the slot, and its number of passes in the one after that.
+  | start_loop(Slot, Target)  // Takes the passes from the accumulator, and jumps if there are none.
+  | next_pass(Slot, Target)  // Adds 1 to the counter, and jumps if there's another pass.
 
 // The machine trusts a program to be well formed, so programs don't come from outside the package.
 pub data Program {

@@ -28,6 +28,33 @@ pub fn Recipe.when_else<E>(
   @program.ops[skip] = :jump(@here())
 }
 
+// Runs the body `count` times, and gives it a counter that starts at 0. The count is worked out
+// once, and has to be a known whole number that isn't negative.
+pub fn Recipe.repeat<E>(edit self, count: any ToAmount, body: fn(edit Recipe, Amount) fails E)
+    fails E | Mistake {
+  start = @here()
+  entry = @add_placeholder(@compile(count))
+  counter = @add_slot()
+  _ = @add_slot()  // For the number of passes.
+  @add_block(start, (edit block) => {
+    binding = block.bind(counter)
+    body(edit block, Amount.stored(binding))
+  })
+
+  @add_statement([], :next_pass(counter, entry + 1))
+  @program.ops[entry] = :start_loop(counter, @here())
+}
+
+// Runs the body for as long as the condition holds, which is tested before each pass.
+pub fn Recipe.repeat_while<E>(edit self, condition: Condition, body: fn(edit Recipe) fails E)
+    fails E | Mistake {
+  start = @here()
+  @when(condition, (edit block) => {
+    body(edit block)
+    block.add_statement([], :jump(start))
+  })
+}
+
 fn Recipe.here(self) -> Target { u32(@program.ops.size) }
 
 // Adds a statement that will jump forward, and returns the position of its last op, which the

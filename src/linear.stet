@@ -28,6 +28,11 @@ pub fn Linear.copy_from(edit self, other: Linear) {
   @terms.extend(other.terms)
 }
 
+pub fn Linear.set_known(edit self, take constant: Fraction) {
+  @constant = constant
+  @terms.clear()
+}
+
 pub fn Linear.scale(edit self, factor: Fraction) {
   @constant = @constant.times(factor)
   if factor.is_zero() { @terms.clear() }

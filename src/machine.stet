@@ -7,6 +7,7 @@ import ./problem { Problem }
 import ./solution { Formula, Solution }
 import ./solver { Cell, Solver }
 
+const zero = Fraction.whole(0)
 const one = Fraction.whole(1)
 const minus_one = Fraction.whole(-1)
 
@@ -55,11 +56,8 @@ pub type Machine {
 
 internal fn Machine.new(take program: Program) -> Machine {
   var machine = Machine { program: Program {} }
-  for number in program.globals {
-    var value = Linear.known(number)
-    machine.memory.solver.exchange(machine.memory.solver.add_cells(1), edit value)
-  }
-
+  _ = machine.memory.solver.add_cells(program.globals.size)
+  for cell, number in program.globals { machine.memory.solver.set_known(cell, number) }
   for name, cell in program.unknowns { machine.add_unknown(name, cell) }
   machine.program = program
   machine
@@ -116,6 +114,8 @@ inline fn Machine.execute_next(edit self) {
     }
     :jump(target) => @next = target
     :jump_unless(comparison, target) => if not @decide(comparison) { @next = target }
+    :start_loop(counter, exit) => if not @start_loop(@memory.cell(counter)) { @next = exit }
+    :next_pass(counter, body) => if @count_pass(@memory.cell(counter)) { @next = body }
   }
 }
 
@@ -151,4 +151,24 @@ fn Machine.decide(self, comparison: Comparison) -> Bool {
 
   if not @accumulator.is_known() { fail Problem.branch_on_unknown(@formula(@accumulator)) }
   comparison.holds(@accumulator.constant.sign())
+}
+
+// Returns whether the loop has a first pass.
+fn Machine.start_loop(edit self, counter: Cell) -> Bool {
+  claim if not (old @accumulator).is_known() { fails }
+  claim if fails { identical(self, old self) }
+
+  if not @accumulator.is_known() { fail Problem.unknown_count(@formula(@accumulator)) }
+  count = @accumulator.constant
+  if not (count.to_int() is some(passes) and passes >= 0) { fail Problem.bad_count(count) }
+  @memory.solver.set_known(counter, zero)
+  @memory.solver.set_known(counter + 1, count)
+  not count.is_zero()
+}
+
+// Returns whether the loop has another pass.
+fn Machine.count_pass(edit self, counter: Cell) -> Bool {
+  edit solver = @memory.solver
+  solver.set_known(counter, solver.value(counter).constant.plus(one))
+  solver.value(counter).constant != solver.value(counter + 1).constant
 }

@@ -9,6 +9,8 @@ pub type Problem =
   | division_by_unknown(Formula)
   | division_by_zero
   | branch_on_unknown(Formula)  // The difference between the two sides of the condition.
+  | unknown_count(Formula)
+  | bad_count(Fraction)
 
 Problem is Shown {
   fn text(self) -> Text {
@@ -18,6 +20,8 @@ Problem is Shown {
       :division_by_unknown(divisor) => "can't divide by the unknown ({divisor})"
       :division_by_zero => "can't divide by zero"
       :branch_on_unknown(difference) => "can't branch on the unknown ({difference})"
+      :unknown_count(count) => "can't repeat an unknown ({count}) times"
+      :bad_count(count) => "can't repeat {count} times"
     }
   }
 }

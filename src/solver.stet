@@ -20,6 +20,10 @@ fn Mentions.record(edit self, cell: Cell, change: TermChange) {
   }
 }
 
+fn Mentions.forget(edit self, cell: Cell, old_value: Linear) {
+  for term in old_value.terms { @record(cell, :lost(term.unknown)) }
+}
+
 fn Mentions.of(self, unknown: Unknown) -> edit Set<Cell> {
   @cells[Int(unknown)] else panic("no value mentions an unknown that has been eliminated")
 }
@@ -46,12 +50,17 @@ pub fn Solver.add_unknown(edit self, cell: Cell) {
 
 pub fn Solver.is_free(self, unknown: Unknown) -> Bool { @mentions.cells[Int(unknown)] is not none }
 
+pub fn Solver.set_known(edit self, cell: Cell, take number: Fraction) {
+  @mentions.forget(cell, @values[cell])
+  @values[cell].set_known(number)
+}
+
 // The values that are passed to the methods below have to be worked out from cells that were read
 // after the last equation, since a value that's outside the memory isn't updated.
 
 // Stores `value` in a cell, and hands back the cell's old value so that its memory can be reused.
 pub fn Solver.exchange(edit self, cell: Cell, edit value: Linear) {
-  for term in @values[cell].terms { @mentions.record(cell, :lost(term.unknown)) }
+  @mentions.forget(cell, @values[cell])
   for term in value.terms { @mentions.record(cell, :gained(term.unknown)) }
   swap(edit @values[cell], edit value)
 }

@@ -1,0 +1,46 @@
+import unknowns { Fraction, Recipe }
+
+test "nested loops add up multiples of an unknown" {
+  var recipe = Recipe.new()
+  step = recipe.unknown("step")
+  total = recipe.variable(0)
+  recipe.repeat(5, (edit outer, row) => {
+    outer.repeat(row, (edit inner, column) => inner.increase(total, step.times(column)))
+  })
+
+  recipe.equate(total, 25)  // The rows add 0, 0, 1, 3 and 6 steps.
+  expect recipe.solve().weight("step") == Fraction(5, 2)
+}
+
+test "a loop's count is worked out once" {
+  var recipe = Recipe.new()
+  count = recipe.variable(3)
+  recipe.repeat(count, (edit pass, _) => pass.increase(count, 1))
+  recipe.equate(recipe.unknown("count"), count)
+  expect recipe.solve().weight("count") == Fraction(6)
+}
+
+test "a count that's unknown, fractional or negative is reported" {
+  var recipe = Recipe.new()
+  tiles = recipe.unknown("tiles")
+  var too_early = copy recipe
+  too_early.repeat(tiles, (edit _, _) => {})
+  expect too_early.solve() fails :unknown_count(_)
+
+  count = each(Fraction(5, 2), Fraction(-1))
+  recipe.equate(tiles, count)
+  recipe.repeat(tiles, (edit _, _) => {})
+  expect recipe.solve() fails :bad_count(reported) and reported == count
+}
+
+test "a batch is halved until it fits the bucket" {
+  (grams, halved) = each((1000, Fraction(125, 2)), (100, Fraction(100)))
+  var recipe = Recipe.new()
+  size = recipe.variable(grams)
+  recipe.repeat_while(
+    size.value().is_above(100),
+    (edit pass) => pass.set(size, size.value().over(2)),
+  )
+  recipe.equate(recipe.unknown("batch"), size)
+  expect recipe.solve().weight("batch") == halved
+}
