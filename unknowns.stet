@@ -18,6 +18,8 @@ pub type Recipe = recipe.Recipe
 pub type Amount = amount.Amount
 pub type Variable = amount.Variable
 pub type Condition = amount.Condition
+pub type Row = amount.Row
+pub type Table = amount.Table
 pub trait ToAmount = amount.ToAmount
 pub type Mistake = mistake.Mistake
 

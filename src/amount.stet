@@ -1,7 +1,7 @@
 // Expressions, which a recipe compiles. An Amount says how to work a value out, and the machine
 // does that each time it reaches a statement that uses it.
 
-import ./bytecode { Comparison }
+import ./bytecode { Comparison, GridId }
 import ./fraction { Fraction }
 
 internal type Operator = add | subtract | multiply | divide
@@ -9,7 +9,12 @@ internal type Operator = add | subtract | multiply | divide
 // Identifies one of a recipe's unknowns or variables.
 internal type Binding = distinct Int
 
-internal type Node = number(Fraction) | stored(Binding) | arithmetic(Operator)
+internal type Node =
+  | number(Fraction)
+  | stored(Binding)
+  | arithmetic(Operator)
+  | item(GridId)
+  | entry(GridId)
 
 // The nodes are in postfix order, so nothing has to recurse, however deep an expression is. Use an
 // Amount only with the recipe that its parts came from, or a copy of that recipe.
@@ -90,4 +95,27 @@ pub fn Amount.is_above(take self, other: any ToAmount) -> Condition { @compared(
 
 fn Amount.compared(take self, comparison: Comparison, other: any ToAmount) -> Condition {
   Condition { difference: @minus(other), comparison }
+}
+
+// A list of figures or unknowns that a recipe can index as it runs.
+pub type Row { internal grid: GridId, pub size: Size }
+
+// Positions start at 0, and have to be known by the time that the machine uses them.
+pub fn Row.at(self, position: any ToAmount) -> Amount {
+  var item = position.amount()
+  item.nodes.push(:item(@grid))
+  item
+}
+
+pub fn Row.sum(self) -> Amount {
+  var sum = Amount.of(0)
+  for position in 0..@size { sum = sum.plus(@at(position)) }
+  sum
+}
+
+// Like a Row, for figures in rows and columns, such as the oxides in each powder.
+pub type Table { internal grid: GridId, pub rows: Size, pub columns: Size }
+
+pub fn Table.at(self, row: any ToAmount, column: any ToAmount) -> Amount {
+  row.amount().combined(column, :entry(@grid))
 }

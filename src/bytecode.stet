@@ -11,6 +11,12 @@ pub type Operand = slot(Slot) | popped
 // The position of an op in its program.
 pub type Target = u32
 
+// A run of global slots that's read by position, row after row.
+pub data Grid { first: Size, rows: Size, columns: Size }
+
+// The position of a Grid in its program.
+pub type GridId = distinct u32
+
 pub type Comparison = less | at_most | equal | unequal | at_least | greater
 
 // Whether the comparison holds between two numbers whose difference has this sign.
@@ -27,8 +33,10 @@ pub fn Comparison.holds(self, sign: Int) -> Bool {
 
 pub type Op =
   | load(Slot)
+  | load_item(GridId)  // From a grid of one row. The accumulator has the position.
+  | load_entry(GridId, Operand)  // The accumulator has the row, and the operand has the column.
   | push  // Moves the accumulator to the stack, and leaves it unspecified.
-  | pop   // Moves the accumulator to `popped`, and the top of the stack to the accumulator.
+  | pop  // Moves the accumulator to `popped`, and the top of the stack to the accumulator.
   | add(Operand)
   | subtract(Operand)
   | multiply(Operand)
@@ -45,6 +53,7 @@ pub type Op =
 // The machine trusts a program to be well formed, so programs don't come from outside the package.
 pub data Program {
   ops: List<Op> = [],
-  globals: List<Fraction> = [],      // The starting value of each global slot.
+  globals: List<Fraction> = [],  // The starting value of each global slot.
+  grids: List<Grid> = [],
   unknowns: Map<Text, u32> = Map(),  // The global slots that start as unknowns instead.
 }

@@ -1,6 +1,6 @@
 // The interpreter, which runs a program over a solver's memory.
 
-import ./bytecode { Comparison, Operand, Program, Slot }
+import ./bytecode { Comparison, Grid, Operand, Program, Slot }
 import ./fraction { Fraction }
 import ./linear { Linear, Unknown }
 import ./problem { Problem }
@@ -101,6 +101,8 @@ inline fn Machine.execute_next(edit self) {
   @next += 1
   match op {
     :load(slot) => @accumulator.copy_from(@memory.get(:slot(slot)))
+    :load_item(grid) => @load_item(@program.grids[u32(grid)])
+    :load_entry(grid, column) => @load_entry(@program.grids[u32(grid)], column)
     :push => @memory.push(edit @accumulator)
     :pop => @memory.pop(edit @accumulator)
     :add(operand) => @accumulator.add_multiple(@memory.get(operand), one, _ => {})
@@ -117,6 +119,25 @@ inline fn Machine.execute_next(edit self) {
     :start_loop(counter, exit) => if not @start_loop(@memory.cell(counter)) { @next = exit }
     :next_pass(counter, body) => if @count_pass(@memory.cell(counter)) { @next = body }
   }
+}
+
+fn Machine.load_item(edit self, grid: Grid) {
+  column = @position(@accumulator, grid.columns)
+  @accumulator.copy_from(@memory.solver.value(grid.first + column))
+}
+
+fn Machine.load_entry(edit self, grid: Grid, operand: Operand) {
+  row = @position(@accumulator, grid.rows)
+  column = @position(@memory.get(operand), grid.columns)
+  @accumulator.copy_from(@memory.solver.value(grid.first + row * grid.columns + column))
+}
+
+fn Machine.position(self, value: Linear, size: Size) -> Size {
+  claim if succeeds { value.is_known() and result < size }
+
+  if not value.is_known() { fail Problem.unknown_position(@formula(value)) }
+  if value.constant.to_int() is some(position) and 0 <= position < size { return position }
+  fail Problem.bad_position(value.constant, size)
 }
 
 fn Machine.multiply(edit self, operand: Operand) {

@@ -11,6 +11,8 @@ pub type Problem =
   | branch_on_unknown(Formula)  // The difference between the two sides of the condition.
   | unknown_count(Formula)
   | bad_count(Fraction)
+  | unknown_position(Formula)
+  | bad_position(Fraction, Size)  // The position, and how many there are.
 
 Problem is Shown {
   fn text(self) -> Text {
@@ -22,6 +24,9 @@ Problem is Shown {
       :branch_on_unknown(difference) => "can't branch on the unknown ({difference})"
       :unknown_count(count) => "can't repeat an unknown ({count}) times"
       :bad_count(count) => "can't repeat {count} times"
+      :unknown_position(position) => "can't look up the unknown position ({position})"
+      :bad_position(position, size) =>
+        "there's no position {position} among {size}, counting from 0"
     }
   }
 }

@@ -3,8 +3,8 @@
 
 part control
 
-import ./amount { Amount, Binding, Condition, Operator, ToAmount, Variable }
-import ./bytecode { Op, Operand, Program, Slot, Target }
+import ./amount { Amount, Binding, Condition, Operator, Row, Table, ToAmount, Variable }
+import ./bytecode { Grid, GridId, Op, Operand, Program, Slot, Target }
 import ./fraction { Fraction }
 import ./machine { Machine }
 import ./mistake { Mistake }
@@ -21,11 +21,29 @@ pub fn Recipe.new() -> Recipe { Recipe {} }
 
 // Adds an amount that the equations are to fill in, and that the solution gives under this name.
 pub fn Recipe.unknown(edit self, name: Str) -> Amount fails Mistake {
-  if @open_blocks > 0 { fail :not_at_top_level }
-  if @program.unknowns.has(name) { fail :duplicate_name(name) }
-  global = @add_global(Fraction.whole(0))
-  @program.unknowns[name] = global
-  Amount.stored(@bind(:global(global)))
+  Amount.stored(@bind(:global(@declare_unknowns([name]))))
+}
+
+// Adds an unknown for each name, as a row that a loop can go through.
+pub fn Recipe.unknowns(edit self, names: [Str]) -> Row fails Mistake {
+  first = @declare_unknowns(names)
+  Row { grid: @add_grid(Grid { first, rows: 1, columns: names.size }), size: names.size }
+}
+
+// Adds a row of known figures.
+pub fn Recipe.figures(edit self, figures: [Fraction]) -> Row {
+  grid = @add_grid(Grid { first: @program.globals.size, rows: 1, columns: figures.size })
+  @program.globals.extend(figures)
+  Row { grid, size: figures.size }
+}
+
+// Adds a table of known figures, whose rows all have the same length.
+pub fn Recipe.table(edit self, rows: [List<Fraction>]) -> Table fails Mistake {
+  columns = if rows.is_empty() { 0 } else { rows[0].size }
+  if rows.find_where(row => row.size != columns) is some(uneven) { fail :uneven_row(uneven) }
+  grid = @add_grid(Grid { first: @program.globals.size, rows: rows.size, columns })
+  for row in rows { @program.globals.extend(row) }
+  Table { grid, rows: rows.size, columns }
 }
 
 // Adds the equation `left = right`.
@@ -66,6 +84,24 @@ pub fn Recipe.solve(self) -> Solution fails Problem {
   machine.solution()
 }
 
+// Gives the unknowns a run of global slots, and returns the first.
+fn Recipe.declare_unknowns(edit self, names: [Str]) -> u32 fails Mistake {
+  if @open_blocks > 0 { fail :not_at_top_level }
+  var seen = Set<Text>()
+  for name in names {
+    if @program.unknowns.has(name) or not seen.add(name) { fail :duplicate_name(name) }
+  }
+
+  first = u32(@program.globals.size)
+  for name in names { @program.unknowns[name] = @add_global(Fraction.whole(0)) }
+  first
+}
+
+fn Recipe.add_grid(edit self, grid: Grid) -> GridId {
+  @program.grids.push(grid)
+  GridId(u32(@program.grids.size - 1))
+}
+
 fn Recipe.add_global(edit self, take value: Fraction) -> u32 {
   @program.globals.push(value)
   u32(@program.globals.size - 1)
@@ -81,6 +117,10 @@ fn Recipe.bind(edit self, slot: Slot) -> Binding {
 fn Recipe.slot(self, binding: Binding) -> Slot fails Mistake {
   some(some(slot)) = @slots.get(Int(binding)) else fail :out_of_scope
   slot
+}
+
+fn Recipe.own_grid(self, grid: GridId) -> GridId fails Mistake {
+  if u32(grid) < @program.grids.size { grid } else { fail :out_of_scope }
 }
 
 // A statement works out some values, which changes nothing, and then acts on them in its last op.
@@ -99,6 +139,11 @@ fn Recipe.compile(edit self, value: any ToAmount) -> List<Op> fails Mistake {
       :arithmetic(operator) => {
         right = take_right_operand(edit ops)
         ops.push(arithmetic_op(operator, right))
+      }
+      :item(grid) => ops.push(:load_item(@own_grid(grid)))
+      :entry(grid) => {
+        column = take_right_operand(edit ops)
+        ops.push(:load_entry(@own_grid(grid), column))
       }
     }
   }
