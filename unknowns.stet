@@ -15,6 +15,7 @@ pub type Fraction = fraction.Fraction
 pub type NotANumber = fraction.NotANumber
 
 pub type Recipe = recipe.Recipe
+pub type Subroutine = recipe.Subroutine
 pub type Amount = amount.Amount
 pub type Variable = amount.Variable
 pub type Condition = amount.Condition

@@ -2,8 +2,8 @@
 
 import ./fraction { Fraction }
 
-// A value's place in memory.
-pub type Slot = global(u32)
+// A value's place in memory. A local slot counts from the start of the running call's frame.
+pub type Slot = global(u32) | local(u32)
 
 // `popped` is the value that the last `pop` moved out of the accumulator.
 pub type Operand = slot(Slot) | popped
@@ -16,6 +16,12 @@ pub data Grid { first: Size, rows: Size, columns: Size }
 
 // The position of a Grid in its program.
 pub type GridId = distinct u32
+
+// A subroutine's parameters are the first slots of its frame.
+pub data Routine { entry: Target, parameters: Size, frame_size: Size }
+
+// The position of a Routine in its program.
+pub type RoutineId = distinct u32
 
 pub type Comparison = less | at_most | equal | unequal | at_least | greater
 
@@ -49,11 +55,14 @@ pub type Op =
   // A counted loop keeps its counter in the slot, and its number of passes in the one after that.
   | start_loop(Slot, Target)  // Takes the passes from the accumulator, and jumps if there are none.
   | next_pass(Slot, Target)  // Adds 1 to the counter, and jumps if there's another pass.
+  | call(RoutineId)  // Moves the arguments from the stack to a new frame.
+  | leave  // Returns to the caller, with the result in the accumulator.
 
 // The machine trusts a program to be well formed, so programs don't come from outside the package.
 pub data Program {
   ops: List<Op> = [],
   globals: List<Fraction> = [],  // The starting value of each global slot.
   grids: List<Grid> = [],
+  routines: List<Routine> = [],
   unknowns: Map<Text, u32> = Map(),  // The global slots that start as unknowns instead.
 }

@@ -80,4 +80,5 @@ fn Recipe.add_block<E>(edit self, start: Target, body: fn(edit Recipe) fails E) 
 fn Recipe.close_block(edit self, first_binding: Size) {
   @slots[first_binding..].fill(none)
   @open_blocks -= 1
+  if @open_blocks == 0 { @open_routine = none }
 }

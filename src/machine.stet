@@ -1,56 +1,22 @@
 // The interpreter, which runs a program over a solver's memory.
 
-import ./bytecode { Comparison, Grid, Operand, Program, Slot }
+import ./bytecode { Comparison, Grid, Operand, Program }
 import ./fraction { Fraction }
 import ./linear { Linear, Unknown }
+import ./memory { Memory }
 import ./problem { Problem }
 import ./solution { Formula, Solution }
-import ./solver { Cell, Solver }
+import ./solver { Cell }
 
 const zero = Fraction.whole(0)
 const one = Fraction.whole(1)
 const minus_one = Fraction.whole(-1)
 
-// Everything that an instruction can name. It's apart from the accumulator, so that one can be read
-// while the other is edited, with no copy.
-type Memory {
-  solver: Solver = Solver.new(),
-
-  // Partial results. None of them outlives its statement, so no equation has to update them. The
-  // entries from `depth` on are kept for their capacity, and the first of those is `popped`.
-  stack: List<Linear> = [],
-  depth: Size = 0,
-}
-
-fn Memory.cell(self, slot: Slot) -> Cell {
-  match slot {
-    :global(cell) => cell
-  }
-}
-
-fn Memory.get(self, operand: Operand) -> read Linear {
-  match operand {
-    :slot(slot) => @solver.value(@cell(slot))
-    :popped => @stack[@depth]
-  }
-}
-
-fn Memory.push(edit self, edit value: Linear) {
-  if @depth == @stack.size { @stack.push(Linear.zero()) }
-  swap(edit @stack[@depth], edit value)
-  @depth += 1
-}
-
-fn Memory.pop(edit self, edit value: Linear) {
-  @depth -= 1
-  swap(edit @stack[@depth], edit value)
-}
-
 pub type Machine {
   program: Program,
   next: Size = 0,  // The position of the next instruction.
   accumulator: Linear = Linear.zero(),
-  memory: Memory = Memory {},
+  memory: Memory = Memory.new(),
   unknowns: Map<Text, Cell> = Map(),  // An entry's position is its unknown's number.
 }
 
@@ -118,6 +84,12 @@ inline fn Machine.execute_next(edit self) {
     :jump_unless(comparison, target) => if not @decide(comparison) { @next = target }
     :start_loop(counter, exit) => if not @start_loop(@memory.cell(counter)) { @next = exit }
     :next_pass(counter, body) => if @count_pass(@memory.cell(counter)) { @next = body }
+    :call(id) => {
+      routine = @program.routines[u32(id)]
+      @memory.enter(routine, @next)
+      @next = routine.entry
+    }
+    :leave => @next = @memory.leave()
   }
 }
 

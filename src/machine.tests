@@ -1,6 +1,6 @@
-const ash: Slot = :global(0)
-const clay: Slot = :global(1)
-const three: Slot = :global(2)
+const ash: bytecode.Slot = :global(0)
+const clay: bytecode.Slot = :global(1)
+const three: bytecode.Slot = :global(2)
 
 fn machine_for(take ops: List<bytecode.Op>) -> Machine {
   globals: List<Fraction> = [Fraction(0), Fraction(0), Fraction(3)]

@@ -1,10 +1,10 @@
 // Builds a program by calls. Each call adds a statement, and nothing runs until the recipe is
 // solved.
 
-part control
+part control, subroutines
 
 import ./amount { Amount, Binding, Condition, Operator, Row, Table, ToAmount, Variable }
-import ./bytecode { Grid, GridId, Op, Operand, Program, Slot, Target }
+import ./bytecode { Grid, GridId, Op, Operand, Program, Routine, RoutineId, Slot, Target }
 import ./fraction { Fraction }
 import ./machine { Machine }
 import ./mistake { Mistake }
@@ -15,6 +15,7 @@ pub type Recipe {
   program: Program = Program {},
   slots: List<Slot?> = [],  // Where each Binding is stored, or none once its block has ended.
   open_blocks: Size = 0,
+  open_routine: RoutineId? = none,  // The subroutine whose body is being built.
 }
 
 pub fn Recipe.new() -> Recipe { Recipe {} }
@@ -53,10 +54,7 @@ pub fn Recipe.equate(edit self, left: any ToAmount, right: any ToAmount) fails M
 
 // Adds a variable, which is given its first value each time that this statement runs.
 pub fn Recipe.variable(edit self, initial: any ToAmount) -> Variable fails Mistake {
-  evaluation = @compile(initial)
-  slot = @add_slot()
-  @add_statement(evaluation, :store(slot))
-  Variable { binding: @bind(slot) }
+  Variable { binding: @store_in_new_slot(@compile(initial)) }
 }
 
 // Replaces a variable's value. Unlike an equation, this says nothing about any unknown.
@@ -107,7 +105,19 @@ fn Recipe.add_global(edit self, take value: Fraction) -> u32 {
   u32(@program.globals.size - 1)
 }
 
-fn Recipe.add_slot(edit self) -> Slot { :global(@add_global(Fraction.whole(0))) }
+// In a subroutine the slot is local, so that each call has its own.
+fn Recipe.add_slot(edit self) -> Slot {
+  id = @open_routine else return :global(@add_global(Fraction.whole(0)))
+  edit routine = @program.routines[u32(id)]
+  routine.frame_size += 1
+  :local(u32(routine.frame_size - 1))
+}
+
+fn Recipe.store_in_new_slot(edit self, take evaluation: List<Op>) -> Binding {
+  slot = @add_slot()
+  @add_statement(evaluation, :store(slot))
+  @bind(slot)
+}
 
 fn Recipe.bind(edit self, slot: Slot) -> Binding {
   @slots.push(slot)
