@@ -26,5 +26,6 @@ pub type Mistake = mistake.Mistake
 
 pub type Machine = machine.Machine
 pub type Problem = problem.Problem
+pub type Refusal = problem.Refusal
 pub type Solution = solution.Solution
 pub type Formula = solution.Formula

@@ -51,6 +51,7 @@ pub type Op =
   | increase(Slot)  // Adds the accumulator to the slot.
   | equate          // Imposes the equation "accumulator = 0".
   | jump(Target)
+  | jump_back(Target)  // Ends a pass of a while loop.
   | jump_unless(Comparison, Target)  // Compares the accumulator with 0.
   // A counted loop keeps its counter in the slot, and its number of passes in the one after that.
   | start_loop(Slot, Target)  // Takes the passes from the accumulator, and jumps if there are none.
@@ -58,11 +59,21 @@ pub type Op =
   | call(RoutineId)  // Moves the arguments from the stack to a new frame.
   | leave  // Returns to the caller, with the result in the accumulator.
 
+// A statement's ops work out some values, which changes nothing but the accumulator and the stack,
+// and then its last op acts on them. So one that stops partway can be started again.
+pub data Statement { start: Target }
+
 // The machine trusts a program to be well formed, so programs don't come from outside the package.
 pub data Program {
   ops: List<Op> = [],
+  statements: List<Statement> = [],
   globals: List<Fraction> = [],  // The starting value of each global slot.
   grids: List<Grid> = [],
   routines: List<Routine> = [],
   unknowns: Map<Text, u32> = Map(),  // The global slots that start as unknowns instead.
+}
+
+// Returns the statement that has the op at this position.
+pub fn Program.statement_at(self, position: Size) -> read Statement {
+  @statements[@statements.partition_point(statement => statement.start <= position) - 1]
 }

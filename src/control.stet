@@ -51,7 +51,7 @@ pub fn Recipe.repeat_while<E>(edit self, condition: Condition, body: fn(edit Rec
   start = @here()
   @when(condition, (edit block) => {
     body(edit block)
-    block.add_statement([], :jump(start))
+    block.add_statement([], :jump_back(start))
   })
 }
 
@@ -71,6 +71,7 @@ fn Recipe.add_block<E>(edit self, start: Target, body: fn(edit Recipe) fails E) 
   body(edit self) catch failure {
     @close_block(first_binding)
     @program.ops.truncate(start)
+    @program.statements.retain(statement => statement.start < start)
     fail failure
   }
 

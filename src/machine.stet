@@ -1,10 +1,11 @@
 // The interpreter, which runs a program over a solver's memory.
 
+import system
 import ./bytecode { Comparison, Grid, Operand, Program }
 import ./fraction { Fraction }
 import ./linear { Linear, Unknown }
 import ./memory { Memory }
-import ./problem { Problem }
+import ./problem { Problem, Refusal }
 import ./solution { Formula, Solution }
 import ./solver { Cell }
 
@@ -15,6 +16,7 @@ const minus_one = Fraction.whole(-1)
 pub type Machine {
   program: Program,
   next: Size = 0,  // The position of the next instruction.
+  steps_left: Size = 0,
   accumulator: Linear = Linear.zero(),
   memory: Memory = Memory.new(),
   unknowns: Map<Text, Cell> = Map(),  // An entry's position is its unknown's number.
@@ -57,8 +59,34 @@ fn Machine.formula(self, value: Linear) -> Formula {
   Formula { constant: value.constant, multiples }
 }
 
-// Runs to the end of the recipe.
-pub fn Machine.run(edit self) fails Problem {
+// Imposes the equation `name = weight` from outside the recipe. Use it to choose an amount that was
+// left free, or to supply one that the machine stopped for.
+pub fn Machine.fix(edit self, name: Str, weight: Fraction) fails Refusal {
+  claim if fails { identical(self, old self) }
+
+  cell = @unknowns.get(name) else fail :no_such_amount(name)
+  var difference = Linear.known(weight.negated())
+  difference.add_multiple(@memory.solver.value(cell), one, _ => {})
+  if @memory.solver.equate(edit difference) is :contradictory(mismatch) {
+    fail :contradiction(mismatch)
+  }
+}
+
+// Runs to the end of the recipe, or stops at a statement that it can't carry out, which then
+// changes nothing. Running again resumes there: a refused equation is left out, and any other
+// statement is tried again.
+//
+// A step is a call or a pass of a loop. Give `max_steps` if the recipe might never end.
+pub fn Machine.run(edit self, max_steps: Size = system.no_limit) fails Problem {
+  @steps_left = max_steps
+  @execute_all() catch problem {
+    @memory.clear_stack()
+    if problem is not :contradiction(_) { @next = @program.statement_at(@next - 1).start }
+    fail problem
+  }
+}
+
+fn Machine.execute_all(edit self) {
   while @next < @program.ops.size { @execute_next() }
 }
 
@@ -81,10 +109,15 @@ inline fn Machine.execute_next(edit self) {
       fail Problem.contradiction(mismatch)
     }
     :jump(target) => @next = target
+    :jump_back(target) => {
+      @spend_step()
+      @next = target
+    }
     :jump_unless(comparison, target) => if not @decide(comparison) { @next = target }
     :start_loop(counter, exit) => if not @start_loop(@memory.cell(counter)) { @next = exit }
     :next_pass(counter, body) => if @count_pass(@memory.cell(counter)) { @next = body }
     :call(id) => {
+      @spend_step()
       routine = @program.routines[u32(id)]
       @memory.enter(routine, @next)
       @next = routine.entry
@@ -161,7 +194,13 @@ fn Machine.start_loop(edit self, counter: Cell) -> Bool {
 
 // Returns whether the loop has another pass.
 fn Machine.count_pass(edit self, counter: Cell) -> Bool {
+  @spend_step()
   edit solver = @memory.solver
   solver.set_known(counter, solver.value(counter).constant.plus(one))
   solver.value(counter).constant != solver.value(counter + 1).constant
+}
+
+fn Machine.spend_step(edit self) {
+  if @steps_left == 0 { fail Problem.out_of_steps }
+  @steps_left -= 1
 }

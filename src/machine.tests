@@ -2,9 +2,16 @@ const ash: bytecode.Slot = :global(0)
 const clay: bytecode.Slot = :global(1)
 const three: bytecode.Slot = :global(2)
 
+// The ops are one statement.
 fn machine_for(take ops: List<bytecode.Op>) -> Machine {
   globals: List<Fraction> = [Fraction(0), Fraction(0), Fraction(3)]
-  Machine.new(Program { ops, globals, unknowns: Map.of_pairs([("ash", 0), ("clay", 1)]) })
+  statements: List<bytecode.Statement> = [bytecode.Statement { start: 0 }]
+  Machine.new(Program {
+    ops,
+    statements,
+    globals,
+    unknowns: Map.of_pairs([("ash", 0), ("clay", 1)]),
+  })
 }
 
 test "an equation is solved as it's executed" {

@@ -49,6 +49,8 @@ pub fn Memory.pop(edit self, edit value: Linear) {
   swap(edit @stack[@depth], edit value)
 }
 
+pub fn Memory.clear_stack(edit self) { @depth = 0 }
+
 // Starts a call, and moves its arguments from the stack to its frame.
 pub fn Memory.enter(edit self, routine: Routine, return_to: Size) {
   require @depth == routine.parameters

@@ -1,4 +1,4 @@
-// The reasons why a machine stops before the end of its recipe.
+// The reasons why a machine stops before the end of its recipe, or refuses a weight.
 
 import ./fraction { Fraction }
 import ./solution { Formula }
@@ -13,6 +13,7 @@ pub type Problem =
   | bad_count(Fraction)
   | unknown_position(Formula)
   | bad_position(Fraction, Size)  // The position, and how many there are.
+  | out_of_steps
 
 Problem is Shown {
   fn text(self) -> Text {
@@ -27,6 +28,19 @@ Problem is Shown {
       :unknown_position(position) => "can't look up the unknown position ({position})"
       :bad_position(position, size) =>
         "there's no position {position} among {size}, counting from 0"
+      :out_of_steps => "the recipe needs more steps than `max_steps` allows"
+    }
+  }
+}
+
+// Why `Machine.fix` didn't take a weight. The mismatch is the amount minus that weight.
+pub type Refusal = no_such_amount(Text) | contradiction(Fraction)
+
+Refusal is Shown {
+  fn text(self) -> Text {
+    match self {
+      :no_such_amount(name) => "no amount is named \"{name}\""
+      :contradiction(mismatch) => "the amount is already settled, and differs by {mismatch}"
     }
   }
 }

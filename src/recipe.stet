@@ -3,8 +3,11 @@
 
 part control, subroutines
 
+import system
 import ./amount { Amount, Binding, Condition, Operator, Row, Table, ToAmount, Variable }
-import ./bytecode { Grid, GridId, Op, Operand, Program, Routine, RoutineId, Slot, Target }
+import ./bytecode {
+  Grid, GridId, Op, Operand, Program, Routine, RoutineId, Slot, Statement, Target,
+}
 import ./fraction { Fraction }
 import ./machine { Machine }
 import ./mistake { Mistake }
@@ -75,10 +78,10 @@ pub fn Recipe.start(self) -> Machine {
   Machine.new(@program)
 }
 
-// Runs the recipe on a new machine. To look at a machine that has stopped, use `start`.
-pub fn Recipe.solve(self) -> Solution fails Problem {
+// Runs the recipe on a new machine. To look at one that has stopped, or to resume it, use `start`.
+pub fn Recipe.solve(self, max_steps: Size = system.no_limit) -> Solution fails Problem {
   var machine = @start()
-  machine.run()
+  machine.run(max_steps)
   machine.solution()
 }
 
@@ -133,8 +136,8 @@ fn Recipe.own_grid(self, grid: GridId) -> GridId fails Mistake {
   if u32(grid) < @program.grids.size { grid } else { fail :out_of_scope }
 }
 
-// A statement works out some values, which changes nothing, and then acts on them in its last op.
 fn Recipe.add_statement(edit self, take evaluation: List<Op>, action: Op) {
+  @program.statements.push(Statement { start: @here() })
   @program.ops.append(evaluation)
   @program.ops.push(action)
 }
