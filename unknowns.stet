@@ -25,6 +25,8 @@ pub trait ToAmount = amount.ToAmount
 pub type Mistake = mistake.Mistake
 
 pub type Machine = machine.Machine
+pub type Stop = problem.Stop
+pub type Place = problem.Place
 pub type Problem = problem.Problem
 pub type Refusal = problem.Refusal
 pub type Solution = solution.Solution

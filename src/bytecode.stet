@@ -59,9 +59,12 @@ pub type Op =
   | call(RoutineId)  // Moves the arguments from the stack to a new frame.
   | leave  // Returns to the caller, with the result in the accumulator.
 
+// What a report says about where a statement is. The counters are those of the loops around it.
+pub data Context { label: Text = "", counters: List<Slot> = [] }
+
 // A statement's ops work out some values, which changes nothing but the accumulator and the stack,
 // and then its last op acts on them. So one that stops partway can be started again.
-pub data Statement { start: Target }
+pub data Statement { start: Target, context: Frozen<Context> }
 
 // The machine trusts a program to be well formed, so programs don't come from outside the package.
 pub data Program {

@@ -38,6 +38,7 @@ pub fn Recipe.repeat<E>(edit self, count: any ToAmount, body: fn(edit Recipe, Am
   _ = @add_slot()  // For the number of passes.
   @add_block(start, (edit block) => {
     binding = block.bind(counter)
+    block.context.edit_value(context => context.counters.push(counter))
     body(edit block, Amount.stored(binding))
   })
 
@@ -67,18 +68,20 @@ fn Recipe.add_placeholder(edit self, take evaluation: List<Op>) -> Target {
 // Adds a body whose variables end with it. If it fails, everything from `start` on is taken back.
 fn Recipe.add_block<E>(edit self, start: Target, body: fn(edit Recipe) fails E) fails E {
   first_binding = @slots.size
+  outer = @context
   @open_blocks += 1
   body(edit self) catch failure {
-    @close_block(first_binding)
+    @close_block(first_binding, outer)
     @program.ops.truncate(start)
     @program.statements.retain(statement => statement.start < start)
     fail failure
   }
 
-  @close_block(first_binding)
+  @close_block(first_binding, outer)
 }
 
-fn Recipe.close_block(edit self, first_binding: Size) {
+fn Recipe.close_block(edit self, first_binding: Size, outer: Frozen<Context>) {
+  @context = outer
   @slots[first_binding..].fill(none)
   @open_blocks -= 1
   if @open_blocks == 0 { @open_routine = none }

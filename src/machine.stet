@@ -4,8 +4,8 @@ import system
 import ./bytecode { Comparison, Grid, Operand, Program }
 import ./fraction { Fraction }
 import ./linear { Linear, Unknown }
-import ./memory { Memory }
-import ./problem { Problem, Refusal }
+import ./memory { Memory, cell_in }
+import ./problem { Place, Problem, Refusal, Stop }
 import ./solution { Formula, Solution }
 import ./solver { Cell }
 
@@ -77,13 +77,29 @@ pub fn Machine.fix(edit self, name: Str, weight: Fraction) fails Refusal {
 // statement is tried again.
 //
 // A step is a call or a pass of a loop. Give `max_steps` if the recipe might never end.
-pub fn Machine.run(edit self, max_steps: Size = system.no_limit) fails Problem {
+pub fn Machine.run(edit self, max_steps: Size = system.no_limit) fails Stop {
   @steps_left = max_steps
   @execute_all() catch problem {
+    stop = Stop { problem, places: @places() }
     @memory.clear_stack()
-    if problem is not :contradiction(_) { @next = @program.statement_at(@next - 1).start }
-    fail problem
+    if stop.problem is not :contradiction(_) { @next = @program.statement_at(@next - 1).start }
+    fail stop
   }
+}
+
+fn Machine.places(self) -> List<Place> {
+  var places = @memory.calls.map(call => @place(call.return_to - 1, call.caller_frame))
+  places.push(@place(@next - 1, @memory.frame))
+  places
+}
+
+fn Machine.place(self, position: Size, frame: Cell) -> Place {
+  context = @program.statement_at(position).context
+  counters = context.counters.map(slot => {
+    @memory.solver.value(cell_in(frame, slot)).constant.to_int() else panic("a counter is whole")
+  })
+
+  Place { label: context.label, counters }
 }
 
 fn Machine.execute_all(edit self) {

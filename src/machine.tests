@@ -5,7 +5,9 @@ const three: bytecode.Slot = :global(2)
 // The ops are one statement.
 fn machine_for(take ops: List<bytecode.Op>) -> Machine {
   globals: List<Fraction> = [Fraction(0), Fraction(0), Fraction(3)]
-  statements: List<bytecode.Statement> = [bytecode.Statement { start: 0 }]
+  statements: List<bytecode.Statement> = [
+    bytecode.Statement { start: 0, context: Frozen.of(bytecode.Context {}) },
+  ]
   Machine.new(Program {
     ops,
     statements,
@@ -40,5 +42,5 @@ test "a known number can be on either side of a product" {
 
 test "a product of two unknowns is reported" {
   var machine = machine_for([:load(ash), :multiply(:slot(clay))])
-  expect machine.run() fails :product_of_unknowns(_, _)
+  expect machine.run() fails Stop { problem: :product_of_unknowns(_, _), .. }
 }

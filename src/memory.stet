@@ -17,17 +17,19 @@ pub type Memory {
   stack: List<Linear> = [],
   depth: Size = 0,
 
-  frame: Cell = 0,  // The first cell of the running call's frame.
-  calls: List<Call> = [],
+  pub readonly frame: Cell = 0,  // The first cell of the running call's frame.
+  pub readonly calls: List<Call> = [],
   spare_frames: List<List<Cell>> = [],  // The frames of calls that have returned, by their size.
 }
 
 pub fn Memory.new() -> Memory { Memory {} }
 
-pub fn Memory.cell(self, slot: Slot) -> Cell {
+pub fn Memory.cell(self, slot: Slot) -> Cell { cell_in(@frame, slot) }
+
+pub fn cell_in(frame: Cell, slot: Slot) -> Cell {
   match slot {
     :global(cell) => cell
-    :local(offset) => @frame + offset
+    :local(offset) => frame + offset
   }
 }
 

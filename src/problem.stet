@@ -33,6 +33,27 @@ Problem is Shown {
   }
 }
 
+// A statement's label, and the counters of the `repeat` loops around it, outermost first.
+pub data Place { label: Text, counters: List<Int> }
+
+// Prints as "oxides[2][0]", or as nothing if it has no label and isn't in a loop.
+Place is Shown {
+  fn text(self) -> Text { @label + @counters.map(counter => "[{counter}]").join("") }
+}
+
+// The places are those of the calls that are under way, and then of the statement that stopped.
+pub data Stop { problem: Problem, places: List<Place> }
+
+// Prints as "oxides[2]: supply: can't divide by zero". A recursion's repeats are left out.
+Stop is Shown {
+  fn text(self) -> Text {
+    var parts = @places.map(place => "{place}").filter(part => not part.is_empty())
+    parts.dedup()
+    parts.push("{@problem}")
+    parts.join(": ")
+  }
+}
+
 // Why `Machine.fix` didn't take a weight. The mismatch is the amount minus that weight.
 pub type Refusal = no_such_amount(Text) | contradiction(Fraction)
 

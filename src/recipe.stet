@@ -6,12 +6,12 @@ part control, subroutines
 import system
 import ./amount { Amount, Binding, Condition, Operator, Row, Table, ToAmount, Variable }
 import ./bytecode {
-  Grid, GridId, Op, Operand, Program, Routine, RoutineId, Slot, Statement, Target,
+  Context, Grid, GridId, Op, Operand, Program, Routine, RoutineId, Slot, Statement, Target,
 }
 import ./fraction { Fraction }
 import ./machine { Machine }
 import ./mistake { Mistake }
-import ./problem { Problem }
+import ./problem { Stop }
 import ./solution { Solution }
 
 pub type Recipe {
@@ -19,6 +19,7 @@ pub type Recipe {
   slots: List<Slot?> = [],  // Where each Binding is stored, or none once its block has ended.
   open_blocks: Size = 0,
   open_routine: RoutineId? = none,  // The subroutine whose body is being built.
+  context: Frozen<Context> = Frozen.of(Context {}),
 }
 
 pub fn Recipe.new() -> Recipe { Recipe {} }
@@ -70,6 +71,11 @@ pub fn Recipe.increase(edit self, variable: Variable, extra: any ToAmount) fails
   @add_statement(@compile(extra), :increase(@slot(variable.binding)))
 }
 
+// Names the statements from here to the next label or the end of the block, for a Stop to report.
+pub fn Recipe.label(edit self, label: Str) {
+  @context = Frozen.of(Context { label, counters: @context.counters })
+}
+
 // Returns a machine that's ready to run the recipe as it stands. Don't call this from a body
 // that's still being built.
 pub fn Recipe.start(self) -> Machine {
@@ -79,7 +85,7 @@ pub fn Recipe.start(self) -> Machine {
 }
 
 // Runs the recipe on a new machine. To look at one that has stopped, or to resume it, use `start`.
-pub fn Recipe.solve(self, max_steps: Size = system.no_limit) -> Solution fails Problem {
+pub fn Recipe.solve(self, max_steps: Size = system.no_limit) -> Solution fails Stop {
   var machine = @start()
   machine.run(max_steps)
   machine.solution()
@@ -137,7 +143,7 @@ fn Recipe.own_grid(self, grid: GridId) -> GridId fails Mistake {
 }
 
 fn Recipe.add_statement(edit self, take evaluation: List<Op>, action: Op) {
-  @program.statements.push(Statement { start: @here() })
+  @program.statements.push(Statement { start: @here(), context: @context })
   @program.ops.append(evaluation)
   @program.ops.push(action)
 }

@@ -1,4 +1,4 @@
-import unknowns { Amount, Fraction, Recipe }
+import unknowns { Amount, Fraction, Recipe, Stop }
 
 test "each comparison takes the right branch" {
   number = each(-1, 0, 1)
@@ -29,7 +29,8 @@ test "a branch on an unknown is reported, and neither side runs" {
     (edit no) => no.equate(ash, 9),
   )
   var machine = recipe.start()
-  expect machine.run() fails :branch_on_unknown(difference) and "{difference}" == "-10 + ash"
+  expect machine.run() fails Stop { problem: :branch_on_unknown(difference), .. }
+    and "{difference}" == "-10 + ash"
   expect machine.solution().free == ["ash"]
 }
 

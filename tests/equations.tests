@@ -1,4 +1,4 @@
-import unknowns { Amount, Fraction, Recipe }
+import unknowns { Amount, Fraction, Recipe, Stop }
 
 test "weights come out as exact fractions" {
   var recipe = Recipe.new()
@@ -31,7 +31,8 @@ test "a redundant equation is accepted, and a contradiction gives left minus rig
 
   recipe.equate(batch.over(3), 34)
   var machine = recipe.start()
-  expect machine.run() fails :contradiction(mismatch) and mismatch == Fraction(-2, 3)
+  expect machine.run() fails Stop { problem: :contradiction(mismatch), .. }
+    and mismatch == Fraction(-2, 3)
   expect machine.solution() == before
 }
 
@@ -40,7 +41,8 @@ test "a mismatch that's far too small for a float is still a contradiction" {
   ash = recipe.unknown("ash")
   recipe.equate(ash.times(3), 1)
   recipe.equate(ash, Fraction.parse("0.{"3".repeat(40)}"))
-  expect recipe.solve() fails :contradiction(mismatch) and "{mismatch}" == "1/3{"0".repeat(40)}"
+  expect recipe.solve() fails Stop { problem: :contradiction(mismatch), .. }
+    and "{mismatch}" == "1/3{"0".repeat(40)}"
 }
 
 test "two amounts can be multiplied only once one of them is known" {
@@ -49,7 +51,8 @@ test "two amounts can be multiplied only once one of them is known" {
   share = recipe.unknown("share")
   var too_early = copy recipe
   too_early.equate(batch.times(share), 20)
-  expect too_early.solve() fails :product_of_unknowns(a, b) and "{a}, {b}" == "batch, share"
+  expect too_early.solve() fails Stop { problem: :product_of_unknowns(a, b), .. }
+    and "{a}, {b}" == "batch, share"
 
   recipe.equate(batch, 500)
   recipe.equate(batch.times(share), 20)
@@ -69,8 +72,8 @@ test "a divisor has to be known, and not zero" {
   var by_zero = copy by_unknown
   by_unknown.equate(ash.over(ash), 1)  // The ash may turn out to be 0.
   by_zero.equate(ash.over(0), 1)
-  expect by_unknown.solve() fails :division_by_unknown(_)
-  expect by_zero.solve() fails :division_by_zero
+  expect by_unknown.solve() fails Stop { problem: :division_by_unknown(_), .. }
+  expect by_zero.solve() fails Stop { problem: :division_by_zero, .. }
 }
 
 test "two unknowns can't share a name" {

@@ -1,4 +1,4 @@
-import unknowns { Fraction, Recipe }
+import unknowns { Fraction, Recipe, Stop }
 
 test "nested loops add up multiples of an unknown" {
   var recipe = Recipe.new()
@@ -25,12 +25,12 @@ test "a count that's unknown, fractional or negative is reported" {
   tiles = recipe.unknown("tiles")
   var too_early = copy recipe
   too_early.repeat(tiles, (edit _, _) => {})
-  expect too_early.solve() fails :unknown_count(_)
+  expect too_early.solve() fails Stop { problem: :unknown_count(_), .. }
 
   count = each(Fraction(5, 2), Fraction(-1))
   recipe.equate(tiles, count)
   recipe.repeat(tiles, (edit _, _) => {})
-  expect recipe.solve() fails :bad_count(reported) and reported == count
+  expect recipe.solve() fails Stop { problem: :bad_count(reported), .. } and reported == count
 }
 
 test "a batch is halved until it fits the bucket" {

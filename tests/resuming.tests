@@ -1,4 +1,4 @@
-import unknowns { Amount, Fraction, Recipe }
+import unknowns { Amount, Fraction, Recipe, Stop }
 
 test "a run resumes after a refused equation, as if it weren't there" {
   var recipe = Recipe.new()
@@ -7,7 +7,7 @@ test "a run resumes after a refused equation, as if it weren't there" {
   recipe.equate(ash, 35)
   recipe.equate(recipe.unknown("clay"), ash.times(2))
   var machine = recipe.start()
-  expect machine.run() fails :contradiction(_)
+  expect machine.run() fails Stop { problem: :contradiction(_), .. }
   machine.run()
   expect "{machine.solution()}" == "ash = 30\nclay = 60"
 }
@@ -19,8 +19,8 @@ test "a product is tried again, with its partial results worked out afresh" {
   sum = recipe.subroutine(2, (edit _, given) => given[0].plus(given[1]))
   recipe.equate(recipe.call(sum, [ash, ash.plus(ash.times(clay))]), 50)
   var machine = recipe.start()
-  expect machine.run() fails :product_of_unknowns(_, _)
-  expect machine.run() fails :product_of_unknowns(_, _)
+  expect machine.run() fails Stop { problem: :product_of_unknowns(_, _), .. }
+  expect machine.run() fails Stop { problem: :product_of_unknowns(_, _), .. }
   machine.fix("ash", Fraction(5))
   machine.run()
   expect machine.solution().weight("clay") == Fraction(8)
@@ -46,8 +46,8 @@ test "endless loops and recursion can be cut off" {
   looping.repeat_while(Amount.of(0).is_exactly(0), (edit _) => {})
   forever = recursing.subroutine(0, (edit body, _) => body.recurse([]))
   recursing.call(forever, [])
-  expect looping.solve(max_steps: 100) fails :out_of_steps
-  expect recursing.solve(max_steps: 100) fails :out_of_steps
+  expect looping.solve(max_steps: 100) fails Stop { problem: :out_of_steps, .. }
+  expect recursing.solve(max_steps: 100) fails Stop { problem: :out_of_steps, .. }
 }
 
 test "a run that's cut into single steps does each thing once" {
@@ -58,7 +58,10 @@ test "a run that's cut into single steps does each thing once" {
   recipe.repeat(5, (edit pass, parts) => pass.increase(total, pass.call(share, [parts])))
   recipe.equate(total, 70)
   var machine = recipe.start()
-  for _ in 0..9 { expect machine.run(max_steps: 1) fails :out_of_steps }
+  for _ in 0..9 {
+    expect machine.run(max_steps: 1) fails Stop { problem: :out_of_steps, .. }
+  }
+
   machine.run(max_steps: 1)
   expect machine.solution().weight("ash") == Fraction(7)
 }

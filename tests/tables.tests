@@ -1,4 +1,4 @@
-import unknowns { Fraction, Recipe }
+import unknowns { Fraction, Recipe, Stop }
 
 fn figures(numbers: [Int]) -> List<Fraction> { numbers.map(number => Fraction(number)) }
 
@@ -33,7 +33,8 @@ test "a position can be an expression, or an amount that has been solved" {
 test "a position that's unknown is reported" {
   var recipe = Recipe.new()
   recipe.equate(recipe.figures(figures([1, 1])).at(recipe.unknown("choice")), 1)
-  expect recipe.solve() fails :unknown_position(position) and "{position}" == "choice"
+  expect recipe.solve() fails Stop { problem: :unknown_position(position), .. }
+    and "{position}" == "choice"
 }
 
 test "a position that's outside its row never reads a neighbor" {
@@ -52,7 +53,7 @@ test "a position that's outside its row never reads a neighbor" {
     ),
     1,
   )
-  expect recipe.solve() fails :bad_position(_, _)
+  expect recipe.solve() fails Stop { problem: :bad_position(_, _), .. }
 }
 
 test "an uneven table or a repeated name is refused, and adds nothing" {

@@ -1,0 +1,45 @@
+import unknowns { Amount, Fraction, Recipe }
+
+fn report(recipe: Recipe) -> Text {
+  _ = recipe.solve() catch stop { return "{stop}" }
+  "solved"
+}
+
+test "a stop names the pass and the call that it's in" {
+  var recipe = Recipe.new()
+  divide = recipe.subroutine(1, (edit body, given) => {
+    body.label("shares")
+    body.repeat(2, (edit pass, share) => {
+      _ = pass.variable(share.over(given[0].plus(share).minus(3)))
+    })
+
+    given[0]
+  })
+
+  recipe.label("tiles")
+  recipe.repeat(9, (edit pass, tile) => { pass.call(divide, [tile]) })
+  expect report(recipe) == "tiles[2]: shares[1]: can't divide by zero"
+}
+
+test "a label and a counter end with their block" {
+  var recipe = Recipe.new()
+  recipe.label("batch")
+  recipe.repeat(2, (edit pass, _) => pass.label("tiles"))
+  recipe.equate(Fraction(5, 2), 1)
+  expect report(recipe) == "batch: the equation is off by 3/2"
+}
+
+test "a problem with an expression names the amounts involved" {
+  var recipe = Recipe.new()
+  powders = recipe.unknowns(["ash", "clay"])
+  (ash, clay) = (powders.at(0), powders.at(1))
+  (amount, message) = each(
+    (ash.times(clay.plus(1)), "can't multiply the unknowns (ash) and (1 + clay)"),
+    (Amount.of(1).over(ash.minus(clay)), "can't divide by the unknown (ash - clay)"),
+    (powders.at(clay), "can't look up the unknown position (clay)"),
+    (powders.at(2), "there's no position 2 among 2, counting from 0"),
+  )
+
+  recipe.equate(amount, 1)
+  expect report(recipe) == message
+}
