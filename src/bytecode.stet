@@ -41,6 +41,7 @@ pub type Op =
   | load(Slot)
   | load_item(GridId)  // From a grid of one row. The accumulator has the position.
   | load_entry(GridId, Operand)  // The accumulator has the row, and the operand has the column.
+  | load_fresh(u32)  // Makes an unknown, named from the stem at this position.
   | push  // Moves the accumulator to the stack, and leaves it unspecified.
   | pop  // Moves the accumulator to `popped`, and the top of the stack to the accumulator.
   | add(Operand)
@@ -73,6 +74,7 @@ pub data Program {
   globals: List<Fraction> = [],  // The starting value of each global slot.
   grids: List<Grid> = [],
   routines: List<Routine> = [],
+  stems: List<Text> = [],
   unknowns: Map<Text, u32> = Map(),  // The global slots that start as unknowns instead.
 }
 

@@ -19,7 +19,8 @@ pub type Machine {
   steps_left: Size = 0,
   accumulator: Linear = Linear.zero(),
   memory: Memory = Memory.new(),
-  unknowns: Map<Text, Cell> = Map(),  // An entry's position is its unknown's number.
+  unknowns: Map<Text, Cell> = Map(),     // An entry's position is its unknown's number.
+  fresh_counts: Map<Text, Int> = Map(),  // The last number that each stem was given.
 }
 
 internal fn Machine.new(take program: Program) -> Machine {
@@ -113,6 +114,7 @@ inline fn Machine.execute_next(edit self) {
     :load(slot) => @accumulator.copy_from(@memory.get(:slot(slot)))
     :load_item(grid) => @load_item(@program.grids[u32(grid)])
     :load_entry(grid, column) => @load_entry(@program.grids[u32(grid)], column)
+    :load_fresh(stem) => @load_fresh(stem)
     :push => @memory.push(edit @accumulator)
     :pop => @memory.pop(edit @accumulator)
     :add(operand) => @accumulator.add_multiple(@memory.get(operand), one, _ => {})
@@ -159,6 +161,22 @@ fn Machine.position(self, value: Linear, size: Size) -> Size {
   if not value.is_known() { fail Problem.unknown_position(@formula(value)) }
   if value.constant.to_int() is some(position) and 0 <= position < size { return position }
   fail Problem.bad_position(value.constant, size)
+}
+
+fn Machine.load_fresh(edit self, stem: u32) {
+  cell = @memory.solver.add_cells(1)
+  @add_unknown(@fresh_name(@program.stems[stem]), cell)
+  @accumulator.copy_from(@memory.solver.value(cell))
+}
+
+fn Machine.fresh_name(edit self, stem: Str) -> Text {
+  claim not @unknowns.has(result)
+
+  loop {
+    @fresh_counts.increment(stem)
+    name = "{stem}#{@fresh_counts[stem]}"
+    if not @unknowns.has(name) { return name }
+  }
 }
 
 fn Machine.multiply(edit self, operand: Operand) {

@@ -25,6 +25,7 @@ pub type Recipe {
 pub fn Recipe.new() -> Recipe { Recipe {} }
 
 // Adds an amount that the equations are to fill in, and that the solution gives under this name.
+// Inside a branch, a loop or a subroutine, use `fresh_unknown`.
 pub fn Recipe.unknown(edit self, name: Str) -> Amount fails Mistake {
   Amount.stored(@bind(:global(@declare_unknowns([name]))))
 }
@@ -33,6 +34,13 @@ pub fn Recipe.unknown(edit self, name: Str) -> Amount fails Mistake {
 pub fn Recipe.unknowns(edit self, names: [Str]) -> Row fails Mistake {
   first = @declare_unknowns(names)
   Row { grid: @add_grid(Grid { first, rows: 1, columns: names.size }), size: names.size }
+}
+
+// Makes a new unknown each time that this statement runs, as a loop or a subroutine may need to.
+// They're named "stem#1", "stem#2" and so on, passing over any name that's taken.
+pub fn Recipe.fresh_unknown(edit self, stem: Str) -> Amount {
+  @program.stems.push(stem)
+  Amount.stored(@store_in_new_slot([:load_fresh(u32(@program.stems.size - 1))]))
 }
 
 // Adds a row of known figures.

@@ -71,3 +71,14 @@ test "a subroutine's misuse is refused as the recipe is built" {
   expect recipe.recurse([]) fails :not_in_subroutine
   expect recipe.solve() succeeds
 }
+
+test "each call makes its own fresh unknown, under a name that isn't taken" {
+  var recipe = Recipe.new()
+  ash = recipe.unknown("ash")
+  frit = recipe.unknown("part#2")
+  three_parts = recipe.subroutine(0, (edit body, _) => body.fresh_unknown("part").times(3))
+  recipe.equate(ash, recipe.call(three_parts, []))
+  recipe.equate(frit, recipe.call(three_parts, []))
+  recipe.equate(frit, 12)
+  expect "{recipe.solve()}" == "ash is free\npart#2 = 12\npart#1 = 1/3 * ash\npart#3 = 4"
+}
