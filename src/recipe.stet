@@ -31,7 +31,7 @@ pub fn Recipe.unknown(edit self, name: Str) -> Amount fails Mistake {
 }
 
 // Adds an unknown for each name, as a row that a loop can go through.
-pub fn Recipe.unknowns(edit self, names: [Str]) -> Row fails Mistake {
+pub fn Recipe.unknowns(edit self, names: [Text]) -> Row fails Mistake {
   first = @declare_unknowns(names)
   Row { grid: @add_grid(Grid { first, rows: 1, columns: names.size }), size: names.size }
 }
@@ -100,7 +100,7 @@ pub fn Recipe.solve(self, max_steps: Size = system.no_limit) -> Solution fails S
 }
 
 // Gives the unknowns a run of global slots, and returns the first.
-fn Recipe.declare_unknowns(edit self, names: [Str]) -> u32 fails Mistake {
+fn Recipe.declare_unknowns(edit self, names: [Text]) -> u32 fails Mistake {
   if @open_blocks > 0 { fail :not_at_top_level }
   var seen = Set<Text>()
   for name in names {
