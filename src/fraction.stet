@@ -85,22 +85,22 @@ pub fn Fraction.reciprocal(self) -> Fraction {
   }
 }
 
-pub fn Fraction.plus(self, other: Fraction) -> Fraction {
-  if @form is :small(a) and other.form is :small(b) and small_sum(a, b) is some(sum) {
-    return from_small(sum)
+pub inline fn Fraction.plus(self, other: Fraction) -> Fraction {
+  if whole_sum(self, other) is some(top) {
+    from_small(Small { top, bottom: 1 })
+  } else {
+    general_sum(self, other)
   }
-
-  from_large(large_sum(@widened().value, other.widened().value))
 }
 
 pub fn Fraction.minus(self, other: Fraction) -> Fraction { @plus(other.negated()) }
 
-pub fn Fraction.times(self, other: Fraction) -> Fraction {
-  if @form is :small(a) and other.form is :small(b) and small_product(a, b) is some(product) {
-    return from_small(product)
+pub inline fn Fraction.times(self, other: Fraction) -> Fraction {
+  if whole_product(self, other) is some(top) {
+    from_small(Small { top, bottom: 1 })
+  } else {
+    general_product(self, other)
   }
-
-  from_large(large_product(@widened().value, other.widened().value))
 }
 
 // Returns this fraction divided by `divisor`.
@@ -110,15 +110,45 @@ pub fn Fraction.over(self, divisor: Fraction) -> Fraction {
   @times(divisor.reciprocal())
 }
 
+// Counters, positions and many coefficients are whole, so that case is inlined in the interpreter.
+
+fn Fraction.word(self) -> Word? {
+  if @form is :small(small) and small.bottom == 1 { small.top } else { none }
+}
+
+fn whole_sum(a: Fraction, b: Fraction) -> Word? {
+  Word.of(try (try a.word()).checked_add(try b.word()))
+}
+
+fn whole_product(a: Fraction, b: Fraction) -> Word? {
+  Word.of(try (try a.word()).checked_mul(try b.word()))
+}
+
+fn general_sum(a: Fraction, b: Fraction) -> Fraction {
+  if a.is_zero() { return b }
+  if b.is_zero() { return a }
+  if a.form is :small(x) and b.form is :small(y) and small_sum(x, y) is some(sum) {
+    return from_small(sum)
+  }
+
+  from_large(large_sum(a.widened().value, b.widened().value))
+}
+
+fn general_product(a: Fraction, b: Fraction) -> Fraction {
+  if a.is_zero() or b.word() == 1 { return a }
+  if b.is_zero() or a.word() == 1 { return b }
+  if a.form is :small(x) and b.form is :small(y) and small_product(x, y) is some(small) {
+    return from_small(small)
+  }
+
+  from_large(large_product(a.widened().value, b.widened().value))
+}
+
 // The sums and products below cancel common factors before they multiply (Knuth, TAOCP 4.5.1),
 // which keeps the numbers short and leaves the result in lowest terms. The small ones return none
 // if any step overflows.
 
 fn small_sum(a: Small, b: Small) -> Small? {
-  if a.bottom == 1 and b.bottom == 1 {
-    return Small { top: try Word.of(try a.top.checked_add(b.top)), bottom: 1 }
-  }
-
   shared = a.bottom.gcd(b.bottom)
   a_rest = a.bottom / shared
   left = try a.top.checked_mul(b.bottom / shared)
@@ -137,10 +167,6 @@ fn large_sum(a: Large, b: Large) -> Large {
 }
 
 fn small_product(a: Small, b: Small) -> Small? {
-  if a.bottom == 1 and b.bottom == 1 {
-    return Small { top: try Word.of(try a.top.checked_mul(b.top)), bottom: 1 }
-  }
-
   first = a.top.gcd(b.bottom)
   second = b.top.gcd(a.bottom)
   Small {
@@ -161,6 +187,7 @@ fn large_product(a: Large, b: Large) -> Large {
 fn gcd(a: Integer, b: Integer) -> Integer { a.magnitude.gcd(b.magnitude).to_integer() }
 
 fn quotient(multiple: Integer, factor: Integer) -> Integer {
+  if factor.to_int() == 1 { return multiple }
   division = multiple.div_rem_truncated(factor) else panic("a common factor isn't zero")
   division.quotient
 }

@@ -22,10 +22,10 @@ pub fn Linear.unknown(unknown: Unknown) -> Linear {
 pub fn Linear.is_known(self) -> Bool { @terms.is_empty() }
 
 // Becomes a copy of `other`, in the memory that this value already has.
-pub fn Linear.copy_from(edit self, other: Linear) {
+pub inline fn Linear.copy_from(edit self, other: Linear) {
   @constant = other.constant
   @terms.clear()
-  @terms.extend(other.terms)
+  if not other.is_known() { @terms.extend(other.terms) }
 }
 
 pub fn Linear.set_known(edit self, take constant: Fraction) {
