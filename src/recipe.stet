@@ -81,7 +81,7 @@ pub fn Recipe.increase(edit self, variable: Variable, extra: any ToAmount) fails
 
 // Names the statements from here to the next label or the end of the block, for a Stop to report.
 pub fn Recipe.label(edit self, label: Str) {
-  @context = Frozen.of(Context { label, counters: @context.counters })
+  @context.edit_value(context => { context.label = label })
 }
 
 // Returns a machine that's ready to run the recipe as it stands. Don't call this from a body
