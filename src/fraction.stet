@@ -9,7 +9,7 @@ type Word = Int where it > Int.min_value()
 type Positive = Int where it > 0
 
 data Small { top: Word, bottom: Positive }
-data Large { top: Integer, bottom: Integer }
+data Large { top: Integer, bottom: Integer } where bottom.sign() > 0
 
 // Both forms are in lowest terms with a positive bottom, and a fraction is large only if it has to
 // be. So each number has one representation, and `==` compares values.
@@ -28,6 +28,8 @@ pub fn Fraction.whole(number: Int) -> Fraction {
 // Returns `numerator / denominator`, in lowest terms.
 pub fn Fraction.new(numerator: Int, denominator: Int = 1) -> Fraction {
   require denominator != 0
+
+  claim result.parts().top * denominator == numerator * result.parts().bottom
 
   Fraction.whole(numerator).over(Fraction.whole(denominator))
 }
@@ -54,7 +56,11 @@ pub fn Fraction.to_int(self) -> Int? {
   }
 }
 
-pub fn Fraction.is_zero(self) -> Bool { @form is :small(small) and small.top == 0 }
+pub fn Fraction.is_zero(self) -> Bool {
+  claim if result { @parts().top == 0 }
+
+  @form is :small(small) and small.top == 0
+}
 
 // Returns -1, 0 or 1.
 pub fn Fraction.sign(self) -> Int {
@@ -68,6 +74,8 @@ pub fn Fraction.sign(self) -> Int {
 pub fn Fraction.compare(self, other: Fraction) -> Int { @minus(other).sign() }
 
 pub fn Fraction.negated(self) -> Fraction {
+  claim result.parts() == Parts { top: -@parts().top, bottom: @parts().bottom }
+
   match @form {
     :small(small) => from_small(Small { top: -small.top, bottom: small.bottom })
     :large(large) => from_large(Large { top: large.top.neg(), bottom: large.bottom })
@@ -76,6 +84,8 @@ pub fn Fraction.negated(self) -> Fraction {
 
 pub fn Fraction.reciprocal(self) -> Fraction {
   require not @is_zero()
+
+  claim is_product(Parts { top: 1, bottom: 1 }, result.parts(), @parts())
 
   match @form {
     :small(small) =>
@@ -86,6 +96,8 @@ pub fn Fraction.reciprocal(self) -> Fraction {
 }
 
 pub inline fn Fraction.plus(self, other: Fraction) -> Fraction {
+  claim is_sum(result.parts(), @parts(), other.parts())
+
   if whole_sum(self, other) is some(top) {
     from_small(Small { top, bottom: 1 })
   } else {
@@ -93,9 +105,15 @@ pub inline fn Fraction.plus(self, other: Fraction) -> Fraction {
   }
 }
 
-pub fn Fraction.minus(self, other: Fraction) -> Fraction { @plus(other.negated()) }
+pub fn Fraction.minus(self, other: Fraction) -> Fraction {
+  claim is_sum(@parts(), result.parts(), other.parts())
+
+  @plus(other.negated())
+}
 
 pub inline fn Fraction.times(self, other: Fraction) -> Fraction {
+  claim is_product(result.parts(), @parts(), other.parts())
+
   if whole_product(self, other) is some(top) {
     from_small(Small { top, bottom: 1 })
   } else {
@@ -106,6 +124,8 @@ pub inline fn Fraction.times(self, other: Fraction) -> Fraction {
 // Returns this fraction divided by `divisor`.
 pub fn Fraction.over(self, divisor: Fraction) -> Fraction {
   require not divisor.is_zero()
+
+  claim is_product(@parts(), result.parts(), divisor.parts())
 
   @times(divisor.reciprocal())
 }
@@ -125,6 +145,8 @@ fn whole_product(a: Fraction, b: Fraction) -> Word? {
 }
 
 fn general_sum(a: Fraction, b: Fraction) -> Fraction {
+  claim is_sum(result.parts(), a.parts(), b.parts())
+
   if a.is_zero() { return b }
   if b.is_zero() { return a }
   if a.form is :small(x) and b.form is :small(y) and small_sum(x, y) is some(sum) {
@@ -135,6 +157,8 @@ fn general_sum(a: Fraction, b: Fraction) -> Fraction {
 }
 
 fn general_product(a: Fraction, b: Fraction) -> Fraction {
+  claim is_product(result.parts(), a.parts(), b.parts())
+
   if a.is_zero() or b.word() == 1 { return a }
   if b.is_zero() or a.word() == 1 { return b }
   if a.form is :small(x) and b.form is :small(y) and small_product(x, y) is some(small) {
@@ -149,16 +173,30 @@ fn general_product(a: Fraction, b: Fraction) -> Fraction {
 // if any step overflows.
 
 fn small_sum(a: Small, b: Small) -> Small? {
+  claim if result is some(small) { is_sum(small.parts(), a.parts(), b.parts()) }
+
   shared = a.bottom.gcd(b.bottom)
   a_rest = a.bottom / shared
   left = try a.top.checked_mul(b.bottom / shared)
   right = try b.top.checked_mul(a_rest)
   top = try Word.of(try left.checked_add(right))
   common = top.gcd(shared)
+  proof cancelled_sum(
+    a.parts(),
+    b.parts(),
+    shared,
+    a_rest,
+    b.bottom / shared,
+    common,
+    top / common,
+    b.bottom / common,
+  )
   Small { top: top / common, bottom: try a_rest.checked_mul(b.bottom / common) }
 }
 
 fn large_sum(a: Large, b: Large) -> Large {
+  claim is_sum(result.parts(), a.parts(), b.parts())
+
   shared = gcd(a.bottom, b.bottom)
   a_rest = quotient(a.bottom, shared)
   top = a.top.mul(quotient(b.bottom, shared)).add(b.top.mul(a_rest))
@@ -167,6 +205,8 @@ fn large_sum(a: Large, b: Large) -> Large {
 }
 
 fn small_product(a: Small, b: Small) -> Small? {
+  claim if result is some(small) { is_product(small.parts(), a.parts(), b.parts()) }
+
   first = a.top.gcd(b.bottom)
   second = b.top.gcd(a.bottom)
   Small {
@@ -176,6 +216,8 @@ fn small_product(a: Small, b: Small) -> Small? {
 }
 
 fn large_product(a: Large, b: Large) -> Large {
+  claim is_product(result.parts(), a.parts(), b.parts())
+
   first = gcd(a.top, b.bottom)
   second = gcd(b.top, a.bottom)
   Large {
@@ -187,14 +229,19 @@ fn large_product(a: Large, b: Large) -> Large {
 fn gcd(a: Integer, b: Integer) -> Integer { a.magnitude.gcd(b.magnitude).to_integer() }
 
 fn quotient(multiple: Integer, factor: Integer) -> Integer {
+  claim result.value() * factor.value() == multiple.value()
+
   if factor.to_int() == 1 { return multiple }
   division = multiple.div_rem_truncated(factor) else panic("a common factor isn't zero")
+  if not division.remainder.is_zero() { panic("a common factor leaves no remainder") }
   division.quotient
 }
 
 fn from_small(small: Small) -> Fraction { Fraction { form: :small(small) } }
 
 fn from_large(take large: Large) -> Fraction {
+  claim result.parts() == (old large).parts()
+
   if narrowed(large) is some(small) { return from_small(small) }
   Fraction { form: :large(Frozen.of(large)) }
 }
@@ -208,6 +255,8 @@ fn whole_large(number: Int) -> Large {
 }
 
 fn Fraction.widened(self) -> Frozen<Large> {
+  claim result.value.parts() == @parts()
+
   match @form {
     :small(small) =>
       Frozen.of(Large { top: Integer.from_int(small.top), bottom: Integer.from_int(small.bottom) })
@@ -263,3 +312,43 @@ fn parse_digits(digits: Str) -> Integer? {
 }
 
 fn power_of_ten(exponent: Size) -> Integer { Integer.from_int(10).pow(exponent) }
+
+// The claims above are written in terms of these definitions, whose integers have no limit.
+
+spec data Parts { top: Int, bottom: Int }
+
+spec fn Small.parts(self) -> Parts { Parts { top: @top, bottom: @bottom } }
+spec fn Large.parts(self) -> Parts { Parts { top: @top.value(), bottom: @bottom.value() } }
+
+spec fn Fraction.parts(self) -> Parts {
+  claim result.bottom > 0
+
+  match @form {
+    :small(small) => small.parts()
+    :large(large) => large.value.parts()
+  }
+}
+
+spec fn is_sum(sum: Parts, a: Parts, b: Parts) -> Bool {
+  sum.top * (a.bottom * b.bottom) == (a.top * b.bottom + b.top * a.bottom) * sum.bottom
+}
+
+spec fn is_product(product: Parts, a: Parts, b: Parts) -> Bool {
+  product.top * (a.bottom * b.bottom) == (a.top * b.top) * product.bottom
+}
+
+// Each `rest` is what's left of a number after `shared` or `common` is divided out.
+proof fn cancelled_sum(
+  a: Parts,
+  b: Parts,
+  shared: Int,
+  a_rest: Int,
+  b_rest: Int,
+  common: Int,
+  top_rest: Int,
+  bottom_rest: Int,
+) {
+  require a.bottom == a_rest * shared, b.bottom == b_rest * shared
+  require top_rest * common == a.top * b_rest + b.top * a_rest, b.bottom == bottom_rest * common
+  claim is_sum(Parts { top: top_rest, bottom: a_rest * bottom_rest }, a, b)
+}

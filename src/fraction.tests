@@ -18,7 +18,7 @@ type NonZero = Int where it != 0
 // The parts are products, so that they fall on both sides of an Int's limit.
 type Sample { top: (Int, Int), bottom: (NonZero, NonZero) }
 
-fn product(pair: (Int, Int)) -> Integer { Integer.from_int(pair.0).mul_int(pair.1) }
+fn multiplied(pair: (Int, Int)) -> Integer { Integer.from_int(pair.0).mul_int(pair.1) }
 
 // Whether `fraction` is the one representation of `top / bottom`.
 fn represents(fraction: Fraction, top: Integer, bottom: Integer) -> Bool {
@@ -43,7 +43,7 @@ fn check_arithmetic(a: Integer, b: Integer, c: Integer, d: Integer) {
 }
 
 test "arithmetic agrees with the schoolbook formulas" (x: Sample, y: Sample) {
-  check_arithmetic(product(x.top), product(x.bottom), product(y.top), product(y.bottom))
+  check_arithmetic(multiplied(x.top), multiplied(x.bottom), multiplied(y.top), multiplied(y.bottom))
 }
 
 test "arithmetic is right at the edges of an Int" {
@@ -91,7 +91,7 @@ test "text that isn't a number is refused" {
 }
 
 test "a printed fraction reads back the same" (sample: Sample) {
-  fraction = Fraction.from_integers(product(sample.top), product(sample.bottom))
+  fraction = Fraction.from_integers(multiplied(sample.top), multiplied(sample.bottom))
   expect Fraction.parse("{fraction}") == fraction
 }
 
