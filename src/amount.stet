@@ -17,7 +17,7 @@ internal type Node =
   | entry(GridId)
 
 // The nodes are in postfix order, so nothing has to recurse, however deep an expression is. Use an
-// Amount only with the recipe that its parts came from, or a copy of that recipe.
+// Amount only with the recipe that its parts came from, or a later copy of that recipe.
 pub type Amount { internal nodes: List<Node> }
 
 // Lets an Int, a Fraction or a Variable be passed wherever an Amount can.
@@ -98,7 +98,9 @@ fn Amount.compared(take self, comparison: Comparison, other: any ToAmount) -> Co
 }
 
 // A list of figures or unknowns that a recipe can index as it runs.
-pub type Row { internal grid: GridId, pub size: Size }
+pub type Row { internal grid: GridId, pub readonly size: Size }
+
+internal fn Row.new(grid: GridId, size: Size) -> Row { Row { grid, size } }
 
 // Positions start at 0, and have to be known by the time that the machine uses them.
 pub fn Row.at(self, position: any ToAmount) -> Amount {
@@ -114,7 +116,11 @@ pub fn Row.sum(self) -> Amount {
 }
 
 // Like a Row, for figures in rows and columns, such as the oxides in each powder.
-pub type Table { internal grid: GridId, pub rows: Size, pub columns: Size }
+pub type Table { internal grid: GridId, pub readonly rows: Size, pub readonly columns: Size }
+
+internal fn Table.new(grid: GridId, rows: Size, columns: Size) -> Table {
+  Table { grid, rows, columns }
+}
 
 pub fn Table.at(self, row: any ToAmount, column: any ToAmount) -> Amount {
   row.amount().combined(column, :entry(@grid))

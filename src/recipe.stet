@@ -33,7 +33,7 @@ pub fn Recipe.unknown(edit self, name: Str) -> Amount fails Mistake {
 // Adds an unknown for each name, as a row that a loop can go through.
 pub fn Recipe.unknowns(edit self, names: [Text]) -> Row fails Mistake {
   first = @declare_unknowns(names)
-  Row { grid: @add_grid(Grid { first, rows: 1, columns: names.size }), size: names.size }
+  Row(@add_grid(Grid { first, rows: 1, columns: names.size }), names.size)
 }
 
 // Makes a new unknown each time that this statement runs, as a loop or a subroutine may need to.
@@ -47,7 +47,7 @@ pub fn Recipe.fresh_unknown(edit self, stem: Str) -> Amount {
 pub fn Recipe.figures(edit self, figures: [Fraction]) -> Row {
   grid = @add_grid(Grid { first: @program.globals.size, rows: 1, columns: figures.size })
   @program.globals.extend(figures)
-  Row { grid, size: figures.size }
+  Row(grid, figures.size)
 }
 
 // Adds a table of known figures, whose rows all have the same length.
@@ -56,7 +56,7 @@ pub fn Recipe.table(edit self, rows: [List<Fraction>]) -> Table fails Mistake {
   if rows.find_where(row => row.size != columns) is some(uneven) { fail :uneven_row(uneven) }
   grid = @add_grid(Grid { first: @program.globals.size, rows: rows.size, columns })
   for row in rows { @program.globals.extend(row) }
-  Table { grid, rows: rows.size, columns }
+  Table(grid, rows.size, columns)
 }
 
 // Adds the equation `left = right`.

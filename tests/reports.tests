@@ -43,3 +43,13 @@ test "a problem with an expression names the amounts involved" {
   recipe.equate(amount, 1)
   expect report(recipe) == message
 }
+
+test "a problem with a branch or a loop says what it needed" {
+  var branching = Recipe.new()
+  ash = branching.unknown("ash")
+  var looping = copy branching
+  branching.repeat_while(ash.is_above(0), (edit _) => {})
+  looping.repeat(ash, (edit _, _) => {})
+  expect report(branching) == "can't branch on the unknown (ash)"
+  expect report(looping) == "can't repeat an unknown (ash) times"
+}

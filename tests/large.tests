@@ -1,0 +1,44 @@
+import unknowns { Amount, Fraction, Recipe, Row }
+
+fn add_powders(edit recipe: Recipe, count: Size) -> Row {
+  recipe.unknowns(List.filled_by(count, number => "powder {number}"))
+}
+
+// Floats get no digit of this right. With every total 1, the weights add up to the size squared,
+// and the last is n * C(2n - 1, n).
+test "a Hilbert system is solved exactly, with weights too large for an Int" {
+  var recipe = Recipe.new()
+  weights = add_powders(edit recipe, 40)
+  recipe.repeat(40, (edit per_row, row) => {
+    total = per_row.variable(0)
+    per_row.repeat(40, (edit pass, column) => {
+      pass.increase(total, weights.at(column).over(row.plus(column).plus(1)))
+    })
+
+    per_row.equate(total, 1)
+  })
+
+  recipe.equate(weights.sum(), 1600)
+  expect recipe.solve().weight("powder 39") == Fraction.parse("2150144174666723529232400")
+}
+
+test "one equation fills in a long chain of amounts" {
+  var recipe = Recipe.new()
+  weights = add_powders(edit recipe, 20_000)
+  recipe.repeat(
+    19_999,
+    (edit pass, at) => pass.equate(weights.at(at.plus(1)), weights.at(at).plus(1)),
+  )
+  expect recipe.solve().free == ["powder 0"]
+  recipe.equate(weights.at(19_999), 19_999)
+  expect recipe.solve().amounts.all((name, formula) => name == "powder {formula}")
+}
+
+test "an expression can be nested deeply on either side" {
+  var recipe = Recipe.new()
+  var left = recipe.unknown("ash"), right = Amount.of(0)
+  for _ in 0..100_000 { left = left.minus(1) }
+  for _ in 0..1001 { right = Amount.of(1).minus(right) }
+  recipe.equate(left, right)
+  expect recipe.solve().weight("ash") == Fraction(100_001)
+}
