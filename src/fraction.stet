@@ -16,6 +16,7 @@ data Large { top: Integer, bottom: Integer } where bottom.sign() > 0
 type Form = small(Small) | large(Frozen<Large>)
 
 pub type Fraction { form: Form }
+  claim if @form is :large(large) { not large.top.is_zero() }
 
 pub Fraction is Equal
 
@@ -57,7 +58,7 @@ pub fn Fraction.to_int(self) -> Int? {
 }
 
 pub fn Fraction.is_zero(self) -> Bool {
-  claim if result { @parts().top == 0 }
+  claim result == (@parts().top == 0)
 
   @form is :small(small) and small.top == 0
 }
@@ -240,8 +241,14 @@ fn quotient(multiple: Integer, factor: Integer) -> Integer {
 fn from_small(small: Small) -> Fraction { Fraction { form: :small(small) } }
 
 fn from_large(take large: Large) -> Fraction {
-  claim result.parts() == (old large).parts()
+  claim if (old large).top.is_zero() {
+    result.parts().top == 0
+  } else {
+    result.parts() == (old large).parts()
+  }
 
+  // Cancelling already leaves zero as 0/1, but that rests on a gcd that isn't proved.
+  if large.top.is_zero() { return from_small(Small { top: 0, bottom: 1 }) }
   if narrowed(large) is some(small) { return from_small(small) }
   Fraction { form: :large(Frozen.of(large)) }
 }
