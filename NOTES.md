@@ -11,3 +11,14 @@
 4. The machine never guesses. If I multiply two unknowns or branch on one, it tells me.
 5. An amount that my equations settle is given as a weight, and the amounts that I can still choose are named.
 6. An equation eliminates at most one unknown, and touches only the values that mention it.
+
+## Other rules
+- Two unknown values can be compared if their difference is known, since that takes no guess.
+- Dividing by an unknown is reported even for `x / x`, since x may turn out to be 0.
+- An amount that depends on a free one has no weight, and isn't named as free.
+- `weight` returns none for a name that no amount has. Names are compared exactly.
+- A loop's count is worked out once. It has to be a whole number from 0 to 2^63 - 1.
+- A fresh unknown counts as newer than every declared one, and its number skips names that are taken.
+- If the closure for a branch, a loop or a subroutine fails, all of that construct is left out of the recipe.
+- Figures are written like `12`, `-0.25`, `.5` or `3/8`. Spaces, commas and exponents are refused.
+- `to_fixed` rounds a tie to the even digit unless told otherwise, so rounded weights needn't add up to the batch.
