@@ -44,3 +44,14 @@ test "a batch is halved until it fits the bucket" {
   recipe.equate(recipe.unknown("batch"), size)
   expect recipe.solve().weight("batch") == halved
 }
+
+test "each fresh unknown is named from its own stem, and counted with others of that stem" {
+  var recipe = Recipe.new()
+  recipe.repeat(2, (edit pass, tile) => {
+    pass.equate(pass.fresh_unknown("ash"), tile)
+    pass.equate(pass.fresh_unknown("clay"), tile.plus(10))
+  })
+
+  _ = recipe.fresh_unknown("ash")
+  expect "{recipe.solve()}" == "ash#1 = 0\nclay#1 = 10\nash#2 = 1\nclay#2 = 11\nash#3 is free"
+}

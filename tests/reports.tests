@@ -53,3 +53,22 @@ test "a problem with a branch or a loop says what it needed" {
   expect report(branching) == "can't branch on the unknown (ash)"
   expect report(looping) == "can't repeat an unknown (ash) times"
 }
+
+test "each call that's under way reports its own counters" {
+  var recipe = Recipe.new()
+
+  // The loop makes one more pass at each depth, and recurses in its last.
+  descend = recipe.subroutine(1, (edit body, given) => {
+    depth = given[0]
+    body.label("layers")
+    _ = body.variable(Amount.of(1).over(depth.minus(3)))
+    body.repeat(depth.plus(1), (edit pass, layer) => {
+      pass.when(layer.is_exactly(depth), (edit last) => { last.recurse([depth.plus(1)]) })
+    })
+
+    depth
+  })
+
+  recipe.call(descend, [Amount.of(0)])
+  expect report(recipe) == "layers[0]: layers[1]: layers[2]: layers: can't divide by zero"
+}

@@ -65,3 +65,23 @@ test "a run that's cut into single steps does each thing once" {
   machine.run(max_steps: 1)
   expect machine.solution().weight("ash") == Fraction(7)
 }
+
+test "a body that failed to build doesn't change where a later stop is reported or resumed" {
+  var recipe = Recipe.new()
+  ash = recipe.unknown("ash")
+  clay = recipe.unknown("clay")
+  expect recipe.repeat(2, (edit pass, _) => {
+    pass.label("abandoned")
+    for _ in 0..each(1, 2, 5, 9) { pass.equate(ash, 1) }
+    _ = pass.unknown("talc")
+  }) fails :not_at_top_level
+
+  recipe.label("kept")
+  recipe.equate(ash.plus(1).plus(2).plus(3).times(clay), 16)
+  var machine = recipe.start()
+  expect machine.run() fails stop
+    and "{stop}" == "kept: can't multiply the unknowns (6 + ash) and (clay)"
+  machine.fix("ash", Fraction(2))
+  machine.run()
+  expect machine.solution().weight("clay") == Fraction(2)
+}

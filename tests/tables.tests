@@ -62,3 +62,11 @@ test "an uneven table or a repeated name is refused, and adds nothing" {
   expect recipe.unknowns(["ash", "clay", "ash"]) fails :duplicate_name("ash")
   expect recipe.solve().amounts.is_empty()
 }
+
+test "a row or a table that was added to a copy is refused by the original" {
+  var recipe = Recipe.new()
+  for _ in 0..each(0, 1) { _ = recipe.figures(figures([1])) }
+  var with_row = copy recipe, with_table = copy recipe
+  entry = each(with_row.figures(figures([1])).at(0), with_table.table([figures([1])]).at(0, 0))
+  expect recipe.equate(entry, 1) fails :out_of_scope
+}
