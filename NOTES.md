@@ -3,6 +3,7 @@
 ## Open questions
 - **Should a negative weight be refused?** Some proportions can only be met by taking a powder away. The spec doesn't say that amounts are positive, and an unknown may be a difference, so the exact negative answer is returned.
 - **Does a refused equation end the run?** The spec only says that it changes nothing. Here the run stops, so that nobody can miss the refusal, and the caller may resume it after that equation.
+- **Should two recipes that start with the very same calls be told apart?** Here each takes what the other made during those calls, as a copy would, and reads it as its own twin. Telling them apart needs a random identity, for which every importing program would have to grant the Random port.
 
 ## Rules that must always hold
 1. The weights that I get satisfy every equation that was accepted, exactly. Nothing is rounded, and no number is too large.
@@ -11,6 +12,7 @@
 4. The machine never guesses. If I multiply two unknowns or branch on one, it tells me.
 5. An amount that my equations settle is given as a weight, and the amounts that I can still choose are named.
 6. An equation eliminates at most one unknown, and touches only the values that mention it.
+7. If I use an amount, a variable, a row, a table or a subroutine in a recipe that it doesn't belong to, I'm told, and don't get a weight for something else.
 
 ## Other rules
 - Two unknown values can be compared if their difference is known, since that takes no guess.

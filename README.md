@@ -58,7 +58,7 @@ An `Amount` is an expression, made with `plus`, `minus`, `times` and `over`. It'
 | `call(subroutine, arguments)`, `recurse(arguments)` | A call, whose result it returns. |
 | `label(text)` | A name for the statements that follow, for reports. |
 
-A call that makes no sense, such as a second unknown with the same name, fails with a `Mistake`. Use an Amount, a Variable, a Row, a Table or a Subroutine only with the recipe that made it, or a later copy: a mix-up between recipes isn't always noticed.
+A call that makes no sense, such as a second unknown with the same name, fails with a `Mistake`. An Amount, a Variable, a Row, a Table or a Subroutine works with the recipe that made it, or a later copy, and any other recipe refuses it as `out_of_scope`. A recipe that was built by the very same calls up to that point counts as a copy.
 
 ## Running it
 `recipe.solve()` returns a `Solution`. Its `weight(name)` is a settled amount, `free` names those that you can still choose, and `amounts` gives every amount as a formula in the free ones. Where there's a choice, the unknowns that were declared first stay free.

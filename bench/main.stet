@@ -1,8 +1,8 @@
-// Times the machine on a few shapes of recipe. Each prints a sign of its answer, so that two builds
-// can be compared.
+// Times building and then solving a few shapes of recipe. Each prints a sign of its answer, so that
+// two builds can be compared.
 
 import random
-import unknowns { Amount, Fraction, Recipe, Row }
+import unknowns { Amount, Fraction, Mistake, Recipe, Row }
 
 fn add_powders(edit recipe: Recipe, count: Size) -> Row {
   recipe.unknowns(List.filled_by(count, number => "powder {number}"))
@@ -52,17 +52,20 @@ fn calls(count: Size) -> Recipe {
   recipe
 }
 
-fn time(title: Str, recipe: Recipe) {
+fn time(title: Str, build: fn() -> Recipe fails Mistake) {
+  before_building = Clock.monotonic()
+  recipe = build()
   start = Clock.monotonic()
   solution = recipe.solve()
   elapsed = Clock.monotonic() - start
   first = solution.weight("powder 0") else panic("every amount is settled")
-  Console.print("{title.pad_end(28)} {"{elapsed}".pad_start(12)}   {first.to_fixed(6)}")
+  times = [start - before_building, elapsed].map(part => "{part}".pad_start(12)).join("")
+  Console.print("{title.pad_end(28)}{times}   {first.to_fixed(6)}")
 }
 
 fn main() {
-  for size in [12, 40, 100] { time("dense, {size} powders", dense(size)) }
-  time("chain of 200,000", chain(200_000, is_backward: false))
-  time("backward chain of 3,000", chain(3000, is_backward: true))
-  time("10,000,000 calls", calls(10_000_000))
+  for size in [12, 40, 100] { time("dense, {size} powders", () => dense(size)) }
+  time("chain of 200,000", () => chain(200_000, is_backward: false))
+  time("backward chain of 3,000", () => chain(3000, is_backward: true))
+  time("10,000,000 calls", () => calls(10_000_000))
 }

@@ -1,23 +1,22 @@
 // Expressions, which a recipe compiles. An Amount says how to work a value out, and the machine
 // does that each time it reaches a statement that uses it.
 
-import ./bytecode { Comparison, GridId }
+import ./bytecode { Comparison }
 import ./fraction { Fraction }
+import ./history { Stamp }
 
 internal type Operator = add | subtract | multiply | divide
 
-// Identifies one of a recipe's unknowns or variables.
-internal type Binding = distinct Int
-
+// A recipe finds its unknowns, variables, rows and tables by their stamps.
 internal type Node =
   | number(Fraction)
-  | stored(Binding)
+  | stored(Stamp)
   | arithmetic(Operator)
-  | item(GridId)
-  | entry(GridId)
+  | item(Stamp)
+  | entry(Stamp)
 
-// The nodes are in postfix order, so nothing has to recurse, however deep an expression is. Use an
-// Amount only with the recipe that its parts came from, or a later copy of that recipe.
+// The nodes are in postfix order, so nothing has to recurse, however deep an expression is. An
+// Amount works with the recipe that its parts came from, or a later copy, and any other refuses it.
 pub type Amount { internal nodes: List<Node> }
 
 // Lets an Int, a Fraction or a Variable be passed wherever an Amount can.
@@ -38,7 +37,7 @@ pub Int is ToAmount {
 // Starts an expression with a number, as in `Amount.of(100).minus(clay)`.
 pub fn Amount.of(value: any ToAmount) -> Amount { value.amount() }
 
-internal fn Amount.stored(binding: Binding) -> Amount { Amount { nodes: [:stored(binding)] } }
+internal fn Amount.stored(stamp: Stamp) -> Amount { Amount { nodes: [:stored(stamp)] } }
 
 pub fn Amount.plus(take self, other: any ToAmount) -> Amount { @combined(other, :arithmetic(:add)) }
 
@@ -64,10 +63,10 @@ fn Amount.combined(take self, right: any ToAmount, take node: Node) -> Amount {
 }
 
 // A place that a recipe can assign to. It may hold a value that isn't known yet.
-pub type Variable { internal binding: Binding }
+pub type Variable { internal stamp: Stamp }
 
 // What the variable holds when the statement that uses this Amount runs.
-pub fn Variable.value(self) -> Amount { Amount.stored(@binding) }
+pub fn Variable.value(self) -> Amount { Amount.stored(@stamp) }
 
 pub Variable is ToAmount {
   fn amount(self) -> Amount { @value() }
@@ -98,14 +97,14 @@ fn Amount.compared(take self, comparison: Comparison, other: any ToAmount) -> Co
 }
 
 // A list of figures or unknowns that a recipe can index as it runs.
-pub type Row { internal grid: GridId, pub readonly size: Size }
+pub type Row { internal stamp: Stamp, pub readonly size: Size }
 
-internal fn Row.new(grid: GridId, size: Size) -> Row { Row { grid, size } }
+internal fn Row.new(stamp: Stamp, size: Size) -> Row { Row { stamp, size } }
 
 // Positions start at 0, and have to be known by the time that the machine uses them.
 pub fn Row.at(self, position: any ToAmount) -> Amount {
   var item = position.amount()
-  item.nodes.push(:item(@grid))
+  item.nodes.push(:item(@stamp))
   item
 }
 
@@ -116,12 +115,12 @@ pub fn Row.sum(self) -> Amount {
 }
 
 // Like a Row, for figures in rows and columns, such as the oxides in each powder.
-pub type Table { internal grid: GridId, pub readonly rows: Size, pub readonly columns: Size }
+pub type Table { internal stamp: Stamp, pub readonly rows: Size, pub readonly columns: Size }
 
-internal fn Table.new(grid: GridId, rows: Size, columns: Size) -> Table {
-  Table { grid, rows, columns }
+internal fn Table.new(stamp: Stamp, rows: Size, columns: Size) -> Table {
+  Table { stamp, rows, columns }
 }
 
 pub fn Table.at(self, row: any ToAmount, column: any ToAmount) -> Amount {
-  row.amount().combined(column, :entry(@grid))
+  row.amount().combined(column, :entry(@stamp))
 }

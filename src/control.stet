@@ -9,7 +9,7 @@ pub fn Recipe.when<E>(edit self, condition: Condition, body: fn(edit Recipe) fai
   start = @here()
   test = @add_placeholder(@compile(condition.difference))
   @add_block(start, body)
-  @program.ops[test] = :jump_unless(condition.comparison, @here())
+  @fill_placeholder(test, :jump_unless(condition.comparison, @here()))
 }
 
 // Runs `body` if the condition holds, and `otherwise` if it doesn't.
@@ -23,9 +23,9 @@ pub fn Recipe.when_else<E>(
   test = @add_placeholder(@compile(condition.difference))
   @add_block(start, body)
   skip = @add_placeholder([])
-  @program.ops[test] = :jump_unless(condition.comparison, @here())
+  @fill_placeholder(test, :jump_unless(condition.comparison, @here()))
   @add_block(start, otherwise)
-  @program.ops[skip] = :jump(@here())
+  @fill_placeholder(skip, :jump(@here()))
 }
 
 // Runs the body `count` times, and gives it a counter that starts at 0. The count is worked out
@@ -37,13 +37,13 @@ pub fn Recipe.repeat<E>(edit self, count: any ToAmount, body: fn(edit Recipe, Am
   counter = @add_slot()
   _ = @add_slot()  // For the number of passes.
   @add_block(start, (edit block) => {
-    binding = block.bind(counter)
+    stamp = block.bind(counter)
     block.context.edit_value(context => context.counters.push(counter))
-    body(edit block, Amount.stored(binding))
+    body(edit block, Amount.stored(stamp))
   })
 
   @add_statement([], :next_pass(counter, entry + 1))
-  @program.ops[entry] = :start_loop(counter, @here())
+  @fill_placeholder(entry, :start_loop(counter, @here()))
 }
 
 // Runs the body for as long as the condition holds, which is tested before each pass.
@@ -65,24 +65,30 @@ fn Recipe.add_placeholder(edit self, take evaluation: List<Op>) -> Target {
   @here() - 1
 }
 
+fn Recipe.fill_placeholder(edit self, position: Target, jump: Op) {
+  @history.note("jump at {position} {jump}")
+  @program.ops[position] = jump
+}
+
 // Adds a body whose variables end with it. If it fails, everything from `start` on is taken back.
 fn Recipe.add_block<E>(edit self, start: Target, body: fn(edit Recipe) fails E) fails E {
-  first_binding = @slots.size
+  outer_slots = @slots.size
   outer = @context
   @open_blocks += 1
   body(edit self) catch failure {
-    @close_block(first_binding, outer)
+    @close_block(outer_slots, outer)
+    @history.note("taken back from {start}")
     @program.ops.truncate(start)
     @program.statements.retain(statement => statement.start < start)
     fail failure
   }
 
-  @close_block(first_binding, outer)
+  @close_block(outer_slots, outer)
 }
 
-fn Recipe.close_block(edit self, first_binding: Size, outer: Frozen<Context>) {
+fn Recipe.close_block(edit self, outer_slots: Size, outer: Frozen<Context>) {
   @context = outer
-  @slots[first_binding..].fill(none)
+  while @slots.size > outer_slots { _ = @slots.swap_remove(copy @slots.key_at(@slots.size - 1)) }
   @open_blocks -= 1
   if @open_blocks == 0 { @open_routine = none }
 }

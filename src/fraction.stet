@@ -274,8 +274,14 @@ fn Fraction.widened(self) -> Frozen<Large> {
 // Prints as "-3/8", or as "12" if it's whole.
 pub Fraction is Shown {
   fn text(self) -> Text {
-    large = @widened()
-    if large.bottom.to_int() == 1 { "{large.top}" } else { "{large.top}/{large.bottom}" }
+    match @form {
+      :small(Small { top, bottom }) => if bottom == 1 { "{top}" } else { "{top}/{bottom}" }
+      :large(large) => if large.bottom.to_int() == 1 {
+        "{large.top}"
+      } else {
+        "{large.top}/{large.bottom}"
+      }
+    }
   }
 }
 

@@ -4,11 +4,12 @@
 part control, subroutines
 
 import system
-import ./amount { Amount, Binding, Condition, Operator, Row, Table, ToAmount, Variable }
+import ./amount { Amount, Condition, Operator, Row, Table, ToAmount, Variable }
 import ./bytecode {
   Context, Grid, GridId, Op, Operand, Program, Routine, RoutineId, Slot, Statement, Target,
 }
 import ./fraction { Fraction }
+import ./history { History, Stamp }
 import ./machine { Machine }
 import ./mistake { Mistake }
 import ./problem { Stop }
@@ -16,7 +17,13 @@ import ./solution { Solution }
 
 pub type Recipe {
   program: Program = Program {},
-  slots: List<Slot?> = [],  // Where each Binding is stored, or none once its block has ended.
+
+  // Every change to the program is noted here, so that two recipes which differ share no new stamp.
+  history: History = History.new(),
+  slots: Map<Stamp, Slot> = Map(),  // The unknowns and variables that are in scope, oldest first.
+  grids: Map<Stamp, GridId> = Map(),
+  routines: Map<Stamp, RoutineId> = Map(),
+
   open_blocks: Size = 0,
   open_routine: RoutineId? = none,  // The subroutine whose body is being built.
   context: Frozen<Context> = Frozen.of(Context {}),
@@ -39,24 +46,28 @@ pub fn Recipe.unknowns(edit self, names: [Text]) -> Row fails Mistake {
 // Makes a new unknown each time that this statement runs, as a loop or a subroutine may need to.
 // They're named "stem#1", "stem#2" and so on, passing over any name that's taken.
 pub fn Recipe.fresh_unknown(edit self, stem: Str) -> Amount {
+  @history.note("stem {stem}")
   @program.stems.push(stem)
   Amount.stored(@store_in_new_slot([:load_fresh(u32(@program.stems.size - 1))]))
 }
 
 // Adds a row of known figures.
 pub fn Recipe.figures(edit self, figures: [Fraction]) -> Row {
-  grid = @add_grid(Grid { first: @program.globals.size, rows: 1, columns: figures.size })
-  @program.globals.extend(figures)
-  Row(grid, figures.size)
+  first = @program.globals.size
+  for figure in figures { _ = @add_global(figure) }
+  Row(@add_grid(Grid { first, rows: 1, columns: figures.size }), figures.size)
 }
 
 // Adds a table of known figures, whose rows all have the same length.
 pub fn Recipe.table(edit self, rows: [List<Fraction>]) -> Table fails Mistake {
   columns = if rows.is_empty() { 0 } else { rows[0].size }
   if rows.find_where(row => row.size != columns) is some(uneven) { fail :uneven_row(uneven) }
-  grid = @add_grid(Grid { first: @program.globals.size, rows: rows.size, columns })
-  for row in rows { @program.globals.extend(row) }
-  Table(grid, rows.size, columns)
+  first = @program.globals.size
+  for row in rows {
+    for figure in row { _ = @add_global(figure) }
+  }
+
+  Table(@add_grid(Grid { first, rows: rows.size, columns }), rows.size, columns)
 }
 
 // Adds the equation `left = right`.
@@ -66,21 +77,22 @@ pub fn Recipe.equate(edit self, left: any ToAmount, right: any ToAmount) fails M
 
 // Adds a variable, which is given its first value each time that this statement runs.
 pub fn Recipe.variable(edit self, initial: any ToAmount) -> Variable fails Mistake {
-  Variable { binding: @store_in_new_slot(@compile(initial)) }
+  Variable { stamp: @store_in_new_slot(@compile(initial)) }
 }
 
 // Replaces a variable's value. Unlike an equation, this says nothing about any unknown.
 pub fn Recipe.set(edit self, variable: Variable, value: any ToAmount) fails Mistake {
-  @add_statement(@compile(value), :store(@slot(variable.binding)))
+  @add_statement(@compile(value), :store(@slot(variable.stamp)))
 }
 
 // Adds to a variable in place, so a long sum isn't copied for each of its terms.
 pub fn Recipe.increase(edit self, variable: Variable, extra: any ToAmount) fails Mistake {
-  @add_statement(@compile(extra), :increase(@slot(variable.binding)))
+  @add_statement(@compile(extra), :increase(@slot(variable.stamp)))
 }
 
 // Names the statements from here to the next label or the end of the block, for a Stop to report.
 pub fn Recipe.label(edit self, label: Str) {
+  @history.note("label {label}")
   @context.edit_value(context => { context.label = label })
 }
 
@@ -108,16 +120,24 @@ fn Recipe.declare_unknowns(edit self, names: [Text]) -> u32 fails Mistake {
   }
 
   first = u32(@program.globals.size)
-  for name in names { @program.unknowns[name] = @add_global(Fraction.whole(0)) }
+  for name in names {
+    @history.note("unknown {name}")
+    @program.unknowns[name] = @add_global(Fraction.whole(0))
+  }
+
   first
 }
 
-fn Recipe.add_grid(edit self, grid: Grid) -> GridId {
+fn Recipe.add_grid(edit self, grid: Grid) -> Stamp {
+  @history.note("grid {grid}")
+  stamp = @history.stamp()
+  @grids[stamp] = GridId(u32(@program.grids.size))
   @program.grids.push(grid)
-  GridId(u32(@program.grids.size - 1))
+  stamp
 }
 
 fn Recipe.add_global(edit self, take value: Fraction) -> u32 {
+  @history.note("number {value}")
   @program.globals.push(value)
   u32(@program.globals.size - 1)
 }
@@ -130,28 +150,29 @@ fn Recipe.add_slot(edit self) -> Slot {
   :local(u32(routine.frame_size - 1))
 }
 
-fn Recipe.store_in_new_slot(edit self, take evaluation: List<Op>) -> Binding {
+fn Recipe.store_in_new_slot(edit self, take evaluation: List<Op>) -> Stamp {
   slot = @add_slot()
   @add_statement(evaluation, :store(slot))
   @bind(slot)
 }
 
-fn Recipe.bind(edit self, slot: Slot) -> Binding {
-  @slots.push(slot)
-  Binding(@slots.size - 1)
+fn Recipe.bind(edit self, slot: Slot) -> Stamp {
+  stamp = @history.stamp()
+  @slots[stamp] = slot
+  stamp
 }
 
-fn Recipe.slot(self, binding: Binding) -> Slot fails Mistake {
-  some(some(slot)) = @slots.get(Int(binding)) else fail :out_of_scope
-  slot
+fn Recipe.slot(self, stamp: Stamp) -> Slot fails Mistake {
+  @slots.get(stamp) else fail :out_of_scope
 }
 
-fn Recipe.own_grid(self, grid: GridId) -> GridId fails Mistake {
-  if u32(grid) < @program.grids.size { grid } else { fail :out_of_scope }
+fn Recipe.grid(self, stamp: Stamp) -> GridId fails Mistake {
+  @grids.get(stamp) else fail :out_of_scope
 }
 
 fn Recipe.add_statement(edit self, take evaluation: List<Op>, action: Op) {
   @program.statements.push(Statement { start: @here(), context: @context })
+  @history.note("statement {evaluation} {action}")
   @program.ops.append(evaluation)
   @program.ops.push(action)
 }
@@ -162,15 +183,15 @@ fn Recipe.compile(edit self, value: any ToAmount) -> List<Op> fails Mistake {
   for node in value.amount().nodes {
     match node {
       :number(number) => add_load(edit ops, :global(@add_global(number)))
-      :stored(binding) => add_load(edit ops, @slot(binding))
+      :stored(stamp) => add_load(edit ops, @slot(stamp))
       :arithmetic(operator) => {
         right = take_right_operand(edit ops)
         ops.push(arithmetic_op(operator, right))
       }
-      :item(grid) => ops.push(:load_item(@own_grid(grid)))
-      :entry(grid) => {
+      :item(stamp) => ops.push(:load_item(@grid(stamp)))
+      :entry(stamp) => {
         column = take_right_operand(edit ops)
-        ops.push(:load_entry(@own_grid(grid), column))
+        ops.push(:load_entry(@grid(stamp), column))
       }
     }
   }

@@ -2,7 +2,7 @@
 
 part of recipe
 
-pub type Subroutine { id: RoutineId }
+pub type Subroutine { stamp: Stamp }
 
 // Defines a subroutine, at the recipe's top level. The body is given its parameters, which may be
 // unknown, and returns the call's result. It can use whatever the top level has made so far.
@@ -14,6 +14,7 @@ pub fn Recipe.subroutine<E>(
   if @open_blocks > 0 { fail Mistake.not_at_top_level }
   skip = @add_placeholder([])
   id = RoutineId(u32(@program.routines.size))
+  @history.note("subroutine {parameters}")
   @program.routines.push(Routine { entry: @here(), parameters, frame_size: 0 })
   @add_block(skip, (edit block) => {
     block.open_routine = id
@@ -22,14 +23,27 @@ pub fn Recipe.subroutine<E>(
     block.add_statement(block.compile(returned), :leave)
   })
 
-  @program.ops[skip] = :jump(@here())
-  Subroutine { id }
+  @fill_placeholder(skip, :jump(@here()))
+  stamp = @history.stamp()
+  @routines[stamp] = id
+  Subroutine { stamp }
 }
 
 // Adds a call, and returns its result. Using the result doesn't make the call again.
 pub fn Recipe.call(edit self, subroutine: Subroutine, arguments: [Amount]) -> ignorable Amount
     fails Mistake {
-  routine = @program.routines.get(u32(subroutine.id)) else fail :out_of_scope
+  id = @routines.get(subroutine.stamp) else fail :out_of_scope
+  @add_call(id, arguments)
+}
+
+// Calls the subroutine whose body is being built.
+pub fn Recipe.recurse(edit self, arguments: [Amount]) -> ignorable Amount fails Mistake {
+  id = @open_routine else fail :not_in_subroutine
+  @add_call(id, arguments)
+}
+
+fn Recipe.add_call(edit self, id: RoutineId, arguments: [Amount]) -> Amount fails Mistake {
+  routine = @program.routines[u32(id)]
   if arguments.size != routine.parameters { fail :wrong_argument_count(routine.parameters) }
   var evaluation = List<Op>()
   for argument in arguments {
@@ -37,12 +51,6 @@ pub fn Recipe.call(edit self, subroutine: Subroutine, arguments: [Amount]) -> ig
     evaluation.push(:push)
   }
 
-  @add_statement(evaluation, :call(subroutine.id))
+  @add_statement(evaluation, :call(id))
   Amount.stored(@store_in_new_slot([]))
-}
-
-// Calls the subroutine whose body is being built.
-pub fn Recipe.recurse(edit self, arguments: [Amount]) -> ignorable Amount fails Mistake {
-  id = @open_routine else fail :not_in_subroutine
-  @call(Subroutine { id }, arguments)
 }
