@@ -29,38 +29,44 @@ pub fn Ratio.over(self, other: Ratio) -> Ratio {
   lowest_terms(@top.mul(other.bottom), @bottom.mul(other.top))
 }
 
-pub const unknown_count = 6
+// A constant, and then a coefficient for each of the unknowns, which count from 1. The zeros at the
+// end are left off, so that a value stays the same when another unknown is made.
+pub type Vector { pub readonly parts: List<Ratio> }
 
-// A constant, and then a coefficient for each of the unknowns, which count from 1.
-pub data Vector { parts: List<Ratio> }
-
-pub fn unit(position: Size, size: Ratio) -> Vector {
-  Vector {
-    parts: List.filled_by(unknown_count + 1, at => if at == position { size } else { ratio(0) }),
-  }
+pub fn vector(take parts: List<Ratio>) -> Vector {
+  while parts.last() is some(last) and last.top.is_zero() { _ = parts.pop() }
+  Vector { parts }
 }
 
+pub fn unit(position: Size, size: Ratio) -> Vector {
+  vector(List.filled(position, ratio(0)) + [size])
+}
+
+pub fn Vector.part(self, position: Size) -> Ratio { @parts.get(position) else ratio(0) }
+
 pub fn Vector.scaled(self, factor: Ratio) -> Vector {
-  Vector { parts: @parts.map(part => part.times(factor)) }
+  vector(@parts.map(part => part.times(factor)))
 }
 
 pub fn Vector.plus(self, other: Vector) -> Vector {
-  Vector { parts: List.filled_by(@parts.size, at => @parts[at].plus(other.parts[at])) }
+  vector(List.filled_by(max(@parts.size, other.parts.size), at => @part(at).plus(other.part(at))))
 }
 
 pub fn Vector.minus(self, other: Vector) -> Vector { @plus(other.scaled(ratio(-1))) }
 
 // Subtracts the multiple of `pivot` that leaves a zero in this column.
 fn Vector.cleared(self, column: Size, pivot: Vector) -> Vector {
-  if @parts[column].top.is_zero() { return self }
-  @minus(pivot.scaled(@parts[column].over(pivot.parts[column])))
+  if @part(column).top.is_zero() { return self }
+  @minus(pivot.scaled(@part(column).over(pivot.part(column))))
 }
 
 // Rewrites a value in the oldest unknowns possible, given that each of the equations is zero.
 pub fn reduced(value: Vector, equations: [Vector]) -> Vector {
+  if value.parts.size <= 1 { return value }
   var rest = copy value, rows = copy equations
-  for column in reverse 1..unknown_count + 1 {
-    found = rows.find_where(row => not row.parts[column].top.is_zero()) else continue
+  width = equations.map(row => row.parts.size).max() else 0
+  for column in reverse 1..width {
+    found = rows.find_where(row => not row.part(column).top.is_zero()) else continue
     pivot = rows.remove(found)
     rows = rows.map(row => row.cleared(column, pivot))
     rest = rest.cleared(column, pivot)
@@ -72,5 +78,5 @@ pub fn reduced(value: Vector, equations: [Vector]) -> Vector {
 // Returns the one number that the equations allow a value to be, or none if they allow several.
 pub fn settled(value: Vector, equations: [Vector]) -> Ratio? {
   rest = reduced(value, equations)
-  if rest.parts[1..].all(part => part.top.is_zero()) { rest.parts[0] } else { none }
+  if rest.parts.size <= 1 { rest.part(0) } else { none }
 }
