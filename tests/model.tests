@@ -3,12 +3,20 @@
 
 import ./plain { Ratio, Vector, ratio, reduced, settled, unit }
 import ./scripts {
-  Expression, Operator, Script, Statement, counted_back, declared_names, global_variables, stems,
+  Expression, Operator, Script, Statement, Test, counted_back, declared_names, global_variables,
+  row_figures, stems, table_figures,
 }
 
-// Both sides carry on after a contradiction, and give up at a division by zero. When they need an
-// unknown's value, they fix the oldest free amount at 2, and try again.
-pub type Event = contradiction(Ratio) | product | division | branch | division_by_zero
+// Both sides carry on after a contradiction, and give up at a known value that can't be used. When
+// they need an unknown's value, they fix the oldest free amount at 2, and try again.
+pub type Event =
+  | contradiction(Ratio)
+  | needs(Need, List<Vector>)
+  | division_by_zero
+  | bad_count(Ratio)
+  | bad_position(Ratio, Size)
+
+pub type Need = factor | divisor | test | count | position
 
 pub data Model {
   script: Script,
@@ -16,6 +24,7 @@ pub data Model {
   accepted: List<Vector> = [],
   variables: List<Vector> = List.filled(global_variables, number(0)),
   events: List<Event> = [],
+  gave_up: Bool = false,
 }
 
 // What a statement can see. Its variables are positions in the model's list of them.
@@ -35,7 +44,7 @@ pub fn unknown(position: Size) -> Vector { unit(position + 1, ratio(1)) }
 
 pub fn run_on_model(script: Script) -> Model {
   var model = Model { script }
-  _ = model.run(script.main, Scope {}) catch _ { model.events.push(:division_by_zero) }
+  _ = model.run(script.main, Scope {}) catch _ { model.gave_up = true }
   model
 }
 
@@ -43,18 +52,29 @@ pub fn Model.is_free(self, position: Size) -> Bool {
   reduced(unknown(position), @accepted) == unknown(position)
 }
 
-fn Model.stop_and_fix(edit self, event: Event) {
+fn Model.give_up(edit self, event: Event) -> never {
   @events.push(event)
+  fail GaveUp {}
+}
+
+fn Model.stop_and_fix(edit self, need: Need, values: [Vector]) {
+  @events.push(:needs(need, values.map(value => reduced(value, @accepted))))
   var oldest = 0
   while not @is_free(oldest) { oldest += 1 }
   @accepted.push(unknown(oldest).minus(number(2)))
 }
 
-fn Model.demand(edit self, value: Vector, event: Event) -> Ratio {
+fn Model.demand(edit self, value: Vector, need: Need) -> Ratio {
   loop {
     if settled(value, @accepted) is some(known) { return known }
-    @stop_and_fix(event)
+    @stop_and_fix(need, [value])
   }
+}
+
+fn Model.position(edit self, value: Vector, size: Size) -> Size {
+  known = @demand(value, :position)
+  if known.to_size() is some(position) and position < size { return position }
+  @give_up(:bad_position(known, size))
 }
 
 fn Model.apply(edit self, operator: Operator, a: Vector, b: Vector) -> Vector {
@@ -64,11 +84,11 @@ fn Model.apply(edit self, operator: Operator, a: Vector, b: Vector) -> Vector {
     :times => loop {
       if settled(a, @accepted) is some(factor) { return b.scaled(factor) }
       if settled(b, @accepted) is some(factor) { return a.scaled(factor) }
-      @stop_and_fix(:product)
+      @stop_and_fix(:factor, [a, b])
     }
     :over => {
-      divisor = @demand(b, :division)
-      if divisor.top.is_zero() { fail GaveUp {} }
+      divisor = @demand(b, :divisor)
+      if divisor.top.is_zero() { @give_up(:division_by_zero) }
       a.scaled(ratio(1).over(divisor))
     }
   }
@@ -77,11 +97,30 @@ fn Model.apply(edit self, operator: Operator, a: Vector, b: Vector) -> Vector {
 fn Model.evaluate(edit self, expression: Expression, scope: Scope) -> Vector {
   match expression {
     :number(top, bottom) => unit(0, ratio(top, bottom))
-    :unknown(at) => unknown(at)
+    :unknown(at) => unknown(@position(@evaluate(at, scope), declared_names.size))
+    :figure(at) => number(row_figures[@position(@evaluate(at, scope), row_figures.size)])
+    :entry(row_at, column_at) => {
+      (row, column) = (@evaluate(row_at, scope), @evaluate(column_at, scope))
+      figures = table_figures[@position(row, table_figures.size)]
+      number(figures[@position(column, figures.size)])
+    }
     :variable(count) => @variables[scope.variable(count)]
     :local(count) => scope.locals[counted_back(count, scope.locals.size)]
     :counter => number(scope.counter)
     :binary(operator, a, b) => @apply(operator, @evaluate(a, scope), @evaluate(b, scope))
+  }
+}
+
+fn Model.passes(edit self, test: Test, scope: Scope) -> Bool {
+  difference = @evaluate(test.left, scope).minus(@evaluate(test.right, scope))
+  top = @demand(difference, :test).top
+  match test.relation {
+    :below => top.negative
+    :at_most => top.negative or top.is_zero()
+    :exactly => top.is_zero()
+    :differs => not top.is_zero()
+    :at_least => not top.negative
+    :above => not top.negative and not top.is_zero()
   }
 }
 
@@ -115,12 +154,14 @@ fn Model.run(edit self, block: [Statement], take scope: Scope) -> ignorable Scop
         at = scope.variable(count)
         @variables[at] = @evaluate(extra, scope).plus(@variables[at])
       }
-      :if_below(a, b, yes, no) => {
-        difference = @demand(@evaluate(a, scope).minus(@evaluate(b, scope)), :branch)
-        @run(if difference.top.negative { yes } else { no }, scope)
-      }
-      :repeat(count, body) => for counter in 0..count {
-        @run(body, Scope { ..scope, counter, locals: scope.locals + [number(counter)] })
+      :when(test, body) => if @passes(test, scope) { @run(body, scope) }
+      :when_else(test, yes, no) => @run(if @passes(test, scope) { yes } else { no }, scope)
+      :repeat(count, body) => {
+        known = @demand(@evaluate(count, scope), :count)
+        passes = known.to_size() else @give_up(:bad_count(known))
+        for counter in 0..passes {
+          @run(body, Scope { ..scope, counter, locals: scope.locals + [number(counter)] })
+        }
       }
       :call(argument) => {
         value = @evaluate(argument, scope)

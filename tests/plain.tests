@@ -29,6 +29,10 @@ pub fn Ratio.over(self, other: Ratio) -> Ratio {
   lowest_terms(@top.mul(other.bottom), @bottom.mul(other.top))
 }
 
+pub fn Ratio.to_size(self) -> Size? {
+  if @bottom.to_int() == 1 { Size.of(try @top.to_int()) } else { none }
+}
+
 // A constant, and then a coefficient for each of the unknowns, which count from 1. The zeros at the
 // end are left off, so that a value stays the same when another unknown is made.
 pub type Vector { pub readonly parts: List<Ratio> }

@@ -1,16 +1,20 @@
 // Runs random recipes on the machine and on a plain interpreter, and compares all that they report.
 
-import unknowns { Amount, Formula, Fraction, Recipe, Row, Solution, Subroutine, Variable }
+import unknowns {
+  Amount, Condition, Formula, Fraction, Problem, Recipe, Row, Solution, Subroutine, Table, Variable,
+}
 import ./model { Event, run_on_model, unknown }
 import ./plain { Ratio, Vector, ratio, reduced, settled, unit, vector }
 import ./scripts {
-  Expression, Script, Statement, counted_back, declared_names, global_variables, random_script,
-  stems,
+  Expression, Script, Statement, Test, counted_back, declared_names, global_variables,
+  random_script, row_figures, stems, table_figures,
 }
 
 // What a script's statements refer to in the real recipe, at one point in it.
 data Handles {
   unknowns: Row,
+  figures: Row,
+  entries: Table,
   variables: List<Variable>,
   locals: List<Amount> = [Amount.of(1)],
   counter: Amount = Amount.of(1),
@@ -24,7 +28,9 @@ fn Handles.variable(self, count: Size) -> Variable {
 fn Handles.amount(self, expression: Expression) -> Amount {
   match expression {
     :number(top, bottom) => Amount.of(Fraction(top, bottom))
-    :unknown(at) => @unknowns.at(at)
+    :unknown(at) => @unknowns.at(@amount(at))
+    :figure(at) => @figures.at(@amount(at))
+    :entry(row, column) => @entries.at(@amount(row), @amount(column))
     :variable(count) => @variable(count).value()
     :local(count) => @locals[counted_back(count, @locals.size)]
     :counter => @counter
@@ -32,6 +38,18 @@ fn Handles.amount(self, expression: Expression) -> Amount {
     :binary(:minus, a, b) => @amount(a).minus(@amount(b))
     :binary(:times, a, b) => @amount(a).times(@amount(b))
     :binary(:over, a, b) => @amount(a).over(@amount(b))
+  }
+}
+
+fn Handles.condition(self, test: Test) -> Condition {
+  (left, right) = (@amount(test.left), @amount(test.right))
+  match test.relation {
+    :below => left.is_below(right)
+    :at_most => left.is_at_most(right)
+    :exactly => left.is_exactly(right)
+    :differs => left.differs_from(right)
+    :at_least => left.is_at_least(right)
+    :above => left.is_above(right)
   }
 }
 
@@ -44,12 +62,14 @@ fn build(edit recipe: Recipe, block: [Statement], take handles: Handles) -> igno
       :variable(initial) => handles.variables.push(recipe.variable(handles.amount(initial)))
       :set(count, value) => recipe.set(handles.variable(count), handles.amount(value))
       :increase(count, extra) => recipe.increase(handles.variable(count), handles.amount(extra))
-      :if_below(a, b, yes, no) => recipe.when_else(
-        handles.amount(a).is_below(handles.amount(b)),
+      :when(test, body) =>
+        recipe.when(handles.condition(test), (edit inner) => { build(edit inner, body, handles) })
+      :when_else(test, yes, no) => recipe.when_else(
+        handles.condition(test),
         (edit inner) => { build(edit inner, yes, handles) },
         (edit inner) => { build(edit inner, no, handles) },
       )
-      :repeat(count, body) => recipe.repeat(count, (edit inner, counter) => {
+      :repeat(count, body) => recipe.repeat(handles.amount(count), (edit inner, counter) => {
         build(edit inner, body, Handles { ..handles, counter, locals: handles.locals + [counter] })
       })
       :call(argument) => {
@@ -62,10 +82,14 @@ fn build(edit recipe: Recipe, block: [Statement], take handles: Handles) -> igno
   handles
 }
 
+fn fractions(numbers: [Int]) -> List<Fraction> { numbers.map(number => Fraction(number)) }
+
 fn recipe_for(script: Script) -> Recipe {
   var recipe = Recipe.new()
   var handles = Handles {
     unknowns: recipe.unknowns(declared_names),
+    figures: recipe.figures(fractions(row_figures)),
+    entries: recipe.table(table_figures.map(row => fractions(row))),
     variables: List.filled_by(global_variables, _ => recipe.variable(0)),
   }
 
@@ -78,25 +102,35 @@ fn recipe_for(script: Script) -> Recipe {
   recipe
 }
 
-fn run_on_machine(script: Script) -> (List<Event>, Solution) {
+// Gives up after this many stops, if there's a limit.
+fn run_on_machine(script: Script, max_stops: Size?) -> (List<Event>, Solution) {
   var machine = recipe_for(script).start(), events = List<Event>()
   loop {
     machine.run() catch stop {
-      event: Event = match stop.problem {
-        :contradiction(mismatch) => :contradiction(to_ratio(mismatch))
-        :product_of_unknowns(_, _) => :product
-        :division_by_unknown(_) => :division
-        :branch_on_unknown(_) => :branch
-        :division_by_zero => return (events + [:division_by_zero], machine.solution())
-        else => fail stop
-      }
-
-      if event is not :contradiction(_) { machine.fix(machine.solution().free[0], Fraction(2)) }
+      solution = machine.solution()
+      event = to_event(stop.problem, solution.amounts.keys())
       events.push(event)
+      if events.size == max_stops { return (events, solution) }
+      if event is :needs(_, _) { machine.fix(solution.free[0], Fraction(2)) }
       continue
     }
 
     return (events, machine.solution())
+  }
+}
+
+fn to_event(problem: Problem, names: [Text]) -> Event {
+  match problem {
+    :contradiction(mismatch) => :contradiction(to_ratio(mismatch))
+    :product_of_unknowns(a, b) => :needs(:factor, [to_vector(a, names), to_vector(b, names)])
+    :division_by_unknown(divisor) => :needs(:divisor, [to_vector(divisor, names)])
+    :branch_on_unknown(difference) => :needs(:test, [to_vector(difference, names)])
+    :unknown_count(count) => :needs(:count, [to_vector(count, names)])
+    :unknown_position(position) => :needs(:position, [to_vector(position, names)])
+    :division_by_zero => :division_by_zero
+    :bad_count(count) => :bad_count(to_ratio(count))
+    :bad_position(position, size) => :bad_position(to_ratio(position), size)
+    :out_of_steps => panic("there's no limit on steps")
   }
 }
 
@@ -113,7 +147,7 @@ test "the machine agrees with a plain interpreter, and meets every accepted equa
   set_time_limit(120s)
   script = random_script(seed)
   model = run_on_model(script)
-  (events, solution) = run_on_machine(script)
+  (events, solution) = run_on_machine(script, if model.gave_up { model.events.size } else { none })
   expect events == model.events
   expect solution.amounts.keys() == model.names
 

@@ -6,17 +6,26 @@ pub const declared_names: List<Text> = ["ash", "borax", "clay", "dolomite", "fel
 pub const stems: List<Text> = ["frit", "stain"]
 pub const global_variables = 3
 
+// Each figure is also a position in the row, and most are one in the table, so lookups can nest.
+pub const row_figures: List<Int> = [1, 2, 0]
+pub const table_figures: List<List<Int>> = [[2, 0, 1, 2], [1, 2, 2, 0], [0, 1, 0, 1]]
+
 pub type Operator = plus | minus | times | over
+pub type Relation = below | at_most | exactly | differs | at_least | above
 
 // A `local` is a counter, a parameter, a fresh unknown or a call's result. Locals and variables are
 // counted back from the newest that's in scope, and around again, so any number finds one.
 pub type Expression =
   | number(Int, Int)
-  | unknown(Size)
+  | unknown(Expression)
+  | figure(Expression)
+  | entry(Expression, Expression)
   | variable(Size)
   | local(Size)
   | counter  // That of the innermost loop, or 1 outside any.
   | binary(Operator, Expression, Expression)
+
+pub data Test { left: Expression, relation: Relation, right: Expression }
 
 pub fn counted_back(count: Size, size: Size) -> Size { size - 1 - count % size }
 
@@ -26,20 +35,36 @@ pub type Statement =
   | variable(Expression)
   | set(Size, Expression)
   | increase(Size, Expression)
-  | if_below(Expression, Expression, List<Statement>, List<Statement>)
-  | repeat(Size, List<Statement>)
+  | when(Test, List<Statement>)
+  | when_else(Test, List<Statement>, List<Statement>)
+  | repeat(Expression, List<Statement>)
   | call(Expression)
 
 pub data Script { subroutine: List<Statement>, returned: Expression, main: List<Statement> }
 
+// A position or a count. Nearly all are below the limit, since a bad one ends the run.
+fn random_whole(edit rng: random.Rng, limit: Int) -> Expression {
+  match rng.below(120) {
+    0 => :number(limit, 1)
+    1 => :number(rng.below(5) - 2, 2)
+    2..=4 => :unknown(random_whole(edit rng, declared_names.size))
+    5..=19 => :counter
+    20..=24 => :binary(:minus, :number(2, 1), :counter)
+    25..=34 => :figure(random_whole(edit rng, 3))
+    35..=44 => :entry(random_whole(edit rng, 3), random_whole(edit rng, 4))
+    else => :number(rng.below(limit), 1)
+  }
+}
+
 fn random_expression(edit rng: random.Rng, depth: Int) -> Expression {
   if depth == 0 or rng.below(4) == 0 {
-    return match rng.below(8) {
+    return match rng.below(10) {
       0 => :number(rng.below(7) - 3, 1)
       1..=2 => :variable(rng.below(4))
       3 => :counter
       4 => :local(rng.below(3))
-      else => :unknown(rng.below(declared_names.size))
+      5 => random_whole(edit rng, 3)
+      else => :unknown(random_whole(edit rng, declared_names.size))
     }
   }
 
@@ -55,27 +80,35 @@ fn random_expression(edit rng: random.Rng, depth: Int) -> Expression {
   }
 }
 
+fn random_test(edit rng: random.Rng) -> Test {
+  Test {
+    left: random_expression(edit rng, rng.below(2)),
+    relation: Relation.all[rng.below(Relation.all.size)],
+    right: random_whole(edit rng, 3),
+  }
+}
+
 fn random_block(edit rng: random.Rng, size: Size, may_call: Bool) -> List<Statement> {
   var block = List<Statement>()
   for _ in 0..size {
     (a, b) = (random_expression(edit rng, 3), random_expression(edit rng, 1))
     variable = rng.below(4)
-    block.extend(match rng.below(12) {
+    block.extend(match rng.below(13) {
       0 => [:set(variable, a)]
       1 => [:increase(variable, a)]
       2 => [
-        :if_below(
-          b,
-          :counter,
+        :when_else(
+          random_test(edit rng),
           random_block(edit rng, size / 3, may_call),
           random_block(edit rng, size / 3, may_call),
         ),
       ]
-      3 => [:repeat(rng.below(3), random_block(edit rng, size / 3, may_call))]
+      3 => [:repeat(random_whole(edit rng, 3), random_block(edit rng, size / 3, may_call))]
       4 if may_call => [:call(a), :increase(variable, :local(0))]
       5 => [:variable(a)]
       6 => [:fresh_unknown(rng.below(stems.size))]
       7 => [:fresh_unknown(rng.below(stems.size)), :equate(:binary(:plus, :local(0), a), b)]
+      8 => [:when(random_test(edit rng), random_block(edit rng, size / 3, may_call))]
       else => [:equate(a, b)]
     })
   }
