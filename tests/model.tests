@@ -7,14 +7,16 @@ import ./scripts {
   row_figures, stems, table_figures,
 }
 
-// Both sides carry on after a contradiction, and give up at a known value that can't be used. When
-// they need an unknown's value, they fix the oldest free amount at 2, and try again.
+// Both sides carry on after a contradiction or when they run out of steps, and give up at a known
+// value that can't be used. When they need an unknown's value, they fix the oldest free amount at
+// 2, and try again.
 pub type Event =
   | contradiction(Ratio)
   | needs(Need, List<Vector>)
   | division_by_zero
   | bad_count(Ratio)
   | bad_position(Ratio, Size)
+  | out_of_steps
 
 pub type Need = factor | divisor | test | count | position
 
@@ -24,7 +26,10 @@ pub data Model {
   accepted: List<Vector> = [],
   variables: List<Vector> = List.filled(global_variables, number(0)),
   events: List<Event> = [],
+  steps: Size = 0,  // Since the last stop.
+  attempted_steps: Size = 0,
   gave_up: Bool = false,
+  last_max_steps: Size,  // The limit for the run that's given up. It's lower if that was cut off.
 }
 
 // What a statement can see. Its variables are positions in the model's list of them.
@@ -32,6 +37,7 @@ data Scope {
   variables: List<Size> = List.filled_by(global_variables, at => at),
   locals: List<Vector> = [number(1)],
   counter: Int = 1,
+  depth: Vector = number(2),
 }
 
 fn Scope.variable(self, count: Size) -> Size { @variables[counted_back(count, @variables.size)] }
@@ -43,7 +49,7 @@ fn number(whole: Int) -> Vector { unit(0, ratio(whole)) }
 pub fn unknown(position: Size) -> Vector { unit(position + 1, ratio(1)) }
 
 pub fn run_on_model(script: Script) -> Model {
-  var model = Model { script }
+  var model = Model { script, last_max_steps: script.max_steps }
   _ = model.run(script.main, Scope {}) catch _ { model.gave_up = true }
   model
 }
@@ -52,13 +58,39 @@ pub fn Model.is_free(self, position: Size) -> Bool {
   reduced(unknown(position), @accepted) == unknown(position)
 }
 
-fn Model.give_up(edit self, event: Event) -> never {
+fn Model.stop(edit self, event: Event) {
   @events.push(event)
+  @steps = 0
+}
+
+fn Model.give_up(edit self, event: Event) -> never {
+  @stop(event)
   fail GaveUp {}
 }
 
+fn Model.spend_step(edit self) {
+  loop {
+    @attempted_steps += 1
+    if @is_runaway() {
+      @last_max_steps = @steps
+      @give_up(:out_of_steps)
+    }
+
+    if @steps < @script.max_steps { break }
+    @stop(:out_of_steps)
+  }
+
+  @steps += 1
+}
+
+// A script that never ends has to be cut off, and so does one whose numbers keep being squared.
+fn Model.is_runaway(self) -> Bool {
+  @attempted_steps > 40
+    or (@variables + @accepted).any(value => value.parts.any(part => part.bit_length() > 2000))
+}
+
 fn Model.stop_and_fix(edit self, need: Need, values: [Vector]) {
-  @events.push(:needs(need, values.map(value => reduced(value, @accepted))))
+  @stop(:needs(need, values.map(value => reduced(value, @accepted))))
   var oldest = 0
   while not @is_free(oldest) { oldest += 1 }
   @accepted.push(unknown(oldest).minus(number(2)))
@@ -107,6 +139,7 @@ fn Model.evaluate(edit self, expression: Expression, scope: Scope) -> Vector {
     :variable(count) => @variables[scope.variable(count)]
     :local(count) => scope.locals[counted_back(count, scope.locals.size)]
     :counter => number(scope.counter)
+    :depth => scope.depth
     :binary(operator, a, b) => @apply(operator, @evaluate(a, scope), @evaluate(b, scope))
   }
 }
@@ -138,7 +171,7 @@ fn Model.run(edit self, block: [Statement], take scope: Scope) -> ignorable Scop
       :equate(a, b) => {
         difference = @evaluate(a, scope).minus(@evaluate(b, scope))
         if settled(difference, @accepted) is some(mismatch) and not mismatch.top.is_zero() {
-          @events.push(:contradiction(mismatch))
+          @stop(:contradiction(mismatch))
         } else {
           @accepted.push(difference)
         }
@@ -161,12 +194,19 @@ fn Model.run(edit self, block: [Statement], take scope: Scope) -> ignorable Scop
         passes = known.to_size() else @give_up(:bad_count(known))
         for counter in 0..passes {
           @run(body, Scope { ..scope, counter, locals: scope.locals + [number(counter)] })
+          @spend_step()
         }
       }
-      :call(argument) => {
-        value = @evaluate(argument, scope)
-        at_end = @run(@script.subroutine, Scope { locals: [number(1), value] })
-        scope.locals.push(@evaluate(@script.returned, at_end))
+      :repeat_while(test, body) => while @passes(test, scope) {
+        @run(body, scope)
+        @spend_step()
+      }
+      :call(callee, arguments) => {
+        routine = @script.routines[callee]
+        values = arguments.map(argument => @evaluate(argument, scope))
+        @spend_step()
+        at_end = @run(routine.body, Scope { locals: [number(1)] + values, depth: values[0] })
+        scope.locals.push(@evaluate(routine.returned, at_end))
       }
     }
   }

@@ -29,6 +29,10 @@ pub fn Ratio.over(self, other: Ratio) -> Ratio {
   lowest_terms(@top.mul(other.bottom), @bottom.mul(other.top))
 }
 
+pub fn Ratio.bit_length(self) -> Int {
+  @top.magnitude.bit_length() + @bottom.magnitude.bit_length()
+}
+
 pub fn Ratio.to_size(self) -> Size? {
   if @bottom.to_int() == 1 { Size.of(try @top.to_int()) } else { none }
 }

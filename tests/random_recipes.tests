@@ -3,7 +3,7 @@
 import unknowns {
   Amount, Condition, Formula, Fraction, Problem, Recipe, Row, Solution, Subroutine, Table, Variable,
 }
-import ./model { Event, run_on_model, unknown }
+import ./model { Event, Model, run_on_model, unknown }
 import ./plain { Ratio, Vector, ratio, reduced, settled, unit, vector }
 import ./scripts {
   Expression, Script, Statement, Test, counted_back, declared_names, global_variables,
@@ -18,7 +18,8 @@ data Handles {
   variables: List<Variable>,
   locals: List<Amount> = [Amount.of(1)],
   counter: Amount = Amount.of(1),
-  subroutine: Subroutine? = none,
+  depth: Amount = Amount.of(2),
+  subroutines: List<Subroutine> = [],
 }
 
 fn Handles.variable(self, count: Size) -> Variable {
@@ -34,6 +35,7 @@ fn Handles.amount(self, expression: Expression) -> Amount {
     :variable(count) => @variable(count).value()
     :local(count) => @locals[counted_back(count, @locals.size)]
     :counter => @counter
+    :depth => @depth
     :binary(:plus, a, b) => @amount(a).plus(@amount(b))
     :binary(:minus, a, b) => @amount(a).minus(@amount(b))
     :binary(:times, a, b) => @amount(a).times(@amount(b))
@@ -72,9 +74,17 @@ fn build(edit recipe: Recipe, block: [Statement], take handles: Handles) -> igno
       :repeat(count, body) => recipe.repeat(handles.amount(count), (edit inner, counter) => {
         build(edit inner, body, Handles { ..handles, counter, locals: handles.locals + [counter] })
       })
-      :call(argument) => {
-        subroutine = handles.subroutine else panic("only the main block calls")
-        handles.locals.push(recipe.call(subroutine, [handles.amount(argument)]))
+      :repeat_while(test, body) => recipe.repeat_while(handles.condition(test), (edit inner) => {
+        build(edit inner, body, handles)
+      })
+      :call(callee, arguments) => {
+        amounts = arguments.map(argument => handles.amount(argument))
+        result = match handles.subroutines.get(callee) {
+          some(subroutine) => recipe.call(subroutine, amounts)
+          none => recipe.recurse(amounts)
+        }
+
+        handles.locals.push(result)
       }
     }
   }
@@ -93,24 +103,29 @@ fn recipe_for(script: Script) -> Recipe {
     variables: List.filled_by(global_variables, _ => recipe.variable(0)),
   }
 
-  handles.subroutine = recipe.subroutine(1, (edit body, given) => {
-    at_start = Handles { ..handles, locals: handles.locals + given }
-    build(edit body, script.subroutine, at_start).amount(script.returned)
-  })
+  for routine in script.routines {
+    subroutine = recipe.subroutine(routine.parameters, (edit body, given) => {
+      at_start = Handles { ..handles, locals: handles.locals + given, depth: given[0] }
+      build(edit body, routine.body, at_start).amount(routine.returned)
+    })
+
+    handles.subroutines.push(subroutine)
+  }
 
   build(edit recipe, script.main, handles)
   recipe
 }
 
-// Gives up after this many stops, if there's a limit.
-fn run_on_machine(script: Script, max_stops: Size?) -> (List<Event>, Solution) {
+// The model only says when to give up.
+fn run_on_machine(script: Script, model: Model) -> (List<Event>, Solution) {
   var machine = recipe_for(script).start(), events = List<Event>()
   loop {
-    machine.run() catch stop {
+    is_last = model.gave_up and events.size + 1 == model.events.size
+    machine.run(if is_last { model.last_max_steps } else { script.max_steps }) catch stop {
       solution = machine.solution()
       event = to_event(stop.problem, solution.amounts.keys())
       events.push(event)
-      if events.size == max_stops { return (events, solution) }
+      if is_last or events.size > model.events.size { return (events, solution) }
       if event is :needs(_, _) { machine.fix(solution.free[0], Fraction(2)) }
       continue
     }
@@ -130,7 +145,7 @@ fn to_event(problem: Problem, names: [Text]) -> Event {
     :division_by_zero => :division_by_zero
     :bad_count(count) => :bad_count(to_ratio(count))
     :bad_position(position, size) => :bad_position(to_ratio(position), size)
-    :out_of_steps => panic("there's no limit on steps")
+    :out_of_steps => :out_of_steps
   }
 }
 
@@ -147,7 +162,7 @@ test "the machine agrees with a plain interpreter, and meets every accepted equa
   set_time_limit(120s)
   script = random_script(seed)
   model = run_on_model(script)
-  (events, solution) = run_on_machine(script, if model.gave_up { model.events.size } else { none })
+  (events, solution) = run_on_machine(script, model)
   expect events == model.events
   expect solution.amounts.keys() == model.names
 

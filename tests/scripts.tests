@@ -23,6 +23,7 @@ pub type Expression =
   | variable(Size)
   | local(Size)
   | counter  // That of the innermost loop, or 1 outside any.
+  | depth    // The running subroutine's first parameter, or 2 outside any.
   | binary(Operator, Expression, Expression)
 
 pub data Test { left: Expression, relation: Relation, right: Expression }
@@ -38,9 +39,13 @@ pub type Statement =
   | when(Test, List<Statement>)
   | when_else(Test, List<Statement>, List<Statement>)
   | repeat(Expression, List<Statement>)
-  | call(Expression)
+  | repeat_while(Test, List<Statement>)
+  | call(Size, List<Expression>)  // A subroutine can call itself, or an earlier one.
 
-pub data Script { subroutine: List<Statement>, returned: Expression, main: List<Statement> }
+pub data Routine { parameters: Size, body: List<Statement>, returned: Expression }
+
+// Loops and recursions may never end. `max_steps` is given to each run.
+pub data Script { routines: List<Routine>, main: List<Statement>, max_steps: Size }
 
 // A position or a count. Nearly all are below the limit, since a bad one ends the run.
 fn random_whole(edit rng: random.Rng, limit: Int) -> Expression {
@@ -48,7 +53,8 @@ fn random_whole(edit rng: random.Rng, limit: Int) -> Expression {
     0 => :number(limit, 1)
     1 => :number(rng.below(5) - 2, 2)
     2..=4 => :unknown(random_whole(edit rng, declared_names.size))
-    5..=19 => :counter
+    5..=14 => :counter
+    15..=19 => :depth
     20..=24 => :binary(:minus, :number(2, 1), :counter)
     25..=34 => :figure(random_whole(edit rng, 3))
     35..=44 => :entry(random_whole(edit rng, 3), random_whole(edit rng, 4))
@@ -88,27 +94,43 @@ fn random_test(edit rng: random.Rng) -> Test {
   }
 }
 
-fn random_block(edit rng: random.Rng, size: Size, may_call: Bool) -> List<Statement> {
+// Most calls count their depth down to 0, so that recursions return.
+fn random_call(edit rng: random.Rng, parameters: [Size]) -> Statement {
+  callee = rng.below(parameters.size)
+  var arguments: List<Expression> = [:binary(:minus, :depth, :number(1, 1))]
+  for _ in 1..parameters[callee] { arguments.push(random_expression(edit rng, 3)) }
+  call: Statement = :call(callee, arguments)
+  if rng.below(10) == 0 { return call }
+  is_deep_enough = Test { left: :depth, relation: :above, right: :number(0, 1) }
+  :when(is_deep_enough, [call, :increase(rng.below(4), :local(0))])
+}
+
+// Most of these count up to their limit, unless the body disturbs the count.
+fn random_while(edit rng: random.Rng, body: [Statement]) -> List<Statement> {
+  if rng.below(10) == 0 { return [:repeat_while(random_test(edit rng), body)] }
+  test = Test { left: :variable(0), relation: :below, right: random_whole(edit rng, 4) }
+  count: Statement = :increase(0, :number(1, 1))
+  [:variable(:number(0, 1)), :repeat_while(test, [count] + body)]
+}
+
+// `parameters` has the number that each subroutine takes, for those that the block can call.
+fn random_block(edit rng: random.Rng, size: Size, parameters: [Size]) -> List<Statement> {
   var block = List<Statement>()
   for _ in 0..size {
     (a, b) = (random_expression(edit rng, 3), random_expression(edit rng, 1))
     variable = rng.below(4)
-    block.extend(match rng.below(13) {
+    inner = random_block(edit rng, size / 3, parameters)
+    block.extend(match rng.below(16) {
       0 => [:set(variable, a)]
       1 => [:increase(variable, a)]
-      2 => [
-        :when_else(
-          random_test(edit rng),
-          random_block(edit rng, size / 3, may_call),
-          random_block(edit rng, size / 3, may_call),
-        ),
-      ]
-      3 => [:repeat(random_whole(edit rng, 3), random_block(edit rng, size / 3, may_call))]
-      4 if may_call => [:call(a), :increase(variable, :local(0))]
-      5 => [:variable(a)]
-      6 => [:fresh_unknown(rng.below(stems.size))]
-      7 => [:fresh_unknown(rng.below(stems.size)), :equate(:binary(:plus, :local(0), a), b)]
-      8 => [:when(random_test(edit rng), random_block(edit rng, size / 3, may_call))]
+      2 => [:variable(a)]
+      3 => [:fresh_unknown(rng.below(stems.size))]
+      4 => [:fresh_unknown(rng.below(stems.size)), :equate(:binary(:plus, :local(0), a), b)]
+      5 => [:when(random_test(edit rng), inner)]
+      6 => [:when_else(random_test(edit rng), inner, random_block(edit rng, size / 3, parameters))]
+      7..=8 => [:repeat(random_whole(edit rng, 3), inner)]
+      9 => random_while(edit rng, inner)
+      10..=11 => [random_call(edit rng, parameters)]
       else => [:equate(a, b)]
     })
   }
@@ -118,10 +140,16 @@ fn random_block(edit rng: random.Rng, size: Size, may_call: Bool) -> List<Statem
 
 pub fn random_script(seed: u64) -> Script {
   var rng = random.new(seed)
-  size = 1 + rng.below(12)
-  Script {
-    subroutine: random_block(edit rng, 3, false),
+  parameters: List<Size> = List.filled_by(2, _ => 1 + rng.below(3))
+  routines = List.filled_by(parameters.size, at => Routine {
+    parameters: parameters[at],
+    body: random_block(edit rng, 1 + rng.below(5), parameters[..=at]),
     returned: random_expression(edit rng, 2),
-    main: random_block(edit rng, size, true),
+  })
+
+  Script {
+    routines,
+    main: random_block(edit rng, 1 + rng.below(12), parameters),
+    max_steps: if rng.below(3) == 0 { 1000 } else { rng.below(9) },
   }
 }
