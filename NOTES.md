@@ -24,3 +24,4 @@
 - If the closure for a branch, a loop or a subroutine fails, all of that construct is left out of the recipe.
 - Figures are written like `12`, `-0.25`, `.5` or `3/8`. Spaces, commas and exponents are refused.
 - `to_fixed` rounds a tie to the even digit unless told otherwise, so rounded weights needn't add up to the batch.
+- A run that's out of steps at the end of a pass is reported at the loop itself for `repeat`, without that loop's counter, and under the body's last label for `repeat_while`.

@@ -10,7 +10,7 @@ import ./scripts {
 // Both sides carry on after a contradiction or when they run out of steps, and give up at a known
 // value that can't be used. When they need an unknown's value, they fix the oldest free amount at
 // 2, and try again.
-pub type Event =
+pub type Reason =
   | contradiction(Ratio)
   | needs(Need, List<Vector>)
   | division_by_zero
@@ -19,6 +19,11 @@ pub type Event =
   | out_of_steps
 
 pub type Need = factor | divisor | test | count | position
+
+// A label, and the counters of the loops around it.
+pub type Spot = (Text, List<Int>)
+
+pub data Event { reason: Reason, spots: List<Spot> }
 
 pub data Model {
   script: Script,
@@ -36,9 +41,13 @@ pub data Model {
 data Scope {
   variables: List<Size> = List.filled_by(global_variables, at => at),
   locals: List<Vector> = [number(1)],
-  counter: Int = 1,
   depth: Vector = number(2),
+  callers: List<Spot> = [],
+  label: Text = "",
+  counters: List<Int> = [],
 }
+
+fn Scope.spots(self) -> List<Spot> { @callers + [(@label, @counters)] }
 
 fn Scope.variable(self, count: Size) -> Size { @variables[counted_back(count, @variables.size)] }
 
@@ -58,26 +67,26 @@ pub fn Model.is_free(self, position: Size) -> Bool {
   reduced(unknown(position), @accepted) == unknown(position)
 }
 
-fn Model.stop(edit self, event: Event) {
-  @events.push(event)
+fn Model.stop(edit self, scope: Scope, reason: Reason) {
+  @events.push(Event { reason, spots: scope.spots() })
   @steps = 0
 }
 
-fn Model.give_up(edit self, event: Event) -> never {
-  @stop(event)
+fn Model.give_up(edit self, scope: Scope, reason: Reason) -> never {
+  @stop(scope, reason)
   fail GaveUp {}
 }
 
-fn Model.spend_step(edit self) {
+fn Model.spend_step(edit self, scope: Scope) {
   loop {
     @attempted_steps += 1
     if @is_runaway() {
       @last_max_steps = @steps
-      @give_up(:out_of_steps)
+      @give_up(scope, :out_of_steps)
     }
 
     if @steps < @script.max_steps { break }
-    @stop(:out_of_steps)
+    @stop(scope, :out_of_steps)
   }
 
   @steps += 1
@@ -89,38 +98,38 @@ fn Model.is_runaway(self) -> Bool {
     or (@variables + @accepted).any(value => value.parts.any(part => part.bit_length() > 2000))
 }
 
-fn Model.stop_and_fix(edit self, need: Need, values: [Vector]) {
-  @stop(:needs(need, values.map(value => reduced(value, @accepted))))
+fn Model.stop_and_fix(edit self, scope: Scope, need: Need, values: [Vector]) {
+  @stop(scope, :needs(need, values.map(value => reduced(value, @accepted))))
   var oldest = 0
   while not @is_free(oldest) { oldest += 1 }
   @accepted.push(unknown(oldest).minus(number(2)))
 }
 
-fn Model.demand(edit self, value: Vector, need: Need) -> Ratio {
+fn Model.demand(edit self, scope: Scope, value: Vector, need: Need) -> Ratio {
   loop {
     if settled(value, @accepted) is some(known) { return known }
-    @stop_and_fix(need, [value])
+    @stop_and_fix(scope, need, [value])
   }
 }
 
-fn Model.position(edit self, value: Vector, size: Size) -> Size {
-  known = @demand(value, :position)
+fn Model.position(edit self, scope: Scope, value: Vector, size: Size) -> Size {
+  known = @demand(scope, value, :position)
   if known.to_size() is some(position) and position < size { return position }
-  @give_up(:bad_position(known, size))
+  @give_up(scope, :bad_position(known, size))
 }
 
-fn Model.apply(edit self, operator: Operator, a: Vector, b: Vector) -> Vector {
+fn Model.apply(edit self, scope: Scope, operator: Operator, a: Vector, b: Vector) -> Vector {
   match operator {
     :plus => a.plus(b)
     :minus => a.minus(b)
     :times => loop {
       if settled(a, @accepted) is some(factor) { return b.scaled(factor) }
       if settled(b, @accepted) is some(factor) { return a.scaled(factor) }
-      @stop_and_fix(:factor, [a, b])
+      @stop_and_fix(scope, :factor, [a, b])
     }
     :over => {
-      divisor = @demand(b, :divisor)
-      if divisor.top.is_zero() { @give_up(:division_by_zero) }
+      divisor = @demand(scope, b, :divisor)
+      if divisor.top.is_zero() { @give_up(scope, :division_by_zero) }
       a.scaled(ratio(1).over(divisor))
     }
   }
@@ -129,24 +138,24 @@ fn Model.apply(edit self, operator: Operator, a: Vector, b: Vector) -> Vector {
 fn Model.evaluate(edit self, expression: Expression, scope: Scope) -> Vector {
   match expression {
     :number(top, bottom) => unit(0, ratio(top, bottom))
-    :unknown(at) => unknown(@position(@evaluate(at, scope), declared_names.size))
-    :figure(at) => number(row_figures[@position(@evaluate(at, scope), row_figures.size)])
+    :unknown(at) => unknown(@position(scope, @evaluate(at, scope), declared_names.size))
+    :figure(at) => number(row_figures[@position(scope, @evaluate(at, scope), row_figures.size)])
     :entry(row_at, column_at) => {
       (row, column) = (@evaluate(row_at, scope), @evaluate(column_at, scope))
-      figures = table_figures[@position(row, table_figures.size)]
-      number(figures[@position(column, figures.size)])
+      figures = table_figures[@position(scope, row, table_figures.size)]
+      number(figures[@position(scope, column, figures.size)])
     }
     :variable(count) => @variables[scope.variable(count)]
     :local(count) => scope.locals[counted_back(count, scope.locals.size)]
-    :counter => number(scope.counter)
+    :counter => number(scope.counters.last() else 1)
     :depth => scope.depth
-    :binary(operator, a, b) => @apply(operator, @evaluate(a, scope), @evaluate(b, scope))
+    :binary(operator, a, b) => @apply(scope, operator, @evaluate(a, scope), @evaluate(b, scope))
   }
 }
 
 fn Model.passes(edit self, test: Test, scope: Scope) -> Bool {
   difference = @evaluate(test.left, scope).minus(@evaluate(test.right, scope))
-  top = @demand(difference, :test).top
+  top = @demand(scope, difference, :test).top
   match test.relation {
     :below => top.negative
     :at_most => top.negative or top.is_zero()
@@ -171,7 +180,7 @@ fn Model.run(edit self, block: [Statement], take scope: Scope) -> ignorable Scop
       :equate(a, b) => {
         difference = @evaluate(a, scope).minus(@evaluate(b, scope))
         if settled(difference, @accepted) is some(mismatch) and not mismatch.top.is_zero() {
-          @stop(:contradiction(mismatch))
+          @stop(scope, :contradiction(mismatch))
         } else {
           @accepted.push(difference)
         }
@@ -190,26 +199,51 @@ fn Model.run(edit self, block: [Statement], take scope: Scope) -> ignorable Scop
       :when(test, body) => if @passes(test, scope) { @run(body, scope) }
       :when_else(test, yes, no) => @run(if @passes(test, scope) { yes } else { no }, scope)
       :repeat(count, body) => {
-        known = @demand(@evaluate(count, scope), :count)
-        passes = known.to_size() else @give_up(:bad_count(known))
+        known = @demand(scope, @evaluate(count, scope), :count)
+        passes = known.to_size() else @give_up(scope, :bad_count(known))
         for counter in 0..passes {
-          @run(body, Scope { ..scope, counter, locals: scope.locals + [number(counter)] })
-          @spend_step()
+          @run(body, Scope {
+            ..scope,
+            locals: scope.locals + [number(counter)],
+            counters: scope.counters + [counter],
+          })
+
+          @spend_step(scope)
         }
       }
       :repeat_while(test, body) => while @passes(test, scope) {
-        @run(body, scope)
-        @spend_step()
+        at_end = @run(body, scope)
+        @spend_step(at_end)
       }
       :call(callee, arguments) => {
         routine = @script.routines[callee]
         values = arguments.map(argument => @evaluate(argument, scope))
-        @spend_step()
-        at_end = @run(routine.body, Scope { locals: [number(1)] + values, depth: values[0] })
+        @spend_step(scope)
+        at_start = Scope { locals: [number(1)] + values, depth: values[0], callers: scope.spots() }
+        at_end = @run(routine.body, at_start)
         scope.locals.push(@evaluate(routine.returned, at_end))
       }
+      :label(label) => scope.label = label
+      :abandoned(_, _) => {}
     }
   }
 
   scope
+}
+
+// The comparison would show little if a change to the generator made most recipes give up early.
+test "random recipes often run to their end, and stop in every way" {
+  set_time_limit(120s)
+  models = List.filled_by(300, seed => run_on_model(scripts.random_script(u64(seed))))
+  expect models.count(model => not model.gave_up) > 150
+  expect models.count(model => model.names.size > declared_names.size) > 100
+
+  events = models.flat_map(model => model.events)
+  expect events.any(event => event.spots.count(spot => not spot.1.is_empty()) >= 2)
+  reasons = events.map(event => event.reason)
+  expect Need.all.all(need => reasons.any(reason => reason is :needs(seen, _) and seen == need))
+  expect reasons.has(:division_by_zero) and reasons.has(:out_of_steps)
+  expect reasons.any(reason => reason is :contradiction(_))
+  expect reasons.any(reason => reason is :bad_count(_))
+  expect reasons.any(reason => reason is :bad_position(_, _))
 }

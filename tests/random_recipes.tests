@@ -3,10 +3,10 @@
 import unknowns {
   Amount, Condition, Formula, Fraction, Problem, Recipe, Row, Solution, Subroutine, Table, Variable,
 }
-import ./model { Event, Model, run_on_model, unknown }
+import ./model { Event, Model, Reason, run_on_model, unknown }
 import ./plain { Ratio, Vector, ratio, reduced, settled, unit, vector }
 import ./scripts {
-  Expression, Script, Statement, Test, counted_back, declared_names, global_variables,
+  Construct, Expression, Script, Statement, Test, counted_back, declared_names, global_variables,
   random_script, row_figures, stems, table_figures,
 }
 
@@ -86,10 +86,38 @@ fn build(edit recipe: Recipe, block: [Statement], take handles: Handles) -> igno
 
         handles.locals.push(result)
       }
+      :label(label) => recipe.label(label)
+      :abandoned(construct, body) => abandon(edit recipe, construct, body, handles) catch _ {}
     }
   }
 
   handles
+}
+
+fn abandon(edit recipe: Recipe, construct: Construct, body: [Statement], handles: Handles) {
+  always = Amount.of(0).is_below(1)
+  match construct {
+    :when => recipe.when(always, (edit inner) => build_and_fail(edit inner, body, handles))
+    :otherwise => recipe.when_else(
+      always,
+      (edit inner) => { build(edit inner, body, handles) },
+      (edit inner) => build_and_fail(edit inner, body, handles),
+    )
+    :repeat => recipe.repeat(2, (edit inner, _) => build_and_fail(edit inner, body, handles))
+    :repeat_while =>
+      recipe.repeat_while(always, (edit inner) => build_and_fail(edit inner, body, handles))
+    :subroutine => {
+      _ = recipe.subroutine(1, (edit inner, given) => {
+        build_and_fail(edit inner, body, handles)
+        given[0]
+      })
+    }
+  }
+}
+
+fn build_and_fail(edit recipe: Recipe, body: [Statement], handles: Handles) {
+  build(edit recipe, body, handles)
+  _ = recipe.unknown("not at the top level")
 }
 
 fn fractions(numbers: [Int]) -> List<Fraction> { numbers.map(number => Fraction(number)) }
@@ -123,10 +151,10 @@ fn run_on_machine(script: Script, model: Model) -> (List<Event>, Solution) {
     is_last = model.gave_up and events.size + 1 == model.events.size
     machine.run(if is_last { model.last_max_steps } else { script.max_steps }) catch stop {
       solution = machine.solution()
-      event = to_event(stop.problem, solution.amounts.keys())
-      events.push(event)
+      reason = to_reason(stop.problem, solution.amounts.keys())
+      events.push(Event { reason, spots: stop.places.map(place => (place.label, place.counters)) })
       if is_last or events.size > model.events.size { return (events, solution) }
-      if event is :needs(_, _) { machine.fix(solution.free[0], Fraction(2)) }
+      if reason is :needs(_, _) { machine.fix(solution.free[0], Fraction(2)) }
       continue
     }
 
@@ -134,7 +162,7 @@ fn run_on_machine(script: Script, model: Model) -> (List<Event>, Solution) {
   }
 }
 
-fn to_event(problem: Problem, names: [Text]) -> Event {
+fn to_reason(problem: Problem, names: [Text]) -> Reason {
   match problem {
     :contradiction(mismatch) => :contradiction(to_ratio(mismatch))
     :product_of_unknowns(a, b) => :needs(:factor, [to_vector(a, names), to_vector(b, names)])

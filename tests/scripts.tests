@@ -41,6 +41,10 @@ pub type Statement =
   | repeat(Expression, List<Statement>)
   | repeat_while(Test, List<Statement>)
   | call(Size, List<Expression>)  // A subroutine can call itself, or an earlier one.
+  | label(Text)
+  | abandoned(Construct, List<Statement>)  // Its body fails to build, after these statements.
+
+pub type Construct = when | otherwise | repeat | repeat_while | subroutine
 
 pub data Routine { parameters: Size, body: List<Statement>, returned: Expression }
 
@@ -120,7 +124,7 @@ fn random_block(edit rng: random.Rng, size: Size, parameters: [Size]) -> List<St
     (a, b) = (random_expression(edit rng, 3), random_expression(edit rng, 1))
     variable = rng.below(4)
     inner = random_block(edit rng, size / 3, parameters)
-    block.extend(match rng.below(16) {
+    block.extend(match rng.below(21) {
       0 => [:set(variable, a)]
       1 => [:increase(variable, a)]
       2 => [:variable(a)]
@@ -131,6 +135,9 @@ fn random_block(edit rng: random.Rng, size: Size, parameters: [Size]) -> List<St
       7..=8 => [:repeat(random_whole(edit rng, 3), inner)]
       9 => random_while(edit rng, inner)
       10..=11 => [random_call(edit rng, parameters)]
+      12..=13 => [:label("label {rng.below(100)}")]
+      14 => [:abandoned(Construct.all[rng.below(Construct.all.size)], inner)]
+      15..=16 => [:repeat(:number(2, 1), inner + [random_call(edit rng, parameters)])]
       else => [:equate(a, b)]
     })
   }
