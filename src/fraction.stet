@@ -3,6 +3,7 @@
 
 import big { Integer, Nat }
 import system
+import ./rational { Parts, Rational, is_product, is_sum }
 
 // The lowest Int is left out, so that any Word can be negated.
 type Word = Int where it > Int.min_value()
@@ -22,6 +23,8 @@ pub Fraction is Equal
 
 // Returns a whole number as a fraction.
 pub fn Fraction.whole(number: Int) -> Fraction {
+  claim result.value() == Rational.of(Parts { top: number, bottom: 1 })
+
   top = Word.of(number) else return from_large(whole_large(number))
   from_small(Small { top, bottom: 1 })
 }
@@ -51,6 +54,8 @@ pub fn Fraction.denominator(self) -> Integer { @widened().bottom }
 
 // Returns none unless this is a whole number that fits in an Int.
 pub fn Fraction.to_int(self) -> Int? {
+  claim if result is some(number) { @value() == Rational.of(Parts { top: number, bottom: 1 }) }
+
   match @form {
     :small(small) => if small.bottom == 1 { small.top } else { none }
     :large(large) => if large.bottom.to_int() == 1 { large.top.to_int() } else { none }
@@ -59,12 +64,17 @@ pub fn Fraction.to_int(self) -> Int? {
 
 pub fn Fraction.is_zero(self) -> Bool {
   claim result == (@parts().top == 0)
+  claim result == (@value() == rational.zero()) by {
+    rational.equal_parts(@parts(), Parts { top: 0, bottom: 1 })
+  }
 
   @form is :small(small) and small.top == 0
 }
 
 // Returns -1, 0 or 1.
 pub fn Fraction.sign(self) -> Int {
+  claim result == @parts().top.sign()
+
   match @form {
     :small(small) => small.top.sign()
     :large(large) => large.top.sign()
@@ -76,6 +86,9 @@ pub fn Fraction.compare(self, other: Fraction) -> Int { @minus(other).sign() }
 
 pub fn Fraction.negated(self) -> Fraction {
   claim result.parts() == Parts { top: -@parts().top, bottom: @parts().bottom }
+  claim result.value() == @value().times(rational.minus_one()) by {
+    rational.product_of_parts(result.parts(), @parts(), Parts { top: -1, bottom: 1 })
+  }
 
   match @form {
     :small(small) => from_small(Small { top: -small.top, bottom: small.bottom })
@@ -87,6 +100,9 @@ pub fn Fraction.reciprocal(self) -> Fraction {
   require not @is_zero()
 
   claim is_product(Parts { top: 1, bottom: 1 }, result.parts(), @parts())
+  claim result.value().times(@value()) == rational.one() by {
+    rational.product_of_parts(Parts { top: 1, bottom: 1 }, result.parts(), @parts())
+  }
 
   match @form {
     :small(small) =>
@@ -98,6 +114,7 @@ pub fn Fraction.reciprocal(self) -> Fraction {
 
 pub inline fn Fraction.plus(self, other: Fraction) -> Fraction {
   claim is_sum(result.parts(), @parts(), other.parts())
+  claim result.value() == @value().plus(other.value()) by { sum_of_values(result, self, other) }
 
   if whole_sum(self, other) is some(top) {
     from_small(Small { top, bottom: 1 })
@@ -114,6 +131,9 @@ pub fn Fraction.minus(self, other: Fraction) -> Fraction {
 
 pub inline fn Fraction.times(self, other: Fraction) -> Fraction {
   claim is_product(result.parts(), @parts(), other.parts())
+  claim result.value() == @value().times(other.value()) by {
+    product_of_values(result, self, other)
+  }
 
   if whole_product(self, other) is some(top) {
     from_small(Small { top, bottom: 1 })
@@ -328,8 +348,6 @@ fn power_of_ten(exponent: Size) -> Integer { Integer.from_int(10).pow(exponent) 
 
 // The claims above are written in terms of these definitions, whose integers have no limit.
 
-spec data Parts { top: Int, bottom: Int }
-
 spec fn Small.parts(self) -> Parts { Parts { top: @top, bottom: @bottom } }
 spec fn Large.parts(self) -> Parts { Parts { top: @top.value(), bottom: @bottom.value() } }
 
@@ -342,12 +360,25 @@ spec fn Fraction.parts(self) -> Parts {
   }
 }
 
-spec fn is_sum(sum: Parts, a: Parts, b: Parts) -> Bool {
-  sum.top * (a.bottom * b.bottom) == (a.top * b.bottom + b.top * a.bottom) * sum.bottom
+// The number that a fraction stands for.
+internal spec fn Fraction.value(self) -> Rational {
+  opaque
+
+  Rational.of(@parts())
 }
 
-spec fn is_product(product: Parts, a: Parts, b: Parts) -> Bool {
-  product.top * (a.bottom * b.bottom) == (a.top * b.top) * product.bottom
+proof fn sum_of_values(sum: Fraction, a: Fraction, b: Fraction) {
+  require is_sum(sum.parts(), a.parts(), b.parts())
+  claim sum.value() == a.value().plus(b.value())
+
+  rational.sum_of_parts(sum.parts(), a.parts(), b.parts())
+}
+
+proof fn product_of_values(product: Fraction, a: Fraction, b: Fraction) {
+  require is_product(product.parts(), a.parts(), b.parts())
+  claim product.value() == a.value().times(b.value())
+
+  rational.product_of_parts(product.parts(), a.parts(), b.parts())
 }
 
 // Each `rest` is what's left of a number after `shared` or `common` is divided out.

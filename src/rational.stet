@@ -1,0 +1,237 @@
+// The rational numbers, for claims. None of this is compiled.
+//
+// Each number has one representation, so `==` compares values. Other modules' proofs use the laws
+// below, and so never have to multiply out a numerator or a denominator.
+
+// A numerator and a denominator, which needn't be in lowest terms.
+pub spec data Parts { top: Int, bottom: Int }
+
+pub spec fn is_same(a: Parts, b: Parts) -> Bool { a.top * b.bottom == b.top * a.bottom }
+
+pub spec fn is_sum(sum: Parts, a: Parts, b: Parts) -> Bool {
+  sum.top * (a.bottom * b.bottom) == (a.top * b.bottom + b.top * a.bottom) * sum.bottom
+}
+
+pub spec fn is_product(product: Parts, a: Parts, b: Parts) -> Bool {
+  product.top * (a.bottom * b.bottom) == (a.top * b.top) * product.bottom
+}
+
+// Euclid's algorithm. It only looks at whole quotients, which are the same however a number is
+// written, so equal numbers get equal results.
+spec fn lowest_terms(top: Int, bottom: Int) -> Parts {
+  opaque
+
+  require bottom > 0
+  decreases bottom
+
+  claim result.bottom > 0 and result.top * bottom == top * result.bottom
+
+  whole = top.floor_div(bottom)
+  left = top - whole * bottom
+  if left == 0 { return Parts { top: whole, bottom: 1 } }
+  rest = lowest_terms(bottom, left)
+  Parts { top: whole * rest.top + rest.bottom, bottom: rest.top }
+}
+
+proof fn lowest_terms_are_unique(a: Parts, b: Parts) {
+  require a.bottom > 0, b.bottom > 0, is_same(a, b)
+  decreases a.bottom
+
+  claim lowest_terms(a.top, a.bottom) == lowest_terms(b.top, b.bottom)
+
+  whole = a.top.floor_div(a.bottom)
+  a_left = a.top - whole * a.bottom
+  b_left = b.top - whole * b.bottom
+  prove a_left * b.bottom == b_left * a.bottom
+  prove 0 <= b_left < b.bottom
+  prove b.top.floor_div(b.bottom) == whole
+  prove (a_left == 0) == (b_left == 0)
+  unfold lowest_terms(a.top, a.bottom)
+  unfold lowest_terms(b.top, b.bottom)
+  if a_left != 0 {
+    lowest_terms_are_unique(
+      Parts { top: a.bottom, bottom: a_left },
+      Parts { top: b.bottom, bottom: b_left },
+    )
+  }
+}
+
+pub spec type Rational { parts: Parts }
+  claim is_lowest(@parts)
+
+spec fn is_lowest(parts: Parts) -> Bool {
+  opaque
+
+  claim if result { parts.bottom > 0 }
+
+  parts.bottom > 0 and parts == lowest_terms(parts.top, parts.bottom)
+}
+
+pub spec fn Rational.of(parts: Parts) -> Rational {
+  opaque
+
+  require parts.bottom > 0
+
+  lowest = lowest_terms(parts.top, parts.bottom)
+  proof lowest_terms_are_unique(lowest, parts)
+  Rational { parts: lowest }
+}
+
+pub spec fn zero() -> Rational { Rational.of(Parts { top: 0, bottom: 1 }) }
+pub spec fn one() -> Rational { Rational.of(Parts { top: 1, bottom: 1 }) }
+pub spec fn minus_one() -> Rational { Rational.of(Parts { top: -1, bottom: 1 }) }
+
+spec fn sum_of(a: Parts, b: Parts) -> Parts {
+  Parts { top: a.top * b.bottom + b.top * a.bottom, bottom: a.bottom * b.bottom }
+}
+
+spec fn product_of(a: Parts, b: Parts) -> Parts {
+  Parts { top: a.top * b.top, bottom: a.bottom * b.bottom }
+}
+
+pub spec fn Rational.plus(self, other: Rational) -> Rational {
+  opaque
+  Rational.of(sum_of(@parts, other.parts))
+}
+
+pub spec fn Rational.times(self, other: Rational) -> Rational {
+  opaque
+  Rational.of(product_of(@parts, other.parts))
+}
+
+// These say how the definitions above treat parts that aren't in lowest terms.
+
+proof fn keeps_value(parts: Parts) {
+  require parts.bottom > 0
+  claim is_same(Rational.of(parts).parts, parts)
+
+  unfold Rational.of(parts)
+}
+
+proof fn is_its_parts(number: Rational) {
+  claim Rational.of(number.parts) == number
+
+  unfold Rational.of(number.parts)
+  unfold is_lowest(number.parts)
+}
+
+pub proof fn equal_parts(a: Parts, b: Parts) {
+  require a.bottom > 0, b.bottom > 0
+  claim (Rational.of(a) == Rational.of(b)) == is_same(a, b)
+
+  if is_same(a, b) {
+    lowest_terms_are_unique(a, b)
+    unfold Rational.of(a)
+    unfold Rational.of(b)
+  } else {
+    keeps_value(a)
+    keeps_value(b)
+  }
+}
+
+pub proof fn sum_of_parts(sum: Parts, a: Parts, b: Parts) {
+  require sum.bottom > 0, a.bottom > 0, b.bottom > 0, is_sum(sum, a, b)
+  claim Rational.of(sum) == Rational.of(a).plus(Rational.of(b))
+
+  keeps_value(a)
+  keeps_value(b)
+  lowest = sum_of(Rational.of(a).parts, Rational.of(b).parts)
+  prove is_same(sum_of(a, b), lowest)
+  equal_parts(sum_of(a, b), lowest)
+  equal_parts(sum, sum_of(a, b))
+  unfold Rational.of(a).plus(Rational.of(b))
+}
+
+pub proof fn product_of_parts(product: Parts, a: Parts, b: Parts) {
+  require product.bottom > 0, a.bottom > 0, b.bottom > 0, is_product(product, a, b)
+  claim Rational.of(product) == Rational.of(a).times(Rational.of(b))
+
+  keeps_value(a)
+  keeps_value(b)
+  lowest = product_of(Rational.of(a).parts, Rational.of(b).parts)
+  prove is_same(product_of(a, b), lowest)
+  equal_parts(product_of(a, b), lowest)
+  equal_parts(product, product_of(a, b))
+  unfold Rational.of(a).times(Rational.of(b))
+}
+
+// The laws of arithmetic.
+
+pub proof fn commutes(a: Rational, b: Rational) {
+  claim a.plus(b) == b.plus(a)
+  claim a.times(b) == b.times(a)
+
+  unfold a.plus(b)
+  unfold b.plus(a)
+  unfold a.times(b)
+  unfold b.times(a)
+}
+
+pub proof fn sums_regroup(a: Rational, b: Rational, c: Rational) {
+  claim a.plus(b).plus(c) == a.plus(b.plus(c))
+
+  (x, y, z) = (a.parts, b.parts, c.parts)
+  is_its_parts(a)
+  is_its_parts(c)
+  unfold a.plus(b)
+  unfold b.plus(c)
+  sum_of_parts(sum_of(sum_of(x, y), z), sum_of(x, y), z)
+  sum_of_parts(sum_of(sum_of(x, y), z), x, sum_of(y, z))
+}
+
+pub proof fn products_regroup(a: Rational, b: Rational, c: Rational) {
+  claim a.times(b).times(c) == a.times(b.times(c))
+
+  (x, y, z) = (a.parts, b.parts, c.parts)
+  is_its_parts(a)
+  is_its_parts(c)
+  unfold a.times(b)
+  unfold b.times(c)
+  product_of_parts(product_of(product_of(x, y), z), product_of(x, y), z)
+  product_of_parts(product_of(product_of(x, y), z), x, product_of(y, z))
+}
+
+pub proof fn distributes(a: Rational, b: Rational, c: Rational) {
+  claim a.plus(b).times(c) == a.times(c).plus(b.times(c))
+
+  (x, y, z) = (a.parts, b.parts, c.parts)
+  is_its_parts(c)
+  unfold a.plus(b)
+  unfold a.times(c)
+  unfold b.times(c)
+  product_of_parts(product_of(sum_of(x, y), z), sum_of(x, y), z)
+  sum_of_parts(product_of(sum_of(x, y), z), product_of(x, z), product_of(y, z))
+}
+
+pub proof fn identities(a: Rational) {
+  claim a.plus(zero()) == a and zero().plus(a) == a
+  claim a.times(one()) == a and one().times(a) == a
+  claim a.times(zero()) == zero() and zero().times(a) == zero()
+  claim a.plus(a.times(minus_one())) == zero()
+  claim zero() != one()
+
+  naught = Parts { top: 0, bottom: 1 }
+  negated = Parts { top: -a.parts.top, bottom: a.parts.bottom }
+  is_its_parts(a)
+  commutes(a, zero())
+  commutes(a, one())
+  sum_of_parts(a.parts, a.parts, naught)
+  product_of_parts(a.parts, a.parts, Parts { top: 1, bottom: 1 })
+  product_of_parts(naught, a.parts, naught)
+  product_of_parts(negated, a.parts, Parts { top: -1, bottom: 1 })
+  sum_of_parts(naught, a.parts, negated)
+  equal_parts(naught, Parts { top: 1, bottom: 1 })
+}
+
+pub proof fn product_is_not_zero(a: Rational, b: Rational) {
+  require a != zero(), b != zero()
+  claim a.times(b) != zero()
+
+  naught = Parts { top: 0, bottom: 1 }
+  is_its_parts(a)
+  is_its_parts(b)
+  equal_parts(a.parts, naught)
+  equal_parts(b.parts, naught)
+  equal_parts(product_of(a.parts, b.parts), naught)
+  unfold a.times(b)
+}
