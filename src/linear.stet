@@ -1,15 +1,19 @@
 // The machine's values. Each is a constant plus a short sorted list of terms, such as 5 + 2x - y/3.
 
+part proofs/linear
+
 import ./fraction { Fraction }
+import ./rational { zero }
 
 // Unknowns are numbered from 0, in the order that they were made.
-pub type Unknown = distinct Int
+pub type Unknown = distinct Int where it >= 0
 
 pub data Term { unknown: Unknown, coefficient: Fraction }
 
-// The terms are sorted by their unknowns, and no coefficient is zero. So a value is known exactly
-// when it has no terms.
 pub type Linear { pub readonly constant: Fraction, pub readonly terms: List<Term> }
+  // The terms are sorted by their unknowns, and no coefficient is zero. So a value is known exactly
+  // when it has no terms.
+  claim is_tidy(@terms)
 
 pub fn Linear.known(take constant: Fraction) -> Linear { Linear { constant, terms: [] } }
 
@@ -36,16 +40,35 @@ pub fn Linear.set_known(edit self, take constant: Fraction) {
 pub fn Linear.scale(edit self, factor: Fraction) {
   @constant = @constant.times(factor)
   if factor.is_zero() { @terms.clear() }
-  for edit term in @terms { term.coefficient = term.coefficient.times(factor) }
+  spec before = @terms
+  for at in 0..@terms.size {
+    invariant @terms.size == before.size
+    invariant every i in 0..at { is_scaled(@terms[i], before[i], factor) }
+    invariant every i in at..before.size { @terms[i] == before[i] }
+
+    @terms[at].coefficient = @terms[at].coefficient.times(factor)
+  }
+
+  prove every i in 0..before.size { @terms[i].coefficient.value() != zero() } by {
+    rational.product_is_not_zero(before[i].coefficient.value(), factor.value())
+  }
 }
 
 // What an addition did to a value's list of unknowns.
 pub type TermChange = gained(Unknown) | lost(Unknown)
 
-// Adds `other * factor`, and tells `report` of each unknown that appears or cancels out.
-pub fn Linear.add_multiple(edit self, other: Linear, factor: Fraction, report: fn(TermChange)) {
+// Adds `other * factor`, and lists in `changes` each unknown that appears or cancels out.
+pub fn Linear.add_multiple(
+  edit self,
+  other: Linear,
+  factor: Fraction,
+  edit changes: List<TermChange>,
+) {
   require not factor.is_zero()
 
+  claim lists_changes(changes, old @terms, @terms)
+
+  changes.clear()
   @constant = @constant.plus(other.constant.times(factor))
   if other.is_known() { return }
 
@@ -54,23 +77,35 @@ pub fn Linear.add_multiple(edit self, other: Linear, factor: Fraction, report: f
   var unread = @terms.size
   @terms.grow_by(other.terms.size, Term { unknown: Unknown(0), coefficient: Fraction.whole(0) })
   var merged = @terms.size
-  for term in reverse other.terms {
+  spec var merge = Merge.start(old @terms, other.terms)
+  for at, term in reverse other.terms {
+    invariant merge.own == old @terms and merge.added == other.terms and merge.to_add == at
+    invariant merge.is_right() and merge.is_laid_out(@terms, unread, merged, changes)
+
     while unread > 0 and @terms[unread - 1].unknown > term.unknown {
+      invariant merge.own == old @terms and merge.added == other.terms and merge.to_add == at + 1
+      invariant merge.is_right() and merge.is_laid_out(@terms, unread, merged, changes)
+
+      proof keeping_is_right(merge)
+      spec merge = merge.after_keeping()
       unread -= 1
       merged -= 1
       @terms.swap(unread, merged)
     }
 
     var coefficient = term.coefficient.times(factor)
+    proof rational.product_is_not_zero(term.coefficient.value(), factor.value())
     if unread > 0 and @terms[unread - 1].unknown == term.unknown {
       unread -= 1
       coefficient = coefficient.plus(@terms[unread].coefficient)
     } else {
-      report(:gained(term.unknown))
+      changes.push(:gained(term.unknown))
     }
 
+    proof adding_is_right(merge, coefficient)
+    spec merge = merge.after_adding(coefficient)
     if coefficient.is_zero() {
-      report(:lost(term.unknown))
+      changes.push(:lost(term.unknown))
     } else {
       merged -= 1
       @terms[merged] = Term { unknown: term.unknown, coefficient }
@@ -78,11 +113,38 @@ pub fn Linear.add_multiple(edit self, other: Linear, factor: Fraction, report: f
   }
 
   @terms.remove_range(unread, merged)
+  proof ending_is_right(merge, @terms)
 }
 
 // Takes out an unknown's term, and returns its coefficient, or none if it has no term here.
 pub fn Linear.remove_term(edit self, unknown: Unknown) -> Fraction? {
+  claim (result is not none) == mentions(old @terms, unknown)
+  claim every other: Unknown {
+    mentions(@terms, other) == (other != unknown and mentions(old @terms, other))
+  }
+
   // Equations eliminate their newest unknown, so the term is usually the last.
   at = try @terms.find_last_where(term => term.unknown == unknown)
   @terms.remove(at).coefficient
+}
+
+// The claims above are written in terms of these definitions.
+
+pub spec fn is_tidy(terms: [Term]) -> Bool {
+  (every term in terms { term.coefficient.value() != zero() }) and every j in 0..terms.size {
+    every i in 0..j { terms[i].unknown < terms[j].unknown }
+  }
+}
+
+pub spec fn mentions(terms: [Term], unknown: Unknown) -> Bool {
+  any term in terms { term.unknown == unknown }
+}
+
+// Each change is true of the terms afterward, and none is left out.
+pub spec fn lists_changes(changes: [TermChange], before: [Term], after: [Term]) -> Bool {
+  every unknown: Unknown {
+    changes.has(:gained(unknown)) == (mentions(after, unknown) and not mentions(before, unknown))
+      and changes.has(:lost(unknown))
+        == (mentions(before, unknown) and not mentions(after, unknown))
+  }
 }

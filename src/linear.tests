@@ -20,11 +20,7 @@ test "adding a multiple agrees with a dense list, and reports what came and went
   factor = each(-2, -1, 1)
   sum = List.filled_by(a.size, at => a[at] + b[at] * factor)
   var value = sparse(a.map(digit => Int(digit))), changes = List<TermChange>()
-  value.add_multiple(
-    sparse(b.map(digit => Int(digit))),
-    Fraction(factor),
-    change => changes.push(change),
-  )
+  value.add_multiple(sparse(b.map(digit => Int(digit))), Fraction(factor), edit changes)
   expect value == sparse(sum)
 
   var expected = List<TermChange>()

@@ -3,7 +3,7 @@
 import system
 import ./bytecode { Comparison, Grid, Operand, Program }
 import ./fraction { Fraction }
-import ./linear { Linear, Unknown }
+import ./linear { Linear, TermChange, Unknown }
 import ./memory { Memory, cell_in }
 import ./problem { Place, Problem, Refusal, Stop }
 import ./solution { Formula, Solution }
@@ -66,8 +66,8 @@ pub fn Machine.fix(edit self, name: Str, weight: Fraction) fails Refusal {
   claim if fails { identical(self, old self) }
 
   cell = @unknowns.get(name) else fail :no_such_amount(name)
-  var difference = Linear.known(weight.negated())
-  difference.add_multiple(@memory.solver.value(cell), one, _ => {})
+  var difference = copy @memory.solver.value(cell), changes = List<TermChange>()
+  difference.add_multiple(Linear.known(weight), minus_one, edit changes)
   if @memory.solver.equate(edit difference) is :contradictory(mismatch) {
     fail :contradiction(mismatch)
   }
@@ -117,8 +117,8 @@ inline fn Machine.execute_next(edit self) {
     :load_fresh(stem) => @load_fresh(stem)
     :push => @memory.push(edit @accumulator)
     :pop => @memory.pop(edit @accumulator)
-    :add(operand) => @accumulator.add_multiple(@memory.get(operand), one, _ => {})
-    :subtract(operand) => @accumulator.add_multiple(@memory.get(operand), minus_one, _ => {})
+    :add(operand) => @add_multiple(operand, one)
+    :subtract(operand) => @add_multiple(operand, minus_one)
     :multiply(operand) => @multiply(operand)
     :divide(operand) => @divide(operand)
     :store(slot) => @memory.solver.exchange(@memory.cell(slot), edit @accumulator)
@@ -177,6 +177,11 @@ fn Machine.fresh_name(edit self, stem: Str) -> Text {
     name = "{stem}#{@fresh_counts[stem]}"
     if not @unknowns.has(name) { return name }
   }
+}
+
+inline fn Machine.add_multiple(edit self, operand: Operand, factor: Fraction) {
+  var changes = List<TermChange>()  // No index lists the accumulator, so these aren't needed.
+  @accumulator.add_multiple(@memory.get(operand), factor, edit changes)
 }
 
 fn Machine.multiply(edit self, operand: Operand) {

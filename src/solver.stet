@@ -28,7 +28,11 @@ fn Mentions.of(self, unknown: Unknown) -> edit Set<Cell> {
   @cells[Int(unknown)] else panic("no value mentions an unknown that has been eliminated")
 }
 
-pub type Solver { values: List<Linear> = [], mentions: Mentions = Mentions {} }
+pub type Solver {
+  values: List<Linear> = [],
+  mentions: Mentions = Mentions {},
+  changes: List<TermChange> = [],  // Scratch space, which is kept for its capacity.
+}
 
 pub fn Solver.new() -> Solver { Solver {} }
 
@@ -67,7 +71,8 @@ pub fn Solver.exchange(edit self, cell: Cell, edit value: Linear) {
 
 // Adds `value * factor` to a cell.
 pub fn Solver.add_multiple(edit self, cell: Cell, value: Linear, factor: Fraction) {
-  @values[cell].add_multiple(value, factor, change => @mentions.record(cell, change))
+  @values[cell].add_multiple(value, factor, edit @changes)
+  for change in @changes { @mentions.record(cell, change) }
 }
 
 // A contradiction holds its mismatch.

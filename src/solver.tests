@@ -7,10 +7,10 @@ fn solver_with(unknowns: Size) -> Solver {
 
 // Returns `constant` plus a multiple of each of the first cells.
 fn Solver.combination(self, multiples: [Int], constant: Int) -> Linear {
-  var sum = Linear.known(Fraction(constant))
+  var sum = Linear.known(Fraction(constant)), changes = List<TermChange>()
   for cell, multiple in multiples {
     if multiple != 0 {
-      sum.add_multiple(@value(cell), Fraction(multiple), _ => {})
+      sum.add_multiple(@value(cell), Fraction(multiple), edit changes)
     }
   }
 
