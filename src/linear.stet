@@ -3,7 +3,7 @@
 part proofs/linear
 
 import ./fraction { Fraction }
-import ./rational { zero }
+import ./rational { Rational, zero }
 
 // Unknowns are numbered from 0, in the order that they were made.
 pub type Unknown = distinct Int where it >= 0
@@ -20,6 +20,11 @@ pub fn Linear.known(take constant: Fraction) -> Linear { Linear { constant, term
 pub fn Linear.zero() -> Linear { Linear.known(Fraction.whole(0)) }
 
 pub fn Linear.unknown(unknown: Unknown) -> Linear {
+  claim every weights: Weights { result.at(weights) == weights.of(unknown) } by {
+    rational.identities(weights.of(unknown))
+    unfold total(result.terms, weights) 2
+  }
+
   Linear { constant: Fraction.whole(0), terms: [Term { unknown, coefficient: Fraction.whole(1) }] }
 }
 
@@ -27,6 +32,8 @@ pub fn Linear.is_known(self) -> Bool { @terms.is_empty() }
 
 // Becomes a copy of `other`, in the memory that this value already has.
 pub inline fn Linear.copy_from(edit self, other: Linear) {
+  claim self == other
+
   @constant = other.constant
   @terms.clear()
   if not other.is_known() { @terms.extend(other.terms) }
@@ -38,6 +45,15 @@ pub fn Linear.set_known(edit self, take constant: Fraction) {
 }
 
 pub fn Linear.scale(edit self, factor: Fraction) {
+  claim every weights: Weights { @at(weights) == (old self).at(weights).times(factor.value()) } by {
+    scaled_total(@terms, old @terms, factor, weights)
+    rational.distributes((old @constant).value(), total(old @terms, weights), factor.value())
+  }
+
+  claim every unknown: Unknown {
+    mentions(old @terms, unknown) or not mentions(@terms, unknown)
+  }
+
   @constant = @constant.times(factor)
   if factor.is_zero() { @terms.clear() }
   spec before = @terms
@@ -66,6 +82,20 @@ pub fn Linear.add_multiple(
 ) {
   require not factor.is_zero()
 
+  claim every weights: Weights {
+    @at(weights) == (old self).at(weights).plus(other.at(weights).times(factor.value()))
+  } by {
+    rational.sums_combine(
+      (old @constant).value(),
+      other.constant.value(),
+      total(old @terms, weights),
+      total(other.terms, weights),
+      factor.value(),
+    )
+    rational.identities(factor.value())
+    rational.identities(total(old @terms, weights))
+  }
+
   claim lists_changes(changes, old @terms, @terms)
 
   changes.clear()
@@ -77,13 +107,14 @@ pub fn Linear.add_multiple(
   var unread = @terms.size
   @terms.grow_by(other.terms.size, Term { unknown: Unknown(0), coefficient: Fraction.whole(0) })
   var merged = @terms.size
-  spec var merge = Merge.start(old @terms, other.terms)
+  spec var merge = Merge.start(old @terms, other.terms, factor)
+  proof starting_is_right(merge)
   for at, term in reverse other.terms {
-    invariant merge.own == old @terms and merge.added == other.terms and merge.to_add == at
+    invariant merge.is_of(old @terms, other.terms, factor) and merge.to_add == at
     invariant merge.is_right() and merge.is_laid_out(@terms, unread, merged, changes)
 
     while unread > 0 and @terms[unread - 1].unknown > term.unknown {
-      invariant merge.own == old @terms and merge.added == other.terms and merge.to_add == at + 1
+      invariant merge.is_of(old @terms, other.terms, factor) and merge.to_add == at + 1
       invariant merge.is_right() and merge.is_laid_out(@terms, unread, merged, changes)
 
       proof keeping_is_right(merge)
@@ -94,7 +125,6 @@ pub fn Linear.add_multiple(
     }
 
     var coefficient = term.coefficient.times(factor)
-    proof rational.product_is_not_zero(term.coefficient.value(), factor.value())
     if unread > 0 and @terms[unread - 1].unknown == term.unknown {
       unread -= 1
       coefficient = coefficient.plus(@terms[unread].coefficient)
@@ -119,16 +149,52 @@ pub fn Linear.add_multiple(
 // Takes out an unknown's term, and returns its coefficient, or none if it has no term here.
 pub fn Linear.remove_term(edit self, unknown: Unknown) -> Fraction? {
   claim (result is not none) == mentions(old @terms, unknown)
+  claim if result is some(coefficient) {
+    coefficient.value() != zero() and every weights: Weights {
+      (old self).at(weights) == @at(weights).plus(weights.of(unknown).times(coefficient.value()))
+    }
+  }
+
   claim every other: Unknown {
     mentions(@terms, other) == (other != unknown and mentions(old @terms, other))
   }
 
   // Equations eliminate their newest unknown, so the term is usually the last.
   at = try @terms.find_last_where(term => term.unknown == unknown)
+  prove every weights: Weights {
+    @at(weights)
+      == @constant.value().plus(total(@terms.without(at), weights)).plus(@terms[at].at(weights))
+  } by {
+    total_without(@terms, at, weights)
+    rational.sums_regroup(
+      @constant.value(),
+      total(@terms.without(at), weights),
+      @terms[at].at(weights),
+    )
+  }
+
   @terms.remove(at).coefficient
 }
 
 // The claims above are written in terms of these definitions.
+
+// A weight for every unknown. Those past the end of the list are 0.
+pub spec data Weights { list: List<Rational> }
+
+pub spec fn Weights.of(self, unknown: Unknown) -> Rational { @list.get(Int(unknown)) else zero() }
+
+// What a value comes to, if the unknowns have these weights.
+pub spec fn Linear.at(self, weights: Weights) -> Rational {
+  @constant.value().plus(total(@terms, weights))
+}
+
+spec fn Term.at(self, weights: Weights) -> Rational {
+  weights.of(@unknown).times(@coefficient.value())
+}
+
+spec fn total(terms: [Term], weights: Weights) -> Rational {
+  if terms.size == 0 { zero() } else { terms[0].at(weights).plus(total(terms[1..], weights)) }
+}
 
 pub spec fn is_tidy(terms: [Term]) -> Bool {
   (every term in terms { term.coefficient.value() != zero() }) and every j in 0..terms.size {

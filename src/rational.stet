@@ -203,6 +203,15 @@ pub proof fn distributes(a: Rational, b: Rational, c: Rational) {
   sum_of_parts(product_of(sum_of(x, y), z), product_of(x, z), product_of(y, z))
 }
 
+pub proof fn distributes_from_left(a: Rational, b: Rational, c: Rational) {
+  claim a.times(b.plus(c)) == a.times(b).plus(a.times(c))
+
+  distributes(b, c, a)
+  commutes(a, b)
+  commutes(a, c)
+  commutes(a, b.plus(c))
+}
+
 pub proof fn identities(a: Rational) {
   claim a.plus(zero()) == a and zero().plus(a) == a
   claim a.times(one()) == a and one().times(a) == a
@@ -234,4 +243,18 @@ pub proof fn product_is_not_zero(a: Rational, b: Rational) {
   equal_parts(b.parts, naught)
   equal_parts(product_of(a.parts, b.parts), naught)
   unfold a.times(b)
+}
+
+// Adding `factor` times one sum to another can be done a part at a time.
+pub proof fn sums_combine(a: Rational, b: Rational, c: Rational, d: Rational, factor: Rational) {
+  claim a.plus(b.times(factor)).plus(c.plus(d.times(factor)))
+    == a.plus(c).plus(b.plus(d).times(factor))
+
+  (x, y) = (b.times(factor), d.times(factor))
+  distributes(b, d, factor)
+  sums_regroup(a, x, c.plus(y))
+  sums_regroup(x, c, y)
+  commutes(x, c)
+  sums_regroup(c, x, y)
+  sums_regroup(a, c, x.plus(y))
 }

@@ -7,18 +7,71 @@ spec fn is_scaled(scaled: Term, term: Term, factor: Fraction) -> Bool {
     and scaled.coefficient.value() == term.coefficient.value().times(factor.value())
 }
 
+proof fn scaled_total(scaled: [Term], terms: [Term], factor: Fraction, weights: Weights) {
+  require if factor.value() == zero() {
+    scaled.size == 0
+  } else {
+    scaled.size == terms.size
+      and every i in 0..terms.size { is_scaled(scaled[i], terms[i], factor) }
+  }
+
+  claim total(scaled, weights) == total(terms, weights).times(factor.value())
+
+  rational.identities(factor.value())
+  rational.identities(total(terms, weights))
+  if scaled.size > 0 {
+    scaled_total(scaled[1..], terms[1..], factor, weights)
+    rational.products_regroup(
+      weights.of(terms[0].unknown),
+      terms[0].coefficient.value(),
+      factor.value(),
+    )
+    rational.distributes(terms[0].at(weights), total(terms[1..], weights), factor.value())
+  }
+}
+
+proof fn joined_total(front: [Term], back: [Term], weights: Weights) {
+  claim total(front + back, weights) == total(front, weights).plus(total(back, weights))
+
+  if front.size == 0 {
+    rational.identities(total(back, weights))
+  } else {
+    joined_total(front[1..], back, weights)
+    prove (front + back)[1..] == front[1..] + back
+    rational.sums_regroup(front[0].at(weights), total(front[1..], weights), total(back, weights))
+  }
+}
+
+proof fn total_without(terms: [Term], at: Int, weights: Weights) {
+  require 0 <= at < terms.size
+  claim total(terms, weights) == total(terms.without(at), weights).plus(terms[at].at(weights))
+
+  (front, back) = (terms[..at], terms[at + 1..])
+  prove terms == front + terms[at..] and terms.without(at) == front + back
+  prove total(terms[at..], weights) == terms[at].at(weights).plus(total(back, weights))
+  joined_total(front, terms[at..], weights)
+  joined_total(front, back, weights)
+  rational.commutes(terms[at].at(weights), total(back, weights))
+  rational.sums_regroup(total(front, weights), total(back, weights), terms[at].at(weights))
+}
+
 // A merge that's under way. `done` stands for `own[unread..]` and `added[to_add..]`.
 spec data Merge {
   own: List<Term>,
   added: List<Term>,
+  factor: Fraction,
   unread: Int,
   to_add: Int,
   done: List<Term> = [],
   changes: List<TermChange> = [],
 } where 0 <= unread <= own.size and 0 <= to_add <= added.size
 
-spec fn Merge.start(own: [Term], added: [Term]) -> Merge {
-  Merge { own, added, unread: own.size, to_add: added.size }
+spec fn Merge.start(own: [Term], added: [Term], factor: Fraction) -> Merge {
+  Merge { own, added, factor, unread: own.size, to_add: added.size }
+}
+
+spec fn Merge.is_of(self, own: [Term], added: [Term], factor: Fraction) -> Bool {
+  @own == own and @added == added and @factor == factor
 }
 
 // Whether the code's variables hold this merge, with a gap that's large enough for the rest of it.
@@ -37,6 +90,17 @@ spec fn Merge.is_laid_out(
 }
 
 spec fn Merge.is_right(self) -> Bool {
+  opaque
+
+  @is_in_order() and every weights: Weights { @adds_up(weights) }
+}
+
+spec fn Merge.adds_up(self, weights: Weights) -> Bool {
+  total(@done, weights) == total(@own[@unread..], weights)
+    .plus(total(@added[@to_add..], weights).times(@factor.value()))
+}
+
+spec fn Merge.is_in_order(self) -> Bool {
   is_tidy(@own)
     and is_tidy(@added)
     and is_tidy(@done)
@@ -50,6 +114,16 @@ spec fn Merge.is_right(self) -> Bool {
       or @added[@to_add - 1].unknown < @own[@unread].unknown)
 }
 
+proof fn starting_is_right(merge: Merge) {
+  require is_tidy(merge.own), is_tidy(merge.added)
+  require merge == Merge.start(merge.own, merge.added, merge.factor)
+  claim merge.is_right()
+
+  rational.identities(merge.factor.value())
+  rational.identities(zero())
+  unfold merge.is_right()
+}
+
 spec fn Merge.after_keeping(self) -> Merge {
   require @unread > 0
 
@@ -60,6 +134,19 @@ proof fn keeping_is_right(merge: Merge) {
   require merge.is_right(), merge.unread > 0, merge.to_add > 0
   require merge.own[merge.unread - 1].unknown > merge.added[merge.to_add - 1].unknown
   claim merge.after_keeping().is_right()
+
+  next = merge.after_keeping()
+  unfold merge.is_right()
+  unfold next.is_right()
+  prove every weights: Weights { next.adds_up(weights) } by {
+    prove merge.adds_up(weights)
+    prove next.done[1..] == merge.done and next.own[next.unread..][1..] == merge.own[merge.unread..]
+    rational.sums_regroup(
+      next.done[0].at(weights),
+      total(merge.own[merge.unread..], weights),
+      total(merge.added[merge.to_add..], weights).times(merge.factor.value()),
+    )
+  }
 
   prove merge.own[merge.unread - 1..] == [merge.own[merge.unread - 1]] + merge.own[merge.unread..]
 }
@@ -84,12 +171,72 @@ spec fn Merge.after_adding(self, coefficient: Fraction) -> Merge {
   }
 }
 
+spec fn Merge.next_coefficient(self) -> Rational {
+  require @to_add > 0
+
+  scaled = @added[@to_add - 1].coefficient.value().times(@factor.value())
+  if @is_shared() { scaled.plus(@own[@unread - 1].coefficient.value()) } else { scaled }
+}
+
+proof fn adding_adds_up(merge: Merge, coefficient: Fraction, weights: Weights) {
+  require merge.to_add > 0, merge.adds_up(weights), coefficient.value() == merge.next_coefficient()
+  claim merge.after_adding(coefficient).adds_up(weights)
+
+  next = merge.after_adding(coefficient)
+  term = merge.added[next.to_add]
+  (weight, factor) = (weights.of(term.unknown), merge.factor.value())
+  scaled = term.coefficient.value().times(factor)
+  own_part = if merge.is_shared() { merge.own[next.unread].at(weights) } else { zero() }
+  own_rest = total(merge.own[merge.unread..], weights)
+  added_rest = total(merge.added[merge.to_add..], weights)
+
+  prove weight.times(coefficient.value()) == own_part.plus(term.at(weights).times(factor)) by {
+    rational.products_regroup(weight, term.coefficient.value(), factor)
+    rational.identities(weight.times(scaled))
+    if merge.is_shared() {
+      rational.distributes_from_left(weight, scaled, merge.own[next.unread].coefficient.value())
+      rational.commutes(own_part, weight.times(scaled))
+    }
+  }
+
+  prove total(next.done, weights)
+      == weight.times(coefficient.value()).plus(total(merge.done, weights)) by {
+    rational.identities(weight)
+    rational.identities(total(merge.done, weights))
+    prove next.done == merge.done or next.done[1..] == merge.done
+  }
+
+  prove total(next.own[next.unread..], weights) == own_part.plus(own_rest) by {
+    rational.identities(own_rest)
+    if merge.is_shared() {
+      prove next.own[next.unread..][1..] == merge.own[merge.unread..]
+    }
+  }
+
+  prove next.added[next.to_add..][1..] == merge.added[merge.to_add..]
+  prove total(next.added[next.to_add..], weights) == term.at(weights).plus(added_rest)
+  rational.sums_combine(own_part, term.at(weights), own_rest, added_rest, factor)
+}
+
 proof fn adding_is_right(merge: Merge, coefficient: Fraction) {
   require merge.is_right(), merge.to_add > 0
   require merge.unread == 0
     or merge.own[merge.unread - 1].unknown <= merge.added[merge.to_add - 1].unknown
-  require merge.is_shared() or coefficient.value() != zero()
+  require merge.factor.value() != zero()
+  require coefficient.value() == merge.next_coefficient()
   claim merge.after_adding(coefficient).is_right()
+  claim merge.is_shared() or coefficient.value() != zero()
+
+  next = merge.after_adding(coefficient)
+  unfold merge.is_right()
+  unfold next.is_right()
+  rational.product_is_not_zero(
+    merge.added[merge.to_add - 1].coefficient.value(),
+    merge.factor.value(),
+  )
+  prove every weights: Weights { next.adds_up(weights) } by {
+    adding_adds_up(merge, coefficient, weights)
+  }
 
   if merge.is_shared() {
     prove merge.own[merge.unread - 1..] == [merge.own[merge.unread - 1]] + merge.own[merge.unread..]
@@ -99,6 +246,21 @@ proof fn adding_is_right(merge: Merge, coefficient: Fraction) {
 proof fn ending_is_right(merge: Merge, terms: [Term]) {
   require merge.is_right(), merge.to_add == 0, terms == merge.own[..merge.unread] + merge.done
   claim is_tidy(terms), lists_changes(merge.changes, merge.own, terms)
+  claim every weights: Weights {
+    total(terms, weights)
+      == total(merge.own, weights).plus(total(merge.added, weights).times(merge.factor.value()))
+  } by {
+    prove merge.adds_up(weights)
+    joined_total(merge.own[..merge.unread], merge.own[merge.unread..], weights)
+    joined_total(merge.own[..merge.unread], merge.done, weights)
+    rational.sums_regroup(
+      total(merge.own[..merge.unread], weights),
+      total(merge.own[merge.unread..], weights),
+      total(merge.added, weights).times(merge.factor.value()),
+    )
+  }
 
+  unfold merge.is_right()
   prove merge.own == merge.own[..merge.unread] + merge.own[merge.unread..]
+  prove merge.added[merge.to_add..] == merge.added
 }
