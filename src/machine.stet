@@ -5,9 +5,9 @@ import ./bytecode { Comparison, Grid, Operand, Program }
 import ./fraction { Fraction }
 import ./linear { Linear, TermChange, Unknown }
 import ./memory { Memory, cell_in }
+import ./mentions { Cell }
 import ./problem { Place, Problem, Refusal, Stop }
 import ./solution { Formula, Solution }
-import ./solver { Cell }
 
 const zero = Fraction.whole(0)
 const one = Fraction.whole(1)

@@ -4,7 +4,8 @@
 import ./bytecode { Operand, Routine, Slot }
 import ./fraction { Fraction }
 import ./linear { Linear }
-import ./solver { Cell, Solver }
+import ./mentions { Cell }
+import ./solver { Solver }
 
 // A call that's under way.
 pub data Call { return_to: Size, caller_frame: Cell, frame_size: Size }

@@ -6,33 +6,16 @@
 
 import ./fraction { Fraction }
 import ./linear { Linear, TermChange, Unknown }
-
-// The position of a value in memory.
-pub type Cell = Size
-
-// For each unknown, exactly the cells that have a term for it, or none once it's been eliminated.
-type Mentions { cells: List<Set<Cell>?> = [] }
-
-fn Mentions.record(edit self, cell: Cell, change: TermChange) {
-  match change {
-    :gained(unknown) => @of(unknown).add(cell)
-    :lost(unknown) => @of(unknown).swap_remove(cell)
-  }
-}
-
-fn Mentions.forget(edit self, cell: Cell, old_value: Linear) {
-  for term in old_value.terms { @record(cell, :lost(term.unknown)) }
-}
-
-fn Mentions.of(self, unknown: Unknown) -> edit Set<Cell> {
-  @cells[Int(unknown)] else panic("no value mentions an unknown that has been eliminated")
-}
+import ./mentions { Cell, Mentions }
 
 pub type Solver {
   values: List<Linear> = [],
-  mentions: Mentions = Mentions {},
+  mentions: Mentions = Mentions.new(),
   changes: List<TermChange> = [],  // Scratch space, which is kept for its capacity.
 }
+  // The index lists exactly the cells that have a term for each unknown. It lists none for one that
+  // has been eliminated, so no cell mentions that.
+  claim every unknown: Unknown { is_indexed(@values, @mentions, unknown) }
 
 pub fn Solver.new() -> Solver { Solver {} }
 
@@ -47,12 +30,12 @@ pub fn Solver.add_cells(edit self, count: Size) -> Cell {
 
 // Makes an unknown, and stores it in a cell.
 pub fn Solver.add_unknown(edit self, cell: Cell) {
-  var value = Linear.unknown(Unknown(@mentions.cells.size))
-  @mentions.cells.push(Set<Cell>())
+  var value = Linear.unknown(Unknown(@mentions.unknown_count()))
+  @mentions.add_unknown()
   @exchange(cell, edit value)
 }
 
-pub fn Solver.is_free(self, unknown: Unknown) -> Bool { @mentions.cells[Int(unknown)] is not none }
+pub fn Solver.is_free(self, unknown: Unknown) -> Bool { @mentions.is_free(unknown) }
 
 pub fn Solver.set_known(edit self, cell: Cell, take number: Fraction) {
   @mentions.forget(cell, @values[cell])
@@ -65,14 +48,14 @@ pub fn Solver.set_known(edit self, cell: Cell, take number: Fraction) {
 // Stores `value` in a cell, and hands back the cell's old value so that its memory can be reused.
 pub fn Solver.exchange(edit self, cell: Cell, edit value: Linear) {
   @mentions.forget(cell, @values[cell])
-  for term in value.terms { @mentions.record(cell, :gained(term.unknown)) }
+  @mentions.remember(cell, value)
   swap(edit @values[cell], edit value)
 }
 
 // Adds `value * factor` to a cell.
 pub fn Solver.add_multiple(edit self, cell: Cell, value: Linear, factor: Fraction) {
   @values[cell].add_multiple(value, factor, edit @changes)
-  for change in @changes { @mentions.record(cell, change) }
+  @mentions.record_all(cell, @changes)
 }
 
 // A contradiction holds its mismatch.
@@ -91,6 +74,11 @@ pub fn Solver.equate(edit self, edit difference: Linear) -> Verdict {
 
   claim result is :solved or identical(self, old self)
 
+  // Any other equation eliminates its newest unknown, and no other.
+  claim if result is :solved and (old difference).terms.last() is some(newest) {
+    @has_eliminated(old self, newest.unknown)
+  }
+
   if difference.is_known() {
     return if difference.constant.is_zero() {
       :redundant
@@ -108,9 +96,41 @@ pub fn Solver.equate(edit self, edit difference: Linear) -> Verdict {
 }
 
 fn Solver.eliminate(edit self, unknown: Unknown, replacement: Linear) {
-  cells = @mentions.cells[Int(unknown)].take() else panic("an unknown is eliminated only once")
+  claim @has_eliminated(old self, unknown)
+
+  cells = @mentions.eliminate(unknown)
+  spec index = @mentions
   for cell in cells {
+    invariant @values.size == old @values.size and @mentions.has_same_unknowns(index)
+    invariant every other: Unknown { other == unknown or is_indexed(@values, @mentions, other) }
+    invariant every at, value in @values {
+      linear.mentions(value.terms, unknown) == _rest.has(at)
+        and (value == (old @values)[at] or (cells.has(at) and not _rest.has(at)))
+    }
+
     coefficient = @values[cell].remove_term(unknown) else panic("the mentions are exact")
-    @add_multiple(cell, replacement, coefficient)
+    @values[cell].add_multiple(replacement, coefficient, edit @changes)
+    @mentions.record_all(cell, @changes)
   }
+}
+
+// The claims above are written in terms of these definitions.
+
+spec fn is_indexed(values: [Linear], index: Mentions, unknown: Unknown) -> Bool {
+  every cell: Cell {
+    index.lists(unknown, cell)
+      == (cell < values.size and linear.mentions(values[cell].terms, unknown))
+  }
+}
+
+// Whether just this unknown has stopped being free, and only cells that mentioned it have changed.
+spec fn Solver.has_eliminated(self, before: Solver, unknown: Unknown) -> Bool {
+  before.is_free(unknown)
+    and (every other: Unknown {
+      @is_free(other) == (before.is_free(other) and other != unknown)
+    })
+    and @values.size == before.values.size
+    and every cell, value in before.values {
+      linear.mentions(value.terms, unknown) or @values[cell] == value
+    }
 }

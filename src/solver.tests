@@ -66,11 +66,15 @@ test "the cells listed for an unknown are exactly those that mention it" (steps:
       :add(cell) => solver.add_multiple(cell, value, Fraction(1))
     }
 
-    expect solver.mentions.cells.count(cells => cells is none) == solved
-    for number, listed in solver.mentions.cells {
+    expect List
+        .filled_by(unknown_count, number => Unknown(number))
+        .count(unknown => not solver.is_free(unknown))
+      == solved
+    for number in 0..unknown_count {
+      var index = copy solver.mentions
+      listed = if index.is_free(Unknown(number)) { index.eliminate(Unknown(number)) } else { Set() }
       for cell, held in solver.values {
-        is_listed = listed is some(cells) and cells.has(cell)
-        expect is_listed == held.terms.any(term => term.unknown == Unknown(number))
+        expect listed.has(cell) == held.terms.any(term => term.unknown == Unknown(number))
       }
     }
   }

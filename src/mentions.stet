@@ -1,0 +1,131 @@
+// The index that leads from an unknown to the cells that have a term for it.
+
+import ./linear { Linear, TermChange, Unknown }
+
+// The position of a value in memory.
+pub type Cell = Size
+
+// For each unknown, the cells that are listed for it, or none once it's been eliminated.
+pub type Mentions { cells: List<Set<Cell>?> = [] }
+
+pub fn Mentions.new() -> Mentions { Mentions {} }
+
+pub fn Mentions.unknown_count(self) -> Size { @cells.size }
+
+pub fn Mentions.is_free(self, unknown: Unknown) -> Bool {
+  @cells.get(Int(unknown)) is some(some(_))
+}
+
+pub fn Mentions.add_unknown(edit self) { @cells.push(Set<Cell>()) }
+
+// Returns the cells that were listed.
+pub fn Mentions.eliminate(edit self, unknown: Unknown) -> Set<Cell> {
+  @cells[Int(unknown)].take() else panic("an unknown is eliminated only once")
+}
+
+// Lists a cell for each unknown in its new value.
+pub fn Mentions.remember(edit self, cell: Cell, value: Linear) {
+  claim @has_same_unknowns(old self)
+  claim every unknown: Unknown {
+    every other: Cell {
+      @lists(unknown, other)
+        == ((old self).lists(unknown, other)
+          or (other == cell and linear.mentions(value.terms, unknown)))
+    }
+  }
+
+  for at, term in value.terms {
+    invariant @has_same_unknowns(old self)
+    invariant every unknown: Unknown {
+      every other: Cell {
+        @lists(unknown, other)
+          == ((old self).lists(unknown, other)
+            or (other == cell and linear.mentions(value.terms[..at], unknown)))
+      }
+    }
+
+    @record(cell, :gained(term.unknown))
+  }
+}
+
+// Stops listing a cell for the unknowns in its old value.
+pub fn Mentions.forget(edit self, cell: Cell, value: Linear) {
+  claim @has_same_unknowns(old self)
+  claim every unknown: Unknown {
+    every other: Cell {
+      @lists(unknown, other)
+        == ((old self).lists(unknown, other)
+          and not (other == cell and linear.mentions(value.terms, unknown)))
+    }
+  }
+
+  for at, term in value.terms {
+    invariant @has_same_unknowns(old self)
+    invariant every unknown: Unknown {
+      every other: Cell {
+        @lists(unknown, other)
+          == ((old self).lists(unknown, other)
+            and not (other == cell and linear.mentions(value.terms[..at], unknown)))
+      }
+    }
+
+    @record(cell, :lost(term.unknown))
+  }
+}
+
+pub fn Mentions.record_all(edit self, cell: Cell, changes: [TermChange]) {
+  claim @follows(old self, cell, changes)
+
+  for at, change in changes {
+    invariant @follows(old self, cell, changes[..at])
+
+    @record(cell, change)
+  }
+}
+
+fn Mentions.record(edit self, cell: Cell, change: TermChange) {
+  claim @has_same_unknowns(old self)
+  claim every unknown: Unknown {
+    every other: Cell {
+      @lists(unknown, other)
+        == if other == cell and change == :gained(unknown) {
+          true
+        } else {
+          (old self).lists(unknown, other) and not (other == cell and change == :lost(unknown))
+        }
+    }
+  }
+
+  match change {
+    :gained(unknown) => @of(unknown).add(cell)
+    :lost(unknown) => @of(unknown).swap_remove(cell)
+  }
+}
+
+fn Mentions.of(self, unknown: Unknown) -> edit Set<Cell> {
+  @cells[Int(unknown)] else panic("no value mentions an unknown that has been eliminated")
+}
+
+// The claims above are written in terms of these definitions.
+
+pub spec fn Mentions.lists(self, unknown: Unknown, cell: Cell) -> Bool {
+  @cells.get(Int(unknown)) is some(some(cells)) and cells.has(cell)
+}
+
+pub spec fn Mentions.has_same_unknowns(self, before: Mentions) -> Bool {
+  @cells.size == before.cells.size
+    and every unknown: Unknown { @is_free(unknown) == before.is_free(unknown) }
+}
+
+// Whether this is `before` with one cell's changes made. An unknown that's both gained and lost may
+// go either way.
+pub spec fn Mentions.follows(self, before: Mentions, cell: Cell, changes: [TermChange]) -> Bool {
+  @has_same_unknowns(before) and every unknown: Unknown {
+    every other: Cell {
+      is_gained = other == cell and changes.has(:gained(unknown))
+      is_lost = other == cell and changes.has(:lost(unknown))
+      (is_gained and is_lost)
+        or @lists(unknown, other) == (is_gained or (before.lists(unknown, other) and not is_lost))
+    }
+  }
+}
