@@ -20,9 +20,11 @@ pub fn Linear.known(take constant: Fraction) -> Linear { Linear { constant, term
 pub fn Linear.zero() -> Linear { Linear.known(Fraction.whole(0)) }
 
 pub fn Linear.unknown(unknown: Unknown) -> Linear {
-  claim every weights: Weights { result.at(weights) == weights.of(unknown) } by {
-    rational.identities(weights.of(unknown))
-    unfold total(result.terms, weights) 2
+  claim result.is_just(unknown) by {
+    prove every weights: Weights { result.at(weights) == weights.of(unknown) } by {
+      rational.identities(weights.of(unknown))
+      unfold total(result.terms, weights) 2
+    }
   }
 
   Linear { constant: Fraction.whole(0), terms: [Term { unknown, coefficient: Fraction.whole(1) }] }
@@ -186,6 +188,12 @@ pub spec fn Weights.of(self, unknown: Unknown) -> Rational { @list.get(Int(unkno
 // What a value comes to, if the unknowns have these weights.
 pub spec fn Linear.at(self, weights: Weights) -> Rational {
   @constant.value().plus(total(@terms, weights))
+}
+
+pub spec fn Linear.is_just(self, unknown: Unknown) -> Bool {
+  @terms.size == 1
+    and @terms[0].unknown == unknown
+    and every weights: Weights { @at(weights) == weights.of(unknown) }
 }
 
 spec fn Term.at(self, weights: Weights) -> Rational {

@@ -258,3 +258,46 @@ pub proof fn sums_combine(a: Rational, b: Rational, c: Rational, d: Rational, fa
   sums_regroup(c, x, y)
   sums_regroup(a, c, x.plus(y))
 }
+
+proof fn sums_cancel(rest: Rational, a: Rational, b: Rational) {
+  claim (rest.plus(a) == rest.plus(b)) == (a == b)
+
+  negated = rest.times(minus_one())
+  identities(rest)
+  identities(a)
+  identities(b)
+  commutes(rest, negated)
+  sums_regroup(negated, rest, a)
+  sums_regroup(negated, rest, b)
+}
+
+pub proof fn cancels(rest: Rational, a: Rational, b: Rational, factor: Rational) {
+  require factor != zero()
+  claim (rest.plus(a.times(factor)) == rest.plus(b.times(factor))) == (a == b)
+
+  negated = b.times(minus_one())
+  sums_cancel(rest, a.times(factor), b.times(factor))
+  identities(b)
+  identities(factor)
+  distributes(a, negated, factor)
+  distributes(b, negated, factor)
+  if a.plus(negated) != zero() { product_is_not_zero(a.plus(negated), factor) }
+  commutes(a, negated)
+  commutes(b, negated)
+  sums_cancel(negated, a, b)
+}
+
+// `rest + x * coefficient` is zero for just one x.
+pub proof fn solves(rest: Rational, x: Rational, coefficient: Rational, reciprocal: Rational) {
+  require coefficient != zero(), reciprocal.times(coefficient) == one()
+  claim (rest.plus(x.times(coefficient)) == zero())
+    == (x == rest.times(reciprocal.times(minus_one())))
+
+  factor = reciprocal.times(minus_one())
+  commutes(reciprocal, minus_one())
+  products_regroup(minus_one(), reciprocal, coefficient)
+  products_regroup(rest, factor, coefficient)
+  identities(minus_one())
+  identities(rest)
+  cancels(rest, x, rest.times(factor), coefficient)
+}

@@ -37,7 +37,8 @@ test "a repeated equation is redundant, and one that disagrees gives its mismatc
   before = copy solver
   expect solver.impose([2, 2], 200) == :redundant
   expect solver.impose([2, 2], 197) == :contradictory(Fraction(3))
-  expect solver == before
+  expect solver.values == before.values and solver.mentions == before.mentions
+  expect solver.homes == before.homes and solver.is_home == before.is_home
 }
 
 test "an equation visits only the cells that are listed for its unknown" {
