@@ -259,7 +259,7 @@ pub proof fn sums_combine(a: Rational, b: Rational, c: Rational, d: Rational, fa
   sums_regroup(a, c, x.plus(y))
 }
 
-proof fn sums_cancel(rest: Rational, a: Rational, b: Rational) {
+pub proof fn sums_cancel(rest: Rational, a: Rational, b: Rational) {
   claim (rest.plus(a) == rest.plus(b)) == (a == b)
 
   negated = rest.times(minus_one())

@@ -4,6 +4,8 @@
 // for its newest unknown, and that is replaced in each cell that mentions it. So a value is known
 // as soon as the equations settle it, and the equations themselves don't have to be kept.
 
+part proofs/solver
+
 import ./fraction { Fraction }
 import ./linear { Linear, TermChange, Unknown, Weights }
 import ./mentions { Cell, Mentions }

@@ -55,6 +55,55 @@ proof fn total_without(terms: [Term], at: Int, weights: Weights) {
   rational.sums_regroup(total(front, weights), total(back, weights), terms[at].at(weights))
 }
 
+// A value depends only on the unknowns that it mentions.
+pub proof fn depends_on_its_unknowns(value: Linear, a: Weights, b: Weights) {
+  require every term in value.terms { a.of(term.unknown) == b.of(term.unknown) }
+  claim value.at(a) == value.at(b)
+
+  same_total(value.terms, a, b)
+}
+
+proof fn same_total(terms: [Term], a: Weights, b: Weights) {
+  require every term in terms { a.of(term.unknown) == b.of(term.unknown) }
+  claim total(terms, a) == total(terms, b)
+
+  if terms.size > 0 { same_total(terms[1..], a, b) }
+}
+
+pub spec fn Weights.zeros() -> Weights { Weights { list: [] } }
+
+// One of an unknown, and none of the others.
+pub spec fn Weights.only(unknown: Unknown) -> Weights {
+  opaque
+
+  claim every other: Unknown {
+    result.of(other) == if other == unknown { rational.one() } else { zero() }
+  }
+
+  Weights { list: range_list(0, Int(unknown)).map(_ => zero()) + [rational.one()] }
+}
+
+// A value does depend on an unknown that it mentions, so one that has terms isn't a number.
+pub proof fn depends_on_its_first_unknown(value: Linear) {
+  require not value.is_known()
+  claim value.at(Weights.only(value.terms[0].unknown)) != value.at(Weights.zeros())
+
+  first = value.terms[0]
+  weights = Weights.only(first.unknown)
+  rest = total(value.terms[1..], weights)
+  prove every term in value.terms[1..] { first.unknown < term.unknown }
+  same_total(value.terms[1..], weights, Weights.zeros())
+  rational.identities(rest)
+  rational.commutes(first.at(weights), rest)
+  rational.commutes(first.at(Weights.zeros()), rest)
+  rational.cancels(rest, rational.one(), zero(), first.coefficient.value())
+  rational.sums_cancel(
+    value.constant.value(),
+    total(value.terms, weights),
+    total(value.terms, Weights.zeros()),
+  )
+}
+
 // A merge that's under way. `done` stands for `own[unread..]` and `added[to_add..]`.
 spec data Merge {
   own: List<Term>,
