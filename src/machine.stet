@@ -1,13 +1,17 @@
 // The interpreter, which runs a program over a solver's memory.
 
+part proofs/machine
+
 import system
-import ./bytecode { Comparison, Grid, Operand, Program }
+import ./bytecode { Comparison, Grid, Op, Operand, Program }
 import ./fraction { Fraction }
-import ./linear { Linear, TermChange, Unknown }
+import ./linear { Linear, Term, TermChange, Unknown, Weights }
 import ./memory { Memory, cell_in }
 import ./mentions { Cell }
 import ./problem { Place, Problem, Refusal, Stop }
+import ./rational
 import ./solution { Formula, Solution }
+import ./solver { satisfies }
 
 const zero = Fraction.whole(0)
 const one = Fraction.whole(1)
@@ -19,9 +23,10 @@ pub type Machine {
   steps_left: Size = 0,
   accumulator: Linear = Linear.zero(),
   memory: Memory = Memory.new(),
-  unknowns: Map<Text, Cell> = Map(),     // An entry's position is its unknown's number.
+  names: Set<Text> = Set(),              // A name's position is its unknown's number.
   fresh_counts: Map<Text, Int> = Map(),  // The last number that each stem was given.
 }
+  claim @names.size == @memory.solver.unknown_count()
 
 internal fn Machine.new(take program: Program) -> Machine {
   var machine = Machine { program: Program {} }
@@ -33,18 +38,33 @@ internal fn Machine.new(take program: Program) -> Machine {
 }
 
 fn Machine.add_unknown(edit self, name: Str, cell: Cell) {
-  require not @unknowns.has(name)
+  require not @names.has(name)
 
-  @unknowns[name] = cell
+  @names.add(name)
   @memory.solver.add_unknown(cell)
 }
 
 // Returns what's known so far about every amount.
 pub fn Machine.solution(self) -> Solution {
+  spec count = @memory.solver.unknown_count()
+
+  // It has a formula for each amount, and names just those that are free.
+  claim result.amounts.size == count
+  claim every number in 0..count { @reports(result, Unknown(number)) }
+  claim @lists_free(result.free, count)
+
   var solution = Solution { amounts: Map(), free: [] }
-  for number in 0..@unknowns.size {
-    name = @unknowns.key_at(number)
-    solution.amounts[name] = @formula(@memory.solver.value(@unknowns.value_at(number)))
+  for number in 0..@memory.solver.unknown_count() {
+    invariant solution.amounts.size == number and number <= @names.size
+    invariant every done in 0..number { @reports(solution, Unknown(done)) }
+    invariant every name, _ in solution.amounts {
+      @names.position(name) is some(at) and at < number
+    }
+
+    invariant @lists_free(solution.free, number)
+
+    name = @names.key_at(number)
+    solution.amounts[name] = @formula(@memory.solver.amount(Unknown(number)))
     if @memory.solver.is_free(Unknown(number)) { solution.free.push(name) }
   }
 
@@ -52,9 +72,25 @@ pub fn Machine.solution(self) -> Solution {
 }
 
 fn Machine.formula(self, value: Linear) -> Formula {
+  claim describes(result, value, @names)
+
   var multiples = Map<Text, Fraction>()
-  for term in value.terms {
-    multiples[@unknowns.key_at(Int(term.unknown))] = term.coefficient
+  for at, term in value.terms {
+    invariant has_terms(multiples, value.terms[..at], @names)
+
+    // No name comes twice, since the terms are sorted.
+    name = @names.key_at(Int(term.unknown))
+    prove every i in 0..at { value.terms[i].unknown < term.unknown }
+    prove every i in 0..at { multiples.key_at(i) != name } by {
+      prove @names.position(@names.key_at(Int(value.terms[i].unknown)))
+        == Int(value.terms[i].unknown)
+    }
+
+    prove not multiples.has(name) by {
+      if multiples.position(name) is some(i) { prove multiples.key_at(i) == name }
+    }
+
+    multiples[name] = term.coefficient
   }
 
   Formula { constant: value.constant, multiples }
@@ -64,10 +100,29 @@ fn Machine.formula(self, value: Linear) -> Formula {
 // left free, or to supply one that the machine stopped for.
 pub fn Machine.fix(edit self, name: Str, weight: Fraction) fails Refusal {
   claim if fails { identical(self, old self) }
+  claim @keeps_equations(old self)
 
-  cell = @unknowns.get(name) else fail :no_such_amount(name)
-  var difference = copy @memory.solver.value(cell), changes = List<TermChange>()
+  // The solutions that remain are the earlier ones that give the amount this weight.
+  claim if succeeds {
+    @names.position(name) is some(number) and every weights: Weights {
+      @allows(weights)
+        == ((old self).allows(weights) and weights.of(Unknown(number)) == weight.value())
+    }
+  }
+
+  number = @names.position(name) else fail :no_such_amount(name)
+  var difference = copy @memory.solver.amount(Unknown(number)), changes = List<TermChange>()
   difference.add_multiple(Linear.known(weight), minus_one, edit changes)
+  prove every weights: Weights {
+    not @allows(weights)
+      or (difference.at(weights) == rational.zero())
+        == (weights.of(Unknown(number)) == weight.value())
+  } by {
+    solver.an_amount_is_its_weight(@memory.solver, Unknown(number), weights)
+    rational.identities(weight.value())
+    rational.difference_is_zero(weights.of(Unknown(number)), weight.value())
+  }
+
   if @memory.solver.equate(edit difference) is :contradictory(mismatch) {
     fail :contradiction(mismatch)
   }
@@ -79,6 +134,8 @@ pub fn Machine.fix(edit self, name: Str, weight: Fraction) fails Refusal {
 //
 // A step is a call or a pass of a loop. Give `max_steps` if the recipe might never end.
 pub fn Machine.run(edit self, max_steps: Size = system.no_limit) fails Stop {
+  claim @keeps_equations(old self)
+
   @steps_left = max_steps
   @execute_all() catch problem {
     stop = Stop { problem, places: @places() }
@@ -104,10 +161,21 @@ fn Machine.place(self, position: Size, frame: Cell) -> Place {
 }
 
 fn Machine.execute_all(edit self) {
-  while @next < @program.ops.size { @execute_next() }
+  claim @keeps_equations(old self)
+
+  while @next < @program.ops.size {
+    invariant @keeps_equations(old self)
+
+    @execute_next()
+  }
 }
 
 inline fn Machine.execute_next(edit self) {
+  claim @keeps_equations(old self)
+  claim if succeeds and (old @program.ops).get(old @next) is some(op) {
+    every weights: Weights { @has_carried_out(op, old self, weights) }
+  }
+
   op = @program.ops[@next]
   @next += 1
   match op {
@@ -123,9 +191,7 @@ inline fn Machine.execute_next(edit self) {
     :divide(operand) => @divide(operand)
     :store(slot) => @memory.solver.exchange(@memory.cell(slot), edit @accumulator)
     :increase(slot) => @memory.solver.add_multiple(@memory.cell(slot), @accumulator, one)
-    :equate => if @memory.solver.equate(edit @accumulator) is :contradictory(mismatch) {
-      fail Problem.contradiction(mismatch)
-    }
+    :equate => @equate()
     :jump(target) => @next = target
     :jump_back(target) => {
       @spend_step()
@@ -170,16 +236,42 @@ fn Machine.load_fresh(edit self, stem: u32) {
 }
 
 fn Machine.fresh_name(edit self, stem: Str) -> Text {
-  claim not @unknowns.has(result)
+  claim not @names.has(result)
 
   loop {
     @fresh_counts.increment(stem)
     name = "{stem}#{@fresh_counts[stem]}"
-    if not @unknowns.has(name) { return name }
+    if not @names.has(name) { return name }
+  }
+}
+
+fn Machine.equate(edit self) {
+  spec difference = old @accumulator
+
+  claim @keeps_equations(old self)
+  claim if succeeds {
+    every weights: Weights { @has_carried_out(:equate, old self, weights) }
+  }
+
+  // A refusal gives how far off the equation is for any weights at all, and changes no cell.
+  claim if fails problem {
+    identical(@memory, old @memory)
+      and problem is :contradiction(mismatch)
+      and not mismatch.is_zero()
+      and every weights: Weights { difference.at(weights) == mismatch.value() }
+  }
+
+  if @memory.solver.equate(edit @accumulator) is :contradictory(mismatch) {
+    fail Problem.contradiction(mismatch)
   }
 }
 
 inline fn Machine.add_multiple(edit self, operand: Operand, factor: Fraction) {
+  claim every weights: Weights {
+    @accumulator.at(weights)
+      == (old @accumulator).at(weights).plus(@memory.get(operand).at(weights).times(factor.value()))
+  }
+
   var changes = List<TermChange>()  // No index lists the accumulator, so these aren't needed.
   @accumulator.add_multiple(@memory.get(operand), factor, edit changes)
 }
@@ -187,6 +279,13 @@ inline fn Machine.add_multiple(edit self, operand: Operand, factor: Fraction) {
 fn Machine.multiply(edit self, operand: Operand) {
   claim fails == (not (old @accumulator).is_known() and not (old @memory).get(operand).is_known())
   claim if fails { identical(self, old self) }
+  claim if succeeds {
+    every weights: Weights { @has_carried_out(:multiply(operand), old self, weights) }
+  } by {
+    rational.identities((old @accumulator).constant.value())
+    rational.identities(@memory.get(operand).constant.value())
+    rational.commutes((old @accumulator).at(weights), @memory.get(operand).at(weights))
+  }
 
   other = @memory.get(operand)
   if other.is_known() {
@@ -204,11 +303,24 @@ fn Machine.divide(edit self, operand: Operand) {
   claim succeeds
     == ((old @memory).get(operand).is_known() and not (old @memory).get(operand).constant.is_zero())
   claim if fails { identical(self, old self) }
+  claim if succeeds {
+    every weights: Weights { @has_carried_out(:divide(operand), old self, weights) }
+  }
 
   divisor = @memory.get(operand)
   if not divisor.is_known() { fail Problem.division_by_unknown(@formula(divisor)) }
   if divisor.constant.is_zero() { fail Problem.division_by_zero }
-  @accumulator.scale(divisor.constant.reciprocal())
+  reciprocal = divisor.constant.reciprocal()
+  @accumulator.scale(reciprocal)
+  prove every weights: Weights { @has_carried_out(:divide(operand), old self, weights) } by {
+    rational.identities(divisor.constant.value())
+    rational.identities((old @accumulator).at(weights))
+    rational.products_regroup(
+      (old @accumulator).at(weights),
+      reciprocal.value(),
+      divisor.constant.value(),
+    )
+  }
 }
 
 fn Machine.decide(self, comparison: Comparison) -> Bool {
@@ -234,12 +346,67 @@ fn Machine.start_loop(edit self, counter: Cell) -> Bool {
 // Returns whether the loop has another pass.
 fn Machine.count_pass(edit self, counter: Cell) -> Bool {
   @spend_step()
-  edit solver = @memory.solver
-  solver.set_known(counter, solver.value(counter).constant.plus(one))
-  solver.value(counter).constant != solver.value(counter + 1).constant
+  edit cells = @memory.solver
+  cells.set_known(counter, cells.value(counter).constant.plus(one))
+  cells.value(counter).constant != cells.value(counter + 1).constant
 }
 
 fn Machine.spend_step(edit self) {
   if @steps_left == 0 { fail Problem.out_of_steps }
   @steps_left -= 1
+}
+
+// The claims above are written in terms of these definitions.
+
+// Whether these weights satisfy every equation that has been accepted.
+spec fn Machine.allows(self, weights: Weights) -> Bool {
+  satisfies(weights, @memory.solver.equations)
+}
+
+spec fn Machine.keeps_equations(self, before: Machine) -> Bool {
+  before.memory.solver.equations.is_prefix_of(@memory.solver.equations)
+}
+
+// Whether an instruction did to the values what plain arithmetic does to the numbers that they come
+// to. It's always true of one that isn't listed.
+spec fn Machine.has_carried_out(self, op: Op, before: Machine, weights: Weights) -> Bool {
+  (was, now) = (before.accumulator.at(weights), @accumulator.at(weights))
+  match op {
+    :add(operand) => now == was.plus(before.memory.get(operand).at(weights).times(rational.one()))
+    :subtract(operand) =>
+      now == was.plus(before.memory.get(operand).at(weights).times(rational.minus_one()))
+    :multiply(operand) => now == was.times(before.memory.get(operand).at(weights))
+    :divide(operand) => was == now.times(before.memory.get(operand).at(weights))
+    :equate => @allows(weights) == (before.allows(weights) and was == rational.zero())
+    else => true
+  }
+}
+
+spec fn has_terms(multiples: Map<Text, Fraction>, terms: [Term], names: Set<Text>) -> Bool {
+  multiples.size == terms.size and every at, term in terms {
+    Int(term.unknown) < names.size
+      and multiples.key_at(at) == names.key_at(Int(term.unknown))
+      and multiples.value_at(at) == term.coefficient
+  }
+}
+
+// Whether a formula is the value, with names in place of its unknowns.
+spec fn describes(formula: Formula, value: Linear, names: Set<Text>) -> Bool {
+  formula.constant == value.constant and has_terms(formula.multiples, value.terms, names)
+}
+
+spec fn Machine.reports(self, solution: Solution, unknown: Unknown) -> Bool {
+  Int(unknown) < @names.size
+    and solution.amounts.get(@names.key_at(Int(unknown))) is some(formula)
+    and describes(formula, @memory.solver.amount(unknown), @names)
+}
+
+// Whether a list has the names of just those that are free, among the first `count` unknowns.
+spec fn Machine.lists_free(self, free: [Text], count: Int) -> Bool {
+  every name: Text {
+    free.has(name)
+      == (@names.position(name) is some(number)
+        and number < count
+        and @memory.solver.is_free(Unknown(number)))
+  }
 }

@@ -271,6 +271,16 @@ pub proof fn sums_cancel(rest: Rational, a: Rational, b: Rational) {
   sums_regroup(negated, rest, b)
 }
 
+pub proof fn difference_is_zero(a: Rational, b: Rational) {
+  claim (a.plus(b.times(minus_one())) == zero()) == (a == b)
+
+  negated = b.times(minus_one())
+  identities(b)
+  commutes(a, negated)
+  commutes(b, negated)
+  sums_cancel(negated, a, b)
+}
+
 pub proof fn cancels(rest: Rational, a: Rational, b: Rational, factor: Rational) {
   require factor != zero()
   claim (rest.plus(a.times(factor)) == rest.plus(b.times(factor))) == (a == b)

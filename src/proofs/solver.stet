@@ -28,6 +28,14 @@ pub proof fn any_choice_satisfies_the_equations(solver: Solver, choice: Weights)
   prove fits(weights, solver.values, solver.homes)
 }
 
+pub proof fn an_amount_is_its_weight(solver: Solver, unknown: Unknown, weights: Weights) {
+  require Int(unknown) < solver.unknown_count()
+  claim not satisfies(weights, solver.equations)
+    or solver.amount(unknown).at(weights) == weights.of(unknown)
+
+  prove satisfies(weights, solver.equations) == fits(weights, solver.values, solver.homes)
+}
+
 // An amount that's known has that weight in every solution of the equations.
 pub proof fn a_known_amount_is_settled(solver: Solver, unknown: Unknown, weights: Weights) {
   require Int(unknown) < solver.unknown_count(), solver.amount(unknown).is_known()
@@ -56,6 +64,19 @@ pub proof fn an_unknown_cell_is_not_settled(solver: Solver, cell: Cell) {
   any_choice_satisfies_the_equations(solver, b)
   keeps_the_cell(solver, a, cell)
   keeps_the_cell(solver, b, cell)
+}
+
+pub proof fn an_unknown_amount_is_not_settled(solver: Solver, unknown: Unknown) {
+  require Int(unknown) < solver.unknown_count(), not solver.amount(unknown).is_known()
+  claim any a: Weights {
+    any b: Weights {
+      satisfies(a, solver.equations)
+        and satisfies(b, solver.equations)
+        and a.of(unknown) != b.of(unknown)
+    }
+  }
+
+  an_unknown_cell_is_not_settled(solver, solver.homes[Int(unknown)])
 }
 
 proof fn keeps_the_choice(solver: Solver, choice: Weights) {
