@@ -64,9 +64,7 @@ pub fn Fraction.to_int(self) -> Int? {
 
 pub fn Fraction.is_zero(self) -> Bool {
   claim result == (@parts().top == 0)
-  claim result == (@value() == rational.zero()) by {
-    rational.equal_parts(@parts(), Parts { top: 0, bottom: 1 })
-  }
+  claim result == (@value() == rational.zero())
 
   @form is :small(small) and small.top == 0
 }

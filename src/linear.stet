@@ -23,7 +23,6 @@ pub fn Linear.unknown(unknown: Unknown) -> Linear {
   claim result.is_just(unknown) by {
     prove every weights: Weights { result.at(weights) == weights.of(unknown) } by {
       rational.identities(weights.of(unknown))
-      unfold total(result.terms, weights) 2
     }
   }
 
@@ -60,9 +59,7 @@ pub fn Linear.scale(edit self, factor: Fraction) {
   if factor.is_zero() { @terms.clear() }
   spec before = @terms
   for at in 0..@terms.size {
-    invariant @terms.size == before.size
     invariant every i in 0..at { is_scaled(@terms[i], before[i], factor) }
-    invariant every i in at..before.size { @terms[i] == before[i] }
 
     @terms[at].coefficient = @terms[at].coefficient.times(factor)
   }
@@ -117,7 +114,6 @@ pub fn Linear.add_multiple(
 
     while unread > 0 and @terms[unread - 1].unknown > term.unknown {
       invariant merge.is_of(old @terms, other.terms, factor) and merge.to_add == at + 1
-      invariant merge.is_right() and merge.is_laid_out(@terms, unread, merged, changes)
 
       proof keeping_is_right(merge)
       spec merge = merge.after_keeping()

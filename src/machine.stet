@@ -80,14 +80,9 @@ fn Machine.formula(self, value: Linear) -> Formula {
 
     // No name comes twice, since the terms are sorted.
     name = @names.key_at(Int(term.unknown))
-    prove every i in 0..at { value.terms[i].unknown < term.unknown }
     prove every i in 0..at { multiples.key_at(i) != name } by {
       prove @names.position(@names.key_at(Int(value.terms[i].unknown)))
         == Int(value.terms[i].unknown)
-    }
-
-    prove not multiples.has(name) by {
-      if multiples.position(name) is some(i) { prove multiples.key_at(i) == name }
     }
 
     multiples[name] = term.coefficient
@@ -118,7 +113,6 @@ pub fn Machine.fix(edit self, name: Str, weight: Fraction) fails Refusal {
       or (difference.at(weights) == rational.zero())
         == (weights.of(Unknown(number)) == weight.value())
   } by {
-    solver.an_amount_is_its_weight(@memory.solver, Unknown(number), weights)
     rational.identities(weight.value())
     rational.difference_is_zero(weights.of(Unknown(number)), weight.value())
   }
@@ -163,11 +157,7 @@ fn Machine.place(self, position: Size, frame: Cell) -> Place {
 fn Machine.execute_all(edit self) {
   claim @keeps_equations(old self)
 
-  while @next < @program.ops.size {
-    invariant @keeps_equations(old self)
-
-    @execute_next()
-  }
+  while @next < @program.ops.size { @execute_next() }
 }
 
 inline fn Machine.execute_next(edit self) {

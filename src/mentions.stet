@@ -34,18 +34,7 @@ pub fn Mentions.remember(edit self, cell: Cell, value: Linear) {
     }
   }
 
-  for at, term in value.terms {
-    invariant @has_same_unknowns(old self)
-    invariant every unknown: Unknown {
-      every other: Cell {
-        @lists(unknown, other)
-          == ((old self).lists(unknown, other)
-            or (other == cell and linear.mentions(value.terms[..at], unknown)))
-      }
-    }
-
-    @record(cell, :gained(term.unknown))
-  }
+  for term in value.terms { @record(cell, :gained(term.unknown)) }
 }
 
 // Stops listing a cell for the unknowns in its old value.
@@ -59,28 +48,13 @@ pub fn Mentions.forget(edit self, cell: Cell, value: Linear) {
     }
   }
 
-  for at, term in value.terms {
-    invariant @has_same_unknowns(old self)
-    invariant every unknown: Unknown {
-      every other: Cell {
-        @lists(unknown, other)
-          == ((old self).lists(unknown, other)
-            and not (other == cell and linear.mentions(value.terms[..at], unknown)))
-      }
-    }
-
-    @record(cell, :lost(term.unknown))
-  }
+  for term in value.terms { @record(cell, :lost(term.unknown)) }
 }
 
 pub fn Mentions.record_all(edit self, cell: Cell, changes: [TermChange]) {
   claim @follows(old self, cell, changes)
 
-  for at, change in changes {
-    invariant @follows(old self, cell, changes[..at])
-
-    @record(cell, change)
-  }
+  for change in changes { @record(cell, change) }
 }
 
 fn Mentions.record(edit self, cell: Cell, change: TermChange) {

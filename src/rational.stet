@@ -46,8 +46,6 @@ proof fn lowest_terms_are_unique(a: Parts, b: Parts) {
   prove 0 <= b_left < b.bottom
   prove b.top.floor_div(b.bottom) == whole
   prove (a_left == 0) == (b_left == 0)
-  unfold lowest_terms(a.top, a.bottom)
-  unfold lowest_terms(b.top, b.bottom)
   if a_left != 0 {
     lowest_terms_are_unique(
       Parts { top: a.bottom, bottom: a_left },
@@ -101,58 +99,31 @@ pub spec fn Rational.times(self, other: Rational) -> Rational {
 
 // These say how the definitions above treat parts that aren't in lowest terms.
 
-proof fn keeps_value(parts: Parts) {
-  require parts.bottom > 0
-  claim is_same(Rational.of(parts).parts, parts)
-
-  unfold Rational.of(parts)
-}
-
-proof fn is_its_parts(number: Rational) {
-  claim Rational.of(number.parts) == number
-
-  unfold Rational.of(number.parts)
-  unfold is_lowest(number.parts)
-}
+proof fn is_its_parts(number: Rational) { claim Rational.of(number.parts) == number }
 
 pub proof fn equal_parts(a: Parts, b: Parts) {
   require a.bottom > 0, b.bottom > 0
   claim (Rational.of(a) == Rational.of(b)) == is_same(a, b)
 
-  if is_same(a, b) {
-    lowest_terms_are_unique(a, b)
-    unfold Rational.of(a)
-    unfold Rational.of(b)
-  } else {
-    keeps_value(a)
-    keeps_value(b)
-  }
+  if is_same(a, b) { lowest_terms_are_unique(a, b) }
 }
 
 pub proof fn sum_of_parts(sum: Parts, a: Parts, b: Parts) {
   require sum.bottom > 0, a.bottom > 0, b.bottom > 0, is_sum(sum, a, b)
   claim Rational.of(sum) == Rational.of(a).plus(Rational.of(b))
 
-  keeps_value(a)
-  keeps_value(b)
   lowest = sum_of(Rational.of(a).parts, Rational.of(b).parts)
-  prove is_same(sum_of(a, b), lowest)
   equal_parts(sum_of(a, b), lowest)
   equal_parts(sum, sum_of(a, b))
-  unfold Rational.of(a).plus(Rational.of(b))
 }
 
 pub proof fn product_of_parts(product: Parts, a: Parts, b: Parts) {
   require product.bottom > 0, a.bottom > 0, b.bottom > 0, is_product(product, a, b)
   claim Rational.of(product) == Rational.of(a).times(Rational.of(b))
 
-  keeps_value(a)
-  keeps_value(b)
   lowest = product_of(Rational.of(a).parts, Rational.of(b).parts)
-  prove is_same(product_of(a, b), lowest)
   equal_parts(product_of(a, b), lowest)
   equal_parts(product, product_of(a, b))
-  unfold Rational.of(a).times(Rational.of(b))
 }
 
 // The laws of arithmetic.
@@ -160,11 +131,6 @@ pub proof fn product_of_parts(product: Parts, a: Parts, b: Parts) {
 pub proof fn commutes(a: Rational, b: Rational) {
   claim a.plus(b) == b.plus(a)
   claim a.times(b) == b.times(a)
-
-  unfold a.plus(b)
-  unfold b.plus(a)
-  unfold a.times(b)
-  unfold b.times(a)
 }
 
 pub proof fn sums_regroup(a: Rational, b: Rational, c: Rational) {
@@ -172,9 +138,6 @@ pub proof fn sums_regroup(a: Rational, b: Rational, c: Rational) {
 
   (x, y, z) = (a.parts, b.parts, c.parts)
   is_its_parts(a)
-  is_its_parts(c)
-  unfold a.plus(b)
-  unfold b.plus(c)
   sum_of_parts(sum_of(sum_of(x, y), z), sum_of(x, y), z)
   sum_of_parts(sum_of(sum_of(x, y), z), x, sum_of(y, z))
 }
@@ -184,9 +147,6 @@ pub proof fn products_regroup(a: Rational, b: Rational, c: Rational) {
 
   (x, y, z) = (a.parts, b.parts, c.parts)
   is_its_parts(a)
-  is_its_parts(c)
-  unfold a.times(b)
-  unfold b.times(c)
   product_of_parts(product_of(product_of(x, y), z), product_of(x, y), z)
   product_of_parts(product_of(product_of(x, y), z), x, product_of(y, z))
 }
@@ -196,9 +156,6 @@ pub proof fn distributes(a: Rational, b: Rational, c: Rational) {
 
   (x, y, z) = (a.parts, b.parts, c.parts)
   is_its_parts(c)
-  unfold a.plus(b)
-  unfold a.times(c)
-  unfold b.times(c)
   product_of_parts(product_of(sum_of(x, y), z), sum_of(x, y), z)
   sum_of_parts(product_of(sum_of(x, y), z), product_of(x, z), product_of(y, z))
 }
@@ -207,9 +164,6 @@ pub proof fn distributes_from_left(a: Rational, b: Rational, c: Rational) {
   claim a.times(b.plus(c)) == a.times(b).plus(a.times(c))
 
   distributes(b, c, a)
-  commutes(a, b)
-  commutes(a, c)
-  commutes(a, b.plus(c))
 }
 
 pub proof fn identities(a: Rational) {
@@ -223,13 +177,11 @@ pub proof fn identities(a: Rational) {
   negated = Parts { top: -a.parts.top, bottom: a.parts.bottom }
   is_its_parts(a)
   commutes(a, zero())
-  commutes(a, one())
   sum_of_parts(a.parts, a.parts, naught)
   product_of_parts(a.parts, a.parts, Parts { top: 1, bottom: 1 })
   product_of_parts(naught, a.parts, naught)
   product_of_parts(negated, a.parts, Parts { top: -1, bottom: 1 })
   sum_of_parts(naught, a.parts, negated)
-  equal_parts(naught, Parts { top: 1, bottom: 1 })
 }
 
 pub proof fn product_is_not_zero(a: Rational, b: Rational) {
@@ -237,12 +189,7 @@ pub proof fn product_is_not_zero(a: Rational, b: Rational) {
   claim a.times(b) != zero()
 
   naught = Parts { top: 0, bottom: 1 }
-  is_its_parts(a)
-  is_its_parts(b)
   equal_parts(a.parts, naught)
-  equal_parts(b.parts, naught)
-  equal_parts(product_of(a.parts, b.parts), naught)
-  unfold a.times(b)
 }
 
 // Adding `factor` times one sum to another can be done a part at a time.
@@ -252,11 +199,8 @@ pub proof fn sums_combine(a: Rational, b: Rational, c: Rational, d: Rational, fa
 
   (x, y) = (b.times(factor), d.times(factor))
   distributes(b, d, factor)
-  sums_regroup(a, x, c.plus(y))
   sums_regroup(x, c, y)
-  commutes(x, c)
   sums_regroup(c, x, y)
-  sums_regroup(a, c, x.plus(y))
 }
 
 pub proof fn sums_cancel(rest: Rational, a: Rational, b: Rational) {
@@ -266,7 +210,6 @@ pub proof fn sums_cancel(rest: Rational, a: Rational, b: Rational) {
   identities(rest)
   identities(a)
   identities(b)
-  commutes(rest, negated)
   sums_regroup(negated, rest, a)
   sums_regroup(negated, rest, b)
 }
@@ -276,8 +219,6 @@ pub proof fn difference_is_zero(a: Rational, b: Rational) {
 
   negated = b.times(minus_one())
   identities(b)
-  commutes(a, negated)
-  commutes(b, negated)
   sums_cancel(negated, a, b)
 }
 
@@ -292,8 +233,6 @@ pub proof fn cancels(rest: Rational, a: Rational, b: Rational, factor: Rational)
   distributes(a, negated, factor)
   distributes(b, negated, factor)
   if a.plus(negated) != zero() { product_is_not_zero(a.plus(negated), factor) }
-  commutes(a, negated)
-  commutes(b, negated)
   sums_cancel(negated, a, b)
 }
 
@@ -304,10 +243,7 @@ pub proof fn solves(rest: Rational, x: Rational, coefficient: Rational, reciproc
     == (x == rest.times(reciprocal.times(minus_one())))
 
   factor = reciprocal.times(minus_one())
-  commutes(reciprocal, minus_one())
   products_regroup(minus_one(), reciprocal, coefficient)
-  products_regroup(rest, factor, coefficient)
-  identities(minus_one())
   identities(rest)
   cancels(rest, x, rest.times(factor), coefficient)
 }

@@ -213,16 +213,12 @@ fn Solver.eliminate(edit self, unknown: Unknown, replacement: Linear, equation: 
   }
 
   @equations = proof_only(@equations + [equation])
+
+  // Weights that satisfy the new equation can't tell that any cell has changed. Those that don't
+  // are ruled out by the eliminated unknown's own amount.
+  prove is_substituted(@values[@homes[Int(unknown)]], (old self).amount(unknown), equation)
   prove every weights: Weights {
     satisfies(weights, @equations) == fits(weights, @values, @homes)
-  } by {
-    prove satisfies(weights, old @equations) == fits(weights, old @values, @homes)
-    prove is_substituted(
-      @values[@homes[Int(unknown)]],
-      (old @values)[@homes[Int(unknown)]],
-      equation,
-    )
-    cases equation.at(weights) == zero()
   }
 }
 

@@ -37,7 +37,6 @@ proof fn joined_total(front: [Term], back: [Term], weights: Weights) {
     rational.identities(total(back, weights))
   } else {
     joined_total(front[1..], back, weights)
-    prove (front + back)[1..] == front[1..] + back
     rational.sums_regroup(front[0].at(weights), total(front[1..], weights), total(back, weights))
   }
 }
@@ -47,11 +46,7 @@ proof fn total_without(terms: [Term], at: Int, weights: Weights) {
   claim total(terms, weights) == total(terms.without(at), weights).plus(terms[at].at(weights))
 
   (front, back) = (terms[..at], terms[at + 1..])
-  prove terms == front + terms[at..] and terms.without(at) == front + back
-  prove total(terms[at..], weights) == terms[at].at(weights).plus(total(back, weights))
   joined_total(front, terms[at..], weights)
-  joined_total(front, back, weights)
-  rational.commutes(terms[at].at(weights), total(back, weights))
   rational.sums_regroup(total(front, weights), total(back, weights), terms[at].at(weights))
 }
 
@@ -59,8 +54,6 @@ proof fn total_without(terms: [Term], at: Int, weights: Weights) {
 pub proof fn depends_on_its_unknowns(value: Linear, a: Weights, b: Weights) {
   require every term in value.terms { a.of(term.unknown) == b.of(term.unknown) }
   claim value.at(a) == value.at(b)
-
-  same_total(value.terms, a, b)
 }
 
 proof fn same_total(terms: [Term], a: Weights, b: Weights) {
@@ -91,11 +84,8 @@ pub proof fn depends_on_its_first_unknown(value: Linear) {
   first = value.terms[0]
   weights = Weights.only(first.unknown)
   rest = total(value.terms[1..], weights)
-  prove every term in value.terms[1..] { first.unknown < term.unknown }
   same_total(value.terms[1..], weights, Weights.zeros())
-  rational.identities(rest)
   rational.commutes(first.at(weights), rest)
-  rational.commutes(first.at(Weights.zeros()), rest)
   rational.cancels(rest, rational.one(), zero(), first.coefficient.value())
   rational.sums_cancel(
     value.constant.value(),
@@ -169,8 +159,6 @@ proof fn starting_is_right(merge: Merge) {
   claim merge.is_right()
 
   rational.identities(merge.factor.value())
-  rational.identities(zero())
-  unfold merge.is_right()
 }
 
 spec fn Merge.after_keeping(self) -> Merge {
@@ -185,19 +173,13 @@ proof fn keeping_is_right(merge: Merge) {
   claim merge.after_keeping().is_right()
 
   next = merge.after_keeping()
-  unfold merge.is_right()
-  unfold next.is_right()
   prove every weights: Weights { next.adds_up(weights) } by {
-    prove merge.adds_up(weights)
-    prove next.done[1..] == merge.done and next.own[next.unread..][1..] == merge.own[merge.unread..]
     rational.sums_regroup(
       next.done[0].at(weights),
       total(merge.own[merge.unread..], weights),
       total(merge.added[merge.to_add..], weights).times(merge.factor.value()),
     )
   }
-
-  prove merge.own[merge.unread - 1..] == [merge.own[merge.unread - 1]] + merge.own[merge.unread..]
 }
 
 // Whether the next two terms are for the same unknown.
@@ -252,18 +234,12 @@ proof fn adding_adds_up(merge: Merge, coefficient: Fraction, weights: Weights) {
       == weight.times(coefficient.value()).plus(total(merge.done, weights)) by {
     rational.identities(weight)
     rational.identities(total(merge.done, weights))
-    prove next.done == merge.done or next.done[1..] == merge.done
   }
 
   prove total(next.own[next.unread..], weights) == own_part.plus(own_rest) by {
     rational.identities(own_rest)
-    if merge.is_shared() {
-      prove next.own[next.unread..][1..] == merge.own[merge.unread..]
-    }
   }
 
-  prove next.added[next.to_add..][1..] == merge.added[merge.to_add..]
-  prove total(next.added[next.to_add..], weights) == term.at(weights).plus(added_rest)
   rational.sums_combine(own_part, term.at(weights), own_rest, added_rest, factor)
 }
 
@@ -277,8 +253,6 @@ proof fn adding_is_right(merge: Merge, coefficient: Fraction) {
   claim merge.is_shared() or coefficient.value() != zero()
 
   next = merge.after_adding(coefficient)
-  unfold merge.is_right()
-  unfold next.is_right()
   rational.product_is_not_zero(
     merge.added[merge.to_add - 1].coefficient.value(),
     merge.factor.value(),
@@ -300,7 +274,6 @@ proof fn ending_is_right(merge: Merge, terms: [Term]) {
       == total(merge.own, weights).plus(total(merge.added, weights).times(merge.factor.value()))
   } by {
     prove merge.adds_up(weights)
-    joined_total(merge.own[..merge.unread], merge.own[merge.unread..], weights)
     joined_total(merge.own[..merge.unread], merge.done, weights)
     rational.sums_regroup(
       total(merge.own[..merge.unread], weights),
@@ -308,8 +281,4 @@ proof fn ending_is_right(merge: Merge, terms: [Term]) {
       total(merge.added, weights).times(merge.factor.value()),
     )
   }
-
-  unfold merge.is_right()
-  prove merge.own == merge.own[..merge.unread] + merge.own[merge.unread..]
-  prove merge.added[merge.to_add..] == merge.added
 }

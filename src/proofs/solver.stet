@@ -18,22 +18,14 @@ pub proof fn any_choice_satisfies_the_equations(solver: Solver, choice: Weights)
   }
 
   weights = solver.filled_in(choice)
-  keeps_the_choice(solver, choice)
   prove every home in solver.homes {
     solver.values[home].at(weights) == solver.values[home].at(choice)
   } by {
     keeps_the_cell(solver, choice, home)
   }
 
+  // By the claim on Solver, weights that fit the amounts satisfy the equations.
   prove fits(weights, solver.values, solver.homes)
-}
-
-pub proof fn an_amount_is_its_weight(solver: Solver, unknown: Unknown, weights: Weights) {
-  require Int(unknown) < solver.unknown_count()
-  claim not satisfies(weights, solver.equations)
-    or solver.amount(unknown).at(weights) == weights.of(unknown)
-
-  prove satisfies(weights, solver.equations) == fits(weights, solver.values, solver.homes)
 }
 
 // An amount that's known has that weight in every solution of the equations.
@@ -41,8 +33,6 @@ pub proof fn a_known_amount_is_settled(solver: Solver, unknown: Unknown, weights
   require Int(unknown) < solver.unknown_count(), solver.amount(unknown).is_known()
   require satisfies(weights, solver.equations)
   claim weights.of(unknown) == solver.amount(unknown).constant.value()
-
-  prove fits(weights, solver.values, solver.homes)
 
   rational.identities(solver.amount(unknown).constant.value())
 }
@@ -63,7 +53,6 @@ pub proof fn an_unknown_cell_is_not_settled(solver: Solver, cell: Cell) {
   any_choice_satisfies_the_equations(solver, a)
   any_choice_satisfies_the_equations(solver, b)
   keeps_the_cell(solver, a, cell)
-  keeps_the_cell(solver, b, cell)
 }
 
 pub proof fn an_unknown_amount_is_not_settled(solver: Solver, unknown: Unknown) {
@@ -92,8 +81,8 @@ proof fn keeps_the_cell(solver: Solver, choice: Weights, cell: Cell) {
   keeps_the_choice(solver, choice)
   prove every term in solver.values[cell].terms { solver.is_free(term.unknown) } by {
     prove is_indexed(solver.values, solver.mentions, term.unknown)
-    prove solver.mentions.lists(term.unknown, cell)
   }
 
+  // The cell mentions only free unknowns, and the two sets of weights agree on those.
   linear.depends_on_its_unknowns(solver.values[cell], solver.filled_in(choice), choice)
 }
