@@ -55,6 +55,7 @@ type Difference =
   | fraction_figure
   | table_shape
   | operator
+  | action
   | comparison
   | parameters
   | failed_body
@@ -72,6 +73,10 @@ fn add_one_way(edit recipe: Recipe, difference: Difference, way: Size) {
       _ = recipe.table(List.filled(1 + way, List.filled(2 - way, Fraction(1))))
     }
     :operator => recipe.equate([one.times(1), one.over(1)][way], 1)
+    :action => {
+      total = recipe.variable(1)
+      if way == 0 { recipe.set(total, 1) } else { recipe.increase(total, 1) }
+    }
     :comparison => recipe.when([one.is_below(1), one.is_at_most(1)][way], (edit _) => {})
     :parameters => { _ = recipe.subroutine(way, (edit _, _) => one) }
     :failed_body => recipe.when(one.is_above(0), (edit body) => {
