@@ -97,6 +97,13 @@ pub fn Machine.fix(edit self, name: Str, weight: Fraction) fails Refusal {
   claim if fails { identical(self, old self) }
   claim @keeps_equations(old self)
 
+  // It's refused only if there's no such amount, or no solution gives the amount this weight.
+  claim if fails and (old @names).position(name) is some(number) {
+    every weights: Weights {
+      not (old self).allows(weights) or weights.of(Unknown(number)) != weight.value()
+    }
+  }
+
   // The solutions that remain are the earlier ones that give the amount this weight.
   claim if succeeds {
     @names.position(name) is some(number) and every weights: Weights {
