@@ -75,9 +75,9 @@ A redundant equation is accepted. Otherwise, a statement that can't be carried o
 To carry on from there, keep the machine: `var machine = recipe.start()`, and then `machine.run()`. At a stop or at the end, `machine.solution()` says what's known, and `machine.fix(name, weight)` chooses an amount. Another `run()` leaves out a refused equation, and tries any other statement again.
 
 ## How it works
-A value is a constant and a list of terms sorted by unknown ([src/linear.stet](src/linear.stet)). Each equation is solved for its newest unknown, and an index leads to just the values that mention it ([src/solver.stet](src/solver.stet)). Fractions are stored inline until they outgrow 64 bits, and then have no limit. [src/bytecode.stet](src/bytecode.stet) lists the instructions.
+A value is a constant and a list of terms sorted by unknown ([src/linear.stet](src/linear.stet)). Each equation is solved for its newest unknown, and an index leads to just the values that mention it ([src/solver.stet](src/solver.stet), [src/mentions.stet](src/mentions.stet)). Fractions are stored inline until they outgrow 64 bits, and then have no limit. [src/bytecode.stet](src/bytecode.stet) lists the instructions.
 
-These are rough times from [bench/main.stet](bench/main.stet), on one core.
+These are rough times to solve, from [bench/main.stet](bench/main.stet), on one core.
 
 | Recipe | Time |
 |-|-|
@@ -87,11 +87,23 @@ These are rough times from [bench/main.stet](bench/main.stet), on one core.
 | 10,000,000 passes of a loop that calls a subroutine | 0.5 s |
 
 ## What's proved, and what's tested
+A *solution* below is a weight for every amount that satisfies all the equations accepted so far. To the proofs, an equation is the difference between its sides, as the machine has worked it out.
+
 These are proved, for calls that return:
+- **The weights satisfy every accepted equation.** There's always a solution, and a weight that's given is that amount's weight in every solution ([src/proofs/machine.stet](src/proofs/machine.stet)). A run never drops an equation.
+- An amount is left without a weight only if two solutions disagree about it. Those named as free can be chosen in any way, and the other amounts' formulas then give a solution.
+- An equation is refused exactly when it contradicts the earlier ones, so one that repeats them is accepted. The solver gives exactly how far off it is. A refused or redundant equation leaves the solver as it was, and a refused `fix` leaves the whole machine as it was. `fix` refuses an amount's weight exactly when no solution has it.
+- An equation eliminates at most one unknown. It leaves each stored value that doesn't mention that unknown as it was, and the rest come to the same number in every solution. The index lists exactly the values that mention each unknown.
+- A value's terms are sorted, and none is zero. A stored value has terms only if two solutions disagree about it.
+- The add, subtract, multiply and divide instructions give the exact result, whatever the unknowns turn out to be. Multiply fails exactly when both its values have terms, divide when its divisor has terms or is zero, and a branch's test when its value has terms. A count or a position that has terms is never accepted.
 - Adding, subtracting, multiplying and dividing fractions gives the exact answer, at any size. For long numbers this rests on a check at run time, that cancelling a common factor leaves no remainder.
-- Given the difference between an equation's sides, the solver refuses it exactly when that's a known number other than zero, and gives that number as the mismatch. A refused or redundant equation leaves the solver as it was, and a refused `fix` leaves the whole machine as it was.
-- The multiply instruction fails exactly when both its values are unknown, divide when its divisor is unknown or zero, and a branch's test when its value is unknown. An unknown count or position is never accepted.
 
-The rest is only tested. That includes working out an equation's two sides and eliminating an unknown, and so **that the weights satisfy every accepted equation**, that the right amounts are called free, and that only the values which mention an unknown are updated. It also includes the compiler, resuming, and parsing, printing and reducing fractions. Random recipes are compared with a plain interpreter that shares no code with the package, and their answers are put back into every accepted equation.
+The proofs stop at single instructions. **That the machine runs the equations which your recipe says is only tested.** That covers the compiler, loading and storing values, the stack, jumps, loops, calls, tables and resuming, and that a partial result is never kept across an equation. These are only tested too:
+- What a `Stop` reports, and the names of fresh unknowns.
+- That an equation doesn't spend time on the values that it leaves alone.
+- That a handle from another recipe is refused. Recipes are told apart by a 64-bit hash, which guards against mistakes and not against forgery.
+- Parsing, printing and reducing fractions, and so `==` on them.
 
-Indexes inside the machine are checked at run time. Dividing by zero with `Fraction` itself, outside a recipe, panics.
+Random recipes use every kind of statement, with recursion, limits on steps and bodies that fail to build. They're compared with a plain interpreter that shares no code with the package, down to what each stop reports and where, and their answers are put back into every accepted equation.
+
+The machine checks its indexes at run time. It also checks that only an equation changes an amount, and that no value is stored which mentions an eliminated unknown, and the proofs above rest on those two checks. Only a bug in this package could fail one. Dividing by zero with `Fraction` itself, outside a recipe, panics.
