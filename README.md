@@ -43,7 +43,7 @@ use up the bag: the equation is off by 220/63
 [demo/main.stet](demo/main.stet) works out a whole stoneware glaze from its oxides. Build and run it with `stet run demo/main.stet`.
 
 ## Building a recipe
-An `Amount` is an expression, made with `plus`, `minus`, `times` and `over`. It's worked out each time that the machine reaches a statement that uses it. An Int, a Fraction or a Variable can be passed for one, and `Amount.of(100)` converts it. `is_below`, `is_at_most`, `is_exactly`, `differs_from`, `is_at_least` and `is_above` make a condition.
+An `Amount` is an expression, made with `plus`, `minus`, `times` and `over`. It's worked out each time that the machine reaches a statement that uses it, and a part that it uses twice is worked out just once. An Int, a Fraction or a Variable can be passed for one, and `Amount.of(100)` converts it. `is_below`, `is_at_most`, `is_exactly`, `differs_from`, `is_at_least` and `is_above` make a condition.
 
 | Call on a `Recipe` | What it adds |
 |-|-|

@@ -2,22 +2,13 @@
 // does that each time it reaches a statement that uses it.
 
 import ./bytecode { Comparison }
+import ./expression { Expression, Node }
 import ./fraction { Fraction }
 import ./history { Stamp }
 
-internal type Operator = add | subtract | multiply | divide
-
-// A recipe finds its unknowns, variables, rows and tables by their stamps.
-internal type Node =
-  | number(Fraction)
-  | stored(Stamp)
-  | arithmetic(Operator)
-  | item(Stamp)
-  | entry(Stamp)
-
-// The nodes are in postfix order, so nothing has to recurse, however deep an expression is. An
-// Amount works with the recipe that its parts came from, or a later copy, and any other refuses it.
-pub type Amount { internal nodes: List<Node> }
+// An Amount works with the recipe that its parts came from, or a later copy, and any other refuses
+// it.
+pub type Amount { internal expression: Frozen<Expression> }
 
 // Lets an Int, a Fraction or a Variable be passed wherever an Amount can.
 pub trait ToAmount { amount(self) -> Amount uses nothing }
@@ -27,7 +18,7 @@ pub Amount is ToAmount {
 }
 
 pub Fraction is ToAmount {
-  fn amount(self) -> Amount { Amount { nodes: [:number(self)] } }
+  fn amount(self) -> Amount { Amount { expression: Expression.of(:number(self), []) } }
 }
 
 pub Int is ToAmount {
@@ -37,7 +28,9 @@ pub Int is ToAmount {
 // Starts an expression with a number, as in `Amount.of(100).minus(clay)`.
 pub fn Amount.of(value: any ToAmount) -> Amount { value.amount() }
 
-internal fn Amount.stored(stamp: Stamp) -> Amount { Amount { nodes: [:stored(stamp)] } }
+internal fn Amount.stored(stamp: Stamp) -> Amount {
+  Amount { expression: Expression.of(:stored(stamp), []) }
+}
 
 pub fn Amount.plus(take self, other: any ToAmount) -> Amount { @combined(other, :arithmetic(:add)) }
 
@@ -56,10 +49,7 @@ pub fn Amount.over(take self, divisor: any ToAmount) -> Amount {
 }
 
 fn Amount.combined(take self, right: any ToAmount, take node: Node) -> Amount {
-  var nodes = take @nodes
-  nodes.append(right.amount().nodes)
-  nodes.push(node)
-  Amount { nodes }
+  Amount { expression: Expression.of(node, [@expression, right.amount().expression]) }
 }
 
 // A place that a recipe can assign to. It may hold a value that isn't known yet.
@@ -103,9 +93,7 @@ internal fn Row.new(stamp: Stamp, size: Size) -> Row { Row { stamp, size } }
 
 // Positions start at 0, and have to be known by the time that the machine uses them.
 pub fn Row.at(self, position: any ToAmount) -> Amount {
-  var item = position.amount()
-  item.nodes.push(:item(@stamp))
-  item
+  Amount { expression: Expression.of(:item(@stamp), [position.amount().expression]) }
 }
 
 pub fn Row.sum(self) -> Amount {

@@ -42,6 +42,8 @@ pub type Op =
   | load_item(GridId)  // From a grid of one row. The accumulator has the position.
   | load_entry(GridId, Operand)  // The accumulator has the row, and the operand has the column.
   | load_fresh(u32)  // Makes an unknown, named from the stem at this position.
+  | load_kept(u32)  // Loads what the running statement has kept under this number.
+  | keep(u32)  // Saves a copy of the accumulator, for the statement to use again.
   | push  // Moves the accumulator to the stack, and leaves it unspecified.
   | pop  // Moves the accumulator to `popped`, and the top of the stack to the accumulator.
   | add(Operand)
@@ -63,8 +65,8 @@ pub type Op =
 // What a report says about where a statement is. The counters are those of the loops around it.
 pub data Context { label: Text = "", counters: List<Slot> = [] }
 
-// A statement's ops work out some values, which changes nothing but the accumulator and the stack,
-// and then its last op acts on them. So one that stops partway can be started again.
+// A statement's ops work out some values, which changes nothing but partial results, and then its
+// last op acts on them. So one that stops partway can be started again.
 pub data Statement { start: Target, context: Frozen<Context> }
 
 // The machine trusts a program to be well formed, so programs don't come from outside the package.

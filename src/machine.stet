@@ -180,6 +180,8 @@ inline fn Machine.execute_next(edit self) {
     :load_item(grid) => @load_item(@program.grids[u32(grid)])
     :load_entry(grid, column) => @load_entry(@program.grids[u32(grid)], column)
     :load_fresh(stem) => @load_fresh(stem)
+    :load_kept(number) => @accumulator.copy_from(@memory.kept[number])
+    :keep(number) => @memory.keep(number, @accumulator)
     :push => @memory.push(edit @accumulator)
     :pop => @memory.pop(edit @accumulator)
     :add(operand) => @add_multiple(operand, one)

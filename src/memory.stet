@@ -17,6 +17,7 @@ pub type Memory {
   // entries from `depth` on are kept for their capacity, and the first of those is `popped`.
   stack: List<Linear> = [],
   depth: Size = 0,
+  pub readonly kept: List<Linear> = [],  // Those that the statement uses more than once.
 
   pub readonly frame: Cell = 0,  // The first cell of the running call's frame.
   pub readonly calls: List<Call> = [],
@@ -50,6 +51,11 @@ pub fn Memory.push(edit self, edit value: Linear) {
 pub fn Memory.pop(edit self, edit value: Linear) {
   @depth -= 1
   swap(edit @stack[@depth], edit value)
+}
+
+pub fn Memory.keep(edit self, number: u32, value: Linear) {
+  @kept.grow_to(Int(number) + 1, Linear.zero())
+  @kept[number].copy_from(value)
 }
 
 pub fn Memory.clear_stack(edit self) { @depth = 0 }

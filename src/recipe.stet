@@ -4,10 +4,11 @@
 part control, subroutines
 
 import system
-import ./amount { Amount, Condition, Operator, Row, Table, ToAmount, Variable }
+import ./amount { Amount, Condition, Row, Table, ToAmount, Variable }
 import ./bytecode {
   Context, Grid, GridId, Op, Operand, Program, Routine, RoutineId, Slot, Statement, Target,
 }
+import ./expression { Operator }
 import ./fraction { Fraction }
 import ./history { History, Stamp }
 import ./machine { Machine }
@@ -180,28 +181,30 @@ fn Recipe.add_statement(edit self, take evaluation: List<Op>, action: Op) {
 // Returns the ops that leave an amount in the accumulator.
 fn Recipe.compile(edit self, value: any ToAmount) -> List<Op> fails Mistake {
   var ops = List<Op>()
-  for node in value.amount().nodes {
-    match node {
-      :number(number) => add_load(edit ops, :global(@add_global(number)))
-      :stored(stamp) => add_load(edit ops, @slot(stamp))
-      :arithmetic(operator) => {
+  for step in expression.steps(value.amount().expression) {
+    match step {
+      :apply(:number(number)) => add_load(edit ops, :load(:global(@add_global(number))))
+      :apply(:stored(stamp)) => add_load(edit ops, :load(@slot(stamp)))
+      :apply(:arithmetic(operator)) => {
         right = take_right_operand(edit ops)
         ops.push(arithmetic_op(operator, right))
       }
-      :item(stamp) => ops.push(:load_item(@grid(stamp)))
-      :entry(stamp) => {
+      :apply(:item(stamp)) => ops.push(:load_item(@grid(stamp)))
+      :apply(:entry(stamp)) => {
         column = take_right_operand(edit ops)
         ops.push(:load_entry(@grid(stamp), column))
       }
+      :keep(number) => ops.push(:keep(number))
+      :reuse(number) => add_load(edit ops, :load_kept(number))
     }
   }
 
   ops
 }
 
-fn add_load(edit ops: List<Op>, slot: Slot) {
+fn add_load(edit ops: List<Op>, load: Op) {
   if not ops.is_empty() { ops.push(:push) }
-  ops.push(:load(slot))
+  ops.push(load)
 }
 
 // Given ops that work out two values, arranges for the first to be in the accumulator, and returns

@@ -38,7 +38,20 @@ test "an expression can be nested deeply on either side" {
   var recipe = Recipe.new()
   var left = recipe.unknown("ash"), right = Amount.of(0)
   for _ in 0..100_000 { left = left.minus(1) }
-  for _ in 0..1001 { right = Amount.of(1).minus(right) }
+  for _ in 0..100_001 { right = Amount.of(1).minus(right) }
   recipe.equate(left, right)
   expect recipe.solve().weight("ash") == Fraction(100_001)
+}
+
+test "an amount can be reused in each of a thousand steps" {
+  var recipe = Recipe.new()
+  var ordered = recipe.unknown("clay"), expected = Fraction(100)
+  for _ in 0..1000 {
+    loss = ordered.times(Fraction(2, 100))
+    ordered = ordered.plus(loss)
+    expected = expected.over(Fraction(102, 100))
+  }
+
+  recipe.equate(ordered, 100)
+  expect recipe.solve().weight("clay") == expected
 }

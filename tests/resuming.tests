@@ -85,3 +85,14 @@ test "a body that failed to build doesn't change where a later stop is reported 
   machine.run()
   expect machine.solution().weight("clay") == Fraction(2)
 }
+
+test "a part that's used twice is worked out afresh after an amount is fixed" {
+  var recipe = Recipe.new()
+  side = recipe.unknown("ash").plus(1)
+  recipe.equate(side.times(side), recipe.unknown("clay"))
+  var machine = recipe.start()
+  expect machine.run() fails Stop { problem: :product_of_unknowns(_, _), .. }
+  machine.fix("ash", Fraction(2))
+  machine.run()
+  expect machine.solution().weight("clay") == Fraction(9)
+}

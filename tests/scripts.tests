@@ -86,6 +86,7 @@ fn random_expression(edit rng: random.Rng, depth: Int) -> Expression {
     2..=3 => :binary(:times, left, :number(rng.below(1 << 62), 1 + rng.below(1 << 40)))
     4..=12 => :binary(:times, :number(rng.below(7) - 3, 1 + rng.below(3)), left)
     13..=25 => :binary(:minus, left, random_expression(edit rng, depth - 1))
+    26..=28 => :binary(:plus, :binary(:minus, left, random_expression(edit rng, depth - 1)), left)
     else => :binary(:plus, left, random_expression(edit rng, depth - 1))
   }
 }
