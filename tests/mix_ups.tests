@@ -98,3 +98,15 @@ test "two copies that have come to differ in any way refuse each other's new han
   expect from_a.use_in(edit b, each(Use.all)) fails :out_of_scope
   expect b.solve() == before
 }
+
+test "a body that goes back to a copy from before its loop is told so" {
+  var recipe = Recipe.new()
+  ash = recipe.unknown("ash")
+  saved = copy recipe
+  expect recipe.repeat(1, (edit pass, _) => {
+    pass.equate(ash, 5)
+    pass = copy saved
+  }) fails :out_of_scope
+
+  expect "{recipe.solve()}" == "ash is free"
+}
