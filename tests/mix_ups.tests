@@ -1,4 +1,5 @@
-import unknowns { Amount, Fraction, Recipe, Row, Subroutine, Table, Variable }
+import unknowns { Amount, Fraction, Mistake, Recipe, Row, Subroutine, Table, Variable }
+import ./scripts { Construct }
 
 test "an amount from another recipe is refused, and settles nothing" {
   var a = Recipe.new(), b = Recipe.new()
@@ -109,4 +110,76 @@ test "a body that goes back to a copy from before its loop is told so" {
   }) fails :out_of_scope
 
   expect "{recipe.solve()}" == "ash is free"
+}
+
+// Adds a construct that runs its body once.
+fn add_construct(edit recipe: Recipe, construct: Construct, body: fn(edit Recipe) fails Mistake) {
+  match construct {
+    :when => recipe.when(Amount.of(1).is_above(0), body)
+    :otherwise => recipe.when_else(Amount.of(1).is_below(0), (edit _) => {}, body)
+    :repeat => recipe.repeat(1, (edit pass, _) => body(edit pass))
+    :repeat_while => {
+      passes = recipe.variable(0)
+      recipe.repeat_while(passes.value().is_below(1), (edit pass) => {
+        pass.increase(passes, 1)
+        body(edit pass)
+      })
+    }
+    :subroutine => {
+      subroutine = recipe.subroutine(0, (edit inner, _) => {
+        body(edit inner)
+        Amount.of(0)
+      })
+
+      recipe.call(subroutine, [])
+    }
+  }
+}
+
+test "a body can go back to a copy that it made itself" {
+  var recipe = Recipe.new()
+  ash = recipe.unknown("ash")
+  add_construct(edit recipe, each(Construct.all), (edit body) => {
+    saved = copy body
+    body.equate(ash, 5)
+    body = saved
+    body.equate(ash, 7)
+  })
+
+  expect "{recipe.solve()}" == "ash = 7"
+}
+
+fn go_back_from_inside(edit recipe: Recipe, construct: Construct) {
+  saved = copy recipe
+  also_fails = each(false, true)
+  expect add_construct(edit recipe, construct, (edit body) => {
+    body = copy saved
+    if also_fails { fail Mistake.uneven_row(0) }
+  }) fails mistake and mistake == if also_fails { Mistake.uneven_row(0) } else { :out_of_scope }
+}
+
+test "a copy from around a body is refused, and left as it was to carry on with" {
+  var recipe = Recipe.new()
+  ash = recipe.unknown("ash")
+  inner = each(Construct.all)
+  go_back_from_inside(edit recipe, inner)
+  expect "{recipe.solve(max_steps: 0)}" == "ash is free"
+
+  add_construct(edit recipe, each(Construct.all), (edit outer) => {
+    if inner != :subroutine { go_back_from_inside(edit outer, inner) }  // Those don't nest.
+    outer.equate(ash, 7)
+  })
+
+  expect "{recipe.solve(max_steps: 1)}" == "ash = 7"
+}
+
+test "a body that puts in a copy from a block that has ended, or a new recipe, is refused" {
+  var recipe = Recipe.new(), saved = Recipe.new()
+  if each(true, false) {
+    add_construct(edit recipe, each(Construct.all), (edit body) => { saved = copy body })
+  }
+
+  expect add_construct(edit recipe, each(Construct.all), (edit body) => {
+    body = copy saved
+  }) fails :out_of_scope
 }
