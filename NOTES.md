@@ -22,6 +22,7 @@
 - A loop's count is worked out once. It has to be a whole number from 0 to 2^63 - 1.
 - A fresh unknown counts as newer than every declared one, and its number skips names that are taken.
 - If the closure for a branch, a loop or a subroutine fails, all of that construct is left out of the recipe.
+- A body may go back to a copy of the recipe that it made itself. If it puts in any other recipe, the construct fails as `out_of_scope`, or with the body's own failure, and that recipe stays in place.
 - Figures are written like `12`, `-0.25`, `.5` or `3/8`. Spaces, commas and exponents are refused.
 - `to_fixed` rounds a tie to the even digit unless told otherwise, so rounded weights needn't add up to the batch.
 - A run that's out of steps at the end of a pass is reported at the loop itself for `repeat`, without that loop's counter, and under the body's last label for `repeat_while`.

@@ -51,7 +51,9 @@ pub fn Recipe.repeat_while<E>(edit self, condition: Condition, body: fn(edit Rec
     fails E | Mistake {
   start = @here()
   @when(condition, (edit block) => {
+    own_block = block.open_block
     body(edit block)
+    block.check_still_in(own_block)
     block.add_statement([], :jump_back(start))
   })
 }
@@ -71,24 +73,43 @@ fn Recipe.fill_placeholder(edit self, position: Target, jump: Op) {
 }
 
 // Adds a body whose variables end with it. If it fails, everything from `start` on is taken back.
-fn Recipe.add_block<E>(edit self, start: Target, body: fn(edit Recipe) fails E) fails E {
-  outer_slots = @slots.size
-  outer = @context
-  @open_blocks += 1
+fn Recipe.add_block<E>(edit self, start: Target, body: fn(edit Recipe) fails E) fails E | Mistake {
+  outer = Scope { block: @open_block, slot_count: @slots.size, context: @context }
+  block = @history.stamp()
+  @open_block = block
   body(edit self) catch failure {
-    @close_block(outer_slots, outer)
-    @history.note("taken back from {start}")
-    @program.ops.truncate(start)
-    @program.statements.retain(statement => statement.start < start)
+    if @open_block == block {
+      @return_to(outer)
+      @take_back(start)
+    }
+
     fail failure
   }
 
-  @close_block(outer_slots, outer)
+  @check_still_in(block)
+  @return_to(outer)
 }
 
-fn Recipe.close_block(edit self, outer_slots: Size, outer: Frozen<Context>) {
-  @context = outer
-  while @slots.size > outer_slots { _ = @slots.swap_remove(copy @slots.key_at(@slots.size - 1)) }
-  @open_blocks -= 1
-  if @open_blocks == 0 { @open_routine = none }
+// A body can assign to its recipe. If it has put in one from elsewhere, that doesn't have the start
+// of this block, so it mustn't be given the end.
+fn Recipe.check_still_in(self, block: Stamp?) fails Mistake {
+  if @open_block != block { fail :out_of_scope }
+}
+
+data Scope { block: Stamp?, slot_count: Size, context: Frozen<Context> }
+
+fn Recipe.return_to(edit self, outer: Scope) {
+  @context = outer.context
+  while @slots.size > outer.slot_count {
+    _ = @slots.swap_remove(copy @slots.key_at(@slots.size - 1))
+  }
+
+  @open_block = outer.block
+  if @open_block is none { @open_routine = none }
+}
+
+fn Recipe.take_back(edit self, start: Target) {
+  @history.note("taken back from {start}")
+  @program.ops.truncate(start)
+  @program.statements.retain(statement => statement.start < start)
 }

@@ -25,7 +25,7 @@ pub type Recipe {
   grids: Map<Stamp, GridId> = Map(),
   routines: Map<Stamp, RoutineId> = Map(),
 
-  open_blocks: Size = 0,
+  open_block: Stamp? = none,        // The innermost body that's being built.
   open_routine: RoutineId? = none,  // The subroutine whose body is being built.
   context: Frozen<Context> = Frozen.of(Context {}),
 }
@@ -100,7 +100,7 @@ pub fn Recipe.label(edit self, label: Str) {
 // Returns a machine that's ready to run the recipe as it stands. Don't call this from a body
 // that's still being built.
 pub fn Recipe.start(self) -> Machine {
-  require @open_blocks == 0
+  require @open_block is none
 
   Machine.new(@program)
 }
@@ -114,7 +114,7 @@ pub fn Recipe.solve(self, max_steps: Size = system.no_limit) -> Solution fails S
 
 // Gives the unknowns a run of global slots, and returns the first.
 fn Recipe.declare_unknowns(edit self, names: [Text]) -> u32 fails Mistake {
-  if @open_blocks > 0 { fail :not_at_top_level }
+  if @open_block is not none { fail :not_at_top_level }
   var seen = Set<Text>()
   for name in names {
     if @program.unknowns.has(name) or not seen.add(name) { fail :duplicate_name(name) }

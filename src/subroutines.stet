@@ -11,7 +11,7 @@ pub fn Recipe.subroutine<E>(
   parameters: Size,
   body: fn(edit Recipe, [Amount]) -> Amount fails E,
 ) -> Subroutine fails E | Mistake {
-  if @open_blocks > 0 { fail Mistake.not_at_top_level }
+  if @open_block is not none { fail Mistake.not_at_top_level }
   skip = @add_placeholder([])
   id = RoutineId(u32(@program.routines.size))
   @history.note("subroutine {parameters}")
@@ -19,7 +19,9 @@ pub fn Recipe.subroutine<E>(
   @add_block(skip, (edit block) => {
     block.open_routine = id
     arguments = List.filled_by(parameters, _ => Amount.stored(block.bind(block.add_slot())))
+    own_block = block.open_block
     returned = body(edit block, arguments)
+    block.check_still_in(own_block)
     block.add_statement(block.compile(returned), :leave)
   })
 
