@@ -90,20 +90,25 @@ These are rough times to solve, from [bench/main.stet](bench/main.stet), on one 
 A *solution* below is a weight for every amount that satisfies all the equations accepted so far. To the proofs, an equation is the difference between its sides, as the machine has worked it out.
 
 These are proved, for calls that return:
-- **The weights satisfy every accepted equation.** There's always a solution, and a weight that's given is that amount's weight in every solution ([src/proofs/machine.stet](src/proofs/machine.stet)). A run never drops an equation.
+- **The weights satisfy every accepted equation.** There's always a solution, and a weight that's given is that amount's weight in every solution ([src/proofs/machine.stet](src/proofs/machine.stet)). An equation that has been accepted is never dropped.
 - An amount is left without a weight only if two solutions disagree about it. Those named as free can be chosen in any way, and the other amounts' formulas then give a solution.
 - An equation is refused exactly when it contradicts the earlier ones, so one that repeats them is accepted. The solver gives exactly how far off it is. A refused or redundant equation leaves the solver as it was, and a refused `fix` leaves the whole machine as it was. `fix` refuses an amount's weight exactly when no solution has it.
 - An equation eliminates at most one unknown. It leaves each stored value that doesn't mention that unknown as it was, and the rest come to the same number in every solution. The index lists exactly the values that mention each unknown.
 - A value's terms are sorted, and none is zero. A stored value has terms only if two solutions disagree about it.
-- The add, subtract, multiply and divide instructions give the exact result, whatever the unknowns turn out to be. Multiply fails exactly when both its values have terms, divide when its divisor has terms or is zero, and a branch's test when its value has terms. A count or a position that has terms is never accepted.
+- The add, subtract, multiply and divide instructions give the exact result, whatever the unknowns turn out to be. Multiply fails exactly when both its values are unknown, and divide when its divisor is unknown or zero.
+- The checks on a branch's condition, a loop's count and a position never accept an unknown value.
 - Adding, subtracting, multiplying and dividing fractions gives the exact answer, at any size. For long numbers this rests on a check at run time, that cancelling a common factor leaves no remainder.
 
 The proofs stop at single instructions. **That the machine runs the equations which your recipe says is only tested.** That covers the compiler, loading and storing values, the stack, jumps, loops, calls, tables and resuming, and that a partial result is never kept across an equation. These are only tested too:
-- What a `Stop` reports, and the names of fresh unknowns.
+- Which way a branch goes, and that a run stops when the check on a condition, a count or a position fails.
+- What a `Stop` or a refused `fix` reports, including the mismatch that you're shown, and the names of fresh unknowns.
+- That a part which an amount uses twice is worked out once. Equal parts are found by their SHA-256 hashes, which are trusted not to collide.
 - That an equation doesn't spend time on the values that it leaves alone.
 - That a handle from another recipe is refused. Recipes are told apart by a 64-bit hash, which guards against mistakes and not against forgery.
-- Parsing, printing and reducing fractions, and so `==` on them.
+- Parsing, printing, rounding, reducing and comparing fractions, including `==`.
 
 Random recipes use every kind of statement, with recursion, limits on steps and bodies that fail to build. They're compared with a plain interpreter that shares no code with the package, down to what each stop reports and where, and their answers are put back into every accepted equation.
 
-The machine checks its indexes at run time. It also checks that only an equation changes an amount, and that no value is stored which mentions an eliminated unknown, and the proofs above rest on those two checks. Only a bug in this package could fail one. Dividing by zero with `Fraction` itself, outside a recipe, panics.
+The machine checks its indexes at run time. It also checks that only an equation changes an amount, and that no value is stored which mentions an eliminated unknown, and the proofs above rest on those two checks. Only a bug in this package could fail one.
+
+Two mistakes of yours panic: dividing by zero with `Fraction` itself, outside a recipe, and calling `solve` or `start` on a body that's still being built, or on a copy of one.
