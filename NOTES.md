@@ -1,24 +1,26 @@
 # Notes
 
 ## Open questions
-- **Should a negative weight be refused?** Some proportions can only be met by taking a powder away. The spec doesn't say that amounts are positive, and an unknown may be a difference, so the exact negative answer is returned.
-- **Does a refused equation end the run?** The spec only says that it changes nothing. Here the run stops, so that nobody can miss the refusal, and the caller may resume it after that equation.
-- **Should two recipes that start with the very same calls be told apart?** Here each takes what the other made during those calls, as a copy would, and reads it as its own twin. Telling them apart needs a random identity, for which every importing program would have to grant the Random port.
+- **Which bounds are in the way of a product whose factor only bounds settle?** If bounds hold a at 0, then a × c = 1 is refused. Without them it isn't linear, so the machine can't tell which could be dropped. Here such a factor counts as its plain number, and the bounds that settled it aren't named for that. The same goes for a divisor, a position, a count and a condition. If only bounds settle both factors, the right one counts as the number. Multiplying by a figure hides nothing.
 
 ## Rules that must always hold
-1. The weights that I get satisfy every equation that was accepted, exactly. Nothing is rounded, and no number is too large.
-2. An equation that only repeats what I've already said is accepted.
-3. An equation that contradicts the earlier ones is refused, I'm told how far off it is, and nothing changes.
-4. The machine never guesses. If I multiply two unknowns or branch on one, it tells me.
-5. An amount that my equations settle is given as a weight, and the amounts that I can still choose are named.
-6. An equation eliminates at most one unknown, and touches only the values that mention it.
+1. The weights that I get meet every accepted equation and bound exactly, and there's always a solution. Nothing is rounded, and no number is too large.
+2. An equation or a bound that only repeats what I've already said is accepted.
+3. An equation, a bound or a fixed weight is refused exactly when no solution meets it. I'm told how far off it is and which bounds are in the way, and nothing changes.
+4. The machine never guesses. If I multiply two unknowns or branch on one, it tells me, whatever their ranges.
+5. An amount that my equations and bounds settle is given as a weight, and the amounts that I can still choose are named.
+6. An equation eliminates at most one unknown, and touches only the values that mention it. So does each equation that the bounds force.
 7. If I use an amount, a variable, a row, a table or a subroutine in a recipe that it doesn't belong to, I'm told, and don't get a weight for something else.
+8. A range is exact: I can fix that amount at any weight in it, ends included, and at none outside it.
 
 ## Other rules
 - Two unknown values can be compared if their difference is known, since that takes no guess.
 - Dividing by an unknown is reported even for `x / x`, since x may turn out to be 0.
 - An amount that depends on a free one has no weight, and isn't named as free.
-- `weight` returns none for a name that no amount has. Names are compared exactly.
+- A weight may be negative, unless a bound rules that out.
+- A fixed weight counts as one of my equations when the bounds in the way are worked out. So does a least or a greatest, and an equation that only repeats what the bounds had forced.
+- A settled amount's range has its weight at both ends.
+- `weight` and `range` return none for a name that no amount has. Names are compared exactly.
 - A loop's count is worked out once. It has to be a whole number from 0 to 2^63 - 1.
 - A fresh unknown counts as newer than every declared one, and its number skips names that are taken.
 - If the closure for a branch, a loop or a subroutine fails, all of that construct is left out of the recipe.
