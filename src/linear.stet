@@ -31,6 +31,29 @@ pub fn Linear.unknown(unknown: Unknown) -> Linear {
 
 pub fn Linear.is_known(self) -> Bool { @terms.is_empty() }
 
+// Returns none if the unknown has no term here.
+pub fn Linear.coefficient(self, unknown: Unknown) -> Fraction? {
+  term = try @terms.get(@terms.partition_point(term => term.unknown < unknown))
+  if term.unknown == unknown { term.coefficient } else { none }
+}
+
+pub fn Linear.times(take self, factor: Fraction) -> Linear {
+  @scale(factor)
+  self
+}
+
+pub fn Linear.negated(take self) -> Linear { @times(Fraction.whole(-1)) }
+
+pub fn Linear.minus(take self, other: Linear) -> Linear {
+  @plus_multiple(other, Fraction.whole(-1))
+}
+
+pub fn Linear.plus_multiple(take self, other: Linear, factor: Fraction) -> Linear {
+  var changes = List<TermChange>()
+  @add_multiple(other, factor, edit changes)
+  self
+}
+
 // Becomes a copy of `other`, in the memory that this value already has.
 pub inline fn Linear.copy_from(edit self, other: Linear) {
   claim self == other

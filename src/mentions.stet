@@ -18,6 +18,8 @@ pub fn Mentions.is_free(self, unknown: Unknown) -> Bool {
 
 pub fn Mentions.add_unknown(edit self) { @cells.push(Set<Cell>()) }
 
+pub fn Mentions.listed(self, unknown: Unknown) -> read Set<Cell> { @of(unknown) }
+
 // Returns the cells that were listed.
 pub fn Mentions.eliminate(edit self, unknown: Unknown) -> Set<Cell> {
   @cells[Int(unknown)].take() else panic("an unknown is eliminated only once")
