@@ -31,10 +31,11 @@ pub fn Linear.unknown(unknown: Unknown) -> Linear {
 
 pub fn Linear.is_known(self) -> Bool { @terms.is_empty() }
 
-// Returns none if the unknown has no term here.
-pub fn Linear.coefficient(self, unknown: Unknown) -> Fraction? {
-  term = try @terms.get(@terms.partition_point(term => term.unknown < unknown))
-  if term.unknown == unknown { term.coefficient } else { none }
+// The unknown has to have a term here.
+pub fn Linear.coefficient(self, unknown: Unknown) -> Fraction {
+  term = @terms[@terms.partition_point(term => term.unknown < unknown)]
+  if term.unknown != unknown { panic("the value mentions this unknown") }
+  term.coefficient
 }
 
 pub fn Linear.times(take self, factor: Fraction) -> Linear {

@@ -38,7 +38,7 @@ pub fn Rows.shift(edit self, column: Column, offset: Linear) {
   var changes = List<TermChange>()
   rows = copy @mentions.listed(column)
   for row in rows {
-    coefficient = @values[row].coefficient(column) else panic("the mentions are exact")
+    coefficient = @values[row].coefficient(column)
     @values[row].add_multiple(offset, coefficient, edit changes)
     @mentions.record_all(row, changes)
   }

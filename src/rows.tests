@@ -1,16 +1,4 @@
-import ./fraction { Fraction }
-
-// Returns `constant` plus a multiple of each of the first columns.
-fn row(constant: Int, multiples: [Int]) -> Linear {
-  var sum = Linear.known(Fraction(constant))
-  for at, multiple in multiples {
-    if multiple != 0 {
-      sum = sum.plus_multiple(Linear.unknown(Unknown(at)), Fraction(multiple))
-    }
-  }
-
-  sum
-}
+import ./sample_rows { row }
 
 fn two_rows() -> Rows {
   var rows = Rows.new(3)
