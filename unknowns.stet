@@ -28,6 +28,7 @@ pub type Machine = machine.Machine
 pub type Stop = problem.Stop
 pub type Place = problem.Place
 pub type Problem = problem.Problem
+pub type Conflict = problem.Conflict
 pub type Refusal = problem.Refusal
 pub type Solution = solution.Solution
 pub type Formula = solution.Formula

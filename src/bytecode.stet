@@ -53,6 +53,8 @@ pub type Op =
   | store(Slot)     // Moves the accumulator to the slot, and leaves it unspecified.
   | increase(Slot)  // Adds the accumulator to the slot.
   | equate          // Imposes the equation "accumulator = 0".
+  | at_least        // Imposes the bound "accumulator >= 0".
+  | at_most         // Imposes the bound "accumulator <= 0".
   | jump(Target)
   | jump_back(Target)  // Ends a pass of a while loop.
   | jump_unless(Comparison, Target)  // Compares the accumulator with 0.

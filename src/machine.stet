@@ -3,12 +3,13 @@
 part proofs/machine
 
 import system
+import ./bounds { Bounds }
 import ./bytecode { Comparison, Grid, Op, Operand, Program }
 import ./fraction { Fraction }
 import ./linear { Linear, Term, TermChange, Unknown, Weights }
 import ./memory { Memory, cell_in }
 import ./mentions { Cell }
-import ./problem { Place, Problem, Refusal, Stop }
+import ./problem { Conflict, Place, Problem, Refusal, Stop }
 import ./rational
 import ./solution { Formula, Solution }
 import ./solver { satisfies }
@@ -23,6 +24,7 @@ pub type Machine {
   steps_left: Size = 0,
   accumulator: Linear = Linear.zero(),
   memory: Memory = Memory.new(),
+  bounds: Bounds? = none,
   names: Set<Text> = Set(),              // A name's position is its unknown's number.
   fresh_counts: Map<Text, Int> = Map(),  // The last number that each stem was given.
 }
@@ -42,6 +44,7 @@ fn Machine.add_unknown(edit self, name: Str, cell: Cell) {
 
   @names.add(name)
   @memory.solver.add_unknown(cell)
+  if edit @bounds is some(bounded) { bounded.add_unknown() }
 }
 
 // Returns what's known so far about every amount.
@@ -124,14 +127,18 @@ pub fn Machine.fix(edit self, name: Str, weight: Fraction) fails Refusal {
     rational.difference_is_zero(weights.of(Unknown(number)), weight.value())
   }
 
+  if edit @bounds is some(bounded) and not difference.is_known() {
+    bounded.equate(difference) catch conflict { fail :out_of_bounds(conflict) }
+  }
+
   if @memory.solver.equate(edit difference) is :contradictory(mismatch) {
     fail :contradiction(mismatch)
   }
 }
 
 // Runs to the end of the recipe, or stops at a statement that it can't carry out, which then
-// changes nothing. Running again resumes there: a refused equation is left out, and any other
-// statement is tried again.
+// changes nothing. Running again resumes there: a refused equation or bound is left out, and any
+// other statement is tried again.
 //
 // A step is a call or a pass of a loop. Give `max_steps` if the recipe might never end.
 pub fn Machine.run(edit self, max_steps: Size = system.no_limit) fails Stop {
@@ -141,7 +148,7 @@ pub fn Machine.run(edit self, max_steps: Size = system.no_limit) fails Stop {
   @execute_all() catch problem {
     stop = Stop { problem, places: @places() }
     @memory.clear_stack()
-    if stop.problem is not :contradiction(_) { @next = @program.statement_at(@next - 1).start }
+    if not stop.problem.is_refusal() { @next = @program.statement_at(@next - 1).start }
     fail stop
   }
 }
@@ -191,6 +198,10 @@ inline fn Machine.execute_next(edit self) {
     :store(slot) => @memory.solver.exchange(@memory.cell(slot), edit @accumulator)
     :increase(slot) => @memory.solver.add_multiple(@memory.cell(slot), @accumulator, one)
     :equate => @equate()
+    :at_least => @bound(@accumulator) catch conflict { fail Problem.impossible_bound(conflict) }
+    :at_most => @bound(@accumulator.negated()) catch conflict {
+      fail Problem.impossible_bound(conflict.reversed())
+    }
     :jump(target) => @next = target
     :jump_back(target) => {
       @spend_step()
@@ -260,9 +271,25 @@ fn Machine.equate(edit self) {
       and every weights: Weights { difference.at(weights) == mismatch.value() }
   }
 
+  if edit @bounds is some(bounded) and not @accumulator.is_known() {
+    bounded.equate(@accumulator) catch conflict { fail Problem.out_of_bounds(conflict) }
+  }
+
   if @memory.solver.equate(edit @accumulator) is :contradictory(mismatch) {
     fail Problem.contradiction(mismatch)
   }
+}
+
+// Imposes `value >= 0`.
+fn Machine.bound(edit self, value: Linear) fails Conflict {
+  if value.is_known() {
+    if value.constant.sign() < 0 { fail Conflict { mismatch: value.constant, in_the_way: [] } }
+    return
+  }
+
+  places = @places()
+  if @bounds is none { @bounds = Bounds.new(@memory.solver) }
+  if edit @bounds is some(bounded) { bounded.add(value, places) }
 }
 
 inline fn Machine.add_multiple(edit self, operand: Operand, factor: Fraction) {

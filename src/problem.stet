@@ -5,6 +5,8 @@ import ./solution { Formula }
 
 pub type Problem =
   | contradiction(Fraction)  // The mismatch, which is the equation's left side minus its right.
+  | out_of_bounds(Conflict)  // An equation that the earlier equations alone would allow.
+  | impossible_bound(Conflict)
   | product_of_unknowns(Formula, Formula)
   | division_by_unknown(Formula)
   | division_by_zero
@@ -15,10 +17,17 @@ pub type Problem =
   | bad_position(Fraction, Size)  // The position, and how many there are.
   | out_of_steps
 
+// Whether a run that resumes leaves the statement out.
+internal fn Problem.is_refusal(self) -> Bool {
+  self is :contradiction(_) | :out_of_bounds(_) | :impossible_bound(_)
+}
+
 Problem is Shown {
   fn text(self) -> Text {
     match self {
       :contradiction(mismatch) => "the equation is off by {mismatch}"
+      :out_of_bounds(conflict) => "the equation is {conflict}"
+      :impossible_bound(conflict) => "the bound is {conflict}"
       :product_of_unknowns(left, right) => "can't multiply the unknowns ({left}) and ({right})"
       :division_by_unknown(divisor) => "can't divide by the unknown ({divisor})"
       :division_by_zero => "can't divide by zero"
@@ -47,21 +56,54 @@ pub data Stop { problem: Problem, places: List<Place> }
 // Prints as "oxides[2]: supply: can't divide by zero". A recursion's repeats are left out.
 Stop is Shown {
   fn text(self) -> Text {
-    var parts = @places.map(place => "{place}").filter(part => not part.is_empty())
-    parts.dedup()
+    var parts = printed(@places)
     parts.push("{@problem}")
     parts.join(": ")
   }
 }
 
+fn printed(places: [Place]) -> List<Text> {
+  var parts = places.map(place => "{place}").filter(part => not part.is_empty())
+  parts.dedup()
+  parts
+}
+
+// Why no solution meets a bound, an equation or a fixed weight.
+pub data Conflict {
+  mismatch: Fraction,  // Its left side minus its right, as near to 0 as any solution brings that.
+
+  // Bounds that rule it out, along with the equations, and wouldn't if any one were dropped.
+  // They're in the order accepted, and each has the places that a Stop there would have.
+  in_the_way: List<List<Place>>,
+}
+
+// The same conflict, with left and right swapped.
+internal fn Conflict.reversed(take self) -> Conflict {
+  Conflict { ..self, mismatch: @mismatch.negated() }
+}
+
+// Prints as "off by -20, with stock[1] and oxides[2]: low in the way".
+Conflict is Shown {
+  fn text(self) -> Text {
+    if @in_the_way.is_empty() { return "off by {@mismatch}" }
+    "off by {@mismatch}, with {@in_the_way.map(bound_name).join(" and ")} in the way"
+  }
+}
+
+fn bound_name(places: [Place]) -> Text {
+  parts = printed(places)
+  if parts.is_empty() { "an unlabelled bound" } else { parts.join(": ") }
+}
+
 // Why `Machine.fix` didn't take a weight. The mismatch is the amount minus that weight.
-pub type Refusal = no_such_amount(Text) | contradiction(Fraction)
+pub type Refusal = no_such_amount(Text) | contradiction(Fraction) | out_of_bounds(Conflict)
 
 Refusal is Shown {
   fn text(self) -> Text {
     match self {
       :no_such_amount(name) => "no amount is named \"{name}\""
       :contradiction(mismatch) => "the amount is already settled, and differs by {mismatch}"
+      :out_of_bounds(conflict) => "the weight is {conflict}"
     }
   }
 }

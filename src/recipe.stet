@@ -76,6 +76,16 @@ pub fn Recipe.equate(edit self, left: any ToAmount, right: any ToAmount) fails M
   @add_statement(@compile(left.amount().minus(right)), :equate)
 }
 
+// Adds the bound `left >= right`.
+pub fn Recipe.at_least(edit self, left: any ToAmount, right: any ToAmount) fails Mistake {
+  @add_statement(@compile(left.amount().minus(right)), :at_least)
+}
+
+// Adds the bound `left <= right`.
+pub fn Recipe.at_most(edit self, left: any ToAmount, right: any ToAmount) fails Mistake {
+  @add_statement(@compile(left.amount().minus(right)), :at_most)
+}
+
 // Adds a variable, which is given its first value each time that this statement runs.
 pub fn Recipe.variable(edit self, initial: any ToAmount) -> Variable fails Mistake {
   Variable { stamp: @store_in_new_slot(@compile(initial)) }
