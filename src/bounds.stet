@@ -1,5 +1,8 @@
 // The bounds that have been accepted. A machine has none of this until it reaches a bound on an
 // unknown.
+//
+// The equations that bounds force are kept out of the tableau, and out of the machine's memory. A
+// refusal has to name the bounds that it rests on, and those would be lost in the elimination.
 
 import ./fraction { Fraction }
 import ./linear { Linear, Unknown }
@@ -10,34 +13,68 @@ import ./tableau { Tableau }
 pub type Bounds {
   tableau: Tableau,
   places: List<List<Place>> = [],  // Where each of the tableau's bounds was given.
+
+  // Has the equations that were given, and also those that the bounds force.
+  pub readonly settled: Solver,
 }
 
 // Starts from a solver's equations.
 pub fn Bounds.new(solver: Solver) -> Bounds {
   amounts = List.filled_by(solver.unknown_count(), number => copy solver.amount(Unknown(number)))
-  Bounds { tableau: Tableau.new(amounts) }
+  Bounds { tableau: Tableau.new(amounts), settled: solver }
 }
 
-pub fn Bounds.add_unknown(edit self) { @tableau.add_unknown() }
+pub fn Bounds.add_unknown(edit self) {
+  @tableau.add_unknown()
+  @settled.add_unknown(@settled.add_cells(1))
+}
 
 // Imposes `value >= 0`.
 pub fn Bounds.add(edit self, value: Linear, take places: List<Place>) fails Conflict {
-  @check_reaches_zero(value)
+  room = @room_above_zero(value)
   @tableau.add_bound(value)
   @places.push(places)
+  if room is :none_to_spare and @settle(value) { @settle_tight_bounds() }
 }
 
 // Imposes `difference = 0`.
 pub fn Bounds.equate(edit self, difference: Linear) fails Conflict {
-  @check_reaches_zero(difference)
-  @check_reaches_zero(difference.negated()) catch conflict { fail conflict.reversed() }
+  above = @room_above_zero(difference)
+  below = @room_above_zero(difference.negated()) catch conflict { fail conflict.reversed() }
   @tableau.equate(difference)
+  is_new = @settle(difference)
+  if is_new and (above is :none_to_spare or below is :none_to_spare) { @settle_tight_bounds() }
 }
 
+// A statement that's met with room to spare cuts through the inside of the solutions, and so can't
+// make any bound tight in all those that remain.
+type Room = to_spare | none_to_spare
+
 // Fails if the value is negative in every solution.
-fn Bounds.check_reaches_zero(self, value: Linear) fails Conflict {
-  peak = @tableau.peak_unless_positive(value) else return
+fn Bounds.room_above_zero(self, value: Linear) -> Room fails Conflict {
+  peak = @tableau.peak_unless_positive(value) else return :to_spare
   if peak.height.sign() < 0 {
     fail Conflict { mismatch: peak.height, in_the_way: peak.bounds.map(bound => @places[bound]) }
+  }
+
+  :none_to_spare
+}
+
+// Records that a value is 0 in every solution, and returns whether that's new.
+fn Bounds.settle(edit self, value: Linear) -> ignorable Bool {
+  var difference = @settled.reduced(value)
+  verdict = @settled.equate(edit difference)
+  if verdict is :contradictory(_) { panic("there's always a solution") }
+  verdict is :solved
+}
+
+// Whatever the bounds leave just one value follows from those that are tight in every solution.
+fn Bounds.settle_tight_bounds(edit self) {
+  for bound in 0..@tableau.bounds.size {
+    if not @tableau.is_tight(bound) or @settled.reduced(@tableau.bounds[bound]).is_known() {
+      continue
+    }
+
+    if @tableau.is_always_tight(bound) { @settle(@tableau.bounds[bound]) }
   }
 }

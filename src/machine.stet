@@ -12,7 +12,7 @@ import ./mentions { Cell }
 import ./problem { Conflict, Place, Problem, Refusal, Stop }
 import ./rational
 import ./solution { Formula, Solution }
-import ./solver { satisfies }
+import ./solver { Solver, satisfies }
 
 const zero = Fraction.whole(0)
 const one = Fraction.whole(1)
@@ -47,6 +47,28 @@ fn Machine.add_unknown(edit self, name: Str, cell: Cell) {
   if edit @bounds is some(bounded) { bounded.add_unknown() }
 }
 
+// The solver that also has any equations which the bounds force.
+fn Machine.settled(self) -> read Solver {
+  if @bounds is some(bounded) { bounded.settled } else { @memory.solver }
+}
+
+// A value in terms of the amounts that are free, once the bounds are taken into account.
+fn Machine.reduced(self, value: Linear) -> Linear {
+  if @bounds is some(bounded) { bounded.settled.reduced(value) } else { value }
+}
+
+// Returns none if the value can still vary.
+inline fn Machine.known(self, value: Linear) -> Fraction? {
+  if value.is_known() { value.constant } else { @forced(value) }
+}
+
+fn Machine.forced(self, value: Linear) -> Fraction? {
+  reduced = @reduced(value)
+  if reduced.is_known() { reduced.constant } else { none }
+}
+
+fn Machine.report(self, value: Linear) -> Formula { @formula(@reduced(value)) }
+
 // Returns what's known so far about every amount.
 pub fn Machine.solution(self) -> Solution {
   spec count = @memory.solver.unknown_count()
@@ -67,8 +89,8 @@ pub fn Machine.solution(self) -> Solution {
     invariant @lists_free(solution.free, number)
 
     name = @names.key_at(number)
-    solution.amounts[name] = @formula(@memory.solver.amount(Unknown(number)))
-    if @memory.solver.is_free(Unknown(number)) { solution.free.push(name) }
+    solution.amounts[name] = @formula(@settled().amount(Unknown(number)))
+    if @settled().is_free(Unknown(number)) { solution.free.push(name) }
   }
 
   solution
@@ -232,11 +254,11 @@ fn Machine.load_entry(edit self, grid: Grid, operand: Operand) {
 }
 
 fn Machine.position(self, value: Linear, size: Size) -> Size {
-  claim if succeeds { value.is_known() and result < size }
+  claim if succeeds { @knows(value) and result < size }
 
-  if not value.is_known() { fail Problem.unknown_position(@formula(value)) }
-  if value.constant.to_int() is some(position) and 0 <= position < size { return position }
-  fail Problem.bad_position(value.constant, size)
+  number = @known(value) else fail Problem.unknown_position(@report(value))
+  if number.to_int() is some(position) and 0 <= position < size { return position }
+  fail Problem.bad_position(number, size)
 }
 
 fn Machine.load_fresh(edit self, stem: u32) {
@@ -303,7 +325,8 @@ inline fn Machine.add_multiple(edit self, operand: Operand, factor: Fraction) {
 }
 
 fn Machine.multiply(edit self, operand: Operand) {
-  claim fails == (not (old @accumulator).is_known() and not (old @memory).get(operand).is_known())
+  claim fails
+    == (not (old self).knows(old @accumulator) and not (old self).knows((old @memory).get(operand)))
   claim if fails { identical(self, old self) }
   claim if succeeds {
     every weights: Weights { @has_carried_out(:multiply(operand), old self, weights) }
@@ -313,56 +336,54 @@ fn Machine.multiply(edit self, operand: Operand) {
     rational.commutes((old @accumulator).at(weights), @memory.get(operand).at(weights))
   }
 
+  // A factor that only the bounds settle is the last choice for the number, so that a refusal can
+  // still name those bounds.
   other = @memory.get(operand)
   if other.is_known() {
     @accumulator.scale(other.constant)
-  } else if @accumulator.is_known() {
-    factor = copy @accumulator.constant
+  } else if not @accumulator.is_known() and @known(other) is some(factor) {
+    @accumulator.scale(factor)
+  } else if @known(@accumulator) is some(factor) {
     @accumulator.copy_from(other)
     @accumulator.scale(factor)
   } else {
-    fail Problem.product_of_unknowns(@formula(@accumulator), @formula(other))
+    fail Problem.product_of_unknowns(@report(@accumulator), @report(other))
   }
 }
 
 fn Machine.divide(edit self, operand: Operand) {
   claim succeeds
-    == ((old @memory).get(operand).is_known() and not (old @memory).get(operand).constant.is_zero())
+    == ((old self).known((old @memory).get(operand)) is some(number) and not number.is_zero())
   claim if fails { identical(self, old self) }
   claim if succeeds {
     every weights: Weights { @has_carried_out(:divide(operand), old self, weights) }
   }
 
-  divisor = @memory.get(operand)
-  if not divisor.is_known() { fail Problem.division_by_unknown(@formula(divisor)) }
-  if divisor.constant.is_zero() { fail Problem.division_by_zero }
-  reciprocal = divisor.constant.reciprocal()
+  other = @memory.get(operand)
+  divisor = @known(other) else fail Problem.division_by_unknown(@report(other))
+  if divisor.is_zero() { fail Problem.division_by_zero }
+  reciprocal = divisor.reciprocal()
   @accumulator.scale(reciprocal)
   prove every weights: Weights { @has_carried_out(:divide(operand), old self, weights) } by {
-    rational.identities(divisor.constant.value())
+    rational.identities(divisor.value())
     rational.identities((old @accumulator).at(weights))
-    rational.products_regroup(
-      (old @accumulator).at(weights),
-      reciprocal.value(),
-      divisor.constant.value(),
-    )
+    rational.products_regroup((old @accumulator).at(weights), reciprocal.value(), divisor.value())
   }
 }
 
 fn Machine.decide(self, comparison: Comparison) -> Bool {
-  claim succeeds == @accumulator.is_known()
+  claim succeeds == @knows(@accumulator)
 
-  if not @accumulator.is_known() { fail Problem.branch_on_unknown(@formula(@accumulator)) }
-  comparison.holds(@accumulator.constant.sign())
+  difference = @known(@accumulator) else fail Problem.branch_on_unknown(@report(@accumulator))
+  comparison.holds(difference.sign())
 }
 
 // Returns whether the loop has a first pass.
 fn Machine.start_loop(edit self, counter: Cell) -> Bool {
-  claim if not (old @accumulator).is_known() { fails }
+  claim if not (old self).knows(old @accumulator) { fails }
   claim if fails { identical(self, old self) }
 
-  if not @accumulator.is_known() { fail Problem.unknown_count(@formula(@accumulator)) }
-  count = @accumulator.constant
+  count = @known(@accumulator) else fail Problem.unknown_count(@report(@accumulator))
   if not (count.to_int() is some(passes) and passes >= 0) { fail Problem.bad_count(count) }
   @memory.solver.set_known(counter, zero)
   @memory.solver.set_known(counter + 1, count)
@@ -388,6 +409,8 @@ fn Machine.spend_step(edit self) {
 spec fn Machine.allows(self, weights: Weights) -> Bool {
   satisfies(weights, @memory.solver.equations)
 }
+
+spec fn Machine.knows(self, value: Linear) -> Bool { @known(value) is not none }
 
 spec fn Machine.keeps_equations(self, before: Machine) -> Bool {
   before.memory.solver.equations.is_prefix_of(@memory.solver.equations)
@@ -424,7 +447,7 @@ spec fn describes(formula: Formula, value: Linear, names: Set<Text>) -> Bool {
 spec fn Machine.reports(self, solution: Solution, unknown: Unknown) -> Bool {
   Int(unknown) < @names.size
     and solution.amounts.get(@names.key_at(Int(unknown))) is some(formula)
-    and describes(formula, @memory.solver.amount(unknown), @names)
+    and describes(formula, @settled().amount(unknown), @names)
 }
 
 // Whether a list has the names of just those that are free, among the first `count` unknowns.
@@ -433,6 +456,6 @@ spec fn Machine.lists_free(self, free: [Text], count: Int) -> Bool {
     free.has(name)
       == (@names.position(name) is some(number)
         and number < count
-        and @memory.solver.is_free(Unknown(number)))
+        and @settled().is_free(Unknown(number)))
   }
 }

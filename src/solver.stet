@@ -53,6 +53,16 @@ pub fn Solver.unknown_count(self) -> Size { @homes.size }
 // An unknown in terms of those that are free.
 pub fn Solver.amount(self, unknown: Unknown) -> read Linear { @values[@homes[Int(unknown)]] }
 
+// Rewrites a value from outside the memory in terms of the unknowns that are free.
+pub fn Solver.reduced(self, value: Linear) -> Linear {
+  var sum = Linear.known(value.constant)
+  for term in value.terms {
+    sum = sum.plus_multiple(@amount(term.unknown), term.coefficient)
+  }
+
+  sum
+}
+
 // Adds a run of cells that hold 0, and returns the first.
 pub fn Solver.add_cells(edit self, count: Size) -> Cell {
   first = @values.size

@@ -57,6 +57,17 @@ pub fn Tableau.peak_unless_positive(self, value: Linear) -> Peak? {
   if trial.climb(edit row, :above_zero) is none { trial.peak(row) } else { none }
 }
 
+// Whether a bound's slack is 0 in the solution that the tableau is at.
+pub fn Tableau.is_tight(self, bound: BoundNumber) -> Bool {
+  @slacks.values[bound].constant.is_zero()
+}
+
+// Whether it's 0 in every solution.
+pub fn Tableau.is_always_tight(edit self, bound: BoundNumber) -> Bool {
+  var row = copy @slacks.values[bound]
+  row.constant.is_zero() and @climb(edit row, :above_zero) is none and row.constant.is_zero()
+}
+
 // Imposes `value >= 0`, which some solution has to meet.
 pub fn Tableau.add_bound(edit self, value: Linear) {
   var row = @amounts.combined(value)
