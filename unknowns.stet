@@ -32,3 +32,4 @@ pub type Conflict = problem.Conflict
 pub type Refusal = problem.Refusal
 pub type Solution = solution.Solution
 pub type Formula = solution.Formula
+pub type Range = solution.Range

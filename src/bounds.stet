@@ -7,6 +7,7 @@
 import ./fraction { Fraction }
 import ./linear { Linear, Unknown }
 import ./problem { Conflict, Place }
+import ./solution { Range }
 import ./solver { Solver }
 import ./tableau { Tableau }
 
@@ -44,6 +45,20 @@ pub fn Bounds.equate(edit self, difference: Linear) fails Conflict {
   @tableau.equate(difference)
   is_new = @settle(difference)
   if is_new and (above is :none_to_spare or below is :none_to_spare) { @settle_tight_bounds() }
+}
+
+// Returns the range of each of these unknowns.
+pub fn Bounds.ranges(self, unknowns: [Unknown]) -> List<Range> {
+  // Each search starts where the last one ended. Many amounts tend to be lowest in the same
+  // solution, so those ends are all found first.
+  var trial = copy @tableau, ranges = List<Range>()
+  for unknown in unknowns {
+    depth = trial.highest(Linear.unknown(unknown).negated())
+    ranges.push(Range { lowest: depth?.negated(), highest: none })
+  }
+
+  for at, unknown in unknowns { ranges[at].highest = trial.highest(Linear.unknown(unknown)) }
+  ranges
 }
 
 // A statement that's met with room to spare cuts through the inside of the solutions, and so can't

@@ -11,7 +11,7 @@ import ./memory { Memory, cell_in }
 import ./mentions { Cell }
 import ./problem { Conflict, Place, Problem, Refusal, Stop }
 import ./rational
-import ./solution { Formula, Solution }
+import ./solution { Formula, Range, Solution }
 import ./solver { Solver, satisfies }
 
 const zero = Fraction.whole(0)
@@ -78,7 +78,7 @@ pub fn Machine.solution(self) -> Solution {
   claim every number in 0..count { @reports(result, Unknown(number)) }
   claim @lists_free(result.free, count)
 
-  var solution = Solution { amounts: Map(), free: [] }
+  var solution = Solution { amounts: Map(), free: [], limits: @limits() }
   for number in 0..@memory.solver.unknown_count() {
     invariant solution.amounts.size == number and number <= @names.size
     invariant every done in 0..number { @reports(solution, Unknown(done)) }
@@ -94,6 +94,20 @@ pub fn Machine.solution(self) -> Solution {
   }
 
   solution
+}
+
+fn Machine.limits(self) -> Map<Text, Range> {
+  var limits = Map<Text, Range>()
+  bounded = @bounds else return limits
+  unsettled = List
+    .filled_by(@names.size, number => Unknown(number))
+    .filter(unknown => not bounded.settled.amount(unknown).is_known())
+  for at, range in bounded.ranges(unsettled) {
+    if range.lowest is none and range.highest is none { continue }
+    limits[@names.key_at(Int(unsettled[at]))] = range
+  }
+
+  limits
 }
 
 fn Machine.formula(self, value: Linear) -> Formula {

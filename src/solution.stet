@@ -32,19 +32,47 @@ Formula is Shown {
   }
 }
 
-// `amounts` has every unknown, in the order that they were made. Those in `free` can be chosen
-// independently of each other, and choosing them all settles the rest.
-pub data Solution { amounts: Map<Text, Formula>, free: List<Text> }
+// An amount's lowest and highest weight over all solutions. An end is none if there's no limit.
+pub data Range { lowest: Fraction?, highest: Fraction? }
+
+// Prints as "from 0 to 100", "at least 0" or "at most 5", or as nothing if it has neither end.
+Range is Shown {
+  fn text(self) -> Text {
+    match (@lowest, @highest) {
+      (some(lowest), some(highest)) => "from {lowest} to {highest}"
+      (some(lowest), none) => "at least {lowest}"
+      (none, some(highest)) => "at most {highest}"
+      (none, none) => ""
+    }
+  }
+}
+
+// `amounts` has every unknown, in the order that they were made. Choosing all those in `free`
+// settles the rest. Under bounds, each choice may narrow the others.
+pub data Solution {
+  amounts: Map<Text, Formula>,
+  free: List<Text>,
+  limits: Map<Text, Range> = Map(),  // The ranges of the unsettled amounts that have either end.
+}
 
 // Returns an amount's exact weight, or none if it isn't settled yet, or no amount has that name.
 pub fn Solution.weight(self, name: Str) -> Fraction? { (try @amounts.get(name)).known() }
 
-// Prints a line for each amount, such as "feldspar is free" or "silica = 100 - feldspar".
+// Returns the weights that an amount can be fixed at, or none if no amount has that name.
+pub fn Solution.range(self, name: Str) -> Range? {
+  weight = (try @amounts.get(name)).known()
+  @limits.get(name) else Range { lowest: weight, highest: weight }
+}
+
+// Prints a line for each amount, such as "ash is free" or "clay = 100 - ash, at least 0".
 Solution is Shown {
   fn text(self) -> Text {
     free = Set.of(@free)
-    @amounts
-      .map((name, formula) => if free.has(name) { "{name} is free" } else { "{name} = {formula}" })
-      .join("\n")
+    lines = @amounts.map((name, formula) => {
+      line = if free.has(name) { "{name} is free" } else { "{name} = {formula}" }
+      if @limits.get(name) is some(range) { "{line}, {range}" } else { line }
+    })
+
+    lines.join("\n")
   }
 }

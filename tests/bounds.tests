@@ -36,7 +36,7 @@ test "an equation that a bound rules out is refused, and left out on resuming" {
   expect machine.run() fails Stop { problem: :out_of_bounds(conflict), .. }
     and conflict == Conflict { mismatch: Fraction(-20), in_the_way: [labelled("ash")] }
   machine.run()
-  expect machine.solution().free == ["clay"]
+  expect "{machine.solution()}" == "clay is free, from 0 to 100\nash = 100 - clay, from 0 to 100"
 }
 
 test "a bound that the equations alone rule out has no bound in the way" {

@@ -20,7 +20,7 @@ fn empty_bags() -> (Recipe, Amount, Amount) {
 test "an amount that bounds settle has a weight, and a refusal still names the bound" {
   var (recipe, a, c) = empty_bags()
   recipe.equate(each(a.times(c), c.times(a)), 0)
-  expect report(recipe) == "a = 0\nb = 0\nc is free"
+  expect report(recipe) == "a = 0\nb = 0\nc is free, at least 0"
 
   recipe.equate(each(a, a.times(3), Amount.of(3).times(a), recipe.variable(a).value()), 1)
   in_the_way: List<List<Place>> = [[Place { label: "stock", counters: [1] }]]

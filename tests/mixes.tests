@@ -18,3 +18,8 @@ pub fn silica_between() -> Mix {
   recipe.at_most(silica, 80)
   Mix { recipe, feldspar, flint }
 }
+
+pub const silica_between_printed = """
+  feldspar is free, from 4000/63 to 4400/63
+  flint = 100 - feldspar, from 1900/63 to 2300/63
+  """

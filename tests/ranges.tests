@@ -1,0 +1,43 @@
+import unknowns { Fraction, Range, Recipe, Stop }
+import ./mixes { silica_between, silica_between_printed }
+
+test "a range is printed, and given as a value" {
+  solution = silica_between().recipe.solve()
+  expect "{solution}" == silica_between_printed
+  expect solution.range("flint")
+    == Range { lowest: Fraction(1900, 63), highest: Fraction(2300, 63) }
+}
+
+test "an amount can be fixed at either end of its range, and not a hair beyond" {
+  var machine = silica_between().recipe.start()
+  machine.run()
+  (end, outward) = each((Fraction(1900, 63), -1), (Fraction(2300, 63), 1))
+  hair = Fraction(outward, Int.max_value())
+  expect machine.fix("flint", end.plus(hair)) fails :out_of_bounds(conflict)
+    and conflict.mismatch == hair.negated()
+  expect "{machine.solution()}" == silica_between_printed
+  machine.fix("flint", end)
+  expect machine.solution().range("flint") == Range { lowest: end, highest: end }
+}
+
+test "a bound takes a variable's value when it's reached, and a range decides no branch" {
+  var recipe = Recipe.new()
+  (x, y) = (recipe.unknown("x"), recipe.unknown("y"))
+  held = recipe.variable(x)
+  recipe.at_most(held, 5)
+  recipe.set(held, y)
+  recipe.when(x.is_below(6), (edit _) => {})
+  var machine = recipe.start()
+  expect machine.run() fails Stop { problem: :branch_on_unknown(_), .. }
+  expect "{machine.solution()}" == "x is free, at most 5\ny is free"
+}
+
+test "a recipe without bounds has ranges too" {
+  var recipe = Recipe.new()
+  _ = recipe.unknown("ash")
+  recipe.equate(recipe.unknown("clay"), -7)
+  solution = recipe.solve()
+  expect solution.range("ash") == Range { lowest: none, highest: none }
+  expect solution.range("clay") == Range { lowest: Fraction(-7), highest: Fraction(-7) }
+  expect solution.range("talc") is none
+}
