@@ -47,6 +47,14 @@ pub fn Bounds.equate(edit self, difference: Linear) fails Conflict {
   if is_new and (above is :none_to_spare or below is :none_to_spare) { @settle_tight_bounds() }
 }
 
+// Returns the highest that a value can be, or none if there's no limit.
+pub fn Bounds.highest(edit self, value: Linear) -> Fraction? {
+  var trial = copy @tableau
+  height = try trial.highest(value)
+  @tableau = trial  // An equation with that height then has no climbing to do.
+  height
+}
+
 // Returns the range of each of these unknowns.
 pub fn Bounds.ranges(self, unknowns: [Unknown]) -> List<Range> {
   // Each search starts where the last one ended. Many amounts tend to be lowest in the same

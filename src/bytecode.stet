@@ -55,6 +55,8 @@ pub type Op =
   | equate          // Imposes the equation "accumulator = 0".
   | at_least        // Imposes the bound "accumulator >= 0".
   | at_most         // Imposes the bound "accumulator <= 0".
+  | minimize        // Equates the accumulator with the least that it can be.
+  | maximize        // Equates the accumulator with the greatest that it can be.
   | jump(Target)
   | jump_back(Target)  // Ends a pass of a while loop.
   | jump_unless(Comparison, Target)  // Compares the accumulator with 0.

@@ -238,6 +238,10 @@ inline fn Machine.execute_next(edit self) {
     :at_most => @bound(@accumulator.negated()) catch conflict {
       fail Problem.impossible_bound(conflict.reversed())
     }
+    :minimize => if not @maximize(@accumulator.negated()) {
+      fail Problem.no_least(@report(@accumulator))
+    }
+    :maximize => if not @maximize(@accumulator) { fail Problem.no_greatest(@report(@accumulator)) }
     :jump(target) => @next = target
     :jump_back(target) => {
       @spend_step()
@@ -326,6 +330,17 @@ fn Machine.bound(edit self, value: Linear) fails Conflict {
   places = @places()
   if @bounds is none { @bounds = Bounds.new(@memory.solver) }
   if edit @bounds is some(bounded) { bounded.add(value, places) }
+}
+
+// Equates a value with the highest that it can be. Returns false if there's no limit.
+fn Machine.maximize(edit self, value: Linear) -> Bool {
+  if value.is_known() { return true }
+  edit bounded = @bounds else return false
+  height = bounded.highest(value) else return false
+  var difference = value.minus(Linear.known(height))
+  bounded.equate(difference) catch _ { panic("a solution reaches the highest value") }
+  _ = @memory.solver.equate(edit difference)
+  true
 }
 
 inline fn Machine.add_multiple(edit self, operand: Operand, factor: Fraction) {

@@ -7,6 +7,8 @@ pub type Problem =
   | contradiction(Fraction)  // The mismatch, which is the equation's left side minus its right.
   | out_of_bounds(Conflict)  // An equation that the earlier equations alone would allow.
   | impossible_bound(Conflict)
+  | no_least(Formula)
+  | no_greatest(Formula)
   | product_of_unknowns(Formula, Formula)
   | division_by_unknown(Formula)
   | division_by_zero
@@ -28,6 +30,8 @@ Problem is Shown {
       :contradiction(mismatch) => "the equation is off by {mismatch}"
       :out_of_bounds(conflict) => "the equation is {conflict}"
       :impossible_bound(conflict) => "the bound is {conflict}"
+      :no_least(amount) => "there's no limit to how small ({amount}) can be"
+      :no_greatest(amount) => "there's no limit to how large ({amount}) can be"
       :product_of_unknowns(left, right) => "can't multiply the unknowns ({left}) and ({right})"
       :division_by_unknown(divisor) => "can't divide by the unknown ({divisor})"
       :division_by_zero => "can't divide by zero"

@@ -86,6 +86,17 @@ pub fn Recipe.at_most(edit self, left: any ToAmount, right: any ToAmount) fails 
   @add_statement(@compile(left.amount().minus(right)), :at_most)
 }
 
+// Makes an amount as small as the solutions so far allow. That counts as an equation between the
+// amount and that value, so ties stay open for a later choice.
+pub fn Recipe.minimize(edit self, value: any ToAmount) fails Mistake {
+  @add_statement(@compile(value), :minimize)
+}
+
+// Like `minimize`, but makes the amount as large as they allow.
+pub fn Recipe.maximize(edit self, value: any ToAmount) fails Mistake {
+  @add_statement(@compile(value), :maximize)
+}
+
 // Adds a variable, which is given its first value each time that this statement runs.
 pub fn Recipe.variable(edit self, initial: any ToAmount) -> Variable fails Mistake {
   Variable { stamp: @store_in_new_slot(@compile(initial)) }

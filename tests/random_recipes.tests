@@ -165,7 +165,8 @@ fn run_on_machine(script: Script, model: Model) -> (List<Event>, Solution) {
 fn to_reason(problem: Problem, names: [Text]) -> Reason {
   match problem {
     :contradiction(mismatch) => :contradiction(to_ratio(mismatch))
-    :out_of_bounds(_) | :impossible_bound(_) => panic("no script has a bound")
+    :out_of_bounds(_) | :impossible_bound(_) | :no_least(_) | :no_greatest(_) =>
+      panic("no script has such a statement")
     :product_of_unknowns(a, b) => :needs(:factor, [to_vector(a, names), to_vector(b, names)])
     :division_by_unknown(divisor) => :needs(:divisor, [to_vector(divisor, names)])
     :branch_on_unknown(difference) => :needs(:test, [to_vector(difference, names)])
