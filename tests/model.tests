@@ -2,16 +2,20 @@
 // as it's written, and never reuses or updates a variable's storage.
 
 import ./plain { Ratio, Vector, ratio, reduced, settled, unit }
+import ./plain_bounds { Span, span }
 import ./scripts {
-  Expression, Operator, Script, Statement, Test, counted_back, declared_names, global_variables,
-  row_figures, stems, table_figures,
+  Expression, Operator, Script, Side, Statement, Test, counted_back, declared_names,
+  global_variables, row_figures, stems, table_figures,
 }
 
-// Both sides carry on after a contradiction or when they run out of steps, and give up at a known
+// Both sides carry on after a refusal or when they run out of steps, and give up at a known
 // value that can't be used. When they need an unknown's value, they fix the oldest free amount at
-// 2, and try again.
+// 2, or as near to it as its range allows, and try again.
 pub type Reason =
   | contradiction(Ratio)
+  | out_of_bounds(Ratio)
+  | impossible_bound(Ratio)
+  | no_limit(Side, Vector)
   | needs(Need, List<Vector>)
   | division_by_zero
   | bad_count(Ratio)
@@ -25,10 +29,19 @@ pub type Spot = (Text, List<Int>)
 
 pub data Event { reason: Reason, spots: List<Spot> }
 
+// Says that a value is at least 0.
+pub data Bound { value: Vector, spots: List<Spot> }
+
+// How things stood at a refusal. The statement needed `wanted` to reach 0, and it was always less.
+pub data Refused { wanted: Vector, given: List<Vector>, bounds: List<Bound> }
+
 pub data Model {
   script: Script,
   names: List<Text> = declared_names,
-  accepted: List<Vector> = [],
+  given: List<Vector> = [],
+  bounds: List<Bound> = [],
+  accepted: List<Vector> = [],  // The equations that were given, and those that the bounds force.
+  refusals: List<Refused> = [],
   variables: List<Vector> = List.filled(global_variables, number(0)),
   events: List<Event> = [],
   steps: Size = 0,  // Since the last stop.
@@ -93,16 +106,78 @@ fn Model.spend_step(edit self, scope: Scope) {
 }
 
 // A script that never ends has to be cut off, and so does one whose numbers keep being squared.
+// Too many bounds would take the plain solver too long.
 fn Model.is_runaway(self) -> Bool {
   @attempted_steps > 40
+    or @bounds.size > 12
     or (@variables + @accepted).any(value => value.parts.any(part => part.bit_length() > 2000))
 }
 
 fn Model.stop_and_fix(edit self, scope: Scope, need: Need, values: [Vector]) {
   @stop(scope, :needs(need, values.map(value => reduced(value, @accepted))))
+  @fix_oldest()
+}
+
+fn Model.fix_oldest(edit self) {
   var oldest = 0
   while not @is_free(oldest) { oldest += 1 }
-  @accepted.push(unknown(oldest).minus(number(2)))
+  @accept(unknown(oldest).minus(unit(0, @range(unknown(oldest)).nearest_to(ratio(2)))))
+}
+
+pub fn Model.range(self, value: Vector) -> Span {
+  span(value, @given, @bounds.map(bound => bound.value))
+}
+
+fn Model.accept(edit self, equation: Vector) {
+  @given.push(equation)
+  @accepted.push(equation)
+  @add_forced()
+}
+
+fn Model.add_forced(edit self) {
+  for at in 0..@bounds.size {
+    value = @bounds[at].value
+    if settled(value, @accepted) is none and @range(value).highest == ratio(0) {
+      @accepted.push(value)
+    }
+  }
+}
+
+fn Model.refuse(edit self, scope: Scope, reason: Reason, difference: Vector, mismatch: Ratio) {
+  @stop(scope, reason)
+  wanted = difference.scaled(ratio(-mismatch.top.sign()))
+  @refusals.push(Refused { wanted, given: @given, bounds: @bounds })
+}
+
+fn Model.equate(edit self, scope: Scope, difference: Vector) {
+  mismatch = @range(difference).nearest_to(ratio(0))
+  if mismatch.top.is_zero() {
+    @accept(difference)
+  } else if settled(difference, @given) is none {
+    @refuse(scope, :out_of_bounds(mismatch), difference, mismatch)
+  } else {
+    @refuse(scope, :contradiction(mismatch), difference, mismatch)
+  }
+}
+
+fn Model.bound(edit self, scope: Scope, difference: Vector, side: Side) {
+  sign = if side == :least { 1 } else { -1 }
+  mismatch = @range(difference).nearest_to(ratio(0))
+  if mismatch.top.sign() == -sign {
+    @refuse(scope, :impossible_bound(mismatch), difference, mismatch)
+  } else {
+    @bounds.push(Bound { value: difference.scaled(ratio(sign)), spots: scope.spots() })
+    @add_forced()
+  }
+}
+
+fn Model.extreme(edit self, scope: Scope, value: Vector, side: Side) -> Ratio {
+  loop {
+    range = @range(value)
+    if (if side == :least { range.lowest } else { range.highest }) is some(end) { return end }
+    @stop(scope, :no_limit(side, reduced(value, @accepted)))
+    @fix_oldest()
+  }
 }
 
 fn Model.demand(edit self, scope: Scope, value: Vector, need: Need) -> Ratio {
@@ -123,8 +198,12 @@ fn Model.apply(edit self, scope: Scope, operator: Operator, a: Vector, b: Vector
     :plus => a.plus(b)
     :minus => a.minus(b)
     :times => loop {
-      if settled(a, @accepted) is some(factor) { return b.scaled(factor) }
-      if settled(b, @accepted) is some(factor) { return a.scaled(factor) }
+      // A factor that only the bounds settle is the last choice for the number.
+      for equations in [@given, @accepted] {
+        if settled(b, equations) is some(factor) { return a.scaled(factor) }
+        if settled(a, equations) is some(factor) { return b.scaled(factor) }
+      }
+
       @stop_and_fix(scope, :factor, [a, b])
     }
     :over => {
@@ -177,13 +256,11 @@ fn Model.fresh_unknown(edit self, stem: Str) -> Vector {
 fn Model.run(edit self, block: [Statement], take scope: Scope) -> ignorable Scope {
   for statement in block {
     match statement {
-      :equate(a, b) => {
-        difference = @evaluate(a, scope).minus(@evaluate(b, scope))
-        if settled(difference, @accepted) is some(mismatch) and not mismatch.top.is_zero() {
-          @stop(scope, :contradiction(mismatch))
-        } else {
-          @accepted.push(difference)
-        }
+      :equate(a, b) => @equate(scope, @evaluate(a, scope).minus(@evaluate(b, scope)))
+      :bound(a, side, b) => @bound(scope, @evaluate(a, scope).minus(@evaluate(b, scope)), side)
+      :extreme(side, amount) => {
+        value = @evaluate(amount, scope)
+        @accept(value.minus(unit(0, @extreme(scope, value, side))))
       }
       :fresh_unknown(stem) => scope.locals.push(@fresh_unknown(stems[stem]))
       :variable(initial) => {
@@ -246,4 +323,27 @@ test "random recipes often run to their end, and stop in every way" {
   expect reasons.any(reason => reason is :contradiction(_))
   expect reasons.any(reason => reason is :bad_count(_))
   expect reasons.any(reason => reason is :bad_position(_, _))
+}
+
+test "random bounds often force an equation, and stop a run in every way" {
+  set_time_limit(120s)
+  is_crowded = each(true, false)
+  models = List.filled_by(100, seed => {
+    run_on_model(
+      if is_crowded {
+        scripts.crowded_script(u64(seed))
+      } else {
+        scripts.random_script(u64(seed), has_bounds: true)
+      }
+    )
+  })
+
+  expect models.count(model => not model.gave_up) > 50
+  expect models.count(model => model.accepted.size > model.given.size) > 20
+
+  reasons = models.flat_map(model => model.events).map(event => event.reason)
+  expect reasons.any(reason => reason is :out_of_bounds(_))
+  expect reasons.any(reason => reason is :impossible_bound(_))
+  expect reasons.any(reason => reason is :no_limit(:least, _))
+  expect reasons.any(reason => reason is :no_limit(:most, _))
 }

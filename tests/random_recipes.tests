@@ -1,13 +1,15 @@
 // Runs random recipes on the machine and on a plain interpreter, and compares all that they report.
 
 import unknowns {
-  Amount, Condition, Formula, Fraction, Problem, Recipe, Row, Solution, Subroutine, Table, Variable,
+  Amount, Condition, Formula, Fraction, Machine, Place, Problem, Recipe, Row, Solution, Subroutine,
+  Table, Variable,
 }
-import ./model { Event, Model, Reason, run_on_model, unknown }
+import ./model { Event, Model, Bound, Reason, Refused, Spot, run_on_model, unknown }
 import ./plain { Ratio, Vector, ratio, reduced, settled, unit, vector }
+import ./plain_bounds { Span, span }
 import ./scripts {
-  Construct, Expression, Script, Statement, Test, counted_back, declared_names, global_variables,
-  random_script, row_figures, stems, table_figures,
+  Construct, Expression, Script, Statement, Test, counted_back, crowded_script, declared_names,
+  global_variables, random_script, row_figures, stems, table_figures,
 }
 
 // What a script's statements refer to in the real recipe, at one point in it.
@@ -60,6 +62,10 @@ fn build(edit recipe: Recipe, block: [Statement], take handles: Handles) -> igno
   for statement in block {
     match statement {
       :equate(a, b) => recipe.equate(handles.amount(a), handles.amount(b))
+      :bound(a, :least, b) => recipe.at_least(handles.amount(a), handles.amount(b))
+      :bound(a, :most, b) => recipe.at_most(handles.amount(a), handles.amount(b))
+      :extreme(:least, value) => recipe.minimize(handles.amount(value))
+      :extreme(:most, value) => recipe.maximize(handles.amount(value))
       :fresh_unknown(stem) => handles.locals.push(recipe.fresh_unknown(stems[stem]))
       :variable(initial) => handles.variables.push(recipe.variable(handles.amount(initial)))
       :set(count, value) => recipe.set(handles.variable(count), handles.amount(value))
@@ -144,29 +150,84 @@ fn recipe_for(script: Script) -> Recipe {
   recipe
 }
 
-// The model only says when to give up.
-fn run_on_machine(script: Script, model: Model) -> (List<Event>, Solution) {
-  var machine = recipe_for(script).start(), events = List<Event>()
+// The model only says when to give up, and judges the bounds that are said to be in the way.
+fn run_on_machine(script: Script, model: Model) -> (List<Event>, Machine) {
+  var machine = recipe_for(script).start(), events = List<Event>(), refusals = 0
   loop {
     is_last = model.gave_up and events.size + 1 == model.events.size
     machine.run(if is_last { model.last_max_steps } else { script.max_steps }) catch stop {
       solution = machine.solution()
       reason = to_reason(stop.problem, solution.amounts.keys())
-      events.push(Event { reason, spots: stop.places.map(place => (place.label, place.counters)) })
-      if is_last or events.size > model.events.size { return (events, solution) }
-      if reason is :needs(_, _) { machine.fix(solution.free[0], Fraction(2)) }
+      events.push(Event { reason, spots: to_spots(stop.places) })
+      if is_last or events.last() != model.events.get(events.size - 1) { return (events, machine) }
+      if in_the_way(stop.problem) is some(named) {
+        expect is_explained(model.refusals[refusals], named.map(to_spots))
+        refusals += 1
+      }
+
+      if reason is :needs(_, _) | :no_limit(_, _) {
+        oldest = solution.free[0]
+        machine.fix(oldest, to_fraction(span_of(solution, oldest).nearest_to(ratio(2))))
+      }
+
       continue
     }
 
-    return (events, machine.solution())
+    return (events, machine)
   }
 }
+
+fn in_the_way(problem: Problem) -> List<List<Place>>? {
+  match problem {
+    :contradiction(_) => List<List<Place>>()
+    :out_of_bounds(conflict) | :impossible_bound(conflict) => conflict.in_the_way
+    else => none
+  }
+}
+
+// Whether bounds at these places, in this order, rule the statement out, and each is needed.
+// Several bounds can have the same place, so every way to read the places is tried.
+fn is_explained(
+  refused: Refused,
+  named: [List<Spot>],
+  from: Size = 0,
+  chosen: [Vector] = [],
+) -> Bool {
+  if named.is_empty() {
+    return rules_out(refused, chosen)
+      and every at in 0..chosen.size { not rules_out(refused, chosen[..at] + chosen[at + 1..]) }
+  }
+
+  for at in from..refused.bounds.size {
+    Bound { value, spots } = refused.bounds[at]
+    if spots == named[0] and is_explained(refused, named[1..], at + 1, chosen + [value]) {
+      return true
+    }
+  }
+
+  false
+}
+
+fn rules_out(refused: Refused, bounds: [Vector]) -> Bool {
+  span(refused.wanted, refused.given, bounds).highest is some(highest) and highest.top.negative
+}
+
+fn to_spots(places: [Place]) -> List<Spot> { places.map(place => (place.label, place.counters)) }
+
+fn span_of(solution: Solution, name: Str) -> Span {
+  range = solution.range(name) else panic("the name is an amount's")
+  Span { lowest: range.lowest.map(to_ratio), highest: range.highest.map(to_ratio) }
+}
+
+fn to_fraction(number: Ratio) -> Fraction { Fraction.from_integers(number.top, number.bottom) }
 
 fn to_reason(problem: Problem, names: [Text]) -> Reason {
   match problem {
     :contradiction(mismatch) => :contradiction(to_ratio(mismatch))
-    :out_of_bounds(_) | :impossible_bound(_) | :no_least(_) | :no_greatest(_) =>
-      panic("no script has such a statement")
+    :out_of_bounds(conflict) => :out_of_bounds(to_ratio(conflict.mismatch))
+    :impossible_bound(conflict) => :impossible_bound(to_ratio(conflict.mismatch))
+    :no_least(amount) => :no_limit(:least, to_vector(amount, names))
+    :no_greatest(amount) => :no_limit(:most, to_vector(amount, names))
     :product_of_unknowns(a, b) => :needs(:factor, [to_vector(a, names), to_vector(b, names)])
     :division_by_unknown(divisor) => :needs(:divisor, [to_vector(divisor, names)])
     :branch_on_unknown(difference) => :needs(:test, [to_vector(difference, names)])
@@ -190,9 +251,23 @@ fn to_vector(formula: Formula, names: [Text]) -> Vector {
 
 test "the machine agrees with a plain interpreter, and meets every accepted equation" (seed: u64) {
   set_time_limit(120s)
-  script = random_script(seed)
+  compare(random_script(seed))
+}
+
+test "it agrees when bounds are among the statements" (seed: u64) {
+  set_time_limit(120s)
+  compare(random_script(seed, has_bounds: true))
+}
+
+test "it agrees when many bounds crowd a few unknowns" (seed: u64) {
+  set_time_limit(120s)
+  compare(crowded_script(seed))
+}
+
+fn compare(script: Script) {
   model = run_on_model(script)
-  (events, solution) = run_on_machine(script, model)
+  (events, machine) = run_on_machine(script, model)
+  solution = machine.solution()
   expect events == model.events
   expect solution.amounts.keys() == model.names
 
@@ -201,6 +276,7 @@ test "the machine agrees with a plain interpreter, and meets every accepted equa
   for at, name in model.names {
     expect amounts[at] == reduced(unknown(at), model.accepted)
     expect solution.weight(name).map(to_ratio) == settled(unknown(at), model.accepted)
+    expect span_of(solution, name) == model.range(unknown(at))
     if model.is_free(at) { free.push(name) }
   }
 
@@ -215,4 +291,38 @@ test "the machine agrees with a plain interpreter, and meets every accepted equa
 
     expect remainder == unit(0, ratio(0))
   }
+
+  weights = weigh_out(machine)
+  expect model.given.all(equation => weighed(equation, weights).top.is_zero())
+  expect model.bounds.all(bound => not weighed(bound.value, weights).top.negative)
+}
+
+// Fixes each amount in turn, newest first, at an end of its range if it has one. On the way, each
+// end has to be taken, and a weight just beyond it refused.
+fn weigh_out(take machine: Machine) -> List<Ratio> {
+  var weights = List<Ratio>()
+  for name in reverse machine.solution().amounts.keys() {
+    solution = machine.solution()
+    range = solution.range(name) else panic("the name is an amount's")
+    expect solution.weight(name) == if range.lowest == range.highest { range.lowest } else { none }
+    for (limit, hair) in [(range.lowest, Fraction(-1, 1000)), (range.highest, Fraction(1, 1000))] {
+      end = limit else continue
+      expect machine.fix(name, end.plus(hair)) fails _
+      var other = copy machine
+      other.fix(name, end)
+    }
+
+    expect machine.solution() == solution
+    weight = range.highest else range.lowest else Fraction(1)
+    machine.fix(name, weight)
+    weights.insert(0, to_ratio(weight))
+  }
+
+  weights
+}
+
+fn weighed(value: Vector, weights: [Ratio]) -> Ratio {
+  var total = value.part(0)
+  for at, weight in weights { total = total.plus(weight.times(value.part(at + 1))) }
+  total
 }

@@ -30,8 +30,12 @@ pub data Test { left: Expression, relation: Relation, right: Expression }
 
 pub fn counted_back(count: Size, size: Size) -> Size { size - 1 - count % size }
 
+pub type Side = least | most
+
 pub type Statement =
   | equate(Expression, Expression)
+  | bound(Expression, Side, Expression)
+  | extreme(Side, Expression)
   | fresh_unknown(Size)  // The position of its stem.
   | variable(Expression)
   | set(Size, Expression)
@@ -118,13 +122,36 @@ fn random_while(edit rng: random.Rng, body: [Statement]) -> List<Statement> {
   [:variable(:number(0, 1)), :repeat_while(test, [count] + body)]
 }
 
+// Many of these leave no room, so that bounds settle things.
+fn random_bounds(edit rng: random.Rng, a: Expression, b: Expression) -> List<Statement> {
+  side = Side.all[rng.below(2)]
+  match rng.below(8) {
+    0 => [:extreme(side, b)]
+    1 => [:bound(a, :most, b), :extreme(side, :binary(:minus, a, b))]
+    2 => [:bound(a, :most, b), :bound(a, :least, b)]
+    3..=4 => [:bound(b, :least, random_whole(edit rng, 2)), :bound(b, :most, :number(1, 1))]
+    5 => [:bound(b, side, random_whole(edit rng, 3))]
+    else => [:bound(a, side, b)]
+  }
+}
+
 // `parameters` has the number that each subroutine takes, for those that the block can call.
-fn random_block(edit rng: random.Rng, size: Size, parameters: [Size]) -> List<Statement> {
+fn random_block(
+  edit rng: random.Rng,
+  size: Size,
+  parameters: [Size],
+  has_bounds: Bool,
+) -> List<Statement> {
   var block = List<Statement>()
   for _ in 0..size {
     (a, b) = (random_expression(edit rng, 3), random_expression(edit rng, 1))
     variable = rng.below(4)
-    inner = random_block(edit rng, size / 3, parameters)
+    inner = random_block(edit rng, size / 3, parameters, has_bounds)
+    if has_bounds and rng.below(3) == 0 {
+      block.extend(random_bounds(edit rng, a, b))
+      continue
+    }
+
     block.extend(match rng.below(21) {
       0 => [:set(variable, a)]
       1 => [:increase(variable, a)]
@@ -132,7 +159,13 @@ fn random_block(edit rng: random.Rng, size: Size, parameters: [Size]) -> List<St
       3 => [:fresh_unknown(rng.below(stems.size))]
       4 => [:fresh_unknown(rng.below(stems.size)), :equate(:binary(:plus, :local(0), a), b)]
       5 => [:when(random_test(edit rng), inner)]
-      6 => [:when_else(random_test(edit rng), inner, random_block(edit rng, size / 3, parameters))]
+      6 => [
+        :when_else(
+          random_test(edit rng),
+          inner,
+          random_block(edit rng, size / 3, parameters, has_bounds),
+        ),
+      ]
       7..=8 => [:repeat(random_whole(edit rng, 3), inner)]
       9 => random_while(edit rng, inner)
       10..=11 => [random_call(edit rng, parameters)]
@@ -146,18 +179,46 @@ fn random_block(edit rng: random.Rng, size: Size, parameters: [Size]) -> List<St
   block
 }
 
-pub fn random_script(seed: u64) -> Script {
+pub fn random_script(seed: u64, has_bounds: Bool = false) -> Script {
   var rng = random.new(seed)
   parameters: List<Size> = List.filled_by(2, _ => 1 + rng.below(3))
   routines = List.filled_by(parameters.size, at => Routine {
     parameters: parameters[at],
-    body: random_block(edit rng, 1 + rng.below(5), parameters[..=at]),
+    body: random_block(edit rng, 1 + rng.below(5), parameters[..=at], has_bounds),
     returned: random_expression(edit rng, 2),
   })
 
   Script {
     routines,
-    main: random_block(edit rng, 1 + rng.below(12), parameters),
+    main: random_block(edit rng, 1 + rng.below(12), parameters, has_bounds),
     max_steps: if rng.below(3) == 0 { 1000 } else { rng.below(9) },
   }
+}
+
+fn small_sum(edit rng: random.Rng) -> Expression {
+  var sum: Expression = :number(0, 1)
+  for _ in 0..=rng.below(4) {
+    term: Expression =
+      :binary(:times, :number([1, 1, 2, -1][rng.below(4)], 1), :unknown(:number(rng.below(4), 1)))
+    sum = :binary(:plus, sum, term)
+  }
+
+  sum
+}
+
+// Many bounds on a few unknowns. The figures are small, so several bounds often meet at one corner.
+pub fn crowded_script(seed: u64) -> Script {
+  var rng = random.new(seed), main = List<Statement>()
+  for line in 0..4 + rng.below(12) {
+    (sum, figure) = (small_sum(edit rng), Expression.number(rng.below(3), 1))
+    side = Side.all[rng.below(2)]
+    main.push(:label("line {line}"))
+    main.push(match rng.below(10) {
+      0 => :equate(sum, figure)
+      1..=2 if line > 6 => :extreme(side, sum)
+      else => :bound(sum, side, figure)
+    })
+  }
+
+  Script { routines: [], main, max_steps: 0 }
 }
