@@ -64,6 +64,8 @@ pub inline fn Linear.copy_from(edit self, other: Linear) {
   if not other.is_known() { @terms.extend(other.terms) }
 }
 
+pub fn Linear.shrink_to_fit(edit self) { @terms.shrink_to_fit() }
+
 pub fn Linear.set_known(edit self, take constant: Fraction) {
   @constant = constant
   @terms.clear()

@@ -71,7 +71,9 @@ pub fn Tableau.is_always_tight(edit self, bound: BoundNumber) -> Bool {
 // Imposes `value >= 0`, which some solution has to meet.
 pub fn Tableau.add_bound(edit self, value: Linear) {
   var row = @amounts.combined(value)
-  column = if row.constant.sign() < 0 { @climb(edit row, :above_zero) } else { none }
+
+  // A bound that's only just met needs no pivots, but without them the next one would repeat them.
+  column = if row.constant.sign() <= 0 { @climb(edit row, :above_zero) } else { none }
   @bounds.push(value)
   @slacks.push(row)
   if column is some(open) { @pivot(open, @bounds.size - 1) }

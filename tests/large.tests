@@ -84,3 +84,13 @@ test "thirty powders get their ranges under limits on twelve oxides" {
       and range.highest?.to_fixed(4) == highest
   }
 }
+
+// Every bound is only just met where all the amounts are 0, so each has to be tested for room.
+test "a long run of amounts can each be at most the one before" {
+  var recipe = Recipe.new()
+  weights = add_powders(edit recipe, 500)
+  recipe.repeat(500, (edit pass, at) => pass.at_least(weights.at(at), 0))
+  recipe.repeat(499, (edit pass, at) => pass.at_most(weights.at(at.plus(1)), weights.at(at)))
+  recipe.at_most(weights.at(0), 7)
+  expect recipe.solve().limits.count((_, range) => "{range}" == "from 0 to 7") == 500
+}
