@@ -6,14 +6,15 @@
 
 import ./fraction { Fraction }
 import ./linear { Linear, Unknown }
-import ./problem { Conflict, Place }
+import ./problem { Conflict }
 import ./solution { Range }
 import ./solver { Solver }
 import ./tableau { Tableau }
+import ./trail { Trail }
 
 pub type Bounds {
   tableau: Tableau,
-  places: List<List<Place>> = [],  // Where each of the tableau's bounds was given.
+  trails: List<Trail> = [],  // Where each of the tableau's bounds was given.
 
   // Has the equations that were given, and also those that the bounds force.
   pub readonly settled: Solver,
@@ -31,10 +32,10 @@ pub fn Bounds.add_unknown(edit self) {
 }
 
 // Imposes `value >= 0`.
-pub fn Bounds.add(edit self, value: Linear, take places: List<Place>) fails Conflict {
+pub fn Bounds.add(edit self, value: Linear, take given_at: Trail) fails Conflict {
   room = @room_above_zero(value)
   @tableau.add_bound(value)
-  @places.push(places)
+  @trails.push(given_at)
   if room is :none_to_spare and @settle(value) { @settle_tight_bounds() }
 }
 
@@ -77,7 +78,8 @@ type Room = to_spare | none_to_spare
 fn Bounds.room_above_zero(self, value: Linear) -> Room fails Conflict {
   peak = @tableau.peak_unless_positive(value) else return :to_spare
   if peak.height.sign() < 0 {
-    fail Conflict { mismatch: peak.height, in_the_way: peak.bounds.map(bound => @places[bound]) }
+    in_the_way = peak.bounds.map(bound => @trails[bound].places())
+    fail Conflict { mismatch: peak.height, in_the_way }
   }
 
   :none_to_spare

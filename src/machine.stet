@@ -13,6 +13,7 @@ import ./problem { Conflict, Place, Problem, Refusal, Stop }
 import ./rational
 import ./solution { Formula, Range, Solution }
 import ./solver { Solver, satisfies }
+import ./trail { Trail }
 
 const zero = Fraction.whole(0)
 const one = Fraction.whole(1)
@@ -25,8 +26,9 @@ pub type Machine {
   accumulator: Linear = Linear.zero(),
   memory: Memory = Memory.new(),
   bounds: Bounds? = none,
-  names: Set<Text> = Set(),              // A name's position is its unknown's number.
-  fresh_counts: Map<Text, Int> = Map(),  // The last number that each stem was given.
+  call_trails: List<Frozen<Trail>> = [],  // For the calls under way that have reached a bound.
+  names: Set<Text> = Set(),               // A name's position is its unknown's number.
+  fresh_counts: Map<Text, Int> = Map(),   // The last number that each stem was given.
 }
   claim @names.size == @memory.solver.unknown_count()
 
@@ -195,6 +197,15 @@ fn Machine.places(self) -> List<Place> {
   places
 }
 
+fn Machine.current_trail(edit self) -> Trail {
+  for call in @memory.calls[@call_trails.size..] {
+    place = @place(call.return_to - 1, call.caller_frame)
+    @call_trails.push(Frozen.of(Trail { place, caller: @call_trails.last() }))
+  }
+
+  Trail { place: @place(@next - 1, @memory.frame), caller: @call_trails.last() }
+}
+
 fn Machine.place(self, position: Size, frame: Cell) -> Place {
   context = @program.statement_at(position).context
   counters = context.counters.map(slot => {
@@ -234,14 +245,10 @@ inline fn Machine.execute_next(edit self) {
     :store(slot) => @memory.solver.exchange(@memory.cell(slot), edit @accumulator)
     :increase(slot) => @memory.solver.add_multiple(@memory.cell(slot), @accumulator, one)
     :equate => @equate()
-    :at_least => @bound(@accumulator) catch conflict { fail Problem.impossible_bound(conflict) }
-    :at_most => @bound(@accumulator.negated()) catch conflict {
-      fail Problem.impossible_bound(conflict.reversed())
-    }
-    :minimize => if not @maximize(@accumulator.negated()) {
-      fail Problem.no_least(@report(@accumulator))
-    }
-    :maximize => if not @maximize(@accumulator) { fail Problem.no_greatest(@report(@accumulator)) }
+    :at_least => @at_least()
+    :at_most => @at_most()
+    :minimize => @minimize()
+    :maximize => @maximize()
     :jump(target) => @next = target
     :jump_back(target) => {
       @spend_step()
@@ -256,7 +263,10 @@ inline fn Machine.execute_next(edit self) {
       @memory.enter(routine, @next)
       @next = routine.entry
     }
-    :leave => @next = @memory.leave()
+    :leave => {
+      @next = @memory.leave()
+      @call_trails.truncate(@memory.calls.size)
+    }
   }
 }
 
@@ -320,6 +330,16 @@ fn Machine.equate(edit self) {
   }
 }
 
+fn Machine.at_least(edit self) {
+  @bound(@accumulator) catch conflict { fail Problem.impossible_bound(conflict) }
+}
+
+fn Machine.at_most(edit self) {
+  @bound(@accumulator.negated()) catch conflict {
+    fail Problem.impossible_bound(conflict.reversed())
+  }
+}
+
 // Imposes `value >= 0`.
 fn Machine.bound(edit self, value: Linear) fails Conflict {
   if value.is_known() {
@@ -327,13 +347,21 @@ fn Machine.bound(edit self, value: Linear) fails Conflict {
     return
   }
 
-  places = @places()
+  given_at = @current_trail()
   if @bounds is none { @bounds = Bounds.new(@memory.solver) }
-  if edit @bounds is some(bounded) { bounded.add(value, places) }
+  if edit @bounds is some(bounded) { bounded.add(value, given_at) }
+}
+
+fn Machine.minimize(edit self) {
+  if not @make_highest(@accumulator.negated()) { fail Problem.no_least(@report(@accumulator)) }
+}
+
+fn Machine.maximize(edit self) {
+  if not @make_highest(@accumulator) { fail Problem.no_greatest(@report(@accumulator)) }
 }
 
 // Equates a value with the highest that it can be. Returns false if there's no limit.
-fn Machine.maximize(edit self, value: Linear) -> Bool {
+fn Machine.make_highest(edit self, value: Linear) -> Bool {
   if value.is_known() { return true }
   edit bounded = @bounds else return false
   height = bounded.highest(value) else return false
@@ -365,12 +393,12 @@ fn Machine.multiply(edit self, operand: Operand) {
     rational.commutes((old @accumulator).at(weights), @memory.get(operand).at(weights))
   }
 
-  // A factor that only the bounds settle is the last choice for the number, so that a refusal can
-  // still name those bounds.
   other = @memory.get(operand)
   if other.is_known() {
     @accumulator.scale(other.constant)
-  } else if not @accumulator.is_known() and @known(other) is some(factor) {
+  } else if not @accumulator.is_known() and @forced(other) is some(factor) {
+    // A figure is the better choice for the number, since a refusal can then name the bounds that
+    // settle the other factor.
     @accumulator.scale(factor)
   } else if @known(@accumulator) is some(factor) {
     @accumulator.copy_from(other)

@@ -36,7 +36,7 @@ pub fn Rows.combined(self, value: Linear) -> Linear {
 // Writes `column + offset` in place of a column, in just the rows that mention it.
 pub fn Rows.shift(edit self, column: Column, offset: Linear) {
   var changes = List<TermChange>()
-  rows = copy @mentions.listed(column)
+  rows = @mentions.listed(column).keys()
   for row in rows {
     coefficient = @values[row].coefficient(column)
     @values[row].add_multiple(offset, coefficient, edit changes)

@@ -1,4 +1,4 @@
-import unknowns { Amount, Fraction, Recipe, Row }
+import unknowns { Amount, Fraction, Recipe, Row, Stop }
 
 fn add_powders(edit recipe: Recipe, count: Size) -> Row {
   recipe.unknowns(List.filled_by(count, number => "powder {number}"))
@@ -93,4 +93,21 @@ test "a long run of amounts can each be at most the one before" {
   recipe.repeat(499, (edit pass, at) => pass.at_most(weights.at(at.plus(1)), weights.at(at)))
   recipe.at_most(weights.at(0), 7)
   expect recipe.solve().limits.count((_, range) => "{range}" == "from 0 to 7") == 500
+}
+
+test "a deep recursion can give a bound at every depth" {
+  var recipe = Recipe.new()
+  descend = recipe.subroutine(1, (edit body, given) => {
+    deepest = body.variable(body.fresh_unknown("frit"))
+    body.at_least(deepest, 1)
+    body.when(given[0].is_above(0), (edit deeper) => {
+      deeper.set(deepest, deeper.recurse([given[0].minus(1)]))
+    })
+
+    deepest.value()
+  })
+
+  recipe.equate(recipe.call(descend, [Amount.of(10_000)]), 0)
+  expect recipe.solve() fails Stop { problem: :out_of_bounds(conflict), .. }
+    and conflict.in_the_way.map(places => places.size) == [10_002]
 }
