@@ -41,6 +41,31 @@ fn chain(size: Size, is_backward: Bool) -> Recipe {
   recipe
 }
 
+// The cheapest kilogram whose twelve oxides are each within limits.
+fn cheapest(size: Size) -> Recipe {
+  var recipe = Recipe.new(), rng = random.new(1)
+  weights = add_powders(edit recipe, size)
+  recipe.repeat(size, (edit pass, powder) => pass.at_least(weights.at(powder), 0))
+  recipe.equate(weights.sum(), 1000)
+  for _ in 0..12 {
+    supplied = random_total(weights, edit rng)
+    recipe.at_least(supplied, 48)
+    recipe.at_most(supplied, 52)
+  }
+
+  recipe.minimize(random_total(weights, edit rng))
+  recipe
+}
+
+fn random_total(weights: Row, edit rng: random.Rng) -> Amount {
+  var total = Amount.of(0)
+  for powder in 0..weights.size {
+    total = total.plus(weights.at(powder).times(Fraction(rng.below(1000), 10_000)))
+  }
+
+  total
+}
+
 // Known arithmetic in a subroutine, which times the interpreter and not the solver.
 fn calls(count: Size) -> Recipe {
   var recipe = Recipe.new()
@@ -67,5 +92,6 @@ fn main() {
   for size in [12, 40, 100] { time("dense, {size} powders", () => dense(size)) }
   time("chain of 200,000", () => chain(200_000, is_backward: false))
   time("backward chain of 3,000", () => chain(3000, is_backward: true))
+  time("cheapest of 100 powders", () => cheapest(100))
   time("10,000,000 calls", () => calls(10_000_000))
 }
