@@ -33,6 +33,9 @@ pub fn Linear.is_known(self) -> Bool { @terms.is_empty() }
 
 // The unknown has to have a term here.
 pub fn Linear.coefficient(self, unknown: Unknown) -> Fraction {
+  claim result.value() == rate(@terms, unknown) by { rates_are_coefficients(@terms, unknown) }
+  claim result.value() != zero() and mentions(@terms, unknown)
+
   term = @terms[@terms.partition_point(term => term.unknown < unknown)]
   if term.unknown != unknown { panic("the value mentions this unknown") }
   term.coefficient
@@ -207,6 +210,18 @@ pub spec data Weights { list: List<Rational> }
 
 pub spec fn Weights.of(self, unknown: Unknown) -> Rational { @list.get(Int(unknown)) else zero() }
 
+// The same weights, with a step added to one of them.
+pub spec fn Weights.moved(self, unknown: Unknown, step: Rational) -> Weights {
+  opaque
+
+  claim every other: Unknown {
+    result.of(other) == if other == unknown { @of(other).plus(step) } else { @of(other) }
+  }
+
+  padded = @list + range_list(0, Int(unknown) + 1).map(_ => zero())
+  Weights { list: padded.with_item_at(Int(unknown), @of(unknown).plus(step)) }
+}
+
 // What a value comes to, if the unknowns have these weights.
 pub spec fn Linear.at(self, weights: Weights) -> Rational {
   @constant.value().plus(total(@terms, weights))
@@ -218,12 +233,31 @@ pub spec fn Linear.is_just(self, unknown: Unknown) -> Bool {
     and every weights: Weights { @at(weights) == weights.of(unknown) }
 }
 
-spec fn Term.at(self, weights: Weights) -> Rational {
+pub spec fn Term.at(self, weights: Weights) -> Rational {
   weights.of(@unknown).times(@coefficient.value())
 }
 
-spec fn total(terms: [Term], weights: Weights) -> Rational {
+pub spec fn total(terms: [Term], weights: Weights) -> Rational {
   if terms.size == 0 { zero() } else { terms[0].at(weights).plus(total(terms[1..], weights)) }
+}
+
+// Whether this, at the point, is what a value's constant and its first few terms come to.
+pub spec fn Linear.has_added_up(
+  self,
+  point: Weights,
+  value: Linear,
+  count: Int,
+  weights: Weights,
+) -> Bool {
+  0 <= count <= value.terms.size
+    and @at(point).plus(total(value.terms[count..], weights)) == value.at(weights)
+}
+
+// An unknown's coefficient, or 0 if it has no term.
+pub spec fn rate(terms: [Term], unknown: Unknown) -> Rational {
+  if terms.size == 0 { return zero() }
+  rest = rate(terms[1..], unknown)
+  if terms[0].unknown == unknown { terms[0].coefficient.value().plus(rest) } else { rest }
 }
 
 pub spec fn is_tidy(terms: [Term]) -> Bool {

@@ -105,3 +105,10 @@ pub spec fn Mentions.follows(self, before: Mentions, cell: Cell, changes: [TermC
     }
   }
 }
+
+pub spec fn is_indexed(values: [Linear], index: Mentions, unknown: Unknown) -> Bool {
+  every cell: Cell {
+    index.lists(unknown, cell)
+      == (cell < values.size and linear.mentions(values[cell].terms, unknown))
+  }
+}

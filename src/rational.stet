@@ -247,3 +247,95 @@ pub proof fn solves(rest: Rational, x: Rational, coefficient: Rational, reciproc
   identities(rest)
   cancels(rest, x, rest.times(factor), coefficient)
 }
+
+// The laws of order.
+
+pub spec fn Rational.minus(self, other: Rational) -> Rational { @plus(other.times(minus_one())) }
+
+pub spec fn Rational.sign(self) -> Int {
+  opaque
+
+  claim -1 <= result <= 1
+
+  @parts.top.sign()
+}
+
+pub spec fn Rational.is_at_most(self, other: Rational) -> Bool { @minus(other).sign() <= 0 }
+
+pub proof fn sign_of_parts(parts: Parts) {
+  require parts.bottom > 0
+  claim Rational.of(parts).sign() == parts.top.sign()
+}
+
+pub proof fn sign_of_product(a: Rational, b: Rational) {
+  claim a.times(b).sign() == a.sign() * b.sign()
+
+  sign_of_parts(product_of(a.parts, b.parts))
+}
+
+pub proof fn sign_of_sum(a: Rational, b: Rational) {
+  require a.sign() <= 0, b.sign() <= 0
+  claim a.plus(b).sign() == min(a.sign(), b.sign())
+
+  sign_of_parts(sum_of(a.parts, b.parts))
+}
+
+pub proof fn signs(a: Rational) {
+  claim (a.sign() == 0) == (a == zero())
+  claim a.times(minus_one()).sign() == -a.sign()
+  claim zero().sign() == 0
+
+  naught = Parts { top: 0, bottom: 1 }
+  is_its_parts(a)
+  equal_parts(a.parts, naught)
+  sign_of_parts(naught)
+  sign_of_parts(Parts { top: -1, bottom: 1 })
+  sign_of_product(a, minus_one())
+}
+
+pub proof fn sums_undo(a: Rational, b: Rational) {
+  claim b.plus(a.minus(b)) == a and b.plus(a).minus(b) == a
+
+  negated = b.times(minus_one())
+  identities(a)
+  identities(b)
+  commutes(a, negated)
+  sums_regroup(b, negated, a)
+  sums_regroup(b, a, negated)
+}
+
+pub proof fn sign_under_limit(a: Rational, limit: Rational) {
+  require a.is_at_most(limit), limit.sign() <= 0
+  claim a.sign() <= limit.sign()
+
+  sums_undo(a, limit)
+  sign_of_sum(limit, a.minus(limit))
+}
+
+pub proof fn negating_twice(a: Rational) {
+  claim a.times(minus_one()).times(minus_one()) == a
+
+  negated = a.times(minus_one())
+  identities(a)
+  identities(negated)
+  commutes(a, negated)
+  sums_cancel(negated, a, negated.times(minus_one()))
+}
+
+// `start + step * rate` is the target for just one step.
+pub proof fn reaches(
+  start: Rational,
+  step: Rational,
+  rate: Rational,
+  reciprocal: Rational,
+  target: Rational,
+) {
+  require rate != zero(), reciprocal.times(rate) == one()
+  claim (start.plus(step.times(rate)) == target) == (step == target.minus(start).times(reciprocal))
+
+  gap = target.minus(start)
+  products_regroup(gap, reciprocal, rate)
+  identities(gap)
+  sums_undo(target, start)
+  cancels(start, step, gap.times(reciprocal), rate)
+}

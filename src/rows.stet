@@ -1,13 +1,17 @@
 // The rows of a tableau. Each is a linear value whose unknowns stand for the tableau's columns.
 
-import ./linear { Linear, TermChange, Unknown }
-import ./mentions { Mentions }
+import ./linear { Linear, TermChange, Unknown, Weights }
+import ./mentions { Mentions, is_indexed }
+import ./rational
 
 pub type Column = Unknown
 
 pub type Rows { pub readonly values: List<Linear> = [], mentions: Mentions = Mentions.new() }
+  claim every column: Column { is_indexed(@values, @mentions, column) }
 
 pub fn Rows.new(columns: Size) -> Rows {
+  claim result.values.is_empty()
+
   var rows = Rows {}
   for _ in 0..columns { rows.add_column() }
   rows
@@ -25,9 +29,34 @@ pub fn Rows.mentioning(self, column: Column) -> read Set<Size> { @mentions.liste
 
 // Returns a value with each unknown replaced by the row at that position.
 pub fn Rows.combined(self, value: Linear) -> Linear {
+  claim @stands_for(result, value)
+
   var sum = Linear.known(value.constant)
-  for term in value.terms {
+  proof rational.identities(value.constant.value())
+  for at, term in value.terms {
+    invariant every point: Weights {
+      every weights: Weights {
+        if @come_to(point, weights) { sum.has_added_up(point, value, at, weights) }
+      }
+    }
+
+    spec before = sum
     sum = sum.plus_multiple(@values[Int(term.unknown)], term.coefficient)
+    prove every point: Weights {
+      every weights: Weights {
+        if @come_to(point, weights) { sum.has_added_up(point, value, at + 1, weights) }
+      }
+    } by {
+      rational.sums_regroup(
+        before.at(point),
+        term.at(weights),
+        linear.total(value.terms[at + 1..], weights),
+      )
+    }
+  }
+
+  prove every point: Weights { sum.at(point).plus(rational.zero()) == sum.at(point) } by {
+    rational.identities(sum.at(point))
   }
 
   sum
@@ -35,14 +64,97 @@ pub fn Rows.combined(self, value: Linear) -> Linear {
 
 // Writes `column + offset` in place of a column, in just the rows that mention it.
 pub fn Rows.shift(edit self, column: Column, offset: Linear) {
+  claim @are_shifted(old self, column, offset)
+  claim every at, row in old @values {
+    linear.mentions(row.terms, column) or @values.get(at) == row
+  }
+
   var changes = List<TermChange>()
-  rows = @mentions.listed(column).keys()
+  rows = copy @mentions.listed(column)
   for row in rows {
+    invariant @values.size == old @values.size
+    invariant every other: Column { is_indexed(@values, @mentions, other) }
+    invariant every at, value in @values {
+      if rows.has(at) and not _rest.has(at) {
+        is_shifted(value, (old @values)[at], column, offset)
+      } else {
+        value == (old @values)[at]
+      }
+    }
+
     coefficient = @values[row].coefficient(column)
     @values[row].add_multiple(offset, coefficient, edit changes)
     @mentions.record_all(row, changes)
 
     // Pivots can make each row long in turn, so keeping that room would take quadratic memory.
     if changes.size > 2 * @values[row].terms.size { @values[row].shrink_to_fit() }
+    proof adding_shifts(@values[row], (old @values)[row], column, offset)
   }
+
+  prove every row in old @values {
+    if not linear.mentions(row.terms, column) { is_shifted(row, row, column, offset) }
+  } by {
+    needs_no_shift(row, column, offset)
+  }
+}
+
+// The claims above are written in terms of these definitions. A point has a number for each column.
+
+// Whether each row, at the point, is the weight with the same position.
+pub spec fn Rows.come_to(self, point: Weights, weights: Weights) -> Bool {
+  every unknown: Unknown {
+    Int(unknown) >= @values.size or @values[Int(unknown)].at(point) == weights.of(unknown)
+  }
+}
+
+// Whether a row is always what a value comes to, with these rows for its unknowns.
+pub spec fn Rows.stands_for(self, row: Linear, value: Linear) -> Bool {
+  every point: Weights {
+    every weights: Weights {
+      not @come_to(point, weights) or row.at(point) == value.at(weights)
+    }
+  }
+}
+
+pub spec fn is_shifted(row: Linear, before: Linear, column: Column, offset: Linear) -> Bool {
+  opaque
+
+  every point: Weights {
+    row.at(point) == before.at(point.moved(column, offset.at(point)))
+  }
+}
+
+pub spec fn Rows.are_shifted(self, before: Rows, column: Column, offset: Linear) -> Bool {
+  @values.size == before.values.size
+    and every at, row in @values { is_shifted(row, before.values[at], column, offset) }
+}
+
+pub proof fn adding_shifts(row: Linear, before: Linear, column: Column, offset: Linear) {
+  require every point: Weights {
+    row.at(point)
+      == before.at(point).plus(offset.at(point).times(linear.rate(before.terms, column)))
+  }
+
+  claim is_shifted(row, before, column, offset)
+
+  prove every point: Weights {
+    row.at(point) == before.at(point.moved(column, offset.at(point)))
+  } by {
+    linear.moves_at_its_rate(before, point, column, offset.at(point))
+  }
+}
+
+proof fn needs_no_shift(row: Linear, column: Column, offset: Linear) {
+  require not linear.mentions(row.terms, column)
+  claim is_shifted(row, row, column, offset)
+
+  linear.rates_are_coefficients(row.terms, column)
+  prove every point: Weights {
+    row.at(point) == row.at(point).plus(offset.at(point).times(rational.zero()))
+  } by {
+    rational.identities(offset.at(point))
+    rational.identities(row.at(point))
+  }
+
+  adding_shifts(row, row, column, offset)
 }

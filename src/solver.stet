@@ -8,7 +8,7 @@ part proofs/solver
 
 import ./fraction { Fraction }
 import ./linear { Linear, TermChange, Unknown, Weights }
-import ./mentions { Cell, Mentions }
+import ./mentions { Cell, Mentions, is_indexed }
 import ./rational { zero }
 
 pub type Solver {
@@ -55,9 +55,30 @@ pub fn Solver.amount(self, unknown: Unknown) -> read Linear { @values[@homes[Int
 
 // Rewrites a value from outside the memory in terms of the unknowns that are free.
 pub fn Solver.reduced(self, value: Linear) -> Linear {
+  claim every weights: Weights {
+    if satisfies(weights, @equations) { result.at(weights) == value.at(weights) }
+  } by {
+    rational.identities(result.at(weights))
+  }
+
   var sum = Linear.known(value.constant)
-  for term in value.terms {
+  proof rational.identities(value.constant.value())
+  for at, term in value.terms {
+    invariant every weights: Weights {
+      if satisfies(weights, @equations) { sum.has_added_up(weights, value, at, weights) }
+    }
+
+    spec before = sum
     sum = sum.plus_multiple(@amount(term.unknown), term.coefficient)
+    prove every weights: Weights {
+      if satisfies(weights, @equations) { sum.has_added_up(weights, value, at + 1, weights) }
+    } by {
+      rational.sums_regroup(
+        before.at(weights),
+        term.at(weights),
+        linear.total(value.terms[at + 1..], weights),
+      )
+    }
   }
 
   sum
@@ -256,13 +277,6 @@ spec fn comes_to_the_same(values: [Linear], before: [Linear], weights: Weights) 
 spec fn is_substituted(value: Linear, before: Linear, equation: Linear) -> Bool {
   every weights: Weights {
     (value.at(weights) == before.at(weights)) == (equation.at(weights) == zero())
-  }
-}
-
-spec fn is_indexed(values: [Linear], index: Mentions, unknown: Unknown) -> Bool {
-  every cell: Cell {
-    index.lists(unknown, cell)
-      == (cell < values.size and linear.mentions(values[cell].terms, unknown))
   }
 }
 

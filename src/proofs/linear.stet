@@ -282,3 +282,81 @@ proof fn ending_is_right(merge: Merge, terms: [Term]) {
     )
   }
 }
+
+pub proof fn rates_are_coefficients(terms: [Term], unknown: Unknown) {
+  require is_tidy(terms)
+  claim mentions(terms, unknown) or rate(terms, unknown) == zero()
+  claim every term in terms {
+    term.unknown != unknown or rate(terms, unknown) == term.coefficient.value()
+  }
+
+  if terms.size > 0 {
+    rates_are_coefficients(terms[1..], unknown)
+    rational.identities(terms[0].coefficient.value())
+  }
+}
+
+pub proof fn moves_at_its_rate(value: Linear, weights: Weights, unknown: Unknown, step: Rational) {
+  claim value.at(weights.moved(unknown, step))
+    == value.at(weights).plus(step.times(rate(value.terms, unknown)))
+
+  moved_total(value.terms, weights, unknown, step)
+  rational.commutes(step, rate(value.terms, unknown))
+  rational.sums_regroup(
+    value.constant.value(),
+    total(value.terms, weights),
+    step.times(rate(value.terms, unknown)),
+  )
+}
+
+proof fn moved_total(terms: [Term], weights: Weights, unknown: Unknown, step: Rational) {
+  claim total(terms, weights.moved(unknown, step))
+    == total(terms, weights).plus(rate(terms, unknown).times(step))
+
+  rational.identities(step)
+  rational.identities(zero())
+  if terms.size > 0 {
+    (first, coefficient) = (terms[0].at(weights), terms[0].coefficient.value())
+    (rest, rest_rate) = (total(terms[1..], weights), rate(terms[1..], unknown))
+    moved_total(terms[1..], weights, unknown, step)
+    if terms[0].unknown == unknown {
+      rational.distributes(weights.of(unknown), step, coefficient)
+      rational.commutes(step, coefficient)
+      rational.sums_combine(first, coefficient, rest, rest_rate, step)
+    } else {
+      rational.sums_regroup(first, rest, rest_rate.times(step))
+    }
+  }
+}
+
+pub proof fn is_its_constant_at_zero(value: Linear) {
+  claim value.at(Weights.zeros()) == value.constant.value()
+
+  zero_total(value.terms)
+  rational.identities(value.constant.value())
+}
+
+proof fn zero_total(terms: [Term]) {
+  claim total(terms, Weights.zeros()) == zero()
+
+  if terms.size > 0 {
+    zero_total(terms[1..])
+    rational.identities(terms[0].coefficient.value())
+    rational.identities(zero())
+  }
+}
+
+pub proof fn total_is_not_positive(terms: [Term], weights: Weights) {
+  require every term in terms {
+    weights.of(term.unknown).sign() >= 0 and term.coefficient.value().sign() <= 0
+  }
+
+  claim total(terms, weights).sign() <= 0
+
+  rational.signs(zero())
+  if terms.size > 0 {
+    total_is_not_positive(terms[1..], weights)
+    rational.sign_of_product(weights.of(terms[0].unknown), terms[0].coefficient.value())
+    rational.sign_of_sum(terms[0].at(weights), total(terms[1..], weights))
+  }
+}
