@@ -22,8 +22,7 @@ pub type Bounds {
 
 // Starts from a solver's equations.
 pub fn Bounds.new(solver: Solver) -> Bounds {
-  amounts = List.filled_by(solver.unknown_count(), number => copy solver.amount(Unknown(number)))
-  Bounds { tableau: Tableau.new(amounts), settled: solver }
+  Bounds { tableau: Tableau.new(solver), settled: solver }
 }
 
 pub fn Bounds.add_unknown(edit self) {

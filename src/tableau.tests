@@ -1,7 +1,7 @@
 import ./sample_rows { row }
 
 fn tableau_with(unknowns: Size, bounds: [Linear]) -> Tableau {
-  var tableau = Tableau.new([])
+  var tableau = Tableau.new(Solver.new())
   for _ in 0..unknowns { tableau.add_unknown() }
   for bound in bounds { tableau.add_bound(bound) }
   tableau

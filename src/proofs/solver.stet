@@ -86,3 +86,34 @@ proof fn keeps_the_cell(solver: Solver, choice: Weights, cell: Cell) {
   // The cell mentions only free unknowns, and the two sets of weights agree on those.
   linear.depends_on_its_unknowns(solver.values[cell], solver.filled_in(choice), choice)
 }
+
+// The claim on Solver, in terms that other modules can use.
+pub proof fn solutions_are_what_amounts_come_to(solver: Solver, point: Weights, weights: Weights) {
+  claim if every number in 0..solver.unknown_count() {
+    solver.amount(Unknown(number)).at(point) == weights.of(Unknown(number))
+  } {
+    satisfies(weights, solver.equations)
+  }
+
+  claim if satisfies(weights, solver.equations) and every number in 0..solver.unknown_count() {
+    point.of(Unknown(number)) == weights.of(Unknown(number))
+  } {
+    every number in 0..solver.unknown_count() {
+      solver.amount(Unknown(number)).at(point) == weights.of(Unknown(number))
+    }
+  }
+
+  if every unknown: Unknown {
+    not solver.is_free(unknown) or point.of(unknown) == weights.of(unknown)
+  } {
+    prove every home in solver.homes {
+      solver.values[home].at(point) == solver.values[home].at(weights)
+    } by {
+      prove every term in solver.values[home].terms { solver.is_free(term.unknown) } by {
+        prove is_indexed(solver.values, solver.mentions, term.unknown)
+      }
+
+      linear.depends_on_its_unknowns(solver.values[home], point, weights)
+    }
+  }
+}
