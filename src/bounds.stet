@@ -5,20 +5,30 @@
 // refusal has to name the bounds that it rests on, and those would be lost in the elimination.
 
 import ./fraction { Fraction }
-import ./linear { Linear, Unknown }
+import ./linear { Linear, Unknown, Weights }
 import ./problem { Conflict }
+import ./rational { zero }
 import ./solution { Range }
-import ./solver { Solver }
+import ./solver { Solver, satisfies }
 import ./tableau { Tableau }
 import ./trail { Trail }
 
 pub type Bounds {
-  tableau: Tableau,
+  pub readonly tableau: Tableau,
   trails: List<Trail> = [],  // Where each of the tableau's bounds was given.
 
   // Has the equations that were given, and also those that the bounds force.
   pub readonly settled: Solver,
 }
+  claim every method except [add_unknown] {
+    @settled.unknown_count() == (old @settled).unknown_count()
+  }
+
+  // There's always a solution, and every solution satisfies each equation that's said to be forced.
+  claim @tableau.is_feasible()
+  claim every weights: Weights {
+    not @tableau.allows(weights) or satisfies(weights, @settled.equations)
+  }
 
 // Starts from a solver's equations.
 pub fn Bounds.new(solver: Solver) -> Bounds {
@@ -32,14 +42,45 @@ pub fn Bounds.add_unknown(edit self) {
 
 // Imposes `value >= 0`.
 pub fn Bounds.add(edit self, value: Linear, take given_at: Trail) fails Conflict {
+  claim if fails conflict {
+    identical(self, old self) and @falls_short(value, conflict.mismatch)
+  }
+
+  claim if succeeds {
+    @tableau.bounds == old @tableau.bounds + [value]
+      and @tableau.equations == old @tableau.equations
+  }
+
   room = @room_above_zero(value)
   @tableau.add_bound(value)
   @trails.push(given_at)
-  if room is :none_to_spare and @settle(value) { @settle_tight_bounds() }
+  if room is :to_spare { return }
+  prove every weights: Weights {
+    if @tableau.allows(weights) { value.at(weights) == zero() }
+  } by {
+    prove (old @tableau).allows(weights)
+    rational.signs(value.at(weights))
+  }
+
+  if @settle(value) { @settle_tight_bounds() }
 }
 
 // Imposes `difference = 0`.
 pub fn Bounds.equate(edit self, difference: Linear) fails Conflict {
+  claim if succeeds {
+    @tableau.equations == old @tableau.equations + [difference]
+      and @tableau.bounds == old @tableau.bounds
+  }
+
+  claim if fails { identical(self, old self) }
+  claim if fails {
+    every weights: Weights {
+      not @tableau.allows(weights) or difference.at(weights) != zero()
+    }
+  } by {
+    rational.signs(difference.at(weights))
+  }
+
   above = @room_above_zero(difference)
   below = @room_above_zero(difference.negated()) catch conflict { fail conflict.reversed() }
   @tableau.equate(difference)
@@ -49,6 +90,12 @@ pub fn Bounds.equate(edit self, difference: Linear) fails Conflict {
 
 // Returns the highest that a value can be, or none if there's no limit.
 pub fn Bounds.highest(edit self, value: Linear) -> Fraction? {
+  claim @tableau.follows(old @tableau)
+  claim match result {
+    some(height) => @tableau.is_limit(value, height) and @tableau.reaches(value, height)
+    none => identical(self, old self)
+  }
+
   var trial = copy @tableau
   height = try trial.highest(value)
   @tableau = trial  // An equation with that height then has no climbing to do.
@@ -57,15 +104,26 @@ pub fn Bounds.highest(edit self, value: Linear) -> Fraction? {
 
 // Returns the range of each of these unknowns.
 pub fn Bounds.ranges(self, unknowns: [Unknown]) -> List<Range> {
+  claim result.size == unknowns.size
+  claim every at, range in result { @has_ends(unknowns[at], range) }
+
   // Each search starts where the last one ended. Many amounts tend to be lowest in the same
   // solution, so those ends are all found first.
   var trial = copy @tableau, ranges = List<Range>()
-  for unknown in unknowns {
-    depth = trial.highest(Linear.unknown(unknown).negated())
-    ranges.push(Range { lowest: depth?.negated(), highest: none })
+  for at, unknown in unknowns {
+    invariant trial.follows(@tableau) and ranges.size == at
+    invariant every done, range in ranges { @has_ends(unknowns[done], range) }
+
+    ranges.push(Range { lowest: trial.lowest_weight(unknown), highest: none })
   }
 
-  for at, unknown in unknowns { ranges[at].highest = trial.highest(Linear.unknown(unknown)) }
+  for at, unknown in unknowns {
+    invariant trial.follows(@tableau) and ranges.size == unknowns.size
+    invariant every done, range in ranges { @has_ends(unknowns[done], range) }
+
+    ranges[at].highest = trial.highest_weight(unknown)
+  }
+
   ranges
 }
 
@@ -75,7 +133,21 @@ type Room = to_spare | none_to_spare
 
 // Fails if the value is negative in every solution.
 fn Bounds.room_above_zero(self, value: Linear) -> Room fails Conflict {
+  claim if fails conflict { @falls_short(value, conflict.mismatch) }
+  claim if succeeds and result is :none_to_spare {
+    every weights: Weights {
+      not @tableau.allows(weights) or value.at(weights).sign() <= 0
+    }
+  }
+
   peak = @tableau.peak_unless_positive(value) else return :to_spare
+  if peak.height.sign() > 0 { panic("a climb stops before it passes 0") }
+  prove every weights: Weights {
+    if @tableau.allows(weights) { value.at(weights).sign() <= peak.height.value().sign() }
+  } by {
+    rational.sign_under_limit(value.at(weights), peak.height.value())
+  }
+
   if peak.height.sign() < 0 {
     in_the_way = peak.bounds.map(bound => @trails[bound].places())
     fail Conflict { mismatch: peak.height, in_the_way }
@@ -86,6 +158,8 @@ fn Bounds.room_above_zero(self, value: Linear) -> Room fails Conflict {
 
 // Records that a value is 0 in every solution, and returns whether that's new.
 fn Bounds.settle(edit self, value: Linear) -> ignorable Bool {
+  proved require @tableau.is_always_zero(value)
+
   var difference = @settled.reduced(value)
   verdict = @settled.equate(edit difference)
   if verdict is :contradictory(_) { panic("there's always a solution") }
@@ -94,11 +168,30 @@ fn Bounds.settle(edit self, value: Linear) -> ignorable Bool {
 
 // Whatever the bounds leave just one value follows from those that are tight in every solution.
 fn Bounds.settle_tight_bounds(edit self) {
+  claim @tableau.follows(old @tableau)
+
   for bound in 0..@tableau.bounds.size {
+    invariant @tableau.follows(old @tableau)
+
     if not @tableau.is_tight(bound) or @settled.reduced(@tableau.bounds[bound]).is_known() {
       continue
     }
 
     if @tableau.is_always_tight(bound) { @settle(@tableau.bounds[bound]) }
   }
+}
+
+// The claims above are written in terms of these definitions.
+
+// Whether a value is negative in every solution, and the mismatch is the nearest that it gets to 0.
+spec fn Bounds.falls_short(self, value: Linear, mismatch: Fraction) -> Bool {
+  @tableau.is_limit(value, mismatch)
+    and @tableau.reaches(value, mismatch)
+    and every weights: Weights { not @tableau.allows(weights) or value.at(weights).sign() < 0 }
+}
+
+// Whether each end that a range has is exact.
+pub spec fn Bounds.has_ends(self, unknown: Unknown, range: Range) -> Bool {
+  (if range.lowest is some(end) { @tableau.is_lowest(unknown, end) } else { true })
+    and (if range.highest is some(end) { @tableau.is_highest(unknown, end) } else { true })
 }

@@ -81,6 +81,31 @@ pub fn Tableau.highest(edit self, value: Linear) -> Fraction? {
   row.constant
 }
 
+pub fn Tableau.highest_weight(edit self, unknown: Unknown) -> Fraction? {
+  claim @follows(old self)
+  claim if @is_feasible() and result is some(end) { @is_highest(unknown, end) }
+
+  @highest(Linear.unknown(unknown))
+}
+
+pub fn Tableau.lowest_weight(edit self, unknown: Unknown) -> Fraction? {
+  claim @follows(old self)
+  claim if @is_feasible() and result is some(end) { @is_lowest(unknown, end) }
+
+  opposite = Linear.unknown(unknown).negated()
+  depth = try @highest(opposite)
+  end = depth.negated()
+  prove every weights: Weights {
+    opposite.at(weights).minus(depth.value()) == end.value().minus(weights.of(unknown))
+      and (opposite.at(weights) != depth.value() or weights.of(unknown) == end.value())
+  } by {
+    rational.commutes(opposite.at(weights), end.value())
+    rational.negating_twice(weights.of(unknown))
+  }
+
+  end
+}
+
 // Returns a value's peak if that's at most 0, or none if some solution makes it positive.
 pub fn Tableau.peak_unless_positive(self, value: Linear) -> Peak? {
   claim if result is some(peak) {
@@ -317,6 +342,21 @@ pub spec fn Tableau.is_limit(self, value: Linear, height: Fraction) -> Bool {
 
 pub spec fn Tableau.reaches(self, value: Linear, height: Fraction) -> Bool {
   any weights: Weights { @allows(weights) and value.at(weights) == height.value() }
+}
+
+// Whether some solution gives an unknown this weight, and none gives it more.
+pub spec fn Tableau.is_highest(self, unknown: Unknown, end: Fraction) -> Bool {
+  (any weights: Weights { @allows(weights) and weights.of(unknown) == end.value() })
+    and every weights: Weights {
+      not @allows(weights) or weights.of(unknown).is_at_most(end.value())
+    }
+}
+
+pub spec fn Tableau.is_lowest(self, unknown: Unknown, end: Fraction) -> Bool {
+  (any weights: Weights { @allows(weights) and weights.of(unknown) == end.value() })
+    and every weights: Weights {
+      not @allows(weights) or end.value().is_at_most(weights.of(unknown))
+    }
 }
 
 pub spec fn Tableau.is_always_zero(self, value: Linear) -> Bool {
