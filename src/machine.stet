@@ -13,6 +13,7 @@ import ./problem { Conflict, Place, Problem, Refusal, Stop }
 import ./rational
 import ./solution { Formula, Range, Solution }
 import ./solver { Solver, satisfies }
+import ./tableau { meets }
 import ./trail { Trail }
 
 const zero = Fraction.whole(0)
@@ -31,6 +32,10 @@ pub type Machine {
   fresh_counts: Map<Text, Int> = Map(),   // The last number that each stem was given.
 }
   claim @names.size == @memory.solver.unknown_count()
+  claim if @bounds is some(bounded) {
+    bounded.tableau.equations == @memory.solver.equations
+      and bounded.settled.unknown_count() == @names.size
+  }
 
 internal fn Machine.new(take program: Program) -> Machine {
   var machine = Machine { program: Program {} }
@@ -61,11 +66,19 @@ fn Machine.reduced(self, value: Linear) -> Linear {
 
 // Returns none if the value can still vary.
 inline fn Machine.known(self, value: Linear) -> Fraction? {
+  claim if @bounds is none or value.is_known() { (result is not none) == value.is_known() }
+  claim if result is some(number) { @always_comes_to(value, number) } by {
+    rational.identities(value.constant.value())
+  }
+
   if value.is_known() { value.constant } else { @forced(value) }
 }
 
 fn Machine.forced(self, value: Linear) -> Fraction? {
+  claim if result is some(number) { @always_comes_to(value, number) }
+
   reduced = @reduced(value)
+  proof rational.identities(reduced.constant.value())
   if reduced.is_known() { reduced.constant } else { none }
 }
 
@@ -79,6 +92,7 @@ pub fn Machine.solution(self) -> Solution {
   claim result.amounts.size == count
   claim every number in 0..count { @reports(result, Unknown(number)) }
   claim @lists_free(result.free, count)
+  claim @are_limits(result.limits)
 
   var solution = Solution { amounts: Map(), free: [], limits: @limits() }
   for number in 0..@memory.solver.unknown_count() {
@@ -88,7 +102,7 @@ pub fn Machine.solution(self) -> Solution {
       @names.position(name) is some(at) and at < number
     }
 
-    invariant @lists_free(solution.free, number)
+    invariant @lists_free(solution.free, number) and @are_limits(solution.limits)
 
     name = @names.key_at(number)
     solution.amounts[name] = @formula(@settled().amount(Unknown(number)))
@@ -99,12 +113,16 @@ pub fn Machine.solution(self) -> Solution {
 }
 
 fn Machine.limits(self) -> Map<Text, Range> {
+  claim @are_limits(result)
+
   var limits = Map<Text, Range>()
   bounded = @bounds else return limits
   unsettled = List
     .filled_by(@names.size, number => Unknown(number))
     .filter(unknown => not bounded.settled.amount(unknown).is_known())
   for at, range in bounded.ranges(unsettled) {
+    invariant @are_limits(limits)
+
     if range.lowest is none and range.highest is none { continue }
     limits[@names.key_at(Int(unsettled[at]))] = range
   }
@@ -136,7 +154,7 @@ fn Machine.formula(self, value: Linear) -> Formula {
 // left free, or to supply one that the machine stopped for.
 pub fn Machine.fix(edit self, name: Str, weight: Fraction) fails Refusal {
   claim if fails { identical(self, old self) }
-  claim @keeps_equations(old self)
+  claim @keeps_accepted(old self)
 
   // It's refused only if there's no such amount, or no solution gives the amount this weight.
   claim if fails and (old @names).position(name) is some(number) {
@@ -180,7 +198,7 @@ pub fn Machine.fix(edit self, name: Str, weight: Fraction) fails Refusal {
 //
 // A step is a call or a pass of a loop. Give `max_steps` if the recipe might never end.
 pub fn Machine.run(edit self, max_steps: Size = system.no_limit) fails Stop {
-  claim @keeps_equations(old self)
+  claim @keeps_accepted(old self)
 
   @steps_left = max_steps
   @execute_all() catch problem {
@@ -197,13 +215,14 @@ fn Machine.places(self) -> List<Place> {
   places
 }
 
-fn Machine.current_trail(edit self) -> Trail {
+fn Machine.missing_call_trails(self) -> List<Frozen<Trail>> {
+  var trails = List<Frozen<Trail>>()
   for call in @memory.calls[@call_trails.size..] {
     place = @place(call.return_to - 1, call.caller_frame)
-    @call_trails.push(Frozen.of(Trail { place, caller: @call_trails.last() }))
+    trails.push(Frozen.of(Trail { place, caller: trails.last() else @call_trails.last() }))
   }
 
-  Trail { place: @place(@next - 1, @memory.frame), caller: @call_trails.last() }
+  trails
 }
 
 fn Machine.place(self, position: Size, frame: Cell) -> Place {
@@ -216,15 +235,20 @@ fn Machine.place(self, position: Size, frame: Cell) -> Place {
 }
 
 fn Machine.execute_all(edit self) {
-  claim @keeps_equations(old self)
+  claim @keeps_accepted(old self)
 
   while @next < @program.ops.size { @execute_next() }
 }
 
 inline fn Machine.execute_next(edit self) {
-  claim @keeps_equations(old self)
+  claim @keeps_accepted(old self)
   claim if succeeds and (old @program.ops).get(old @next) is some(op) {
     every weights: Weights { @has_carried_out(op, old self, weights) }
+  }
+
+  // Only a bound makes the machine start on bounds, so a recipe that has none never does.
+  claim if old @bounds is none and @bounds is not none {
+    (old @program.ops).get(old @next) is some(:at_least) | some(:at_most)
   }
 
   op = @program.ops[@next]
@@ -308,15 +332,21 @@ fn Machine.fresh_name(edit self, stem: Str) -> Text {
 fn Machine.equate(edit self) {
   spec difference = old @accumulator
 
-  claim @keeps_equations(old self)
+  claim @keeps_accepted(old self)
   claim if succeeds {
     every weights: Weights { @has_carried_out(:equate, old self, weights) }
   }
 
-  // A refusal gives how far off the equation is for any weights at all, and changes no cell.
-  claim if fails problem {
-    identical(@memory, old @memory)
-      and problem is :contradiction(mismatch)
+  // It's refused only if no solution meets it, and then no cell and no bound changes.
+  claim if fails {
+    identical(@memory, old @memory) and identical(@bounds, old @bounds) and every weights: Weights {
+      not @allows(weights) or difference.at(weights) != rational.zero()
+    }
+  }
+
+  // Unless bounds are in the way, a refusal gives how far off it is for any weights at all.
+  claim if fails problem and (@bounds is none or problem is not :out_of_bounds(_)) {
+    problem is :contradiction(mismatch)
       and not mismatch.is_zero()
       and every weights: Weights { difference.at(weights) == mismatch.value() }
   }
@@ -331,25 +361,69 @@ fn Machine.equate(edit self) {
 }
 
 fn Machine.at_least(edit self) {
+  claim if fails {
+    identical(self, old self)
+      and every weights: Weights { not @allows(weights) or @accumulator.at(weights).sign() < 0 }
+  }
+
   @bound(@accumulator) catch conflict { fail Problem.impossible_bound(conflict) }
 }
 
 fn Machine.at_most(edit self) {
-  @bound(@accumulator.negated()) catch conflict {
-    fail Problem.impossible_bound(conflict.reversed())
+  claim if succeeds {
+    every weights: Weights { @has_carried_out(:at_most, old self, weights) }
   }
+
+  claim if fails {
+    identical(self, old self)
+      and every weights: Weights { not @allows(weights) or @accumulator.at(weights).sign() > 0 }
+  }
+
+  opposite = @accumulator.negated()
+  prove every weights: Weights {
+    opposite.at(weights).sign() == -@accumulator.at(weights).sign()
+  } by {
+    rational.signs(@accumulator.at(weights))
+  }
+
+  @bound(opposite) catch conflict { fail Problem.impossible_bound(conflict.reversed()) }
 }
 
 // Imposes `value >= 0`.
 fn Machine.bound(edit self, value: Linear) fails Conflict {
+  claim @keeps_accepted(old self)
+  claim if succeeds {
+    every weights: Weights {
+      @allows(weights) == ((old self).allows(weights) and value.at(weights).sign() >= 0)
+    }
+  }
+
+  claim if fails {
+    identical(self, old self)
+      and every weights: Weights { not @allows(weights) or value.at(weights).sign() < 0 }
+  }
+
   if value.is_known() {
+    proof rational.identities(value.constant.value())
     if value.constant.sign() < 0 { fail Conflict { mismatch: value.constant, in_the_way: [] } }
     return
   }
 
-  given_at = @current_trail()
-  if @bounds is none { @bounds = Bounds.new(@memory.solver) }
-  if edit @bounds is some(bounded) { bounded.add(value, given_at) }
+  new_trails = @missing_call_trails()
+  given_at = Trail {
+    place: @place(@next - 1, @memory.frame),
+    caller: new_trails.last() else @call_trails.last(),
+  }
+
+  if edit @bounds is some(bounded) {
+    bounded.add(value, given_at)
+  } else {
+    var first = Bounds.new(@memory.solver)
+    first.add(value, given_at)
+    @bounds = first
+  }
+
+  @call_trails.append(new_trails)
 }
 
 fn Machine.minimize(edit self) {
@@ -362,12 +436,34 @@ fn Machine.maximize(edit self) {
 
 // Equates a value with the highest that it can be. Returns false if there's no limit.
 fn Machine.make_highest(edit self, value: Linear) -> Bool {
-  if value.is_known() { return true }
+  claim @keeps_accepted(old self)
+  claim result or identical(self, old self)
+  claim if result {
+    any height: Fraction { @has_kept_the_highest(old self, value, height) }
+  }
+
+  if value.is_known() {
+    prove @has_kept_the_highest(self, value, value.constant) by {
+      rational.identities(value.constant.value())
+      rational.signs(rational.zero())
+    }
+
+    return true
+  }
+
   edit bounded = @bounds else return false
   height = bounded.highest(value) else return false
-  var difference = value.minus(Linear.known(height))
+  var difference = value.minus(Linear.known(copy height))
   bounded.equate(difference) catch _ { panic("a solution reaches the highest value") }
-  _ = @memory.solver.equate(edit difference)
+  if @memory.solver.equate(edit difference) is not :solved { panic("the value wasn't known") }
+  prove every weights: Weights {
+    @allows(weights) == ((old self).allows(weights) and value.at(weights) == height.value())
+  } by {
+    rational.identities(height.value())
+    rational.difference_is_zero(value.at(weights), height.value())
+  }
+
+  prove @has_kept_the_highest(old self, value, height)
   true
 }
 
@@ -462,15 +558,51 @@ fn Machine.spend_step(edit self) {
 
 // The claims above are written in terms of these definitions.
 
-// Whether these weights satisfy every equation that has been accepted.
+// Whether these weights meet every equation and bound that has been accepted.
 spec fn Machine.allows(self, weights: Weights) -> Bool {
-  satisfies(weights, @memory.solver.equations)
+  satisfies(weights, @memory.solver.equations) and meets(weights, @accepted_bounds())
+}
+
+spec fn Machine.accepted_bounds(self) -> [Linear] {
+  if @bounds is some(bounded) { bounded.tableau.bounds } else { [] }
+}
+
+// Whether arithmetic has to be right for these weights. Without bounds, it's right for any at all.
+spec fn Machine.considers(self, weights: Weights) -> Bool { @bounds is none or @allows(weights) }
+
+spec fn Machine.always_comes_to(self, value: Linear, number: Fraction) -> Bool {
+  every weights: Weights {
+    not @considers(weights) or value.at(weights) == number.value()
+  }
+}
+
+// Whether no solution took a value above the height, and just those that reached it remain.
+spec fn Machine.has_kept_the_highest(
+  self,
+  before: Machine,
+  value: Linear,
+  height: Fraction,
+) -> Bool {
+  every weights: Weights {
+    (not before.allows(weights) or value.at(weights).is_at_most(height.value()))
+      and @allows(weights) == (before.allows(weights) and value.at(weights) == height.value())
+  }
+}
+
+// Whether each range is listed under an amount's name, and its ends are that amount's.
+spec fn Machine.are_limits(self, limits: Map<Text, Range>) -> Bool {
+  every name, range in limits {
+    @bounds is some(bounded)
+      and @names.position(name) is some(number)
+      and bounded.has_ends(Unknown(number), range)
+  }
 }
 
 spec fn Machine.knows(self, value: Linear) -> Bool { @known(value) is not none }
 
-spec fn Machine.keeps_equations(self, before: Machine) -> Bool {
+spec fn Machine.keeps_accepted(self, before: Machine) -> Bool {
   before.memory.solver.equations.is_prefix_of(@memory.solver.equations)
+    and before.accepted_bounds().is_prefix_of(@accepted_bounds())
 }
 
 // Whether an instruction did to the values what plain arithmetic does to the numbers that they come
@@ -481,9 +613,13 @@ spec fn Machine.has_carried_out(self, op: Op, before: Machine, weights: Weights)
     :add(operand) => now == was.plus(before.memory.get(operand).at(weights).times(rational.one()))
     :subtract(operand) =>
       now == was.plus(before.memory.get(operand).at(weights).times(rational.minus_one()))
-    :multiply(operand) => now == was.times(before.memory.get(operand).at(weights))
-    :divide(operand) => was == now.times(before.memory.get(operand).at(weights))
+    :multiply(operand) =>
+      not before.considers(weights) or now == was.times(before.memory.get(operand).at(weights))
+    :divide(operand) =>
+      not before.considers(weights) or was == now.times(before.memory.get(operand).at(weights))
     :equate => @allows(weights) == (before.allows(weights) and was == rational.zero())
+    :at_least => @allows(weights) == (before.allows(weights) and was.sign() >= 0)
+    :at_most => @allows(weights) == (before.allows(weights) and was.sign() <= 0)
     else => true
   }
 }

@@ -70,12 +70,12 @@ pub fn Rows.shift(edit self, column: Column, offset: Linear) {
   }
 
   var changes = List<TermChange>()
-  rows = copy @mentions.listed(column)
-  for row in rows {
+  rows = @mentions.listed(column).keys()
+  for done, row in rows {
     invariant @values.size == old @values.size
     invariant every other: Column { is_indexed(@values, @mentions, other) }
     invariant every at, value in @values {
-      if rows.has(at) and not _rest.has(at) {
+      if rows[..done].has(at) {
         is_shifted(value, (old @values)[at], column, offset)
       } else {
         value == (old @values)[at]
