@@ -58,7 +58,6 @@ pub fn Bounds.add(edit self, value: Linear, take given_at: Trail) fails Conflict
   prove every weights: Weights {
     if @tableau.allows(weights) { value.at(weights) == zero() }
   } by {
-    prove (old @tableau).allows(weights)
     rational.signs(value.at(weights))
   }
 
@@ -112,14 +111,12 @@ pub fn Bounds.ranges(self, unknowns: [Unknown]) -> List<Range> {
   var trial = copy @tableau, ranges = List<Range>()
   for at, unknown in unknowns {
     invariant trial.follows(@tableau) and ranges.size == at
-    invariant every done, range in ranges { @has_ends(unknowns[done], range) }
 
     ranges.push(Range { lowest: trial.lowest_weight(unknown), highest: none })
   }
 
   for at, unknown in unknowns {
     invariant trial.follows(@tableau) and ranges.size == unknowns.size
-    invariant every done, range in ranges { @has_ends(unknowns[done], range) }
 
     ranges[at].highest = trial.highest_weight(unknown)
   }
@@ -171,8 +168,6 @@ fn Bounds.settle_tight_bounds(edit self) {
   claim @tableau.follows(old @tableau)
 
   for bound in 0..@tableau.bounds.size {
-    invariant @tableau.follows(old @tableau)
-
     if not @tableau.is_tight(bound) or @settled.reduced(@tableau.bounds[bound]).is_known() {
       continue
     }

@@ -72,7 +72,7 @@ pub fn Fraction.is_zero(self) -> Bool {
 // Returns -1, 0 or 1.
 pub fn Fraction.sign(self) -> Int {
   claim result == @parts().top.sign()
-  claim result == @value().sign() by { rational.sign_of_parts(@parts()) }
+  claim result == @value().sign()
 
   match @form {
     :small(small) => small.top.sign()

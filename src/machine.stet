@@ -121,8 +121,6 @@ fn Machine.limits(self) -> Map<Text, Range> {
     .filled_by(@names.size, number => Unknown(number))
     .filter(unknown => not bounded.settled.amount(unknown).is_known())
   for at, range in bounded.ranges(unsettled) {
-    invariant @are_limits(limits)
-
     if range.lowest is none and range.highest is none { continue }
     limits[@names.key_at(Int(unsettled[at]))] = range
   }
@@ -463,7 +461,6 @@ fn Machine.make_highest(edit self, value: Linear) -> Bool {
     rational.difference_is_zero(value.at(weights), height.value())
   }
 
-  prove @has_kept_the_highest(old self, value, height)
   true
 }
 
@@ -484,7 +481,6 @@ fn Machine.multiply(edit self, operand: Operand) {
   claim if succeeds {
     every weights: Weights { @has_carried_out(:multiply(operand), old self, weights) }
   } by {
-    rational.identities((old @accumulator).constant.value())
     rational.identities(@memory.get(operand).constant.value())
     rational.commutes((old @accumulator).at(weights), @memory.get(operand).at(weights))
   }
@@ -518,7 +514,6 @@ fn Machine.divide(edit self, operand: Operand) {
   reciprocal = divisor.reciprocal()
   @accumulator.scale(reciprocal)
   prove every weights: Weights { @has_carried_out(:divide(operand), old self, weights) } by {
-    rational.identities(divisor.value())
     rational.identities((old @accumulator).at(weights))
     rational.products_regroup((old @accumulator).at(weights), reciprocal.value(), divisor.value())
   }

@@ -187,9 +187,6 @@ pub proof fn identities(a: Rational) {
 pub proof fn product_is_not_zero(a: Rational, b: Rational) {
   require a != zero(), b != zero()
   claim a.times(b) != zero()
-
-  naught = Parts { top: 0, bottom: 1 }
-  equal_parts(a.parts, naught)
 }
 
 // Adding `factor` times one sum to another can be done a part at a time.
@@ -276,21 +273,12 @@ pub proof fn sign_of_product(a: Rational, b: Rational) {
 pub proof fn sign_of_sum(a: Rational, b: Rational) {
   require a.sign() <= 0, b.sign() <= 0
   claim a.plus(b).sign() == min(a.sign(), b.sign())
-
-  sign_of_parts(sum_of(a.parts, b.parts))
 }
 
 pub proof fn signs(a: Rational) {
   claim (a.sign() == 0) == (a == zero())
   claim a.times(minus_one()).sign() == -a.sign()
   claim zero().sign() == 0
-
-  naught = Parts { top: 0, bottom: 1 }
-  is_its_parts(a)
-  equal_parts(a.parts, naught)
-  sign_of_parts(naught)
-  sign_of_parts(Parts { top: -1, bottom: 1 })
-  sign_of_product(a, minus_one())
 }
 
 pub proof fn sums_undo(a: Rational, b: Rational) {
@@ -299,9 +287,7 @@ pub proof fn sums_undo(a: Rational, b: Rational) {
   negated = b.times(minus_one())
   identities(a)
   identities(b)
-  commutes(a, negated)
   sums_regroup(b, negated, a)
-  sums_regroup(b, a, negated)
 }
 
 pub proof fn sign_under_limit(a: Rational, limit: Rational) {
@@ -318,7 +304,6 @@ pub proof fn negating_twice(a: Rational) {
   negated = a.times(minus_one())
   identities(a)
   identities(negated)
-  commutes(a, negated)
   sums_cancel(negated, a, negated.times(minus_one()))
 }
 

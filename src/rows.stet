@@ -147,14 +147,4 @@ pub proof fn adding_shifts(row: Linear, before: Linear, column: Column, offset: 
 proof fn needs_no_shift(row: Linear, column: Column, offset: Linear) {
   require not linear.mentions(row.terms, column)
   claim is_shifted(row, row, column, offset)
-
-  linear.rates_are_coefficients(row.terms, column)
-  prove every point: Weights {
-    row.at(point) == row.at(point).plus(offset.at(point).times(rational.zero()))
-  } by {
-    rational.identities(offset.at(point))
-    rational.identities(row.at(point))
-  }
-
-  adding_shifts(row, row, column, offset)
 }

@@ -48,7 +48,6 @@ pub fn Tableau.new(solver: Solver) -> Tableau {
   var amounts = Rows.new(count)
   for number in 0..count {
     invariant amounts.values.size == number
-    invariant every done in 0..number { amounts.values[done] == solver.amount(Unknown(done)) }
 
     amounts.push(solver.amount(Unknown(number)))
   }
@@ -99,7 +98,6 @@ pub fn Tableau.lowest_weight(edit self, unknown: Unknown) -> Fraction? {
     opposite.at(weights).minus(depth.value()) == end.value().minus(weights.of(unknown))
       and (opposite.at(weights) != depth.value() or weights.of(unknown) == end.value())
   } by {
-    rational.commutes(opposite.at(weights), end.value())
     rational.negating_twice(weights.of(unknown))
   }
 
@@ -133,7 +131,6 @@ pub fn Tableau.is_always_tight(edit self, bound: BoundNumber) -> Bool {
   claim if result { @bounds.get(bound) is some(value) and @is_always_zero(value) }
 
   var row = copy @slacks.values[bound]
-  prove @amounts.stands_for(row, @bounds[bound])
   if @climb(edit row, :above_zero) is not none or not row.constant.is_zero() { return false }
   proof a_peak_is_a_limit(self, row, @bounds[bound])
   proof a_bound_without_room_is_zero(self, bound, row.constant)
@@ -203,6 +200,7 @@ fn Tableau.climb(edit self, edit row: Linear, goal: Goal) -> Column? {
   claim if result is none { @is_at_peak(row) }
 
   loop {
+    // A pivot changes how things are written, and not the solutions or what the row stands for.
     invariant @follows(old self) and @has_rewritten(old self, old row, row)
 
     move = try @next_move(row, goal)

@@ -301,7 +301,6 @@ pub proof fn moves_at_its_rate(value: Linear, weights: Weights, unknown: Unknown
     == value.at(weights).plus(step.times(rate(value.terms, unknown)))
 
   moved_total(value.terms, weights, unknown, step)
-  rational.commutes(step, rate(value.terms, unknown))
   rational.sums_regroup(
     value.constant.value(),
     total(value.terms, weights),
@@ -321,7 +320,6 @@ proof fn moved_total(terms: [Term], weights: Weights, unknown: Unknown, step: Ra
     moved_total(terms[1..], weights, unknown, step)
     if terms[0].unknown == unknown {
       rational.distributes(weights.of(unknown), step, coefficient)
-      rational.commutes(step, coefficient)
       rational.sums_combine(first, coefficient, rest, rest_rate, step)
     } else {
       rational.sums_regroup(first, rest, rest_rate.times(step))
@@ -333,7 +331,6 @@ pub proof fn is_its_constant_at_zero(value: Linear) {
   claim value.at(Weights.zeros()) == value.constant.value()
 
   zero_total(value.terms)
-  rational.identities(value.constant.value())
 }
 
 proof fn zero_total(terms: [Term]) {
@@ -342,7 +339,6 @@ proof fn zero_total(terms: [Term]) {
   if terms.size > 0 {
     zero_total(terms[1..])
     rational.identities(terms[0].coefficient.value())
-    rational.identities(zero())
   }
 }
 
@@ -353,10 +349,8 @@ pub proof fn total_is_not_positive(terms: [Term], weights: Weights) {
 
   claim total(terms, weights).sign() <= 0
 
-  rational.signs(zero())
   if terms.size > 0 {
     total_is_not_positive(terms[1..], weights)
-    rational.sign_of_product(weights.of(terms[0].unknown), terms[0].coefficient.value())
     rational.sign_of_sum(terms[0].at(weights), total(terms[1..], weights))
   }
 }

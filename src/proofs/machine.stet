@@ -7,10 +7,8 @@ pub proof fn there_is_always_a_solution(machine: Machine) {
 
   if machine.bounds is some(bounded) {
     tableau.the_corner_is_a_solution(bounded.tableau)
-    prove machine.allows(bounded.tableau.corner())
   } else {
     solver.any_choice_satisfies_the_equations(machine.memory.solver, Weights.zeros())
-    prove machine.allows(machine.memory.solver.filled_in(Weights.zeros()))
   }
 }
 

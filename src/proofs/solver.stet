@@ -68,20 +68,9 @@ pub proof fn an_unknown_amount_is_not_settled(solver: Solver, unknown: Unknown) 
   an_unknown_cell_is_not_settled(solver, solver.homes[Int(unknown)])
 }
 
-proof fn keeps_the_choice(solver: Solver, choice: Weights) {
-  claim every unknown: Unknown {
-    not solver.is_free(unknown) or solver.filled_in(choice).of(unknown) == choice.of(unknown)
-  }
-}
-
 proof fn keeps_the_cell(solver: Solver, choice: Weights, cell: Cell) {
   require cell < solver.values.size
   claim solver.values[cell].at(solver.filled_in(choice)) == solver.values[cell].at(choice)
-
-  keeps_the_choice(solver, choice)
-  prove every term in solver.values[cell].terms { solver.is_free(term.unknown) } by {
-    prove is_indexed(solver.values, solver.mentions, term.unknown)
-  }
 
   // The cell mentions only free unknowns, and the two sets of weights agree on those.
   linear.depends_on_its_unknowns(solver.values[cell], solver.filled_in(choice), choice)
@@ -112,8 +101,6 @@ pub proof fn solutions_are_what_amounts_come_to(solver: Solver, point: Weights, 
       prove every term in solver.values[home].terms { solver.is_free(term.unknown) } by {
         prove is_indexed(solver.values, solver.mentions, term.unknown)
       }
-
-      linear.depends_on_its_unknowns(solver.values[home], point, weights)
     }
   }
 }

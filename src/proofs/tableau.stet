@@ -23,8 +23,6 @@ proof fn starts_right(given: Solver, amounts: Rows, owners: [BoundNumber?]) {
         amounts.come_to(point, weights)
       }
     }
-  } by {
-    solver.solutions_are_what_amounts_come_to(given, point, weights)
   }
 }
 
@@ -39,9 +37,6 @@ proof fn shifting_moves_the_point(
   require amounts.are_shifted(before, column, offset)
   claim amounts.come_to(point, weights)
     == before.come_to(point.moved(column, offset.at(point)), weights)
-
-  moved = point.moved(column, offset.at(point))
-  prove every at, row in amounts.values { row.at(point) == before.values[at].at(moved) }
 }
 
 proof fn shifting_keeps_meaning(
@@ -130,8 +125,6 @@ proof fn pivoting_is_right(
     prove is_point_of(point.moved(column, step), weights, before.owners, before.bounds)
     prove before.amounts.come_to(point.moved(column, step), weights)
     prove before.slacks.values[bound].at(point.moved(column, step)) == target.at(point)
-    prove step == offset.at(point)
-    shifting_moves_the_point(before.amounts, amounts, column, offset, point, weights)
   }
 }
 
@@ -143,7 +136,6 @@ proof fn negating_keeps_zeros(a: Linear, b: Linear) {
   require a == b
     or every weights: Weights { a.at(weights) == b.at(weights).times(rational.minus_one()) }
   claim every weights: Weights { (a.at(weights) == zero()) == (b.at(weights) == zero()) } by {
-    rational.signs(a.at(weights))
     rational.signs(b.at(weights))
   }
 }
@@ -174,8 +166,6 @@ proof fn eliminating_is_right(
     }
   } by {
     shifting_moves_the_point(before.amounts, amounts, column, offset, point, weights)
-    prove row.at(point.moved(column, offset.at(point))) == target.at(point)
-    prove satisfies(weights, before.equations) and value.at(weights) == zero()
   }
 
   prove every point: Weights {
@@ -191,9 +181,7 @@ proof fn eliminating_is_right(
     prove satisfies(weights, before.equations) and equation.at(weights) == zero()
     prove is_point_of(unmoved, weights, before.owners, before.bounds)
     prove before.amounts.come_to(unmoved, weights)
-    prove row.at(unmoved) == target.at(point)
     prove offset.at(point) == zero()
-    shifting_moves_the_point(before.amounts, amounts, column, offset, point, weights)
   }
 }
 
@@ -204,7 +192,6 @@ proof fn a_peak_is_a_limit(tableau: Tableau, row: Linear, value: Linear) {
     if tableau.allows(weights) { value.at(weights).is_at_most(row.constant.value()) }
   } by {
     point = point_of(weights, tableau.owners, tableau.bounds)
-    prove tableau.amounts.come_to(point, weights)
     linear.total_is_not_positive(row.terms, point)
     rational.sums_undo(linear.total(row.terms, point), row.constant.value())
   }
@@ -249,7 +236,6 @@ proof fn a_constant_is_reached(tableau: Tableau, row: Linear, value: Linear) {
   claim if tableau.is_feasible() { tableau.reaches(value, row.constant) } by {
     the_corner_is_a_solution(tableau)
     linear.is_its_constant_at_zero(row)
-    prove value.at(tableau.corner()) == row.constant.value()
   }
 }
 
