@@ -1,6 +1,6 @@
 # unknowns
 
-A Stet package for computing with amounts that aren't known yet. You build a recipe by calls, with loops, subroutines and equations, and a bytecode machine solves each equation as it reaches it. It returns exact weights, and names the amounts that are still free. It was made for glaze recipes, but has no chemistry in it: the figures are yours.
+A Stet package for computing with amounts that aren't known yet. You build a recipe by calls, with loops, subroutines, equations and bounds, and a bytecode machine solves each equation as it reaches it. It returns exact weights, and names the amounts that are still free, with their ranges. It was made for glaze recipes, but has no chemistry in it: the figures are yours.
 
 Add it to your program with `stet add PATH/TO/THIS/FOLDER glaze/unknowns`.
 
@@ -40,7 +40,7 @@ flint = 23/63 * batch
 Weigh out 36.5 g of flint, or exactly 2300/63
 use up the bag: the equation is off by 220/63
 ```
-[demo/main.stet](demo/main.stet) works out a whole stoneware glaze from its oxides. Build and run it with `stet run demo/main.stet`.
+[demo/main.stet](demo/main.stet) works out a whole stoneware glaze from its oxides, and then its ranges and its cheapest mix. Build and run it with `stet run demo/main.stet`.
 
 ## Building a recipe
 An `Amount` is an expression, made with `plus`, `minus`, `times` and `over`. It's worked out each time that the machine reaches a statement that uses it, and a part that it uses twice is worked out just once. An Int, a Fraction or a Variable can be passed for one, and `Amount.of(100)` converts it. `is_below`, `is_at_most`, `is_exactly`, `differs_from`, `is_at_least` and `is_above` make a condition.
@@ -51,6 +51,8 @@ An `Amount` is an expression, made with `plus`, `minus`, `times` and `over`. It'
 | `fresh_unknown(stem)` | A new unknown each time that it runs, named `stem#1`, `stem#2` and so on. |
 | `figures(list)`, `table(rows)` | Known figures, read with `at(position)` and `at(row, column)`, from 0. |
 | `equate(left, right)` | An equation. |
+| `at_least(left, right)`, `at_most(left, right)` | A bound. Like an equation, it takes its sides' values when it's reached, and holds from then on. |
+| `minimize(amount)`, `maximize(amount)` | An equation between the amount and the least or greatest that it can be so far. Ties stay open. |
 | `variable(initial)`, `set(variable, value)`, `increase(variable, extra)` | A variable, and changes to it. It lasts until the end of its block. |
 | `when(condition, body)`, `when_else(condition, body, otherwise)` | A branch. |
 | `repeat(count, body)`, `repeat_while(condition, body)` | A loop. |
@@ -63,19 +65,63 @@ A call that makes no sense, such as a second unknown with the same name, fails w
 ## Running it
 `recipe.solve()` returns a `Solution`. Its `weight(name)` is a settled amount, `free` names those that you can still choose, and `amounts` gives every amount as a formula in the free ones. Where there's a choice, the unknowns that were declared first stay free.
 
-A redundant equation is accepted. Otherwise, a statement that can't be carried out changes nothing, and the run fails with a `Stop`. That says where it was, by labels and loop counters, and has one of these problems:
+A redundant equation or bound is accepted. Otherwise, a statement that can't be carried out changes nothing, and the run fails with a `Stop`. That says where it was, by labels and loop counters, and has one of these problems:
 
 | Problem | When |
 |-|-|
 | `contradiction(mismatch)` | An equation disagrees with the earlier ones. The mismatch is its left side minus its right. |
+| `out_of_bounds(conflict)` | An equation agrees with the earlier ones, but bounds rule it out. |
+| `impossible_bound(conflict)` | No solution meets a bound. |
+| `no_least`, `no_greatest` | An amount has no limit that way. The problem holds its formula. |
 | `product_of_unknowns`, `division_by_unknown`, `branch_on_unknown`, `unknown_count`, `unknown_position` | A value had to be known by then. The problem holds its formula. |
 | `division_by_zero`, `bad_count`, `bad_position` | A known value can't be used there. |
 | `out_of_steps` | The run needs more calls and loop passes than the `max_steps` that you gave. There's no limit by default. |
 
-To carry on from there, keep the machine: `var machine = recipe.start()`, and then `machine.run()`. At a stop or at the end, `machine.solution()` says what's known, and `machine.fix(name, weight)` chooses an amount. Another `run()` leaves out a refused equation, and tries any other statement again.
+To carry on from there, keep the machine: `var machine = recipe.start()`, and then `machine.run()`. At a stop or at the end, `machine.solution()` says what's known, and `machine.fix(name, weight)` chooses an amount. Another `run()` leaves out a refused equation or bound, and tries any other statement again.
+
+## Bounds and ranges
+A *solution* is a weight for every amount that meets all the equations and bounds accepted so far. A weight may be negative unless you bound it.
+
+```stet
+import glaze/unknowns { Fraction, Recipe }
+
+fn main() {
+  var recipe = Recipe.new()
+  (feldspar, flint) = (recipe.unknown("feldspar"), recipe.unknown("flint"))
+  recipe.at_least(feldspar, 0)
+  recipe.at_least(flint, 0)
+  recipe.equate(feldspar.plus(flint), 100)
+  silica = feldspar.times(Fraction.parse("0.685")).plus(flint)
+  recipe.label("low")
+  recipe.at_least(silica, 78)
+  recipe.label("high")
+  recipe.at_most(silica, 80)
+
+  var machine = recipe.start()
+  machine.run()
+  Console.print("{machine.solution()}")
+  machine.fix("feldspar", Fraction(60)) catch refusal { Console.print("{refusal}") }
+
+  recipe.minimize(feldspar.times(3).plus(flint.times(2)))
+  Console.print("{recipe.solve()}")
+}
+```
+```text
+feldspar is free, from 4000/63 to 4400/63
+flint = 100 - feldspar, from 1900/63 to 2300/63
+the weight is off by 220/63, with high in the way
+feldspar = 4000/63
+flint = 2300/63
+```
+- `solution.range(name)` gives a `Range`, whose `lowest` or `highest` is none where there's no limit. Fix free amounts one at a time, since each choice may narrow the rest.
+- Where bounds leave an amount or a combination just one value, it's known from then on. A branch on a value that can still vary is reported, whatever its range.
+- A `Conflict` has the `mismatch`, which is left minus right, as near to 0 as any solution brings it. Its `in_the_way` lists bounds that rule the statement out, along with your equations, and wouldn't if any one were dropped. They're in the order accepted, each with the places that a `Stop` there would have. `fix` fails with `out_of_bounds(conflict)` too.
+- If only bounds settle a factor of a product of two amounts, it counts as its plain number, and those bounds aren't named for that. [NOTES.md](NOTES.md) has this as an open question.
 
 ## How it works
 A value is a constant and a list of terms sorted by unknown ([src/linear.stet](src/linear.stet)). Each equation is solved for its newest unknown, and an index leads to just the values that mention it ([src/solver.stet](src/solver.stet), [src/mentions.stet](src/mentions.stet)). Fractions are stored inline until they outgrow 64 bits, and then have no limit. [src/bytecode.stet](src/bytecode.stet) lists the instructions.
+
+From its first bound on, a machine also keeps a simplex tableau in exact fractions ([src/tableau.stet](src/tableau.stet)), and a second solver for the equations that bounds force ([src/bounds.stet](src/bounds.stet)).
 
 These are rough times to solve, from [bench/main.stet](bench/main.stet), on one core.
 
@@ -84,22 +130,31 @@ These are rough times to solve, from [bench/main.stet](bench/main.stet), on one 
 | 12, 40 and 100 powders, each in every equation | 0.7 ms, 60 ms and 2.3 s, mostly in long fractions |
 | A chain of 200,000 amounts, each tied to the one before | 0.2 s |
 | A chain of 3,000, tied from the newest back, which takes quadratic time | 0.15 s |
+| The cheapest mix of 100 powders, with limits on 12 oxides | 0.5 s |
 | 10,000,000 passes of a loop that calls a subroutine | 0.5 s |
 
+Each `solution()` works out every range, which takes 0.02 s for 30 powders and 12 oxides. Thousands of bounds can take quadratic time: making each of 2,000 bounded amounts greatest takes 0.4 s.
+
 ## What's proved, and what's tested
-A *solution* below is a weight for every amount that satisfies all the equations accepted so far. To the proofs, an equation is the difference between its sides, as the machine has worked it out.
+To the proofs, an equation or a bound is the difference between its sides, as the machine has worked it out.
 
 These are proved, for calls that return:
-- **The weights satisfy every accepted equation.** There's always a solution, and a weight that's given is that amount's weight in every solution ([src/proofs/machine.stet](src/proofs/machine.stet)). An equation that has been accepted is never dropped.
-- An amount is left without a weight only if two solutions disagree about it. Those named as free can be chosen in any way, and the other amounts' formulas then give a solution.
-- An equation is refused exactly when it contradicts the earlier ones, so one that repeats them is accepted. The solver gives exactly how far off it is. A refused or redundant equation leaves the solver as it was, and a refused `fix` leaves the whole machine as it was. `fix` refuses an amount's weight exactly when no solution has it.
-- An equation eliminates at most one unknown. It leaves each stored value that doesn't mention that unknown as it was, and the rest come to the same number in every solution. The index lists exactly the values that mention each unknown.
-- A value's terms are sorted, and none is zero. A stored value has terms only if two solutions disagree about it.
-- The add, subtract, multiply and divide instructions give the exact result, whatever the unknowns turn out to be. Multiply fails exactly when both its values are unknown, and divide when its divisor is unknown or zero.
+- **The weights meet every accepted equation and bound.** There's always a solution, and a weight that's given is that amount's weight in every solution ([src/proofs/machine.stet](src/proofs/machine.stet)). Nothing that has been accepted is ever dropped.
+- **An equation, a bound or a fixed weight is refused exactly when no solution meets it,** so one that repeats the others is accepted. Where equations alone rule an equation out, the solver gives exactly how far off it is.
+- **A refusal changes nothing.** A refused equation leaves the stored values and the bounds as they were, and a refused bound or `fix` leaves the whole machine as it was. An equation that repeats earlier equations leaves the solver as it was.
+- **Each end that's found for a range is exact:** some solution has that weight, and none goes beyond it.
+- When an amount is made greatest, just the solutions in which it's greatest remain. Least does that to its negative. If no limit is found, nothing changes.
+- Without bounds, an amount is left without a weight, or a stored value has terms, only if two solutions disagree about it. Those named as free can then be chosen in any way, and the other amounts' formulas give a solution.
+- An equation, given or forced, eliminates at most one unknown. It leaves each stored value that doesn't mention that unknown as it was, and the rest come to the same number in every solution. The index lists exactly the values that mention each unknown.
+- A value's terms are sorted, and none is zero. A value counts as known if it has no terms, and never if two solutions disagree about it.
+- The add, subtract, multiply and divide instructions give the exact result in every solution, and without bounds, for any weights at all. Multiply fails exactly when both its values are unknown, and divide when its divisor is unknown or zero.
 - The checks on a branch's condition, a loop's count and a position never accept an unknown value.
 - Adding, subtracting, multiplying and dividing fractions gives the exact answer, at any size. For long numbers this rests on a check at run time, that cancelling a common factor leaves no remainder.
 
-The proofs stop at single instructions. **That the machine runs the equations which your recipe says is only tested.** That covers the compiler, loading and storing values, the stack, jumps, loops, calls, tables and resuming, and that a partial result is never kept across an equation. These are only tested too:
+The proofs stop at single instructions. **That the machine runs the statements which your recipe says is only tested.** That covers the compiler, loading and storing values, the stack, jumps, loops, calls, tables and resuming, and that a partial result is never kept across an equation. These are only tested too:
+- That everything which bounds leave one value is found to be known.
+- That there's really no limit where a range has no end, or a least or greatest stops the run, and that the weights between a range's ends can be fixed. `range` itself, which looks up the ends that were found, is only tested.
+- Which bounds are in the way, and that the simplex search always ends.
 - Which way a branch goes, and that a run stops when the check on a condition, a count or a position fails.
 - What a `Stop` or a refused `fix` reports, including the mismatch that you're shown, and the names of fresh unknowns.
 - That a part which an amount uses twice is worked out once. Equal parts are found by their SHA-256 hashes, which are trusted not to collide.
@@ -107,8 +162,8 @@ The proofs stop at single instructions. **That the machine runs the equations wh
 - That a handle from another recipe is refused. Recipes are told apart by a 64-bit hash, which guards against mistakes and not against forgery.
 - Parsing, printing, rounding, reducing and comparing fractions, including `==`.
 
-Random recipes use every kind of statement, with recursion, limits on steps and bodies that fail to build. They're compared with a plain interpreter that shares no code with the package, down to what each stop reports and where, and their answers are put back into every accepted equation.
+Random recipes use every kind of statement, with recursion, limits on steps and bodies that fail to build. They're compared with a plain interpreter that shares no code with the package, down to what each stop reports and where, and their answers are put back into every accepted equation and bound. That interpreter finds ranges by another method, and checks that the bounds said to be in the way are enough, and that each is needed.
 
-The machine checks its indexes at run time. It also checks that only an equation changes an amount, and that no value is stored which mentions an eliminated unknown, and the proofs above rest on those two checks. Only a bug in this package could fail one.
+The machine checks its indexes at run time. It also checks that only an equation changes an amount, that no value is stored which mentions an eliminated unknown, and that every bound still holds after each move of the tableau and each new bound. The proofs above rest on those three checks, so with bounds, "there's always a solution" is checked on every statement. Only a bug in this package could fail one.
 
 Two mistakes of yours panic: dividing by zero with `Fraction` itself, outside a recipe, and calling `solve` or `start` on a body that's still being built, or on a copy of one.

@@ -8,7 +8,7 @@ I read the code against the spec, and called the package from a separate program
 2. **A body that put back a saved copy of the recipe panicked,** or gave a run that `max_steps` couldn't stop. README.md promises a `Mistake` for a call that makes no sense.
 
 ### For the owner to decide
-I tried each of these, and left it as it is. The first two are open questions in NOTES.md.
+I tried each of these, and left it as it is. The owner has since decided that they all stay, and a bound can now rule out a negative weight.
 - **A weight can be negative, with no warning.** Two powders that add up to 100 g, one of them 120 g, give -20 g. The alternative is a kind of unknown that can't be negative.
 - **Recipes that start alike can still be mixed up.** If two copies each call `variable(0)`, one for silica and one for alumina, then adding to "silica" in the second recipe silently adds to its alumina. Refusing that needs the Random port in every importer.
 - **`weight` gives none for a misspelled name,** just as for an amount that isn't settled. It could fail, as `fix` does, but every caller would have to change.
