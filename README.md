@@ -141,9 +141,9 @@ To the proofs, an equation or a bound is the difference between its sides, as th
 These are proved, for calls that return:
 - **The weights meet every accepted equation and bound.** There's always a solution, and a weight that's given is that amount's weight in every solution ([src/proofs/machine.stet](src/proofs/machine.stet)). Nothing that has been accepted is ever dropped.
 - **An equation, a bound or a fixed weight is refused exactly when no solution meets it,** so one that repeats the others is accepted. Where equations alone rule an equation out, the solver gives exactly how far off it is.
-- **A refusal changes nothing.** A refused equation leaves the stored values and the bounds as they were, and a refused bound or `fix` leaves the whole machine as it was. An equation that repeats earlier equations leaves the solver as it was.
+- **A refusal changes nothing.** A refused equation or bound leaves the stored values and the bounds as they were, and a refused `fix` leaves the whole machine as it was. An equation that repeats earlier equations leaves the solver as it was.
 - **Each end that's found for a range is exact:** some solution has that weight, and none goes beyond it.
-- When an amount is made greatest, just the solutions in which it's greatest remain. Least does that to its negative. If no limit is found, nothing changes.
+- The step behind `minimize` and `maximize` keeps just the solutions in which a value is greatest. If it finds no limit, nothing changes.
 - Without bounds, an amount is left without a weight, or a stored value has terms, only if two solutions disagree about it. Those named as free can then be chosen in any way, and the other amounts' formulas give a solution.
 - An equation, given or forced, eliminates at most one unknown. It leaves each stored value that doesn't mention that unknown as it was, and the rest come to the same number in every solution. The index lists exactly the values that mention each unknown.
 - A value's terms are sorted, and none is zero. A value counts as known if it has no terms, and never if two solutions disagree about it.
@@ -154,6 +154,7 @@ These are proved, for calls that return:
 The proofs stop at single instructions. **That the machine runs the statements which your recipe says is only tested.** That covers the compiler, loading and storing values, the stack, jumps, loops, calls, tables and resuming, and that a partial result is never kept across an equation. These are only tested too:
 - That everything which bounds leave one value is found to be known.
 - That there's really no limit where a range has no end, or a least or greatest stops the run, and that the weights between a range's ends can be fixed. `range` itself, which looks up the ends that were found, is only tested.
+- That `maximize` makes the amount itself greatest, and `minimize` its negative.
 - Which bounds are in the way, and that the simplex search always ends.
 - Which way a branch goes, and that a run stops when the check on a condition, a count or a position fails.
 - What a `Stop` or a refused `fix` reports, including the mismatch that you're shown, and the names of fresh unknowns.
