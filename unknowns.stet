@@ -30,6 +30,7 @@ pub type Place = problem.Place
 pub type Problem = problem.Problem
 pub type Conflict = problem.Conflict
 pub type Refusal = problem.Refusal
+pub type TakeBackRefusal = problem.TakeBackRefusal
 pub type Solution = solution.Solution
 pub type Formula = solution.Formula
 pub type Range = solution.Range

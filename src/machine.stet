@@ -1,6 +1,6 @@
 // The interpreter, which runs a program over a solver's memory.
 
-part proofs/machine
+part choices, proofs/machine
 
 import system
 import ./bounds { Bounds }
@@ -9,7 +9,7 @@ import ./fraction { Fraction }
 import ./linear { Linear, Term, TermChange, Unknown, Weights }
 import ./memory { Memory, cell_in }
 import ./mentions { Cell }
-import ./problem { Conflict, Place, Problem, Refusal, Stop }
+import ./problem { Conflict, Place, Problem, Refusal, Stop, TakeBackRefusal }
 import ./rational
 import ./solution { Formula, Range, Solution }
 import ./solver { Solver, satisfies }
@@ -23,13 +23,15 @@ const minus_one = Fraction.whole(-1)
 pub type Machine {
   program: Program,
   next: Size = 0,  // The position of the next instruction.
-  steps_left: Size = 0,
+  steps: Int = 0,  // Those of every run so far.
+  step_limit: Int = 0,
   accumulator: Linear = Linear.zero(),
   memory: Memory = Memory.new(),
   bounds: Bounds? = none,
   call_trails: List<Frozen<Trail>> = [],  // For the calls under way that have reached a bound.
   names: Set<Text> = Set(),               // A name's position is its unknown's number.
   fresh_counts: Map<Text, Int> = Map(),   // The last number that each stem was given.
+  choices: Choices? = none,
 }
   claim @names.size == @memory.solver.unknown_count()
   claim if @bounds is some(bounded) {
@@ -181,6 +183,7 @@ pub fn Machine.fix(edit self, name: Str, weight: Fraction) fails Refusal {
     rational.difference_is_zero(weights.of(Unknown(number)), weight.value())
   }
 
+  before = if @choices is some(made) { made.before } else { Frozen.of(self) }
   if edit @bounds is some(bounded) and not difference.is_known() {
     bounded.equate(difference) catch conflict { fail :out_of_bounds(conflict) }
   }
@@ -188,6 +191,10 @@ pub fn Machine.fix(edit self, name: Str, weight: Fraction) fails Refusal {
   if @memory.solver.equate(edit difference) is :contradictory(mismatch) {
     fail :contradiction(mismatch)
   }
+
+  var choices = @choices.take() else Choices { before }
+  choices.fixed[Unknown(number)] = weight
+  @choices = choices
 }
 
 // Runs to the end of the recipe, or stops at a statement that it can't carry out, which then
@@ -198,11 +205,12 @@ pub fn Machine.fix(edit self, name: Str, weight: Fraction) fails Refusal {
 pub fn Machine.run(edit self, max_steps: Size = system.no_limit) fails Stop {
   claim @keeps_accepted(old self)
 
-  @steps_left = max_steps
+  @step_limit = @steps + max_steps
   @execute_all() catch problem {
     stop = Stop { problem, places: @places() }
     @memory.clear_stack()
-    if not stop.problem.is_refusal() { @next = @program.statement_at(@next - 1).start }
+    start = @program.statement_at(@next - 1).start
+    if stop.problem.is_refusal() { @note_left_out(start) } else { @next = start }
     fail stop
   }
 }
@@ -547,8 +555,8 @@ fn Machine.count_pass(edit self, counter: Cell) -> Bool {
 }
 
 fn Machine.spend_step(edit self) {
-  if @steps_left == 0 { fail Problem.out_of_steps }
-  @steps_left -= 1
+  if @steps >= @step_limit { fail Problem.out_of_steps }
+  @steps += 1
 }
 
 // The claims above are written in terms of these definitions.

@@ -1,4 +1,5 @@
-// The reasons why a machine stops before the end of its recipe, or refuses a weight.
+// The reasons why a machine stops before the end of its recipe, or refuses to fix a weight or
+// take one back.
 
 import ./fraction { Fraction }
 import ./solution { Formula }
@@ -59,11 +60,13 @@ pub data Stop { problem: Problem, places: List<Place> }
 
 // Prints as "oxides[2]: supply: can't divide by zero". A recursion's repeats are left out.
 Stop is Shown {
-  fn text(self) -> Text {
-    var parts = printed(@places)
-    parts.push("{@problem}")
-    parts.join(": ")
-  }
+  fn text(self) -> Text { placed(@places, "{@problem}") }
+}
+
+fn placed(places: [Place], take message: Text) -> Text {
+  var parts = printed(places)
+  parts.push(message)
+  parts.join(": ")
 }
 
 fn printed(places: [Place]) -> List<Text> {
@@ -108,6 +111,25 @@ Refusal is Shown {
       :no_such_amount(name) => "no amount is named \"{name}\""
       :contradiction(mismatch) => "the amount is already settled, and differs by {mismatch}"
       :out_of_bounds(conflict) => "the weight is {conflict}"
+    }
+  }
+}
+
+// Why `Machine.take_back` left a weight as it was.
+pub type TakeBackRefusal =
+  | no_such_amount(Text)
+  | not_fixed(Text)
+  | needed_by_run(Stop)           // Without the weight, the run would have stopped there.
+  | changes_extreme(List<Place>)  // Without it, the least or greatest there would be another.
+
+TakeBackRefusal is Shown {
+  fn text(self) -> Text {
+    match self {
+      :no_such_amount(name) => "{Refusal.no_such_amount(name)}"
+      :not_fixed(name) => "no weight is fixed for \"{name}\""
+      :needed_by_run(stop) => "the run has relied on that weight, and without it: {stop}"
+      :changes_extreme(places) => "the run has relied on that weight, and without it: "
+        + placed(places, "the least or greatest would be different")
     }
   }
 }
