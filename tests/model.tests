@@ -35,6 +35,17 @@ pub data Bound { value: Vector, spots: List<Spot> }
 // How things stood at a refusal. The statement needed `wanted` to reach 0, and it was always less.
 pub data Refused { wanted: Vector, given: List<Vector>, bounds: List<Bound> }
 
+// What has been done to a machine from outside. The model never undoes anything: after each change
+// to this, it starts afresh. Statements are numbered in the order that the run begins them.
+pub data Session {
+  fixed: List<Fixed> = [],
+  left_out: Set<Size> = Set(),
+  place: Size = 1,        // The statement that the run resumes at.
+  runs_on: Bool = false,  // Whether to go on from there to the next stop.
+}
+
+pub data Fixed { name: Text, weight: Ratio, place: Size }
+
 pub data Model {
   script: Script,
   names: List<Text> = declared_names,
@@ -42,12 +53,17 @@ pub data Model {
   bounds: List<Bound> = [],
   accepted: List<Vector> = [],  // The equations that were given, and those that the bounds force.
   refusals: List<Refused> = [],
+  extremes: List<(Ratio, List<Spot>)> = [],
   variables: List<Vector> = List.filled(global_variables, number(0)),
   events: List<Event> = [],
   steps: Size = 0,  // Since the last stop.
   attempted_steps: Size = 0,
   gave_up: Bool = false,
   last_max_steps: Size,  // The limit for the run that's given up. It's lower if that was cut off.
+
+  session: Session? = none,
+  place: Size = 0,
+  first_fixed_at: Size? = none,
 }
 
 // What a statement can see. Its variables are positions in the model's list of them.
@@ -70,10 +86,33 @@ fn number(whole: Int) -> Vector { unit(0, ratio(whole)) }
 
 pub fn unknown(position: Size) -> Vector { unit(position + 1, ratio(1)) }
 
-pub fn run_on_model(script: Script) -> Model {
-  var model = Model { script, last_max_steps: script.max_steps }
-  _ = model.run(script.main, Scope {}) catch _ { model.gave_up = true }
+pub fn run_on_model(script: Script, session: Session? = none) -> Model {
+  var model = Model { script, last_max_steps: script.max_steps, session }
+  {
+    model.run(script.main, Scope {})
+    model.begin_statement()  // The end is a place too.
+  } catch _ {
+    model.gave_up = true
+  }
+
   model
+}
+
+fn Model.begin_statement(edit self) {
+  @place += 1
+  var session = @session.take() else return
+  while session.fixed.find_where(fixed => fixed.place <= @place and @names.has(fixed.name))
+      is some(due) {
+    fixed = session.fixed.remove(due)
+    at = @names.find(fixed.name) else panic("the amount has been made")
+    @accept(unknown(at).minus(unit(0, fixed.weight)))
+    @first_fixed_at = @first_fixed_at else @place
+  }
+
+  @session = session
+  if @place != session.place { return }
+  @steps = 0
+  if not session.runs_on { fail GaveUp {} }
 }
 
 pub fn Model.is_free(self, position: Size) -> Bool {
@@ -83,6 +122,7 @@ pub fn Model.is_free(self, position: Size) -> Bool {
 fn Model.stop(edit self, scope: Scope, reason: Reason) {
   @events.push(Event { reason, spots: scope.spots() })
   @steps = 0
+  if @session is not none { fail GaveUp {} }
 }
 
 fn Model.give_up(edit self, scope: Scope, reason: Reason) -> never {
@@ -98,7 +138,10 @@ fn Model.spend_step(edit self, scope: Scope) {
       @give_up(scope, :out_of_steps)
     }
 
-    if @steps < @script.max_steps { break }
+    if @steps < @script.max_steps or (@session is some(session) and @place < session.place) {
+      break
+    }
+
     @stop(scope, :out_of_steps)
   }
 
@@ -107,7 +150,7 @@ fn Model.spend_step(edit self, scope: Scope) {
 
 // A script that never ends has to be cut off, and so does one whose numbers keep being squared.
 // Too many bounds would take the plain solver too long.
-fn Model.is_runaway(self) -> Bool {
+pub fn Model.is_runaway(self) -> Bool {
   @attempted_steps > 40
     or @bounds.size > 12
     or (@variables + @accepted).any(value => value.parts.any(part => part.bit_length() > 2000))
@@ -144,9 +187,9 @@ fn Model.add_forced(edit self) {
 }
 
 fn Model.refuse(edit self, scope: Scope, reason: Reason, difference: Vector, mismatch: Ratio) {
-  @stop(scope, reason)
   wanted = difference.scaled(ratio(-mismatch.top.sign()))
   @refusals.push(Refused { wanted, given: @given, bounds: @bounds })
+  @stop(scope, reason)
 }
 
 fn Model.equate(edit self, scope: Scope, difference: Vector) {
@@ -255,12 +298,16 @@ fn Model.fresh_unknown(edit self, stem: Str) -> Vector {
 // Returns the scope as it is at the end of the block.
 fn Model.run(edit self, block: [Statement], take scope: Scope) -> ignorable Scope {
   for statement in block {
+    @begin_statement()
+    if @session is some(session) and session.left_out.has(@place) { continue }
     match statement {
       :equate(a, b) => @equate(scope, @evaluate(a, scope).minus(@evaluate(b, scope)))
       :bound(a, side, b) => @bound(scope, @evaluate(a, scope).minus(@evaluate(b, scope)), side)
       :extreme(side, amount) => {
         value = @evaluate(amount, scope)
-        @accept(value.minus(unit(0, @extreme(scope, value, side))))
+        end = @extreme(scope, value, side)
+        @extremes.push((end, scope.spots()))
+        @accept(value.minus(unit(0, end)))
       }
       :fresh_unknown(stem) => scope.locals.push(@fresh_unknown(stems[stem]))
       :variable(initial) => {
@@ -285,12 +332,15 @@ fn Model.run(edit self, block: [Statement], take scope: Scope) -> ignorable Scop
             counters: scope.counters + [counter],
           })
 
+          @begin_statement()
           @spend_step(scope)
         }
       }
       :repeat_while(test, body) => while @passes(test, scope) {
         at_end = @run(body, scope)
+        @begin_statement()
         @spend_step(at_end)
+        @begin_statement()
       }
       :call(callee, arguments) => {
         routine = @script.routines[callee]
@@ -298,6 +348,7 @@ fn Model.run(edit self, block: [Statement], take scope: Scope) -> ignorable Scop
         @spend_step(scope)
         at_start = Scope { locals: [number(1)] + values, depth: values[0], callers: scope.spots() }
         at_end = @run(routine.body, at_start)
+        @begin_statement()
         scope.locals.push(@evaluate(routine.returned, at_end))
       }
       :label(label) => scope.label = label

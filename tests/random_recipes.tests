@@ -1,15 +1,16 @@
 // Runs random recipes on the machine and on a plain interpreter, and compares all that they report.
 
+import random
 import unknowns {
-  Amount, Condition, Formula, Fraction, Machine, Place, Problem, Recipe, Row, Solution, Subroutine,
-  Table, Variable,
+  Amount, Condition, Formula, Fraction, Machine, Place, Problem, Recipe, Row, Solution, Stop,
+  Subroutine, Table, Variable,
 }
-import ./model { Event, Model, Bound, Reason, Refused, Spot, run_on_model, unknown }
+import ./model { Event, Fixed, Model, Bound, Reason, Refused, Session, Spot, run_on_model, unknown }
 import ./plain { Ratio, Vector, ratio, reduced, settled, unit, vector }
 import ./plain_bounds { Span, span }
 import ./scripts {
-  Construct, Expression, Script, Statement, Test, counted_back, crowded_script, declared_names,
-  global_variables, random_script, row_figures, stems, table_figures,
+  Construct, Expression, Script, Statement, Test, boxed_script, counted_back, crowded_script,
+  declared_names, global_variables, random_script, row_figures, stems, table_figures,
 }
 
 // What a script's statements refer to in the real recipe, at one point in it.
@@ -221,6 +222,10 @@ fn span_of(solution: Solution, name: Str) -> Span {
 
 fn to_fraction(number: Ratio) -> Fraction { Fraction.from_integers(number.top, number.bottom) }
 
+fn to_event(stop: Stop, names: [Text]) -> Event {
+  Event { reason: to_reason(stop.problem, names), spots: to_spots(stop.places) }
+}
+
 fn to_reason(problem: Problem, names: [Text]) -> Reason {
   match problem {
     :contradiction(mismatch) => :contradiction(to_ratio(mismatch))
@@ -267,8 +272,15 @@ test "it agrees when many bounds crowd a few unknowns" (seed: u64) {
 fn compare(script: Script) {
   model = run_on_model(script)
   (events, machine) = run_on_machine(script, model)
-  solution = machine.solution()
   expect events == model.events
+  compare_solution(machine.solution(), model)
+
+  weights = weigh_out(machine)
+  expect model.given.all(equation => weighed(equation, weights).top.is_zero())
+  expect model.bounds.all(bound => not weighed(bound.value, weights).top.negative)
+}
+
+fn compare_solution(solution: Solution, model: Model) {
   expect solution.amounts.keys() == model.names
 
   amounts = model.names.map(name => to_vector(solution.amounts[name], model.names))
@@ -291,10 +303,6 @@ fn compare(script: Script) {
 
     expect remainder == unit(0, ratio(0))
   }
-
-  weights = weigh_out(machine)
-  expect model.given.all(equation => weighed(equation, weights).top.is_zero())
-  expect model.bounds.all(bound => not weighed(bound.value, weights).top.negative)
 }
 
 // Fixes each amount in turn, newest first, at an end of its range if it has one. On the way, each
@@ -325,4 +333,120 @@ fn weighed(value: Vector, weights: [Ratio]) -> Ratio {
   var total = value.part(0)
   for at, weight in weights { total = total.plus(weight.times(value.part(at + 1))) }
   total
+}
+
+// A machine and a model that have had the same things done to them.
+data Trial { machine: Machine, model: Model, session: Session = Session {} }
+
+fn Trial.run(edit self) {
+  ran = run_on_model(@model.script, Session { ..@session, runs_on: true })
+  if ran.is_runaway() { return }
+  var events = List<Event>()
+  @session.place = ran.place
+  @machine.run(ran.script.max_steps) catch stop {
+    events.push(to_event(stop, ran.names))
+    if in_the_way(stop.problem) is some(named) {
+      expect ran.refusals is [refused] and is_explained(refused, named.map(to_spots))
+      @session.left_out.add(ran.place)
+      @session.place += 1
+    }
+  }
+
+  expect events == ran.events
+}
+
+fn Trial.fix(edit self, at: Size, weight: Ratio) {
+  name = @model.names[at]
+  if @model.range(unknown(at)).nearest_to(weight) == weight {
+    @machine.fix(name, to_fraction(weight))
+    @session.fixed.push(Fixed { name, weight, place: @session.place })
+  } else {
+    expect @machine.fix(name, to_fraction(weight)) fails _
+  }
+}
+
+type Outcome = not_fixed | needed_by_run | changes_extreme | taken_at_once | taken_after_a_run
+
+fn Trial.take_back(edit self, name: Str) -> Outcome {
+  taken = @session.fixed.first_where(fixed => fixed.name == name) else {
+    expect @machine.take_back(name) fails :not_fixed(_)
+    return :not_fixed
+  }
+
+  // The other weights count alike, whether they were fixed earlier or later.
+  place = @model.first_fixed_at else panic("a weight is fixed")
+  others = @session.fixed.filter(fixed => fixed.name != name).map(fixed => Fixed { ..fixed, place })
+  without = run_on_model(@model.script, Session { ..@session, fixed: others })
+  for at, extreme in without.extremes {
+    if extreme == @model.extremes[at] { continue }
+    expect @machine.take_back(name) fails :changes_extreme(places) and to_spots(places) == extreme.1
+    return :changes_extreme
+  }
+
+  if without.events is [event] {
+    expect @machine.take_back(name) fails :needed_by_run(stop)
+      and to_event(stop, without.names) == event
+    return :needed_by_run
+  }
+
+  printed = "{@machine.solution()}"
+  @machine.take_back(name)
+  var restored = copy @machine
+  restored.fix(name, to_fraction(taken.weight))
+  expect "{restored.solution()}" == printed
+
+  @session.fixed = others
+  if place == @session.place { :taken_at_once } else { :taken_after_a_run }
+}
+
+// Runs, fixes weights and takes them back in a random order. Returns how each taking back went.
+fn compare_session(seed: u64) -> ignorable List<Outcome> {
+  script = match seed % 4 {
+    0 => random_script(seed)
+    1 => random_script(seed, has_bounds: true)
+    2 => crowded_script(seed)
+    else => boxed_script(seed)
+  }
+
+  var trial = Trial { machine: recipe_for(script).start(), model: run_on_model(script, Session {}) }
+  var rng = random.new(~seed), outcomes = List<Outcome>()
+  for _ in 0..24 {
+    at = rng.below(trial.model.names.size)
+    weight = ratio(rng.below(4))
+    match rng.below(12) {
+      0..=3 => trial.run()
+      4 => trial.fix(at, weight)
+      5..=8 => trial.fix(at, trial.model.range(unknown(at)).nearest_to(weight))
+      9 => outcomes.push(trial.take_back(trial.model.names[at]))
+      else => if rng.choice(trial.session.fixed) is some(fixed) {
+        outcomes.push(trial.take_back(fixed.name))
+      }
+    }
+
+    trial.model = run_on_model(script, trial.session)
+    compare_solution(trial.machine.solution(), trial.model)
+  }
+
+  // With plain numbers for all the amounts, every statement that was accepted has to hold as it's
+  // written, products included.
+  weights = weigh_out(trial.machine)
+  fixed = List.filled_by(weights.size, at => Fixed {
+    name: trial.model.names[at],
+    weight: weights[at],
+    place: 1,
+  })
+
+  expect run_on_model(script, Session { ..trial.session, fixed }).events.is_empty()
+  outcomes
+}
+
+test "it agrees when weights are fixed and taken back at any time" (seed: u64) {
+  set_time_limit(120s)
+  compare_session(seed)
+}
+
+test "random sessions take weights back, and are refused in every way" {
+  set_time_limit(120s)
+  outcomes = List.filled_by(100, seed => compare_session(u64(seed))).flat_map(found => found)
+  expect Outcome.all.all(outcome => outcomes.count(seen => seen == outcome) >= 10)
 }

@@ -222,3 +222,21 @@ pub fn crowded_script(seed: u64) -> Script {
 
   Script { routines: [], main, max_steps: 0 }
 }
+
+// A few unknowns that are each from 0 to 3, so that every sum has a least and a greatest.
+pub fn boxed_script(seed: u64) -> Script {
+  var rng = random.new(seed)
+  box: List<Statement> = [
+    :bound(:unknown(:counter), :least, :number(0, 1)),
+    :bound(:unknown(:counter), :most, :number(3, 1)),
+  ]
+
+  var main: List<Statement> = [:repeat(:number(4, 1), box)]
+  for line in 0..2 {
+    main.push(:label("line {line}"))
+    main.push(:bound(small_sum(edit rng), :most, :number(2, 1)))
+    main.push(:extreme(Side.all[rng.below(2)], small_sum(edit rng)))
+  }
+
+  Script { routines: [], main, max_steps: 1000 }
+}
