@@ -80,11 +80,28 @@ pub fn Bounds.equate(edit self, difference: Linear) fails Conflict {
     rational.signs(difference.at(weights))
   }
 
+  @accept(difference, @room_around_zero(difference))
+}
+
+// Fails if no solution has `difference = 0`.
+pub fn Bounds.room_around_zero(self, difference: Linear) -> Room fails Conflict {
+  claim if fails {
+    every weights: Weights {
+      not @tableau.allows(weights) or difference.at(weights) != zero()
+    }
+  } by {
+    rational.signs(difference.at(weights))
+  }
+
   above = @room_above_zero(difference)
   below = @room_above_zero(difference.negated()) catch conflict { fail conflict.reversed() }
+  if above is :to_spare { below } else { :none_to_spare }
+}
+
+// Imposes `difference = 0`, given the room that was just found for it.
+pub fn Bounds.accept(edit self, difference: Linear, room: Room) {
   @tableau.equate(difference)
-  is_new = @settle(difference)
-  if is_new and (above is :none_to_spare or below is :none_to_spare) { @settle_tight_bounds() }
+  if @settle(difference) and room is :none_to_spare { @settle_tight_bounds() }
 }
 
 // Returns the highest that a value can be, or none if there's no limit.
@@ -126,7 +143,7 @@ pub fn Bounds.ranges(self, unknowns: [Unknown]) -> List<Range> {
 
 // A statement that's met with room to spare cuts through the inside of the solutions, and so can't
 // make any bound tight in all those that remain.
-type Room = to_spare | none_to_spare
+pub type Room = to_spare | none_to_spare
 
 // Fails if the value is negative in every solution.
 fn Bounds.room_above_zero(self, value: Linear) -> Room fails Conflict {

@@ -22,6 +22,12 @@ fn Machine.point(self) -> Point {
   Point { next: @next, steps: @steps, depth: @memory.calls.size }
 }
 
+fn Machine.note_fixed(edit self, unknown: Unknown, weight: Fraction) {
+  var choices = @choices.take() else Choices { before: Frozen.of(self) }
+  choices.fixed[unknown] = weight
+  @choices = choices
+}
+
 fn Machine.note_left_out(edit self, start: Size) {
   gap = Gap { start: Point { ..@point(), next: start }, end: @next }
   if edit @choices is some(choices) { choices.left_out.push(gap) }

@@ -3,7 +3,7 @@
 part choices, proofs/machine
 
 import system
-import ./bounds { Bounds }
+import ./bounds { Bounds, Room }
 import ./bytecode { Comparison, Grid, Op, Operand, Program }
 import ./fraction { Fraction }
 import ./linear { Linear, Term, TermChange, Unknown, Weights }
@@ -183,18 +183,19 @@ pub fn Machine.fix(edit self, name: Str, weight: Fraction) fails Refusal {
     rational.difference_is_zero(weights.of(Unknown(number)), weight.value())
   }
 
-  before = if @choices is some(made) { made.before } else { Frozen.of(self) }
-  if edit @bounds is some(bounded) and not difference.is_known() {
-    bounded.equate(difference) catch conflict { fail :out_of_bounds(conflict) }
+  if difference.is_known() and not difference.constant.is_zero() {
+    fail :contradiction(difference.constant)
   }
 
-  if @memory.solver.equate(edit difference) is :contradictory(mismatch) {
-    fail :contradiction(mismatch)
+  var room: Room? = none
+  if @bounds is some(bounded) and not difference.is_known() {
+    room = bounded.room_around_zero(difference) catch conflict { fail :out_of_bounds(conflict) }
   }
 
-  var choices = @choices.take() else Choices { before }
-  choices.fixed[Unknown(number)] = weight
-  @choices = choices
+  // This may copy the machine, so it comes after the checks and before any change.
+  @note_fixed(Unknown(number), weight)
+  if edit @bounds is some(bounded) and room is some(found) { bounded.accept(difference, found) }
+  _ = @memory.solver.equate(edit difference)
 }
 
 // Runs to the end of the recipe, or stops at a statement that it can't carry out, which then

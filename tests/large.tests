@@ -111,3 +111,17 @@ test "a deep recursion can give a bound at every depth" {
   expect recipe.solve() fails Stop { problem: :out_of_bounds(conflict), .. }
     and conflict.in_the_way.map(places => places.size) == [10_002]
 }
+
+// This would take minutes if each call copied the machine.
+test "many weights can be refused and fixed, and then one taken back" {
+  var recipe = Recipe.new()
+  weights = add_powders(edit recipe, 50_000)
+  recipe.equate(weights.at(0), 1)
+  recipe.at_least(weights.at(1), 1)
+  var machine = recipe.start()
+  machine.run()
+  for at in 0..50_000 { expect machine.fix("powder {at % 2}", Fraction(0)) fails _ }
+  for at in 0..50_000 { machine.fix("powder {at}", Fraction(1)) }
+  machine.take_back("powder 1")
+  expect machine.solution().free == ["powder 1"]
+}
