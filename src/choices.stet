@@ -6,11 +6,12 @@
 part of machine
 
 // A machine has none of this while no weight is fixed.
-data Choices {
+type Choices {
   before: Frozen<Machine>,
   fixed: Map<Unknown, Fraction> = Map(),
   left_out: List<Gap> = [],  // The statements that have been refused since then, in order.
 }
+  claim @before.choices is none
 
 // How far a run has got. It's never at the same point twice, since between steps it only moves
 // forward or returns from a call.
@@ -38,6 +39,28 @@ fn Machine.note_left_out(edit self, start: Size) {
 pub fn Machine.take_back(edit self, name: Str) fails TakeBackRefusal {
   claim if fails { identical(self, old self) }
 
+  // Just this amount's weight goes, and the others hold in every solution.
+  claim if succeeds {
+    (old @names).position(name) is some(taken)
+      and (old self).fixed_weight(Unknown(taken)) is not none
+      and @holds_fixed_weights()
+      and every unknown: Unknown {
+        @fixed_weight(unknown)
+          == if Int(unknown) != taken and Int(unknown) < @names.size {
+            (old self).fixed_weight(unknown)
+          } else {
+            none
+          }
+      }
+  }
+
+  // If the run hasn't moved, any fixed weight can go, and it's as if it had never been fixed.
+  claim if (old self).has_only_been_fixed() and (old @names).position(name) is some(taken) {
+    succeeds == ((old self).fixed_weight(Unknown(taken)) is not none)
+      and @has_only_been_fixed()
+      and @has_same_start(old self)
+  }
+
   unknown = Unknown(@names.position(name) else fail :no_such_amount(name))
   choices = @choices else fail :not_fixed(name)
   var kept = copy choices.fixed
@@ -45,8 +68,12 @@ pub fn Machine.take_back(edit self, name: Str) fails TakeBackRefusal {
 
   var again = copy choices.before.value
   again.step_limit = @steps
-  for number in 0..again.names.size { again.fix_again(Unknown(number), kept) }
-  for gap in choices.left_out {
+  again.fix_again(kept, 0)
+  spec at_start = again
+  for at, gap in choices.left_out {
+    invariant again.has_fixed_again(kept, again.names.size)
+    invariant at > 0 or identical(again, at_start)
+
     again.retrace(self, gap.start, kept)
     again.next = gap.end
     again.note_left_out(gap.start.next)
@@ -61,28 +88,107 @@ pub fn Machine.take_back(edit self, name: Str) fails TakeBackRefusal {
 // statement is refused, and only a least or a greatest could lead the run another way.
 fn Machine.retrace(edit self, original: Machine, goal: Point, kept: Map<Unknown, Fraction>)
     fails TakeBackRefusal {
+  proved require @has_fixed_again(kept, @names.size)
+  claim if succeeds { @has_fixed_again(kept, @names.size) }
+  claim if (old self).point() == goal { succeeds and identical(self, old self) }
+
   while @point() != goal {
+    invariant @has_fixed_again(kept, @names.size)
+    invariant (old self).point() != goal or identical(self, old self)
+
     op = @program.ops[@next]
+    count = @names.size
     @execute_again()
-    match op {
-      :load_fresh(_) => {
-        @execute_again()  // The new unknown has to be stored before an equation can update it.
-        @fix_again(Unknown(@names.size - 1), kept)
-      }
-      :minimize | :maximize => if @reduced(@accumulator)
-          != original.settled().reduced(@accumulator) {
-        fail :changes_extreme(@places())
-      }
-      else => {}
+
+    // A fresh unknown has to be stored before an equation can update it.
+    if op is :load_fresh(_) { @execute_again() }
+    @fix_again(kept, count)
+    if op is :minimize | :maximize
+        and @reduced(@accumulator) != original.settled().reduced(@accumulator) {
+      fail :changes_extreme(@places())
     }
   }
 }
 
 fn Machine.execute_again(edit self) fails TakeBackRefusal {
+  claim identical(@choices, old @choices) and @names.size >= old @names.size
+  claim every weights: Weights { not @allows(weights) or (old self).allows(weights) }
+
   @execute_next() catch problem { fail :needed_by_run(Stop { problem, places: @places() }) }
 }
 
-fn Machine.fix_again(edit self, unknown: Unknown, kept: Map<Unknown, Fraction>) {
-  weight = kept.get(unknown) else return
-  @fix(@names.key_at(Int(unknown)), weight) catch _ { panic("the original had all these weights") }
+// Gives the amounts from this number on the weights that are kept for them.
+fn Machine.fix_again(edit self, kept: Map<Unknown, Fraction>, first: Size) {
+  proved require first <= @names.size and @has_fixed_again(kept, first)
+  claim @has_fixed_again(kept, @names.size) and @has_same_start(old self)
+  claim if (old self).has_only_been_fixed() { @has_only_been_fixed() }
+
+  for number in first..@names.size {
+    invariant @has_fixed_again(kept, number) and @has_same_start(old self)
+    invariant if (old self).has_only_been_fixed() { @has_only_been_fixed() }
+
+    weight = kept.get(Unknown(number)) else continue
+    @fix(@names.key_at(number), weight) catch _ { panic("the original had all these weights") }
+  }
+}
+
+// The claims above are written in terms of these definitions.
+
+spec fn Machine.fixed_weight(self, unknown: Unknown) -> Fraction? {
+  (try @choices).fixed.get(unknown)
+}
+
+spec fn Machine.agrees_with_fixed(self, weights: Weights) -> Bool {
+  every unknown: Unknown {
+    if @fixed_weight(unknown) is some(weight) {
+      weights.of(unknown) == weight.value()
+    } else {
+      true
+    }
+  }
+}
+
+spec fn Machine.holds_fixed_weights(self) -> Bool {
+  every weights: Weights { not @allows(weights) or @agrees_with_fixed(weights) }
+}
+
+spec fn Machine.has_noted(self, before: Machine, unknown: Unknown, weight: Fraction) -> Bool {
+  every other: Unknown {
+    @fixed_weight(other) == if other == unknown { weight } else { before.fixed_weight(other) }
+  }
+}
+
+// Whether just the kept weights are fixed, among the first `count` amounts, and no later one is.
+spec fn Machine.has_fixed_again(self, kept: Map<Unknown, Fraction>, count: Int) -> Bool {
+  @holds_fixed_weights() and every unknown: Unknown {
+    @fixed_weight(unknown) == if Int(unknown) < count { kept.get(unknown) } else { none }
+  }
+}
+
+// Whether these weights were a solution before any weight was fixed.
+spec fn Machine.allowed_at_first(self, weights: Weights) -> Bool {
+  if @choices is some(choices) { choices.before.value.allows(weights) } else { @allows(weights) }
+}
+
+// Whether the run's place, the amounts, and the solutions before any weight was fixed are the same.
+spec fn Machine.has_same_start(self, other: Machine) -> Bool {
+  @point() == other.point() and identical(@names, other.names) and every weights: Weights {
+    @allowed_at_first(weights) == other.allowed_at_first(weights)
+  }
+}
+
+// Whether the run hasn't moved since the first weight was fixed, and the solutions are just those
+// from before then that have the fixed weights.
+spec fn Machine.has_only_been_fixed(self) -> Bool {
+  (if @choices is some(choices) {
+    choices.left_out.is_empty()
+      and @point() == choices.before.value.point()
+      and identical(@names, choices.before.names)
+  } else {
+    true
+  })
+    and (every unknown: Unknown { Int(unknown) < @names.size or @fixed_weight(unknown) is none })
+    and every weights: Weights {
+      @allows(weights) == (@allowed_at_first(weights) and @agrees_with_fixed(weights))
+    }
 }

@@ -171,6 +171,14 @@ pub fn Machine.fix(edit self, name: Str, weight: Fraction) fails Refusal {
     }
   }
 
+  // The weight is noted even if it was already settled, and the run stays where it is.
+  claim if succeeds and @names.position(name) is some(number) {
+    @has_noted(old self, Unknown(number), weight)
+  }
+
+  claim @has_same_start(old self)
+  claim if old @choices is none or (old self).has_only_been_fixed() { @has_only_been_fixed() }
+
   number = @names.position(name) else fail :no_such_amount(name)
   var difference = copy @memory.solver.amount(Unknown(number)), changes = List<TermChange>()
   difference.add_multiple(Linear.known(weight), minus_one, edit changes)
@@ -196,6 +204,7 @@ pub fn Machine.fix(edit self, name: Str, weight: Fraction) fails Refusal {
   @note_fixed(Unknown(number), weight)
   if edit @bounds is some(bounded) and room is some(found) { bounded.accept(difference, found) }
   _ = @memory.solver.equate(edit difference)
+  proof noting_a_weight_is_right(old self, self, Unknown(number), weight)
 }
 
 // Runs to the end of the recipe, or stops at a statement that it can't carry out, which then

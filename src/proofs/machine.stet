@@ -43,3 +43,65 @@ pub proof fn the_weights_satisfy_the_equations(machine: Machine, unknown: Unknow
     solver.an_unknown_amount_is_not_settled(settled, unknown)
   }
 }
+
+// Taking back a weight and fixing it again leaves the same solutions. If the run has moved since
+// the first weight was fixed, that's only tested.
+pub fn fixing_again_restores_the_solutions(edit machine: Machine, name: Str, weight: Fraction) {
+  proved require machine.has_only_been_fixed()
+  proved require machine.names.position(name) is some(number)
+    and machine.fixed_weight(Unknown(number)) == weight
+
+  claim succeeds
+  claim every weights: Weights { machine.allows(weights) == (old machine).allows(weights) }
+
+  spec taken = Unknown(machine.names.position(name) else 0)
+  proof there_is_always_a_solution(machine)
+  machine.take_back(name)
+  proof one_more_weight(machine, old machine, taken, weight)
+  prove every weights: Weights {
+    (old machine).allows(weights)
+      == (machine.allows(weights) and weights.of(taken) == weight.value())
+  }
+
+  machine.fix(name, weight)
+}
+
+// If the amount was fixed already, then that was at the same weight, since there's still a
+// solution.
+proof fn noting_a_weight_is_right(
+  before: Machine,
+  after: Machine,
+  unknown: Unknown,
+  weight: Fraction,
+) {
+  require after.has_noted(before, unknown, weight)
+  require every weights: Weights {
+    after.allows(weights) == (before.allows(weights) and weights.of(unknown) == weight.value())
+  }
+
+  claim if before.holds_fixed_weights() { after.agrees_with_one_more(before, unknown, weight) }
+
+  there_is_always_a_solution(after)
+  if before.holds_fixed_weights() { one_more_weight(before, after, unknown, weight) }
+}
+
+proof fn one_more_weight(before: Machine, after: Machine, unknown: Unknown, weight: Fraction) {
+  require after.has_noted(before, unknown, weight)
+  require (before.fixed_weight(unknown) else weight).value() == weight.value()
+
+  claim after.agrees_with_one_more(before, unknown, weight)
+
+  prove after.fixed_weight(unknown) == weight
+}
+
+spec fn Machine.agrees_with_one_more(
+  self,
+  before: Machine,
+  unknown: Unknown,
+  weight: Fraction,
+) -> Bool {
+  every weights: Weights {
+    @agrees_with_fixed(weights)
+      == (before.agrees_with_fixed(weights) and weights.of(unknown) == weight.value())
+  }
+}
