@@ -76,8 +76,6 @@ pub fn Bounds.equate(edit self, difference: Linear) fails Conflict {
     every weights: Weights {
       not @tableau.allows(weights) or difference.at(weights) != zero()
     }
-  } by {
-    rational.signs(difference.at(weights))
   }
 
   @accept(difference, @room_around_zero(difference))

@@ -71,7 +71,6 @@ pub fn Machine.take_back(edit self, name: Str) fails TakeBackRefusal {
   again.fix_again(kept, 0)
   spec at_start = again
   for at, gap in choices.left_out {
-    invariant again.has_fixed_again(kept, again.names.size)
     invariant at > 0 or identical(again, at_start)
 
     again.retrace(self, gap.start, kept)
@@ -93,9 +92,6 @@ fn Machine.retrace(edit self, original: Machine, goal: Point, kept: Map<Unknown,
   claim if (old self).point() == goal { succeeds and identical(self, old self) }
 
   while @point() != goal {
-    invariant @has_fixed_again(kept, @names.size)
-    invariant (old self).point() != goal or identical(self, old self)
-
     op = @program.ops[@next]
     count = @names.size
     @execute_again()

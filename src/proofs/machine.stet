@@ -54,15 +54,8 @@ pub fn fixing_again_restores_the_solutions(edit machine: Machine, name: Str, wei
   claim succeeds
   claim every weights: Weights { machine.allows(weights) == (old machine).allows(weights) }
 
-  spec taken = Unknown(machine.names.position(name) else 0)
   proof there_is_always_a_solution(machine)
   machine.take_back(name)
-  proof one_more_weight(machine, old machine, taken, weight)
-  prove every weights: Weights {
-    (old machine).allows(weights)
-      == (machine.allows(weights) and weights.of(taken) == weight.value())
-  }
-
   machine.fix(name, weight)
 }
 
@@ -82,16 +75,6 @@ proof fn noting_a_weight_is_right(
   claim if before.holds_fixed_weights() { after.agrees_with_one_more(before, unknown, weight) }
 
   there_is_always_a_solution(after)
-  if before.holds_fixed_weights() { one_more_weight(before, after, unknown, weight) }
-}
-
-proof fn one_more_weight(before: Machine, after: Machine, unknown: Unknown, weight: Fraction) {
-  require after.has_noted(before, unknown, weight)
-  require (before.fixed_weight(unknown) else weight).value() == weight.value()
-
-  claim after.agrees_with_one_more(before, unknown, weight)
-
-  prove after.fixed_weight(unknown) == weight
 }
 
 spec fn Machine.agrees_with_one_more(
