@@ -118,10 +118,50 @@ flint = 2300/63
 - A `Conflict` has the `mismatch`, which is left minus right, as near to 0 as any solution brings it. Its `in_the_way` lists bounds that rule the statement out, along with your equations, and wouldn't if any one were dropped. They're in the order accepted, each with the places that a `Stop` there would have. `fix` fails with `out_of_bounds(conflict)` too.
 - If only bounds settle a factor of a product of two amounts, it counts as its plain number, and those bounds aren't named for that. So if bounds hold a at 0, then a × c = 1 is refused with no bound in the way.
 
+## Taking back a weight
+`machine.take_back(name)` undoes every `fix` of that amount. Your other fixed weights stay, even one that only repeated what was settled, and the run resumes from where it was. A weight, an equation or a bound that was refused isn't tried again.
+
+```stet
+import glaze/unknowns { Fraction, Recipe }
+
+fn main() {
+  var recipe = Recipe.new()
+  (batch, feldspar) = (recipe.unknown("batch"), recipe.unknown("feldspar"))
+  recipe.equate(feldspar, batch.times(Fraction(3, 5)))
+
+  var machine = recipe.start()
+  machine.fix("batch", Fraction(1000))
+  machine.run()
+  machine.take_back("batch")
+  Console.print("{machine.solution()}")
+  machine.fix("batch", Fraction(250))
+  Console.print("{machine.solution()}")
+  machine.take_back("feldspar") catch refusal { Console.print("{refusal}") }
+}
+```
+```text
+batch is free
+feldspar = 3/5 * batch
+batch = 250
+feldspar = 150
+no weight is fixed for "feldspar"
+```
+If it fails, nothing changes, and a `TakeBackRefusal` says why:
+
+| Refusal | When |
+|-|-|
+| `no_such_amount(name)`, `not_fixed(name)` | No amount has that name, or you have no weight fixed for it. |
+| `needed_by_run(stop)` | With just your other weights, the run would have stopped at a statement that it has passed. So once x = 2 has taken it through x × y = 6, x can't be taken back, unless you fix y first. |
+| `changes_extreme(places)` | With just your other weights, a least or a greatest that the run has passed would have been different. |
+
+To try several weights for an amount that the run relies on, keep a `copy machine` from before you fix it.
+
 ## How it works
 A value is a constant and a list of terms sorted by unknown ([src/linear.stet](src/linear.stet)). Each equation is solved for its newest unknown, and an index leads to just the values that mention it ([src/solver.stet](src/solver.stet), [src/mentions.stet](src/mentions.stet)). Fractions are stored inline until they outgrow 64 bits, and then have no limit. [src/bytecode.stet](src/bytecode.stet) lists the instructions.
 
 From its first bound on, a machine also keeps a simplex tableau in exact fractions ([src/tableau.stet](src/tableau.stet)), and a second solver for the equations that bounds force ([src/bounds.stet](src/bounds.stet)).
+
+While any weight is fixed, a machine keeps a copy of itself from before the first one. To take one back, it gives that copy the other weights, and has it retrace any part of the run that came later ([src/choices.stet](src/choices.stet)). So each taking back takes about as long as doing those things again.
 
 These are rough times to solve, from [bench/main.stet](bench/main.stet), on one core.
 
@@ -139,9 +179,11 @@ Each `solution()` works out every range, which takes 0.02 s for 30 powders and 1
 To the proofs, an equation or a bound is the difference between its sides, as the machine has worked it out.
 
 These are proved, for calls that return:
-- **The weights meet every accepted equation and bound.** There's always a solution, and a weight that's given is that amount's weight in every solution ([src/proofs/machine.stet](src/proofs/machine.stet)). Nothing that has been accepted is ever dropped.
+- **The weights meet every accepted equation and bound.** There's always a solution, and a weight that's given is that amount's weight in every solution ([src/proofs/machine.stet](src/proofs/machine.stet)). Running and fixing never drop anything that has been accepted.
 - **An equation, a bound or a fixed weight is refused exactly when no solution meets it,** so one that repeats the others is accepted. Where equations alone rule an equation out, the solver gives exactly how far off it is.
-- **A refusal changes nothing.** A refused equation or bound leaves the stored values and the bounds as they were, and a refused `fix` leaves the whole machine as it was. An equation that repeats earlier equations leaves the solver as it was.
+- **A refusal changes nothing.** A refused equation or bound leaves the stored values and the bounds as they were, and a refused `fix` or `take_back` leaves the whole machine as it was. An equation that repeats earlier equations leaves the solver as it was.
+- **After a weight is taken back, each other amount keeps any weight that you fixed for it,** in every solution. That the machine still has every fresh unknown is only tested.
+- If the run hasn't moved since the first weight was fixed, any fixed weight can be taken back, and the solutions are just those that the recipe and the other weights allow. Fixing the same weight again is then accepted, and restores the same solutions.
 - **Each end that's found for a range is exact:** some solution has that weight, and none goes beyond it.
 - The step behind `minimize` and `maximize` keeps just the solutions in which a value is greatest. If it finds no limit, nothing changes.
 - Without bounds, an amount is left without a weight, or a stored value has terms, only if two solutions disagree about it. Those named as free can then be chosen in any way, and the other amounts' formulas give a solution.
@@ -152,18 +194,20 @@ These are proved, for calls that return:
 - Adding, subtracting, multiplying and dividing fractions gives the exact answer, at any size. For long numbers this rests on a check at run time, that cancelling a common factor leaves no remainder.
 
 The proofs stop at single instructions. **That the machine runs the statements which your recipe says is only tested.** That covers the compiler, loading and storing values, the stack, jumps, loops, calls, tables and resuming, and that a partial result is never kept across an equation. These are only tested too:
+- Taking back a weight after the run has moved on: when it's refused, that the run keeps its place and every equation and bound that it accepted, and that fixing the weight again restores the solutions.
+- That a weight which is taken back and fixed again gives the same formulas and ranges, as well as the same solutions.
 - That everything which bounds leave one value is found to be known.
 - That there's really no limit where a range has no end, or a least or greatest stops the run, and that the weights between a range's ends can be fixed. `range` itself, which looks up the ends that were found, is only tested.
 - That `maximize` makes the amount itself greatest, and `minimize` its negative.
 - Which bounds are in the way, and that the simplex search always ends.
 - Which way a branch goes, and that a run stops when the check on a condition, a count or a position fails.
-- What a `Stop` or a refused `fix` reports, including the mismatch that you're shown, and the names of fresh unknowns.
+- What a `Stop` or a refused `fix` or `take_back` reports, including the mismatch that you're shown, and the names of fresh unknowns.
 - That a part which an amount uses twice is worked out once. Equal parts are found by their SHA-256 hashes, which are trusted not to collide.
 - That an equation doesn't spend time on the values that it leaves alone.
 - That a handle from another recipe is refused. Recipes are told apart by a 64-bit hash, which guards against mistakes and not against forgery.
 - Parsing, printing, rounding, reducing and comparing fractions, including `==`.
 
-Random recipes use every kind of statement, with recursion, limits on steps and bodies that fail to build. They're compared with a plain interpreter that shares no code with the package, down to what each stop reports and where, and their answers are put back into every accepted equation and bound. That interpreter finds ranges by another method, and checks that the bounds said to be in the way are enough, and that each is needed.
+Random recipes use every kind of statement, with recursion, limits on steps and bodies that fail to build. They're compared with a plain interpreter that shares no code with the package, down to what each stop reports and where, and their answers are put back into every accepted equation and bound. That interpreter finds ranges by another method, and checks that the bounds said to be in the way are enough, and that each is needed. Weights are also fixed and taken back at random between runs, and after each call the interpreter starts afresh with those that remain.
 
 The machine checks its indexes at run time. It also checks that only an equation changes an amount, that no value is stored which mentions an eliminated unknown, and that every bound still holds after each move of the tableau and each new bound. The proofs above rest on those three checks, so with bounds, "there's always a solution" is checked on every statement. Only a bug in this package could fail one.
 
