@@ -15,3 +15,15 @@ I tried each of these, and left it as it is. The owner has since decided that th
 - **`solve` or `start` on an unfinished body panics.** It could fail with a `Mistake`, which every caller would then have to handle.
 - **`max_steps` doesn't limit time.** Squaring 3/2 takes 2 ms for 16 passes and 0.4 s for 20. Running strangers' recipes would need a limit on digits.
 - **Very long recipes can be quadratic.** A chain of 20,000 amounts tied from the newest back takes 5 s. A chain of 30,000 takes 1.6 s if its total is equated first, and 0.01 s if last. Choosing cheaper unknowns to eliminate would change which ones stay free. It doesn't matter at a glaze's size.
+
+## 2027-01-08, after bounds and taking back
+I read the code, and called the package from a separate program. I compared 15,000 random sessions of running, fixing and taking back with an interpreter of my own in Python. They had recursion, fresh unknowns, tied bounds, long fractions and limits on steps, and about 60,000 weights were taken back. Every weight, formula, range, mismatch and kind of refusal agreed. So did the ranges of 30 to 300 powders, against a second simplex. I also tried README.md's examples, Beale's example that makes a simplex cycle, a bound at each of 3,000,000 nested calls, and the same fixes in different orders. I found no wrong answer and no panic.
+
+### Bugs, both of speed
+1. **`solution()` takes minutes for a few hundred bounded powders.** Take `cheapest` from bench/main.stet without its `minimize`, run it, and call `solution()`. The run takes under 0.5 s, but `solution()` takes 0.85 s for 30 powders, 17 s for 100, 83 s for 200 and 184 s for 300. README.md says 0.02 s for 30 powders and 12 oxides, and a short simplex in plain Python gets the same exact ranges in 0.12 s, 2.7 s, 12 s and 33 s. She waits again after each choice, since there's no other way to read a weight or see what's free.
+2. **One `take_back` can take 100 times as long as starting again.** Declare 200,000 amounts, equate their sum with 200,000, and run. Fix all but the last at 1, going from the last but one back to the first, and then take back the first. README.md says that this takes about as long as doing the other fixes again, and they took 0.1 s, after a run of 0.2 s. It took 35 s, and 172 s for 400,000. With 2,000 amounts from 0 to 2,005, each at least the one before, fixing them at 2,000 down to 1 took 1.1 s, and taking back the eighth took 32 s. It doesn't matter at a glaze's size.
+
+### For the owner to decide
+NOTES.md gives both of these as rules. I tried them, and either could hurt her.
+- **A limit that a weight clashed with is lost, even if she takes the weight back at once.** Clay and ash are at least 0 and add up to 100, and the recipe's last line holds ash to at most 20. She fixes clay at 70, and the run stops at that line, off by 10. She takes back clay and resumes. The run ends with no further word, ash ranges from 0 to 100, and fixing clay at 50 gives ash = 50. The ticket says that a refused *weight* isn't tried again, and doesn't say that of a bound or an equation. The run could try it again, or tell her that it's still left out.
+- **She can't always go from 1,000 g to 250 g,** which is the ticket's own example. Clay and ash are at least 0 and add up to the batch, ash is at most a fifth of it, and 3 × clay + ash is made least. If batch is fixed at 1000 before the run, taking it back is refused as `changes_extreme`, though the cheapest proportions are the same for any batch. It's also refused if she writes clay / batch = 3/5 for clay = 3/5 × batch. She's told why, but has to start again. This is the open question in NOTES.md.
