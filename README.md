@@ -176,14 +176,11 @@ These are rough times to solve, from [bench/main.stet](bench/main.stet), on one 
 Each `solution()` works out every range, which takes 0.02 s for 30 powders and 12 oxides. Thousands of bounds can take quadratic time: making each of 2,000 bounded amounts greatest takes 0.4 s.
 
 ## What's proved, and what's tested
-To the proofs, an equation or a bound is the difference between its sides, as the machine has worked it out.
-
-These are proved, for calls that return:
+The proofs take each equation or bound as the machine has worked it out, and say nothing of a call that panics or never ends. These are proved:
 - **The weights meet every accepted equation and bound.** There's always a solution, and a weight that's given is that amount's weight in every solution ([src/proofs/machine.stet](src/proofs/machine.stet)). Running and fixing never drop anything that has been accepted.
 - **An equation, a bound or a fixed weight is refused exactly when no solution meets it,** so one that repeats the others is accepted. Where equations alone rule an equation out, the solver gives exactly how far off it is.
 - **A refusal changes nothing.** A refused equation or bound leaves the stored values and the bounds as they were, and a refused `fix` or `take_back` leaves the whole machine as it was. An equation that repeats earlier equations leaves the solver as it was.
-- **After a weight is taken back, each other amount keeps any weight that you fixed for it,** in every solution. That the machine still has every fresh unknown is only tested.
-- If the run hasn't moved since the first weight was fixed, any fixed weight can be taken back, and the solutions are just those that the recipe and the other weights allow. Fixing the same weight again is then accepted, and restores the same solutions.
+- **Taking back a weight undoes just that weight, and your other fixed weights stay.** This is proved in full only if you haven't called `run` since your first `fix`. Any fixed weight can then be taken back, which leaves the solutions that you'd have had without it. Fixing the same weight again is accepted, and restores the earlier solutions.
 - **Each end that's found for a range is exact:** some solution has that weight, and none goes beyond it.
 - The step behind `minimize` and `maximize` keeps just the solutions in which a value is greatest. If it finds no limit, nothing changes.
 - Without bounds, an amount is left without a weight, or a stored value has terms, only if two solutions disagree about it. Those named as free can then be chosen in any way, and the other amounts' formulas give a solution.
@@ -194,9 +191,9 @@ These are proved, for calls that return:
 - Adding, subtracting, multiplying and dividing fractions gives the exact answer, at any size. For long numbers this rests on a check at run time, that cancelling a common factor leaves no remainder.
 
 The proofs stop at single instructions. **That the machine runs the statements which your recipe says is only tested.** That covers the compiler, loading and storing values, the stack, jumps, loops, calls, tables and resuming, and that a partial result is never kept across an equation. These are only tested too:
-- Taking back a weight after the run has moved on: when it's refused, that the run keeps its place and every equation and bound that it accepted, and that fixing the weight again restores the solutions.
+- Most of taking back when you've called `run` after a `fix`, as the example of the batch does. It's proved that the other weights on the machine's list of fixes still hold, but only tested that `run` leaves that list alone. It's also only tested when taking back is refused, that the weight really goes, that the run keeps its place and loses no amount, equation or bound, and that fixing the weight again restores the solutions.
 - That a weight which is taken back and fixed again gives the same formulas and ranges, as well as the same solutions.
-- That everything which bounds leave one value is found to be known.
+- That the machine notices whenever bounds leave an amount or a combination just one value.
 - That there's really no limit where a range has no end, or a least or greatest stops the run, and that the weights between a range's ends can be fixed. `range` itself, which looks up the ends that were found, is only tested.
 - That `maximize` makes the amount itself greatest, and `minimize` its negative.
 - Which bounds are in the way, and that the simplex search always ends.
