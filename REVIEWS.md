@@ -27,3 +27,17 @@ I read the code, and called the package from a separate program. I compared 15,0
 NOTES.md gives both of these as rules. I tried them, and either could hurt her.
 - **A limit that a weight clashed with is lost, even if she takes the weight back at once.** Clay and ash are at least 0 and add up to 100, and the recipe's last line holds ash to at most 20. She fixes clay at 70, and the run stops at that line, off by 10. She takes back clay and resumes. The run ends with no further word, ash ranges from 0 to 100, and fixing clay at 50 gives ash = 50. The ticket says that a refused *weight* isn't tried again, and doesn't say that of a bound or an equation. The run could try it again, or tell her that it's still left out.
 - **She can't always go from 1,000 g to 250 g,** which is the ticket's own example. Clay and ash are at least 0 and add up to the batch, ash is at most a fifth of it, and 3 × clay + ash is made least. If batch is fixed at 1000 before the run, taking it back is refused as `changes_extreme`, though the cheapest proportions are the same for any batch. It's also refused if she writes clay / batch = 3/5 for clay = 3/5 × batch. She's told why, but has to start again. This is the open question in NOTES.md.
+
+## 2027-01-08, where the last review didn't look
+I called the package from a separate program, and looked at reports, printing, building and memory. In 12,000 random sessions with loops, recursion, fixing and taking back, I checked 92,000 refusals by linear algebra in Python. Each time, the bounds in the way were enough, each was needed, and their order, their places and the mismatch were right. The cheapest mix of 30, 100 and 300 powders, written as in the demo, agreed with a second simplex. I also tried stating a glaze in several orders, 1,000 glazes in one recipe, empty rows, odd names, figures of 200,000 digits, an amount nested 2,000,000 deep, 40,000 bodies that fail, and copies of a machine in several tasks. I found no wrong weight and no panic.
+
+### Bugs
+1. **A long recipe can take gigabytes where megabytes would do.** Declare 20,000 amounts, equate their sum with 20,000, and then equate each with 1, from the last back to the first. Only one amount has a long formula at any time, so this should take about the 20 MB that it does from first to last. The run takes 12 GB, and 0.8 GB for 5,000 amounts and 3 GB for 10,000. A subroutine that returns a fresh unknown plus the result of calling itself takes 5 GB at a depth of 10,000. README.md and the first review speak only of quadratic *time*. It doesn't matter at a glaze's size.
+2. **A printed report can point at the wrong statement, when two loop counters happen to be equal.** Declare a, and label everything "tiles". A subroutine of t repeats twice, with counter o, and holds a to at most 50 - t - o. The top level repeats twice, holding a to at most 90 and then calling the subroutine with its counter. After the run, fixing a at 60 prints `the weight is off by -12, with tiles[1] in the way`. That's the name of the bound of 90, which isn't in the way. It should be `tiles[1]: tiles[1]`, as the value has it, since nothing recurses. A `Stop` does the same: it prints `tiles[1]: tiles[2]` for passes 1 and 2, but just `tiles[1]` for passes 1 and 1.
+
+### For the owner to decide
+- **A powder that's named by a number prints like a weight.** Frits often are. With amounts named "3134" and "silica" equated, the solution prints `3134 is free` and `silica = 3134`. The values are right. Such a name could be quoted.
+- **The demo prints ends of ranges that she can't fix.** It says `whiting from 65.6 to 216.2 g` and `kaolin from 54.9 to 116.7 g`, and all four of those weights are refused, since the exact ends are just inside. It could round inward.
+- **A call in a loop's condition is made just once.** With v at 0 and a subroutine that doubles, `repeat_while(recipe.call(twice, [v.value()]).is_below(10), …)` is still running after 1,000,000 steps, though the body adds 1 to v. The comment on `call` warns that its result is kept. README.md doesn't, and says that an Amount is worked out each time that it's used.
+- **Repeating a bound isn't free.** README.md says that thousands of bounds can take quadratic time, and that includes the same two again and again. With a + b = 100, a loop that holds each to at least 0 takes 0.3 s for 2,000 passes, 33 s for 20,000 and 218 s for 50,000.
+- **A few bounds can take exponential time,** if they're made to. The greatest over the Klee-Minty cube takes 2 s for 18 amounts and 41 s for 22. It would matter only for running strangers' recipes.
