@@ -193,7 +193,70 @@ test "an equation and a bound that only repeated a weight still hold without it"
     and "{refusal}" == "the weight is off by -1, with here in the way"
 }
 
-test "a statement that was refused stays left out, and needs no weight" {
+const off_the_limit = "limit: the bound is off by 10"
+
+// Clay is fixed at 70, which leaves more ash than the last statement allows.
+fn stopped_at_the_limit() -> Machine {
+  var recipe = Recipe.new()
+  (clay, ash) = (recipe.unknown("clay"), recipe.unknown("ash"))
+  recipe.at_least(clay, 0)
+  recipe.at_least(ash, 0)
+  recipe.equate(clay.plus(ash), 100)
+  recipe.label("limit")
+  recipe.at_most(ash, 20)
+  var machine = recipe.start()
+  machine.fix("clay", Fraction(70))
+  expect machine.run() fails stop and "{stop}" == off_the_limit
+  machine
+}
+
+test "a refused bound is tried again if a weight is taken back before the run resumes" {
+  var machine = stopped_at_the_limit()
+  machine.take_back("clay")
+  expect "{machine.solution()}" == "clay is free, from 0 to 100\nash = 100 - clay, from 0 to 100"
+  machine.run()
+  expect "{machine.solution()}" == "clay is free, from 80 to 100\nash = 100 - clay, from 0 to 20"
+  expect machine.fix("clay", Fraction(50)) fails refusal
+    and "{refusal}" == "the weight is off by 30, with limit in the way"
+}
+
+test "it can be refused again, and is left out for good if nothing more is taken back" {
+  var machine = stopped_at_the_limit()
+  machine.take_back("clay")
+  machine.fix("clay", Fraction(70))
+  expect machine.run() fails stop and "{stop}" == off_the_limit
+  expect machine.take_back("ash") fails :not_fixed("ash")
+  machine.run()
+  expect machine.solution().weight("ash") == Fraction(30)
+  machine.take_back("clay")
+  machine.run()
+  expect machine.solution().range("ash") is some(range) and "{range}" == "from 0 to 100"
+}
+
+test "a refused equation that's tried again can stop for the weight that was taken back" {
+  var recipe = Recipe.new()
+  x = recipe.unknown("x")
+  recipe.equate(x.times(x), 9)
+  var machine = with_x_at_2(recipe)
+  expect machine.run() fails first and "{first}" == "the equation is off by -5"
+  machine.take_back("x")
+  expect machine.run() fails second and "{second}" == "can't multiply the unknowns (x) and (x)"
+  machine.fix("x", Fraction(3))
+  machine.run()
+}
+
+test "any weight counts, even the first to be fixed, after the stop" {
+  var (recipe, x, _) = two_amounts()
+  for grams in [1, 2] { recipe.equate(x, grams) }
+  var machine = recipe.start()
+  expect machine.run() fails Stop { problem: :contradiction(_), .. }
+  machine.fix("y", Fraction(5))
+  machine.take_back("y")
+  expect machine.run() fails Stop { problem: :contradiction(_), .. }
+  machine.run()
+}
+
+test "a refused statement that the run has passed stays left out, and needs no weight" {
   var (recipe, x, y) = two_amounts()
   recipe.equate(x.times(x), 9)
   recipe.at_least(x, 3)
@@ -205,7 +268,7 @@ test "a statement that was refused stays left out, and needs no weight" {
   for name in ["y", "x"] { machine.take_back(name) }
   expect machine.solution().free == ["x", "y"]
   machine.run()
-  expect "{machine.solution()}" == "x is free\ny = x"
+  expect "{machine.solution()}" == "x is free, at least 3\ny = x, at least 3"
 }
 
 test "a run keeps its place, and a fresh unknown its weight, on the way out of a recursion" {
