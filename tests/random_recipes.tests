@@ -336,19 +336,26 @@ fn weighed(value: Vector, weights: [Ratio]) -> Ratio {
 }
 
 // A machine and a model that have had the same things done to them.
-data Trial { machine: Machine, model: Model, session: Session = Session {} }
+data Trial {
+  machine: Machine,
+  model: Model,
+  session: Session = Session {},
+  refusal_stands: Bool = false,  // The last run was refused, and nothing has been taken back since.
+}
 
 fn Trial.run(edit self) {
-  ran = run_on_model(@model.script, Session { ..@session, runs_on: true })
+  var left_out = copy @session.left_out
+  if @refusal_stands { left_out.add(@session.place) }
+  ran = run_on_model(@model.script, Session { ..@session, left_out, runs_on: true })
   if ran.is_runaway() { return }
   var events = List<Event>()
-  @session.place = ran.place
+  @session = Session { ..@session, left_out, place: ran.place }
+  @refusal_stands = false
   @machine.run(ran.script.max_steps) catch stop {
     events.push(to_event(stop, ran.names))
     if in_the_way(stop.problem) is some(named) {
       expect ran.refusals is [refused] and is_explained(refused, named.map(to_spots))
-      @session.left_out.add(ran.place)
-      @session.place += 1
+      @refusal_stands = true
     }
   }
 
@@ -365,7 +372,13 @@ fn Trial.fix(edit self, at: Size, weight: Ratio) {
   }
 }
 
-type Outcome = not_fixed | needed_by_run | changes_extreme | taken_at_once | taken_after_a_run
+type Outcome =
+  | not_fixed
+  | needed_by_run
+  | changes_extreme
+  | taken_at_once
+  | taken_after_a_run
+  | taken_at_a_refusal
 
 fn Trial.take_back(edit self, name: Str) -> Outcome {
   taken = @session.fixed.first_where(fixed => fixed.name == name) else {
@@ -396,6 +409,7 @@ fn Trial.take_back(edit self, name: Str) -> Outcome {
   expect "{restored.solution()}" == printed
 
   @session.fixed = others
+  if replace(edit @refusal_stands, false) { return :taken_at_a_refusal }
   if place == @session.place { :taken_at_once } else { :taken_after_a_run }
 }
 
