@@ -1,7 +1,7 @@
 # Notes
 
 ## Open questions
-- **Can I take back a weight that the run has relied on?** If I fix x at 2 and the run goes through x × y = 6, then without that weight y is no longer 3, and isn't linear in x either. The run has to stay where it is, so here that's refused, and I'm told which statement needs the weight. The same goes for a divisor, a position, a count, a condition, and a least or a greatest that would have come out differently. It's allowed if my other fixed weights, earlier or later, would have taken the run the same way. An equation that comes later in the recipe doesn't count for that.
+There are none.
 
 ## Rules that must always hold
 1. The weights that I get meet every accepted equation and bound exactly, and there's always a solution. Nothing is rounded, and no number is too large.
@@ -14,6 +14,7 @@
 8. A range is exact: I can fix that amount at any weight in it, ends included, and at none outside it.
 9. If I take back a weight and then fix the same weight again, every weight, formula and range is as it was.
 10. If taking back a weight is refused, nothing changes.
+11. If I take back a weight while the run is stopped at a refused equation or bound, resuming tries that statement again.
 
 ## Other rules
 - Two unknown values can be compared if their difference is known, since that takes no guess.
@@ -22,7 +23,7 @@
 - A weight may be negative, unless a bound rules that out.
 - A fixed weight counts as one of my equations when the bounds in the way are worked out. So does a least or a greatest, and an equation that only repeats what the bounds had forced.
 - A factor that only bounds settle counts as its plain number, and those bounds aren't named for that. The same goes for a divisor, a position, a count and a condition. If only bounds settle both factors, the right one counts as the number. Multiplying by a figure hides nothing.
-- An equation or a bound that the run refused stays left out, even if I take back the weight that it clashed with.
+- A weight that the run has relied on can be taken back only if my other fixed weights, earlier or later, would have taken the run the same way. An equation that comes later in the recipe doesn't count for that.
 - A settled amount's range has its weight at both ends.
 - `weight` and `range` return none for a name that no amount has. Names are compared exactly.
 - A loop's count is worked out once. It has to be a whole number from 0 to 2^63 - 1.

@@ -77,7 +77,7 @@ A redundant equation or bound is accepted. Otherwise, a statement that can't be 
 | `division_by_zero`, `bad_count`, `bad_position` | A known value can't be used there. |
 | `out_of_steps` | The run needs more calls and loop passes than the `max_steps` that you gave. There's no limit by default. |
 
-To carry on from there, keep the machine: `var machine = recipe.start()`, and then `machine.run()`. At a stop or at the end, `machine.solution()` says what's known, and `machine.fix(name, weight)` chooses an amount. Another `run()` leaves out a refused equation or bound, and tries any other statement again.
+To carry on from there, keep the machine: `var machine = recipe.start()`, and then `machine.run()`. At a stop or at the end, `machine.solution()` says what's known, and `machine.fix(name, weight)` chooses an amount. Another `run()` tries the statement again. But it leaves out a refused equation or bound for good, unless you've taken back a weight since the stop.
 
 ## Bounds and ranges
 A *solution* is a weight for every amount that meets all the equations and bounds accepted so far. A weight may be negative unless you bound it.
@@ -119,7 +119,9 @@ flint = 2300/63
 - If only bounds settle a factor of a product of two amounts, it counts as its plain number, and those bounds aren't named for that. So if bounds hold a at 0, then a × c = 1 is refused with no bound in the way.
 
 ## Taking back a weight
-`machine.take_back(name)` undoes every `fix` of that amount. Your other fixed weights stay, even one that only repeated what was settled, and the run resumes from where it was. A weight, an equation or a bound that was refused isn't tried again.
+`machine.take_back(name)` undoes every `fix` of that amount. Your other fixed weights stay, even one that only repeated what was settled, and the run resumes from where it was. A weight that was refused isn't tried again.
+
+If the run has stopped at a refused equation or bound, and you take back any weight before resuming, the next `run()` tries that statement again, as if it had just reached it. It may be accepted, or stop the run again. Taking back doesn't itself impose the statement, and a refused `take_back` doesn't count. If you resume with nothing taken back since the stop, the statement is left out for good, whatever you take back later.
 
 ```stet
 import glaze/unknowns { Fraction, Recipe }

@@ -9,7 +9,7 @@ part of machine
 type Choices {
   before: Frozen<Machine>,
   fixed: Map<Unknown, Fraction> = Map(),
-  left_out: List<Gap> = [],  // The statements that have been refused since then, in order.
+  left_out: List<Gap> = [],  // The statements that the run has passed over since then, in order.
 }
   claim @before.choices is none
 
@@ -29,15 +29,22 @@ fn Machine.note_fixed(edit self, unknown: Unknown, weight: Fraction) {
   @choices = choices
 }
 
-fn Machine.note_left_out(edit self, start: Size) {
-  gap = Gap { start: Point { ..@point(), next: start }, end: @next }
+// Passes over the statement that the run is at.
+fn Machine.leave_out(edit self, end: Size) {
+  gap = Gap { start: @point(), end }
   if edit @choices is some(choices) { choices.left_out.push(gap) }
+  @next = end
 }
 
 // Undoes every `fix` of this amount. The other fixed weights stay, and so does the run's place.
 // It's refused if the run couldn't have gone the way that it did with just those other weights.
+//
+// If the run is stopped at a refused equation or bound, the next run tries that again.
 pub fn Machine.take_back(edit self, name: Str) fails TakeBackRefusal {
   claim if fails { identical(self, old self) }
+
+  // The run stays at its statement, and won't pass over it.
+  claim if succeeds { @point() == (old self).point() and @skip_to is none }
 
   // Just this amount's weight goes, and the others hold in every solution.
   claim if succeeds {
@@ -68,14 +75,14 @@ pub fn Machine.take_back(edit self, name: Str) fails TakeBackRefusal {
 
   var again = copy choices.before.value
   again.step_limit = @steps
+  again.skip_to = none
   again.fix_again(kept, 0)
   spec at_start = again
   for at, gap in choices.left_out {
     invariant at > 0 or identical(again, at_start)
 
     again.retrace(self, gap.start, kept)
-    again.next = gap.end
-    again.note_left_out(gap.start.next)
+    again.leave_out(gap.end)
   }
 
   again.retrace(self, @point(), kept)
@@ -88,7 +95,7 @@ pub fn Machine.take_back(edit self, name: Str) fails TakeBackRefusal {
 fn Machine.retrace(edit self, original: Machine, goal: Point, kept: Map<Unknown, Fraction>)
     fails TakeBackRefusal {
   proved require @has_fixed_again(kept, @names.size)
-  claim if succeeds { @has_fixed_again(kept, @names.size) }
+  claim if succeeds { @has_fixed_again(kept, @names.size) and @point() == goal }
   claim if (old self).point() == goal { succeeds and identical(self, old self) }
 
   while @point() != goal {

@@ -32,6 +32,10 @@ pub type Machine {
   names: Set<Text> = Set(),               // A name's position is its unknown's number.
   fresh_counts: Map<Text, Int> = Map(),   // The last number that each stem was given.
   choices: Choices? = none,
+
+  // A run that stops goes back to the start of its statement. This is where that statement ends, if
+  // the next run is to leave it out.
+  skip_to: Size? = none,
 }
   claim @names.size == @memory.solver.unknown_count()
   claim if @bounds is some(bounded) {
@@ -176,7 +180,7 @@ pub fn Machine.fix(edit self, name: Str, weight: Fraction) fails Refusal {
     @has_noted(old self, Unknown(number), weight)
   }
 
-  claim @has_same_start(old self)
+  claim @has_same_start(old self) and @skip_to == old @skip_to
   claim if old @choices is none or (old self).has_only_been_fixed() { @has_only_been_fixed() }
 
   number = @names.position(name) else fail :no_such_amount(name)
@@ -208,19 +212,20 @@ pub fn Machine.fix(edit self, name: Str, weight: Fraction) fails Refusal {
 }
 
 // Runs to the end of the recipe, or stops at a statement that it can't carry out, which then
-// changes nothing. Running again resumes there: a refused equation or bound is left out, and any
-// other statement is tried again.
+// changes nothing. Running again tries that statement again. But a refused equation or bound is
+// left out for good, unless a weight has been taken back since the stop.
 //
 // A step is a call or a pass of a loop. Give `max_steps` if the recipe might never end.
 pub fn Machine.run(edit self, max_steps: Size = system.no_limit) fails Stop {
   claim @keeps_accepted(old self)
 
+  if @skip_to.take() is some(end) { @leave_out(end) }
   @step_limit = @steps + max_steps
   @execute_all() catch problem {
     stop = Stop { problem, places: @places() }
     @memory.clear_stack()
-    start = @program.statement_at(@next - 1).start
-    if stop.problem.is_refusal() { @note_left_out(start) } else { @next = start }
+    if stop.problem.is_refusal() { @skip_to = @next }
+    @next = @program.statement_at(@next - 1).start
     fail stop
   }
 }
