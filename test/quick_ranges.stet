@@ -1,6 +1,7 @@
-// Times the ranges of a large glaze. This is a script since a test's clock is simulated.
+// Times the ranges of large glazes. This is a script since a test's clock is simulated.
 
-import unknowns { Fraction, Recipe, Solution }
+import random
+import unknowns { Amount, Fraction, Recipe, Solution }
 
 data TooSlow { title: Text, elapsed: Duration }
 data WrongRange { name: Text }
@@ -38,7 +39,36 @@ fn hundred_powders() -> Recipe {
   recipe
 }
 
+type Shape = plain | with_stock | in_proportion | with_no_batch
+
+// The figures have no pattern, as a supplier's don't, so the fractions get long.
+fn random_glaze(shape: Shape, edit rng: random.Rng) -> Recipe {
+  var recipe = Recipe.new()
+  weights = recipe.unknowns(List.filled_by(80, number => "powder {number}"))
+  for powder in 0..weights.size {
+    recipe.at_least(weights.at(powder), 0)
+    if shape == :with_stock { recipe.at_most(weights.at(powder), 100 + rng.below(500)) }
+  }
+
+  if shape != :with_no_batch { recipe.equate(weights.sum(), 1000) }
+  scale = if shape is :plain | :with_stock { Amount.of(1) } else { recipe.unknown("scale") }
+  for _ in 0..12 {
+    var total = Amount.of(0)
+    for powder in 0..weights.size {
+      total = total.plus(weights.at(powder).times(Fraction(rng.below(1000), 10_000)))
+    }
+
+    recipe.at_least(total, scale.times(48))
+    recipe.at_most(total, scale.times(52))
+  }
+
+  recipe
+}
+
 fn main() {
+  var rng = random.new(1)
+  for shape in Shape.all { _ = solve_quickly(shape.name, random_glaze(shape, edit rng)) }
+
   solution = solve_quickly("a hundred powders", hundred_powders())
   for at, name in solution.amounts.keys() {
     if solution.free.has(name) != (at < 99) or solution.limits[name].lowest != Fraction(0) {
