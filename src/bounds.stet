@@ -10,6 +10,7 @@ import ./problem { Conflict }
 import ./rational { zero }
 import ./solution { Range }
 import ./solver { Solver, satisfies }
+import ./survey { Survey }
 import ./tableau { Tableau }
 import ./trail { Trail }
 
@@ -121,19 +122,18 @@ pub fn Bounds.ranges(self, unknowns: [Unknown]) -> List<Range> {
   claim result.size == unknowns.size
   claim every at, range in result { @has_ends(unknowns[at], range) }
 
-  // Each search starts where the last one ended. Many amounts tend to be lowest in the same
-  // solution, so those ends are all found first.
-  var trial = copy @tableau, ranges = List<Range>()
+  // Many amounts tend to be lowest in the same solution, so those ends are all found first.
+  var search = Survey.new(@tableau), ranges = List<Range>()
   for at, unknown in unknowns {
-    invariant trial.follows(@tableau) and ranges.size == at
+    invariant search.tableau.follows(@tableau) and ranges.size == at
 
-    ranges.push(Range { lowest: trial.lowest_weight(unknown), highest: none })
+    ranges.push(Range { lowest: search.lowest_weight(unknown), highest: none })
   }
 
   for at, unknown in unknowns {
-    invariant trial.follows(@tableau) and ranges.size == unknowns.size
+    invariant search.tableau.follows(@tableau) and ranges.size == unknowns.size
 
-    ranges[at].highest = trial.highest_weight(unknown)
+    ranges[at].highest = search.highest_weight(unknown)
   }
 
   ranges

@@ -41,6 +41,22 @@ pub fn Linear.coefficient(self, unknown: Unknown) -> Fraction {
   term.coefficient
 }
 
+// What the value comes to, given a number for each unknown.
+pub fn Linear.evaluated(self, numbers: [Fraction]) -> Fraction {
+  spec weights = Weights.from(numbers)
+  claim result.value() == @at(weights) by { rational.identities(result.value()) }
+
+  var sum = copy @constant
+  for at, term in @terms {
+    invariant sum.value().plus(total(@terms[at..], weights)) == @at(weights)
+
+    proof rational.sums_regroup(sum.value(), term.at(weights), total(@terms[at + 1..], weights))
+    sum = sum.plus(numbers[Int(term.unknown)].times(term.coefficient))
+  }
+
+  sum
+}
+
 pub fn Linear.times(take self, factor: Fraction) -> Linear {
   @scale(factor)
   self
@@ -207,6 +223,10 @@ pub fn Linear.remove_term(edit self, unknown: Unknown) -> Fraction? {
 
 // A weight for every unknown. Those past the end of the list are 0.
 pub spec data Weights { list: List<Rational> }
+
+pub spec fn Weights.from(numbers: [Fraction]) -> Weights {
+  Weights { list: numbers.map(number => number.value()) }
+}
 
 pub spec fn Weights.of(self, unknown: Unknown) -> Rational { @list.get(Int(unknown)) else zero() }
 

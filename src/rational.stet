@@ -324,3 +324,23 @@ pub proof fn reaches(
   sums_undo(target, start)
   cancels(start, step, gap.times(reciprocal), rate)
 }
+
+pub proof fn order_is_transitive(a: Rational, b: Rational, c: Rational) {
+  require a.is_at_most(b), b.is_at_most(c)
+  claim a.is_at_most(c)
+
+  sign_of_sum(a.minus(b), b.minus(c))
+  sums_regroup(a.minus(b), b, c.times(minus_one()))
+  commutes(a.minus(b), b)
+  sums_undo(a, b)
+}
+
+pub proof fn adding_raises(a: Rational, extra: Rational) {
+  require extra.sign() >= 0
+  claim a.is_at_most(a.plus(extra))
+
+  signs(extra)
+  commutes(a, extra)
+  sums_undo(a, extra)
+  sums_undo(extra.times(minus_one()), a.plus(extra))
+}

@@ -4,12 +4,14 @@
 // column at 0, the rows' constants are a solution. A pivot moves to a neighboring solution, by
 // having a column stand for another bound's slack.
 
-part proofs/tableau
+part shortcut, proofs/tableau
 
+import ./evidence { Evidence, Multiple, Point }
 import ./fraction { Fraction }
 import ./linear { Linear, Term, Unknown, Weights }
 import ./rational { Rational, zero }
 import ./rows { Column, Rows }
+import ./sketch { Guess, Sketch }
 import ./solver { Solver, satisfies }
 
 // Bounds are numbered from 0, in the order that they were added.
@@ -24,6 +26,8 @@ pub type Tableau {
   // The bound whose slack each column stands for. A column that has none stands for the unknown
   // with its own number, and may be negative.
   owners: List<BoundNumber?>,
+
+  pub readonly pivots: Int = 0,  // How many there have been.
 }
   claim @owners.size == @amounts.values.size and @slacks.values.size == @bounds.size
   claim every owner in @owners {
@@ -78,30 +82,6 @@ pub fn Tableau.highest(edit self, value: Linear) -> Fraction? {
   proof a_peak_is_a_limit(self, row, value)
   proof a_constant_is_reached(self, row, value)
   row.constant
-}
-
-pub fn Tableau.highest_weight(edit self, unknown: Unknown) -> Fraction? {
-  claim @follows(old self)
-  claim if @is_feasible() and result is some(end) { @is_highest(unknown, end) }
-
-  @highest(Linear.unknown(unknown))
-}
-
-pub fn Tableau.lowest_weight(edit self, unknown: Unknown) -> Fraction? {
-  claim @follows(old self)
-  claim if @is_feasible() and result is some(end) { @is_lowest(unknown, end) }
-
-  opposite = Linear.unknown(unknown).negated()
-  depth = try @highest(opposite)
-  end = depth.negated()
-  prove every weights: Weights {
-    opposite.at(weights).minus(depth.value()) == end.value().minus(weights.of(unknown))
-      and (opposite.at(weights) != depth.value() or weights.of(unknown) == end.value())
-  } by {
-    rational.negating_twice(weights.of(unknown))
-  }
-
-  end
 }
 
 // Returns a value's peak if that's at most 0, or none if some solution makes it positive.
@@ -280,6 +260,7 @@ fn Tableau.pivot(edit self, column: Column, bound: BoundNumber) -> ignorable Lin
   offset = offset_to(target, @slacks.values[bound], column)
   shift(edit @amounts, edit @slacks, column, offset)
   @owners[Int(column)] = bound
+  @pivots += 1
   proof shifting_keeps_slacks(old self, @amounts, @slacks, column, offset)
   proof pivoting_is_right(old self, @amounts, @owners, column, offset, bound, target)
   offset

@@ -187,13 +187,15 @@ proof fn eliminating_is_right(
 
 // At a peak, the row is its constant less some multiples of slacks, and no slack is negative.
 proof fn a_peak_is_a_limit(tableau: Tableau, row: Linear, value: Linear) {
-  require tableau.amounts.stands_for(row, value), tableau.is_at_peak(row)
+  require tableau.amounts.stands_for(row, value) or tableau.is_never_below(row, value)
+  require tableau.is_at_peak(row)
   claim every weights: Weights {
     if tableau.allows(weights) { value.at(weights).is_at_most(row.constant.value()) }
   } by {
     point = point_of(weights, tableau.owners, tableau.bounds)
     linear.total_is_not_positive(row.terms, point)
     rational.sums_undo(linear.total(row.terms, point), row.constant.value())
+    rational.order_is_transitive(value.at(weights), row.at(point), row.constant.value())
   }
 }
 
@@ -248,4 +250,65 @@ pub proof fn a_bound_without_room_is_zero(tableau: Tableau, bound: BoundNumber, 
     rational.sign_under_limit(tableau.bounds[bound].at(weights), height.value())
     rational.signs(tableau.bounds[bound].at(weights))
   }
+}
+
+// Whether a row is at least a value, in every solution.
+spec fn Tableau.is_never_below(self, row: Linear, value: Linear) -> Bool {
+  every weights: Weights {
+    not @allows(weights)
+      or value.at(weights).is_at_most(row.at(point_of(weights, @owners, @bounds)))
+  }
+}
+
+proof fn a_slack_only_raises(
+  tableau: Tableau,
+  before: Linear,
+  row: Linear,
+  multiple: Multiple,
+  value: Linear,
+) {
+  require tableau.is_never_below(before, value)
+  require multiple.bound < tableau.bounds.size, multiple.factor.value().sign() > 0
+  require every point: Weights {
+    row.at(point) == before.at(point)
+      .plus(tableau.slacks.values[multiple.bound].at(point).times(multiple.factor.value()))
+  }
+
+  claim tableau.is_never_below(row, value)
+
+  prove every weights: Weights {
+    if tableau.allows(weights) {
+      value.at(weights).is_at_most(row.at(point_of(weights, tableau.owners, tableau.bounds)))
+    }
+  } by {
+    point = point_of(weights, tableau.owners, tableau.bounds)
+    slack = tableau.slacks.values[multiple.bound].at(point)
+    prove tableau.amounts.come_to(point, weights)
+    prove slack.sign() >= 0
+    rational.sign_of_product(slack, multiple.factor.value())
+    rational.adding_raises(before.at(point), slack.times(multiple.factor.value()))
+    rational.order_is_transitive(value.at(weights), before.at(point), row.at(point))
+  }
+}
+
+spec fn Tableau.weights_at(self, point: Weights) -> Weights {
+  opaque
+
+  claim @amounts.come_to(point, result)
+
+  Weights { list: @amounts.values.map(amount => amount.at(point)) }
+}
+
+proof fn a_point_is_reached(
+  tableau: Tableau,
+  point: Weights,
+  row: Linear,
+  value: Linear,
+  height: Fraction,
+) {
+  require tableau.amounts.stands_for(row, value), row.at(point) == height.value()
+  require every slack in tableau.slacks.values { slack.at(point).sign() >= 0 }
+  claim tableau.reaches(value, height)
+
+  prove tableau.allows(tableau.weights_at(point))
 }

@@ -1,0 +1,153 @@
+// A tableau in floats, which guesses where a value is highest. Its pivots take a tiny part of the
+// time that exact ones do. Rounding can lead it astray, so nothing may rely on a guess.
+
+import ./fraction { Fraction }
+import ./linear { Linear }
+import ./rows { Column }
+import ./tableau { BoundNumber }
+
+pub type Sketch {
+  columns: Set<Column>,  // Those of the tableau's that some bound mentions.
+  headings: List<Quantity>,
+  rows: List<Row>,  // There's none for a bound that has a column.
+}
+
+// What a row or a column stands for. Only an unowned column may be negative.
+type Quantity = unowned(Column) | owned(Column) | slack(BoundNumber)
+
+// The nudge counts as a vanishingly small part of the constant. It breaks ties between bounds, so
+// that moves of no distance don't go round in a circle.
+data Row { quantity: Quantity, constant: F64, nudge: F64, rates: List<F64> }
+
+// The way from the tableau's corner to a peak: these columns move until these bounds are tight. If
+// there's no peak, they can move forever without changing those bounds' slacks.
+pub data Guess { moved: Set<Column>, tight: List<BoundNumber>, has_peak: Bool }
+
+// A sketch stores its zeros, so it would be no quicker than a tableau that's sparser than this.
+const max_floats_per_term = 32
+
+// Returns none if the tableau is too sparse, or has a number that's too large for a float.
+pub fn Sketch.of(slacks: [Linear], owners: [BoundNumber?]) -> Sketch? {
+  var columns = Set<Column>(), loose = List<BoundNumber>()
+  for bound, slack in slacks {
+    for term in slack.terms { columns.add(term.unknown) }
+    if slack.terms.any(term => owners[Int(term.unknown)] != bound) { loose.push(bound) }
+  }
+
+  terms = slacks.sum(slack => slack.terms.size)
+  if loose.size * columns.size > max_floats_per_term * terms { return none }
+
+  var rows = List<Row>()
+  for bound in loose {
+    rows.push(Row {
+      quantity: :slack(bound),
+      constant: try rounded(slacks[bound].constant),
+      nudge: F64(bound + 2).ln(),
+      rates: try rates_of(slacks[bound], columns),
+    })
+  }
+
+  headings = columns.map(column => {
+    if owners[Int(column)] is none { Quantity.unowned(column) } else { Quantity.owned(column) }
+  })
+
+  Sketch { columns, headings, rows }
+}
+
+fn rounded(number: Fraction) -> F64? { number.numerator().divide_to_float(number.denominator()) }
+
+fn rates_of(row: Linear, columns: Set<Column>) -> List<F64>? {
+  var rates = List.filled(columns.size, 0.0)
+  for term in row.terms {
+    rates[try columns.position(term.unknown)] = try rounded(term.coefficient)
+  }
+
+  rates
+}
+
+// Guesses where a row of the tableau is highest. Each search starts afresh, so that rounding errors
+// don't build up.
+pub fn Sketch.guess(self, row: Linear) -> Guess? {
+  var gains = try rates_of(row, @columns), trial = copy self
+
+  // A search that's this long has most likely been led in a circle.
+  for _ in 0..=10 * (@rows.size + @columns.size) {
+    column = trial.steepest(gains) else return trial.place(none)
+    blocker = trial.blocker(column, gains[column]) else return trial.place(column)
+    trial.pivot(column, blocker)
+    substitute(edit gains, column, trial.rows[blocker].rates)
+  }
+
+  none
+}
+
+fn Sketch.steepest(self, gains: [F64]) -> Size? {
+  var steepest: Size? = none, most = 0.0
+  for column, gain in gains {
+    rise = if @headings[column] is :unowned(_) { gain.abs() } else { gain }
+    if rise > most { (steepest, most) = (column, rise) }
+  }
+
+  steepest
+}
+
+// The first row to reach 0, as a column moves in the direction of its gain.
+fn Sketch.blocker(self, column: Size, gain: F64) -> Size? {
+  var nearest: Size? = none, least = (F64.infinity(), 0.0)
+  for at, row in @rows {
+    fall = if gain > 0.0 { -row.rates[column] } else { row.rates[column] }
+    if fall <= 0.0 or row.quantity is :unowned(_) { continue }
+    distance = (row.constant / fall, row.nudge / fall)
+    if distance < least { (nearest, least) = (at, distance) }
+  }
+
+  nearest
+}
+
+// Has a row and a column change places.
+fn Sketch.pivot(edit self, column: Size, blocker: Size) {
+  was = @rows[blocker]
+  factor = -1.0 / was.rates[column]
+  var solved = Row {
+    quantity: replace(edit @headings[column], was.quantity),
+    constant: was.constant * factor,
+    nudge: was.nudge * factor,
+    rates: was.rates.map(rate => rate * factor),
+  }
+
+  solved.rates[column] = -factor
+  for edit row in @rows {
+    row.constant = sum(row.constant, row.rates[column] * solved.constant)
+    row.nudge += row.rates[column] * solved.nudge
+    substitute(edit row.rates, column, solved.rates)
+  }
+
+  @rows[blocker] = solved
+}
+
+fn substitute(edit rates: [F64], column: Size, solved: [F64]) {
+  factor = replace(edit rates[column], 0.0)
+  if factor == 0.0 { return }
+  for at, rate in solved { rates[at] = sum(rates[at], factor * rate) }
+}
+
+// Numbers that nearly cancel are taken to cancel, which works whatever the recipe's units are.
+inline fn sum(a: F64, b: F64) -> F64 {
+  if (a + b).abs() < 1e-9 * a.abs() { 0.0 } else { a + b }
+}
+
+// Where the search has got to. An open column is one that nothing blocks.
+fn Sketch.place(self, open: Size?) -> Guess {
+  var moving = @rows.map(row => row.quantity), resting = copy @headings
+  if open is some(column) { moving.push(resting.remove(column)) }
+  var guess = Guess { moved: Set(), tight: [], has_peak: open is none }
+  for quantity in moving {
+    if quantity is :unowned(column) | :owned(column) { guess.moved.add(column) }
+  }
+
+  for quantity in resting {
+    if quantity is :slack(bound) { guess.tight.push(bound) }
+  }
+
+  guess
+}
