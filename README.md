@@ -114,6 +114,7 @@ feldspar = 4000/63
 flint = 2300/63
 ```
 - `solution.range(name)` gives a `Range`, whose `lowest` or `highest` is none where there's no limit. Fix free amounts one at a time, since each choice may narrow the rest.
+- `solve()` and `solution()` work out every range. To read weights without waiting for those, use `machine.formulas()`. It returns `Formulas`, which has the same `weight(name)`, `free` and `amounts`, and prints without ranges.
 - Where bounds leave an amount or a combination just one value, it's known from then on. A branch on a value that can still vary is reported, whatever its range.
 - A `Conflict` has the `mismatch`, which is left minus right, as near to 0 as any solution brings it. Its `in_the_way` lists bounds that rule the statement out, along with your equations, and wouldn't if any one were dropped. They're in the order accepted, each with the places that a `Stop` there would have. `fix` fails with `out_of_bounds(conflict)` too.
 - If only bounds settle a factor of a product of two amounts, it counts as its plain number, and those bounds aren't named for that. So if bounds hold a at 0, then a × c = 1 is refused with no bound in the way.

@@ -32,5 +32,6 @@ pub type Conflict = problem.Conflict
 pub type Refusal = problem.Refusal
 pub type TakeBackRefusal = problem.TakeBackRefusal
 pub type Solution = solution.Solution
+pub type Formulas = solution.Formulas
 pub type Formula = solution.Formula
 pub type Range = solution.Range

@@ -41,8 +41,8 @@ fn chain(size: Size, is_backward: Bool) -> Recipe {
   recipe
 }
 
-// The cheapest kilogram whose twelve oxides are each within limits.
-fn cheapest(size: Size) -> Recipe {
+// A kilogram whose twelve oxides are each within limits, and its cost.
+fn limited(size: Size) -> (Recipe, Amount) {
   var recipe = Recipe.new(), rng = random.new(1)
   weights = add_powders(edit recipe, size)
   recipe.repeat(size, (edit pass, powder) => pass.at_least(weights.at(powder), 0))
@@ -53,7 +53,12 @@ fn cheapest(size: Size) -> Recipe {
     recipe.at_most(supplied, 52)
   }
 
-  recipe.minimize(random_total(weights, edit rng))
+  (recipe, random_total(weights, edit rng))
+}
+
+fn cheapest(size: Size) -> Recipe {
+  var (recipe, cost) = limited(size)
+  recipe.minimize(cost)
   recipe
 }
 
@@ -84,8 +89,23 @@ fn time(title: Str, build: fn() -> Recipe fails Mistake) {
   solution = recipe.solve()
   elapsed = Clock.monotonic() - start
   first = solution.weight("powder 0") else panic("every amount is settled")
-  times = [start - before_building, elapsed].map(part => "{part}".pad_start(12)).join("")
-  Console.print("{title.pad_end(28)}{times}   {first.to_fixed(6)}")
+  report(title, [start - before_building, elapsed], first)
+}
+
+// Times `formulas` and then `solution`.
+fn time_ranges(size: Size) {
+  var machine = limited(size).0.start()
+  machine.run()
+  before_formulas = Clock.monotonic()
+  first = machine.formulas().free[0]
+  start = Clock.monotonic()
+  highest = machine.solution().limits[first].highest else panic("the batch limits every powder")
+  report("ranges of {size} powders", [start - before_formulas, Clock.monotonic() - start], highest)
+}
+
+fn report(title: Str, times: [Duration], answer: Fraction) {
+  columns = times.map(part => "{part}".pad_start(12)).join("")
+  Console.print("{title.pad_end(28)}{columns}   {answer.to_fixed(6)}")
 }
 
 fn main() {
@@ -94,4 +114,5 @@ fn main() {
   time("backward chain of 3,000", () => chain(3000, is_backward: true))
   time("cheapest of 100 powders", () => cheapest(100))
   time("10,000,000 calls", () => calls(10_000_000))
+  for size in [30, 100, 300] { time_ranges(size) }
 }

@@ -11,7 +11,7 @@ import ./memory { Memory, cell_in }
 import ./mentions { Cell }
 import ./problem { Conflict, Place, Problem, Refusal, Stop, TakeBackRefusal }
 import ./rational
-import ./solution { Formula, Range, Solution }
+import ./solution { Formula, Formulas, Range, Solution }
 import ./solver { Solver, satisfies }
 import ./tableau { meets }
 import ./trail { Trail }
@@ -90,32 +90,42 @@ fn Machine.forced(self, value: Linear) -> Fraction? {
 
 fn Machine.report(self, value: Linear) -> Formula { @formula(@reduced(value)) }
 
-// Returns what's known so far about every amount.
+// Returns what's known so far about every amount. If you need no range, `formulas` is quicker.
 pub fn Machine.solution(self) -> Solution {
+  spec count = @memory.solver.unknown_count()
+
+  claim result.amounts.size == count
+  claim every number in 0..count { @reports(result.amounts, Unknown(number)) }
+  claim @lists_free(result.free, count)
+  claim @are_limits(result.limits)
+
+  Formulas { amounts, free } = @formulas()
+  Solution { amounts, free, limits: @limits() }
+}
+
+// Returns the weights, formulas and free amounts that `solution` would, and works out no range.
+pub fn Machine.formulas(self) -> Formulas {
   spec count = @memory.solver.unknown_count()
 
   // It has a formula for each amount, and names just those that are free.
   claim result.amounts.size == count
-  claim every number in 0..count { @reports(result, Unknown(number)) }
+  claim every number in 0..count { @reports(result.amounts, Unknown(number)) }
   claim @lists_free(result.free, count)
-  claim @are_limits(result.limits)
 
-  var solution = Solution { amounts: Map(), free: [], limits: @limits() }
+  var found = Formulas { amounts: Map(), free: [] }
   for number in 0..@memory.solver.unknown_count() {
-    invariant solution.amounts.size == number and number <= @names.size
-    invariant every done in 0..number { @reports(solution, Unknown(done)) }
-    invariant every name, _ in solution.amounts {
-      @names.position(name) is some(at) and at < number
-    }
+    invariant found.amounts.size == number and number <= @names.size
+    invariant every done in 0..number { @reports(found.amounts, Unknown(done)) }
+    invariant every name, _ in found.amounts { @names.position(name) is some(at) and at < number }
 
-    invariant @lists_free(solution.free, number) and @are_limits(solution.limits)
+    invariant @lists_free(found.free, number)
 
     name = @names.key_at(number)
-    solution.amounts[name] = @formula(@settled().amount(Unknown(number)))
-    if @settled().is_free(Unknown(number)) { solution.free.push(name) }
+    found.amounts[name] = @formula(@settled().amount(Unknown(number)))
+    if @settled().is_free(Unknown(number)) { found.free.push(name) }
   }
 
-  solution
+  found
 }
 
 fn Machine.limits(self) -> Map<Text, Range> {
@@ -655,9 +665,9 @@ spec fn describes(formula: Formula, value: Linear, names: Set<Text>) -> Bool {
   formula.constant == value.constant and has_terms(formula.multiples, value.terms, names)
 }
 
-spec fn Machine.reports(self, solution: Solution, unknown: Unknown) -> Bool {
+spec fn Machine.reports(self, amounts: Map<Text, Formula>, unknown: Unknown) -> Bool {
   Int(unknown) < @names.size
-    and solution.amounts.get(@names.key_at(Int(unknown))) is some(formula)
+    and amounts.get(@names.key_at(Int(unknown))) is some(formula)
     and describes(formula, @settled().amount(unknown), @names)
 }
 

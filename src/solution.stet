@@ -66,13 +66,25 @@ pub fn Solution.range(self, name: Str) -> Range? {
 
 // Prints a line for each amount, such as "ash is free" or "clay = 100 - ash, at least 0".
 Solution is Shown {
-  fn text(self) -> Text {
-    free = Set.of(@free)
-    lines = @amounts.map((name, formula) => {
-      line = if free.has(name) { "{name} is free" } else { "{name} = {formula}" }
-      if @limits.get(name) is some(range) { "{line}, {range}" } else { line }
-    })
+  fn text(self) -> Text { listed(@amounts, Set.of(@free), @limits) }
+}
 
-    lines.join("\n")
-  }
+// All of a Solution but its ranges, which can take much longer to find.
+pub data Formulas { amounts: Map<Text, Formula>, free: List<Text> }
+
+// Returns an amount's exact weight, or none if it isn't settled yet, or no amount has that name.
+pub fn Formulas.weight(self, name: Str) -> Fraction? { (try @amounts.get(name)).known() }
+
+// Prints as a Solution does, without the ranges.
+Formulas is Shown {
+  fn text(self) -> Text { listed(@amounts, Set.of(@free), Map()) }
+}
+
+fn listed(amounts: Map<Text, Formula>, free: Set<Text>, limits: Map<Text, Range>) -> Text {
+  lines = amounts.map((name, formula) => {
+    line = if free.has(name) { "{name} is free" } else { "{name} = {formula}" }
+    if limits.get(name) is some(range) { "{line}, {range}" } else { line }
+  })
+
+  lines.join("\n")
 }

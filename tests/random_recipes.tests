@@ -2,8 +2,8 @@
 
 import random
 import unknowns {
-  Amount, Condition, Formula, Fraction, Machine, Place, Problem, Recipe, Row, Solution, Stop,
-  Subroutine, Table, Variable,
+  Amount, Condition, Formula, Formulas, Fraction, Machine, Place, Problem, Recipe, Row, Solution,
+  Stop, Subroutine, Table, Variable,
 }
 import ./model { Event, Fixed, Model, Bound, Reason, Refused, Session, Spot, run_on_model, unknown }
 import ./plain { Ratio, Vector, ratio, reduced, settled, unit, vector }
@@ -311,6 +311,7 @@ fn weigh_out(take machine: Machine) -> List<Ratio> {
   var weights = List<Ratio>()
   for name in reverse machine.solution().amounts.keys() {
     solution = machine.solution()
+    expect machine.formulas() == Formulas { amounts: solution.amounts, free: solution.free }
     range = solution.range(name) else panic("the name is an amount's")
     expect solution.weight(name) == if range.lowest == range.highest { range.lowest } else { none }
     for (limit, hair) in [(range.lowest, Fraction(-1, 1000)), (range.highest, Fraction(1, 1000))] {

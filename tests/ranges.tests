@@ -41,3 +41,12 @@ test "a recipe without bounds has ranges too" {
   expect solution.range("clay") == Range { lowest: Fraction(-7), highest: Fraction(-7) }
   expect solution.range("talc") is none
 }
+
+test "weights, formulas and the free amounts can be read without the ranges" {
+  var machine = silica_between().recipe.start()
+  machine.run()
+  expect "{machine.formulas()}" == "feldspar is free\nflint = 100 - feldspar"
+  expect machine.formulas().weight(each("flint", "talc")) is none
+  machine.fix("feldspar", Fraction(65))
+  expect machine.formulas().weight("flint") == Fraction(35)
+}
