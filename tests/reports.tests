@@ -72,3 +72,39 @@ test "each call that's under way reports its own counters" {
   recipe.call(descend, [Amount.of(0)])
   expect report(recipe) == "layers[0]: layers[1]: layers[2]: layers: can't divide by zero"
 }
+
+test "a call and the bound inside it are both named, even if they print alike" {
+  var recipe = Recipe.new()
+  a = recipe.unknown("a")
+  recipe.label("tiles")
+  hold = recipe.subroutine(1, (edit body, given) => {
+    body.repeat(2, (edit pass, o) => pass.at_most(a, Amount.of(50).minus(given[0]).minus(o)))
+    given[0]
+  })
+
+  recipe.repeat(2, (edit pass, tile) => {
+    pass.at_most(a, 90)
+    pass.call(hold, [tile])
+  })
+
+  var machine = recipe.start()
+  machine.run()
+  expect machine.fix("a", Fraction(60)) fails refusal
+    and "{refusal}" == "the weight is off by -12, with tiles[1]: tiles[1] in the way"
+}
+
+test "a recursion's places are each printed, or else counted" {
+  var recipe = Recipe.new()
+  descend = recipe.subroutine(1, (edit body, given) => {
+    body.label("layers")
+    body.when(given[0].is_above(0), (edit deeper) => { deeper.recurse([given[0].minus(1)]) })
+    Amount.of(1).over(given[0])
+  })
+
+  (depth, places) =
+    each((2, "layers: layers: layers"), (3, "layers (4 times)"), (999, "layers (1000 times)"))
+
+  recipe.label("glaze")
+  recipe.call(descend, [Amount.of(depth)])
+  expect report(recipe) == "glaze: {places}: can't divide by zero"
+}
