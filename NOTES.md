@@ -15,6 +15,7 @@ There are none.
 9. If I take back a weight and then fix the same weight again, every weight, formula and range is as it was.
 10. If taking back a weight is refused, nothing changes.
 11. If I take back a weight while the run is stopped at a refused equation or bound, resuming tries that statement again.
+12. A printed report accounts for every place that has a label or a counter.
 
 ## Other rules
 - Two unknown values can be compared if their difference is known, since that takes no guess.
@@ -24,6 +25,7 @@ There are none.
 - A fixed weight counts as one of my equations when the bounds in the way are worked out. So does a least or a greatest, and an equation that only repeats what the bounds had forced.
 - A factor that only bounds settle counts as its plain number, and those bounds aren't named for that. The same goes for a divisor, a position, a count and a condition. If only bounds settle both factors, the right one counts as the number. Multiplying by a figure hides nothing.
 - A weight that the run has relied on can be taken back only if my other fixed weights, earlier or later, would have taken the run the same way. An equation that comes later in the recipe doesn't count for that.
+- Each bound in the way is printed, however many have the same name. Only the places within one bound's name are counted up, as in `layers (4 times)`.
 - A settled amount's range has its weight at both ends.
 - `weight` and `range` return none for a name that no amount has. Names are compared exactly.
 - A loop's count is worked out once. It has to be a whole number from 0 to 2^63 - 1.

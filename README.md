@@ -77,7 +77,9 @@ A redundant equation or bound is accepted. Otherwise, a statement that can't be 
 | `division_by_zero`, `bad_count`, `bad_position` | A known value can't be used there. |
 | `out_of_steps` | The run needs more calls and loop passes than the `max_steps` that you gave. There's no limit by default. |
 
-To carry on from there, keep the machine: `var machine = recipe.start()`, and then `machine.run()`. At a stop or at the end, `machine.solution()` says what's known, and `machine.fix(name, weight)` chooses an amount. Another `run()` tries the statement again. But it leaves out a refused equation or bound for good, unless you've taken back a weight since the stop.
+A printed stop or refusal gives each place that has a label or a counter, outermost first, as in `tiles[1]: tiles[1]`. Four or more in a row that print alike are given once, as in `layers (4 times)`.
+
+To carry on from a stop, keep the machine: `var machine = recipe.start()`, and then `machine.run()`. At a stop or at the end, `machine.solution()` says what's known, and `machine.fix(name, weight)` chooses an amount. Another `run()` tries the statement again. But it leaves out a refused equation or bound for good, unless you've taken back a weight since the stop.
 
 ## Bounds and ranges
 A *solution* is a weight for every amount that meets all the equations and bounds accepted so far. A weight may be negative unless you bound it.

@@ -58,7 +58,7 @@ Place is Shown {
 // The places are those of the calls that are under way, and then of the statement that stopped.
 pub data Stop { problem: Problem, places: List<Place> }
 
-// Prints as "oxides[2]: supply: can't divide by zero". A recursion's repeats are left out.
+// Prints as "oxides[2]: supply: can't divide by zero".
 Stop is Shown {
   fn text(self) -> Text { placed(@places, "{@problem}") }
 }
@@ -69,9 +69,14 @@ fn placed(places: [Place], take message: Text) -> Text {
   parts.join(": ")
 }
 
+// Four or more alike in a row print as "layers (4 times)", so that a deep recursion stays short.
 fn printed(places: [Place]) -> List<Text> {
-  var parts = places.map(place => "{place}").filter(part => not part.is_empty())
-  parts.dedup()
+  names = places.map(place => "{place}").filter(name => not name.is_empty())
+  var parts = List<Text>()
+  for alike in names.chunks_by(name => name[..]) {
+    if alike.size < 4 { parts.extend(alike) } else { parts.push("{alike[0]} ({alike.size} times)") }
+  }
+
   parts
 }
 
