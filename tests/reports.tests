@@ -108,3 +108,24 @@ test "a recursion's places are each printed, or else counted" {
   recipe.call(descend, [Amount.of(depth)])
   expect report(recipe) == "glaze: {places}: can't divide by zero"
 }
+
+test "a powder that's named by a number doesn't print like a weight" {
+  var recipe = Recipe.new()
+  powders = recipe.unknowns(["3134", "silica", "frit3124"])
+  recipe.equate(powders.at(1), powders.at(0))
+  recipe.equate(powders.sum(), 100)
+  recipe.equate(powders.at(0).times(powders.at(1)), 400)
+  var machine = recipe.start()
+  expect machine.run() fails stop
+    and "{stop}" == `can't multiply the unknowns ("3134") and ("3134")`
+  expect "{machine.solution()}" == """
+    "3134" is free
+    silica = "3134"
+    frit3124 = 100 - 2 * "3134"
+    """
+  expect machine.solution().free == ["3134"]
+  expect machine.solution().amounts["silica"].multiples.keys() == ["3134"]
+  machine.fix("3134", Fraction(20))
+  machine.run()
+  expect "{machine.solution()}" == "\"3134\" = 20\nsilica = 20\nfrit3124 = 60"
+}
