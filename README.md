@@ -65,6 +65,8 @@ A call that makes no sense, such as a second unknown with the same name, fails w
 ## Running it
 `recipe.solve()` returns a `Solution`. Its `weight(name)` is a settled amount, `free` names those that you can still choose, and `amounts` gives every amount as a formula in the free ones. Where there's a choice, the unknowns that were declared first stay free.
 
+In a printed solution or formula, a name that begins with a digit, a point, a plus or a minus is in double quotes, as in `silica = "3134"`. Calls and values use the plain name.
+
 A redundant equation or bound is accepted. Otherwise, a statement that can't be carried out changes nothing, and the run fails with a `Stop`. That says where it was, by labels and loop counters, and has one of these problems:
 
 | Problem | When |

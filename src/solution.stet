@@ -25,11 +25,16 @@ Formula is Shown {
 
       size = if is_negative { multiple.negated() } else { multiple }
       if size.to_int() != 1 { text.add("{size} * ") }
-      text.add(name)
+      text.add(printed(name))
     }
 
     text
   }
+}
+
+// A name that begins as a figure might is quoted, so that it isn't taken for a weight.
+fn printed(name: Str) -> Text {
+  if name.get(0) is some('0'..='9' | '.' | '+' | '-') { "\"{name}\"" } else { name }
 }
 
 // An amount's lowest and highest weight over all solutions. An end is none if there's no limit.
@@ -82,7 +87,7 @@ Formulas is Shown {
 
 fn listed(amounts: Map<Text, Formula>, free: Set<Text>, limits: Map<Text, Range>) -> Text {
   lines = amounts.map((name, formula) => {
-    line = if free.has(name) { "{name} is free" } else { "{name} = {formula}" }
+    line = if free.has(name) { "{printed(name)} is free" } else { "{printed(name)} = {formula}" }
     if limits.get(name) is some(range) { "{line}, {range}" } else { line }
   })
 
