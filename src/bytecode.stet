@@ -44,6 +44,7 @@ pub type Op =
   | load_fresh(u32)  // Makes an unknown, named from the stem at this position.
   | load_kept(u32)  // Loads what the running statement has kept under this number.
   | keep(u32)  // Saves a copy of the accumulator, for the statement to use again.
+  | release(u32)  // Frees a kept value that the statement has finished with.
   | push  // Moves the accumulator to the stack, and leaves it unspecified.
   | pop  // Moves the accumulator to `popped`, and the top of the stack to the accumulator.
   | add(Operand)

@@ -26,8 +26,9 @@ pub fn Expression.of(
   Frozen.of(Expression { node, operands, digest: hash.digest() })
 }
 
-// `keep` saves the latest value under a number, and `reuse` stands for that value later on.
-pub type Step = apply(Node) | keep(u32) | reuse(u32)
+// `keep` saves the latest value under a number, and `reuse` stands for that value until its
+// `release`.
+pub type Step = apply(Node) | keep(u32) | reuse(u32) | release(u32)
 
 type Visit = enter(Frozen<Expression>) | finish(Frozen<Expression>)
 
@@ -54,7 +55,18 @@ pub fn steps(root: Frozen<Expression>) -> List<Step> {
     }
   }
 
-  found
+  with_releases(found)
+}
+
+// Adds a release after the last use of each kept value.
+fn with_releases(plain: [Step]) -> List<Step> {
+  var backward = List<Step>(), released = Set<u32>()
+  for step in reverse plain {
+    if step is :reuse(number) and released.add(number) { backward.push(:release(number)) }
+    backward.push(step)
+  }
+
+  backward.reversed()
 }
 
 // The parts that are used more than once. A number or a stored value isn't worth keeping.

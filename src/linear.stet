@@ -2,6 +2,7 @@
 
 part proofs/linear
 
+import ./capacity { Capacity, min_capacity }
 import ./fraction { Fraction }
 import ./rational { Rational, zero }
 
@@ -10,10 +11,17 @@ pub type Unknown = distinct Int where it >= 0
 
 pub data Term { unknown: Unknown, coefficient: Fraction }
 
-pub type Linear { pub readonly constant: Fraction, pub readonly terms: List<Term> }
+pub type Linear {
+  pub readonly constant: Fraction,
+  pub readonly terms: List<Term>,
+  held: Capacity = min_capacity,
+}
   // The terms are sorted by their unknowns, and no coefficient is zero. So a value is known exactly
   // when it has no terms.
   claim is_tidy(@terms)
+
+  // A value that has got short doesn't keep a long one's memory.
+  claim capacity.suits(@held, @terms.size)
 
 pub fn Linear.known(take constant: Fraction) -> Linear { Linear { constant, terms: [] } }
 
@@ -74,20 +82,28 @@ pub fn Linear.plus_multiple(take self, other: Linear, factor: Fraction) -> Linea
   self
 }
 
-// Becomes a copy of `other`, in the memory that this value already has.
+// Becomes a copy of `other`, in the memory that this value already has if that suits.
 pub inline fn Linear.copy_from(edit self, other: Linear) {
-  claim self == other
+  claim @constant == other.constant and @terms == other.terms
 
   @constant = other.constant
+  if @is_known() and other.is_known() { return }
   @terms.clear()
-  if not other.is_known() { @terms.extend(other.terms) }
+  @terms.extend(other.terms)
+  fit(edit @terms, edit @held)
 }
 
-pub fn Linear.shrink_to_fit(edit self) { @terms.shrink_to_fit() }
+inline fn fit(edit terms: List<Term>, edit held: Capacity) {
+  claim identical(terms, old terms) and capacity.suits(held, terms.size)
+
+  if capacity.note_size(edit held, terms.size) { terms.shrink_to_fit() }
+}
 
 pub fn Linear.set_known(edit self, take constant: Fraction) {
   @constant = constant
+  if @is_known() { return }
   @terms.clear()
+  fit(edit @terms, edit @held)
 }
 
 pub fn Linear.scale(edit self, factor: Fraction) {
@@ -101,7 +117,11 @@ pub fn Linear.scale(edit self, factor: Fraction) {
   }
 
   @constant = @constant.times(factor)
-  if factor.is_zero() { @terms.clear() }
+  if factor.is_zero() {
+    @terms.clear()
+    fit(edit @terms, edit @held)
+  }
+
   spec before = @terms
   for at in 0..@terms.size {
     invariant every i in 0..at { is_scaled(@terms[i], before[i], factor) }
@@ -186,6 +206,7 @@ pub fn Linear.add_multiple(
   }
 
   @terms.remove_range(unread, merged)
+  fit(edit @terms, edit @held)
   proof ending_is_right(merge, @terms)
 }
 
@@ -216,7 +237,9 @@ pub fn Linear.remove_term(edit self, unknown: Unknown) -> Fraction? {
     )
   }
 
-  @terms.remove(at).coefficient
+  removed = @terms.remove(at)
+  fit(edit @terms, edit @held)
+  removed.coefficient
 }
 
 // The claims above are written in terms of these definitions.

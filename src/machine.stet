@@ -291,6 +291,7 @@ inline fn Machine.execute_next(edit self) {
     :load_fresh(stem) => @load_fresh(stem)
     :load_kept(number) => @accumulator.copy_from(@memory.kept[number])
     :keep(number) => @memory.keep(number, @accumulator)
+    :release(number) => @memory.release(number)
     :push => @memory.push(edit @accumulator)
     :pop => @memory.pop(edit @accumulator)
     :add(operand) => @add_multiple(operand, one)

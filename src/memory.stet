@@ -49,6 +49,7 @@ pub fn Memory.push(edit self, edit value: Linear) {
 }
 
 pub fn Memory.pop(edit self, edit value: Linear) {
+  if @depth < @stack.size { @stack[@depth].set_known(Fraction.whole(0)) }  // It's been used.
   @depth -= 1
   swap(edit @stack[@depth], edit value)
 }
@@ -57,6 +58,8 @@ pub fn Memory.keep(edit self, number: u32, value: Linear) {
   @kept.grow_to(Int(number) + 1, Linear.zero())
   @kept[number].copy_from(value)
 }
+
+pub fn Memory.release(edit self, number: u32) { @kept[number].set_known(Fraction.whole(0)) }
 
 pub fn Memory.clear_stack(edit self) { @depth = 0 }
 

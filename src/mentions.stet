@@ -1,12 +1,13 @@
 // The index that leads from an unknown to the cells that have a term for it.
 
+import ./capacity { Capacity, min_capacity }
 import ./linear { Linear, TermChange, Unknown }
 
 // The position of a value in memory.
 pub type Cell = Size
 
 // For each unknown, the cells that are listed for it, or none once it's been eliminated.
-pub type Mentions { cells: List<Set<Cell>?> = [] }
+pub type Mentions { cells: List<Set<Cell>?> = [], held: List<Capacity> = [] }
 
 pub fn Mentions.new() -> Mentions { Mentions {} }
 
@@ -16,7 +17,10 @@ pub fn Mentions.is_free(self, unknown: Unknown) -> Bool {
   @cells.get(Int(unknown)) is some(some(_))
 }
 
-pub fn Mentions.add_unknown(edit self) { @cells.push(Set<Cell>()) }
+pub fn Mentions.add_unknown(edit self) {
+  @cells.push(Set<Cell>())
+  @held.push(min_capacity)
+}
 
 pub fn Mentions.listed(self, unknown: Unknown) -> read Set<Cell> { @of(unknown) }
 
@@ -74,7 +78,11 @@ fn Mentions.record(edit self, cell: Cell, change: TermChange) {
 
   match change {
     :gained(unknown) => @of(unknown).add(cell)
-    :lost(unknown) => @of(unknown).swap_remove(cell)
+    :lost(unknown) => {
+      @of(unknown).swap_remove(cell)
+      size = @of(unknown).size
+      if capacity.note_size(edit @held[Int(unknown)], size) { @of(unknown).shrink_to_fit() }
+    }
   }
 }
 

@@ -217,6 +217,7 @@ fn Recipe.compile(edit self, value: any ToAmount) -> List<Op> fails Mistake {
       }
       :keep(number) => ops.push(:keep(number))
       :reuse(number) => add_load(edit ops, :load_kept(number))
+      :release(number) => ops.push(:release(number))
     }
   }
 

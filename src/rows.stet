@@ -85,9 +85,6 @@ pub fn Rows.shift(edit self, column: Column, offset: Linear) {
     coefficient = @values[row].coefficient(column)
     @values[row].add_multiple(offset, coefficient, edit changes)
     @mentions.record_all(row, changes)
-
-    // Pivots can make each row long in turn, so keeping that room would take quadratic memory.
-    if changes.size > 2 * @values[row].terms.size { @values[row].shrink_to_fit() }
     proof adding_shifts(@values[row], (old @values)[row], column, offset)
   }
 

@@ -1,6 +1,5 @@
 // In each of these recipes, many places hold something long in turn, but only a few do at once.
 
-import sim
 import tasks
 import unknowns { Amount, Recipe, Row }
 
@@ -83,18 +82,6 @@ fn recipe_for(shape: Shape) -> Recipe {
 // One long value takes 32 KB, so keeping one in each place would take at least 16 MB.
 test "a run needs memory for just the values that are in use" {
   set_time_limit(120s)
-  sim.allow_panics(Shape.all.size)
-  wasteful = Shape.all.filter(shape => {
-    recipe = recipe_for(shape)
-    _ = tasks.isolated(
-      limits: tasks.Limits { memory: 6_000_000 },
-      () => recipe.solve(),
-    ) catch tasks.StopReport(_) {
-      return true
-    }
-
-    false
-  })
-
-  expect wasteful.map(shape => shape.name).join(" ") == ""
+  recipe = recipe_for(each(Shape.all))
+  expect tasks.isolated(limits: tasks.Limits { memory: 6_000_000 }, () => recipe.solve()) succeeds
 }
