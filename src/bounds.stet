@@ -124,17 +124,11 @@ pub fn Bounds.ranges(self, unknowns: [Unknown]) -> List<Range> {
 
   // Many amounts tend to be lowest in the same solution, so those ends are all found first.
   var search = Survey.new(@tableau), ranges = List<Range>()
-  for at, unknown in unknowns {
-    invariant search.tableau.follows(@tableau) and ranges.size == at
-
+  for unknown in unknowns {
     ranges.push(Range { lowest: search.lowest_weight(unknown), highest: none })
   }
 
-  for at, unknown in unknowns {
-    invariant search.tableau.follows(@tableau) and ranges.size == unknowns.size
-
-    ranges[at].highest = search.highest_weight(unknown)
-  }
+  for at, unknown in unknowns { ranges[at].highest = search.highest_weight(unknown) }
 
   ranges
 }

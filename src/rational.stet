@@ -331,7 +331,6 @@ pub proof fn order_is_transitive(a: Rational, b: Rational, c: Rational) {
 
   sign_of_sum(a.minus(b), b.minus(c))
   sums_regroup(a.minus(b), b, c.times(minus_one()))
-  commutes(a.minus(b), b)
   sums_undo(a, b)
 }
 
@@ -340,7 +339,6 @@ pub proof fn adding_raises(a: Rational, extra: Rational) {
   claim a.is_at_most(a.plus(extra))
 
   signs(extra)
-  commutes(a, extra)
   sums_undo(a, extra)
   sums_undo(extra.times(minus_one()), a.plus(extra))
 }

@@ -61,9 +61,7 @@ fn Tableau.height_at(self, point: Point, row: Linear, value: ProofOnly<Linear>) 
   proved require @amounts.stands_for(row, value)
   claim if result is some(height) { @reaches(value, height) }
 
-  for at, slack in @slacks.values {
-    invariant every met in @slacks.values[..at] { met.at(Weights.from(point)).sign() >= 0 }
-
+  for slack in @slacks.values {
     if slack.evaluated(point).sign() < 0 { return none }
   }
 

@@ -64,6 +64,7 @@ pub fn Solver.reduced(self, value: Linear) -> Linear {
   var sum = Linear.known(value.constant)
   proof rational.identities(value.constant.value())
   for at, term in value.terms {
+    // In every solution, the sum so far and the terms that are left come to the value.
     invariant every weights: Weights {
       if satisfies(weights, @equations) { sum.has_added_up(weights, value, at, weights) }
     }

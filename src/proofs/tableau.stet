@@ -284,7 +284,6 @@ proof fn a_slack_only_raises(
     point = point_of(weights, tableau.owners, tableau.bounds)
     slack = tableau.slacks.values[multiple.bound].at(point)
     prove tableau.amounts.come_to(point, weights)
-    prove slack.sign() >= 0
     rational.sign_of_product(slack, multiple.factor.value())
     rational.adding_raises(before.at(point), slack.times(multiple.factor.value()))
     rational.order_is_transitive(value.at(weights), before.at(point), row.at(point))
