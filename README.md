@@ -166,7 +166,7 @@ To try several weights for an amount that the run relies on, keep a `copy machin
 ## How it works
 A value is a constant and a list of terms sorted by unknown ([src/linear.stet](src/linear.stet)). Each equation is solved for its newest unknown, and an index leads to just the values that mention it ([src/solver.stet](src/solver.stet), [src/mentions.stet](src/mentions.stet)). Fractions are stored inline until they outgrow 64 bits, and then have no limit. [src/bytecode.stet](src/bytecode.stet) lists the instructions.
 
-From its first bound on, a machine also keeps a simplex tableau in exact fractions ([src/tableau.stet](src/tableau.stet)), and a second solver for the equations that bounds force ([src/bounds.stet](src/bounds.stet)).
+From its first bound on, a machine also keeps a simplex tableau in exact fractions ([src/tableau.stet](src/tableau.stet)), and a second solver for the equations that bounds force ([src/bounds.stet](src/bounds.stet)). To find many ranges quickly, a copy of the tableau in floats guesses which bounds meet at each end ([src/sketch.stet](src/sketch.stet)). That end is then worked out and checked in exact fractions ([src/shortcut.stet](src/shortcut.stet)). If the check fails, the exact tableau finds the end instead, so rounding can only cost time.
 
 While any weight is fixed, a machine keeps a copy of itself from before the first one. To take one back, it gives that copy the other weights, and has it retrace any part of the run that came later ([src/choices.stet](src/choices.stet)). So each taking back takes about as long as doing those things again.
 
@@ -178,9 +178,13 @@ These are rough times to solve, from [bench/main.stet](bench/main.stet), on one 
 | A chain of 200,000 amounts, each tied to the one before | 0.2 s |
 | A chain of 3,000, tied from the newest back, which takes quadratic time | 0.15 s |
 | The cheapest mix of 100 powders, with limits on 12 oxides | 0.5 s |
+| All the ranges of 30, 100 and 300 powders, with limits on 12 oxides | 0.1 s, 1 s and 6 s |
+| `formulas()` for the same, after the run | Under 1 ms |
 | 10,000,000 passes of a loop that calls a subroutine | 0.5 s |
 
-Each `solution()` works out every range, which takes 0.02 s for 30 powders and 12 oxides. Thousands of bounds can take quadratic time: making each of 2,000 bounded amounts greatest takes 0.4 s.
+Those limits are on shares of four decimal places, with no pattern. Each `solution()` works out every range again. That can take 30 times as long where floats can't guess: if figures differ only after about nine digits, or one recipe has dozens of unrelated glazes. Thousands of bounds can take quadratic time: making each of 2,000 bounded amounts greatest takes 0.4 s.
+
+A run needs memory for the formulas that it holds at one time, so a sum of 10,000 amounts takes under 20 MB, whether it's settled from last to first or built by recursion. A variable or a call's result holds its formula until it's replaced, or the subroutine that it's in returns.
 
 ## What's proved, and what's tested
 The proofs take each equation or bound as the machine has worked it out, and say nothing of a call that panics or never ends. These are proved:
@@ -188,7 +192,7 @@ The proofs take each equation or bound as the machine has worked it out, and say
 - **An equation, a bound or a fixed weight is refused exactly when no solution meets it,** so one that repeats the others is accepted. Where equations alone rule an equation out, the solver gives exactly how far off it is.
 - **A refusal changes nothing.** A refused equation or bound leaves the stored values and the bounds as they were, and a refused `fix` or `take_back` leaves the whole machine as it was. An equation that repeats earlier equations leaves the solver as it was.
 - **Taking back a weight undoes just that weight, and your other fixed weights stay.** This is proved in full only if you haven't called `run` since your first `fix`. Any fixed weight can then be taken back, which leaves the solutions that you'd have had without it. Fixing the same weight again is accepted, and restores the earlier solutions.
-- **Each end that's found for a range is exact:** some solution has that weight, and none goes beyond it.
+- **Each end that's found for a range is exact:** some solution has that weight, and none goes beyond it. That holds whatever the floats guess, since each guess is checked as it's used.
 - The step behind `minimize` and `maximize` keeps just the solutions in which a value is greatest. If it finds no limit, nothing changes.
 - Without bounds, an amount is left without a weight, or a stored value has terms, only if two solutions disagree about it. Those named as free can then be chosen in any way, and the other amounts' formulas give a solution.
 - An equation, given or forced, eliminates at most one unknown. It leaves each stored value that doesn't mention that unknown as it was, and the rest come to the same number in every solution. The index lists exactly the values that mention each unknown.
@@ -198,7 +202,8 @@ The proofs take each equation or bound as the machine has worked it out, and say
 - Adding, subtracting, multiplying and dividing fractions gives the exact answer, at any size. For long numbers this rests on a check at run time, that cancelling a common factor leaves no remainder.
 
 The proofs stop at single instructions. **That the machine runs the statements which your recipe says is only tested.** That covers the compiler, loading and storing values, the stack, jumps, loops, calls, tables and resuming, and that a partial result is never kept across an equation. These are only tested too:
-- Most of taking back when you've called `run` after a `fix`, as the example of the batch does. It's proved that the other weights on the machine's list of fixes still hold, but only tested that `run` leaves that list alone. It's also only tested when taking back is refused, that the weight really goes, that the run keeps its place and loses no amount, equation or bound, and that fixing the weight again restores the solutions.
+- Most of taking back when you've called `run` after a `fix`, as the example of the batch does. It's proved that the other weights on the machine's list of fixes still hold, but only tested that `run` leaves that list alone. It's also only tested when taking back is refused, that the weight really goes, that the run loses no amount, equation or bound, and that fixing the weight again restores the solutions.
+- That resuming tries a refused statement again after a taking back, and otherwise leaves it out. It's proved only that taking back keeps the run's place, and cancels the leaving out.
 - That a weight which is taken back and fixed again gives the same formulas and ranges, as well as the same solutions.
 - That the machine notices whenever bounds leave an amount or a combination just one value.
 - That there's really no limit where a range has no end, or a least or greatest stops the run, and that the weights between a range's ends can be fixed. `range` itself, which looks up the ends that were found, is only tested.
@@ -209,6 +214,7 @@ The proofs stop at single instructions. **That the machine runs the statements w
 - That a part which an amount uses twice is worked out once. Equal parts are found by their SHA-256 hashes, which are trusted not to collide.
 - That an equation doesn't spend time on the values that it leaves alone.
 - That a handle from another recipe is refused. Recipes are told apart by a 64-bit hash, which guards against mistakes and not against forgery.
+- How reports and solutions print, how long ranges take, and how much memory a run needs. `stet test --scripts` tries the last two at full size.
 - Parsing, printing, rounding, reducing and comparing fractions, including `==`.
 
 Random recipes use every kind of statement, with recursion, limits on steps and bodies that fail to build. They're compared with a plain interpreter that shares no code with the package, down to what each stop reports and where, and their answers are put back into every accepted equation and bound. That interpreter finds ranges by another method, and checks that the bounds said to be in the way are enough, and that each is needed. Weights are also fixed and taken back at random between runs, and after each call the interpreter starts afresh with those that remain.
