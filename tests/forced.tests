@@ -89,3 +89,20 @@ test "a weight that's fixed at its limit settles the amounts that it leaves no r
   machine.fix("b", Fraction(100))
   expect "{machine.solution()}" == "a = 0\nb = 100\nc = 0"
 }
+
+test "if bounds settle both factors, the right one counts as the number" {
+  var recipe = Recipe.new()
+  (a, b) = (recipe.unknown("a"), recipe.unknown("b"))
+  recipe.label("a")
+  pin(edit recipe, a, 2)
+  recipe.label("b")
+  pin(edit recipe, b, 3)
+  recipe.label("area")
+  recipe.equate(a.times(b), 7)
+  recipe.equate(b.times(a), 7)
+  var machine = recipe.start()
+  for left in ["a", "b"] {
+    expect machine.run() fails stop
+      and "{stop}" == "area: the equation is off by -1, with {left} in the way"
+  }
+}

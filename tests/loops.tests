@@ -1,4 +1,4 @@
-import unknowns { Fraction, Recipe, Stop }
+import unknowns { Amount, Fraction, Place, Recipe, Stop }
 
 test "nested loops add up multiples of an unknown" {
   var recipe = Recipe.new()
@@ -54,4 +54,39 @@ test "each fresh unknown is named from its own stem, and counted with others of 
 
   _ = recipe.fresh_unknown("ash")
   expect "{recipe.solve()}" == "ash#1 = 0\nclay#1 = 10\nash#2 = 1\nclay#2 = 11\nash#3 is free"
+}
+
+test "a call in a loop's condition is made once, so the body has to make it again" {
+  var once = Recipe.new()
+  (a, v) = (once.unknown("a"), once.variable(0))
+  twice = once.subroutine(1, (edit _, given) => given[0].times(2))
+  var again = copy once
+
+  once.repeat_while(once.call(twice, [v.value()]).is_below(10), (edit pass) => pass.increase(v, 1))
+  once.equate(a, v)
+  expect once.solve(max_steps: 1000) fails Stop { problem: :out_of_steps, .. }
+
+  d = again.variable(again.call(twice, [v.value()]))
+  again.repeat_while(d.value().is_below(10), (edit pass) => {
+    pass.increase(v, 1)
+    pass.set(d, pass.call(twice, [v.value()]))
+  })
+
+  again.equate(a, v)
+  expect "{again.solve(max_steps: 1000)}" == "a = 5"
+}
+
+test "a count has to fit an Int, and a loop that's out of steps says where its pass ended" {
+  var too_long = Recipe.new()
+  too_long.label("tiles")
+  var longest = copy too_long, endless = copy too_long
+  too_long.repeat(Amount.of(Int.max_value()).plus(1), (edit pass, _) => pass.label("glaze"))
+  longest.repeat(Int.max_value(), (edit pass, _) => pass.label("glaze"))
+  endless.repeat_while(Amount.of(0).is_below(1), (edit pass) => pass.label("glaze"))
+
+  expect too_long.solve() fails stop and "{stop}" == "tiles: can't repeat 9223372036854775808 times"
+  for (recipe, label) in [(longest, "tiles"), (endless, "glaze")] {
+    expect recipe.solve(max_steps: 1) fails Stop { problem: :out_of_steps, places }
+      and places == [Place { label, counters: [] }]
+  }
 }

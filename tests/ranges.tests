@@ -50,3 +50,25 @@ test "weights, formulas and the free amounts can be read without the ranges" {
   machine.fix("feldspar", Fraction(65))
   expect machine.formulas().weight("flint") == Fraction(35)
 }
+
+test "an end that's rounded to the nearest may be refused, and one that's rounded inward isn't" {
+  var recipe = Recipe.new()
+  x = recipe.unknown("x")
+  recipe.label("low")
+  recipe.at_least(x.times(3), 1)
+  recipe.label("high")
+  recipe.at_most(x.times(3), 2)
+  var machine = recipe.start()
+  machine.run()
+  expect "{machine.solution()}" == "x is free, from 1/3 to 2/3"
+
+  (lowest, highest) = (Fraction(1, 3), Fraction(2, 3))
+  expect lowest.to_fixed(1) == "0.3" and highest.to_fixed(1) == "0.7"
+  expect machine.fix("x", Fraction.parse("0.3")) fails too_low
+    and "{too_low}" == "the weight is off by 1/30, with low in the way"
+  expect machine.fix("x", Fraction.parse("0.7")) fails too_high
+    and "{too_high}" == "the weight is off by -1/30, with high in the way"
+
+  expect lowest.to_fixed(1, :ceiling) == "0.4" and highest.to_fixed(1, :floor) == "0.6"
+  expect machine.fix("x", Fraction.parse(each("0.4", "0.6"))) succeeds
+}

@@ -180,6 +180,46 @@ test "a least that didn't depend on the weight stays" {
     == "clay is free, from 0 to 100\nash = 0\nflint = 100 - clay, from 0 to 100"
 }
 
+// The cost has enough terms to outgrow the memory that a short value keeps.
+test "a weight that only broke a tie for the cheapest mix can be taken back" {
+  var recipe = Recipe.new(), cost = Amount.of(0)
+  weights = recipe.unknowns(List.filled_by(12, number => "p{number}"))
+  for at in 0..12 {
+    recipe.at_least(weights.at(at), 0)
+    cost = cost.plus(weights.at(at).times(if at < 2 { 1 } else { at + 1 }))
+  }
+
+  recipe.equate(weights.sum(), 120)
+  recipe.minimize(cost)
+  var machine = recipe.start()
+  machine.fix("p0", Fraction(20))
+  machine.run()
+  others = List.filled_by(10, at => "p{at + 2} = 0").join("\n")
+  expect "{machine.solution()}" == "p0 = 20\np1 = 100\n{others}"
+  machine.take_back("p0")
+  expect "{machine.solution()}"
+    == "p0 is free, from 0 to 120\np1 = 120 - p0, from 0 to 120\n{others}"
+}
+
+test "a batch that the cheapest mix was worked out from can't be taken back" {
+  var recipe = Recipe.new()
+  (batch, clay, ash) = (recipe.unknown("batch"), recipe.unknown("clay"), recipe.unknown("ash"))
+  recipe.at_least(clay, 0)
+  recipe.at_least(ash, 0)
+  recipe.equate(clay.plus(ash), batch)
+  recipe.at_most(ash, batch.over(5))
+  recipe.label("cost")
+  recipe.minimize(clay.times(3).plus(ash))
+  var machine = recipe.start()
+  machine.fix("batch", Fraction(1000))
+  machine.run()
+  expect "{machine.solution()}" == "batch = 1000\nclay = 800\nash = 200"
+  expect machine.take_back("batch") fails refusal
+    and "{refusal}"
+      == "the run has relied on that weight, and without it: "
+        + "cost: the least or greatest would be different"
+}
+
 test "an equation and a bound that only repeated a weight still hold without it" {
   var (recipe, x, y) = two_amounts()
   recipe.at_most(x, 5)
@@ -231,6 +271,20 @@ test "it can be refused again, and is left out for good if nothing more is taken
   machine.take_back("clay")
   machine.run()
   expect machine.solution().range("ash") is some(range) and "{range}" == "from 0 to 100"
+}
+
+test "a bound that's refused in a loop is tried again in the same pass" {
+  var recipe = Recipe.new()
+  x = recipe.unknown("x")
+  recipe.label("stock")
+  recipe.repeat(3, (edit pass, counter) => pass.at_most(x, Amount.of(30).minus(counter.times(10))))
+  var machine = recipe.start()
+  machine.fix("x", Fraction(25))
+  expect machine.run() fails stop and "{stop}" == "stock[1]: the bound is off by 5"
+  machine.take_back("x")
+  expect "{machine.solution()}" == "x is free, at most 30"
+  machine.run()
+  expect "{machine.solution()}" == "x is free, at most 10"
 }
 
 test "a refused equation that's tried again can stop for the weight that was taken back" {
