@@ -168,7 +168,7 @@ A value is a constant and a list of terms sorted by unknown ([src/linear.stet](s
 
 From its first bound on, a machine also keeps a simplex tableau in exact fractions ([src/tableau.stet](src/tableau.stet)), and a second solver for the equations that bounds force ([src/bounds.stet](src/bounds.stet)). To find many ranges quickly, a copy of the tableau in floats guesses which bounds meet at each end ([src/sketch.stet](src/sketch.stet)). That end is then worked out and checked in exact fractions ([src/shortcut.stet](src/shortcut.stet)). If the check fails, the exact tableau finds the end instead, so rounding can only cost time.
 
-While any weight is fixed, a machine keeps a copy of itself from before the first one. To take one back, it gives that copy the other weights, and has it retrace any part of the run that came later ([src/choices.stet](src/choices.stet)). So each taking back takes about as long as doing those things again.
+While any weight is fixed, a machine keeps a copy of itself from before the first one. To take one back, it gives that copy the other weights, and has it retrace any part of the run that came later ([src/machine/choices.stet](src/machine/choices.stet)). So each taking back takes about as long as doing those things again.
 
 These are rough times to solve, from [bench/main.stet](bench/main.stet), on one core.
 

@@ -1,4 +1,4 @@
-// Takes back a weight that was fixed from outside.
+// Fixes a weight from outside the recipe, and takes it back.
 //
 // An elimination can't be undone. So a machine keeps a copy of itself from before its first fixed
 // weight, and to take one back, it gives that copy the other weights and has it retrace the run.
@@ -21,6 +21,63 @@ data Gap { start: Point, end: Size }
 
 fn Machine.point(self) -> Point {
   Point { next: @next, steps: @steps, depth: @memory.calls.size }
+}
+
+// Imposes the equation `name = weight` from outside the recipe. Use it to choose an amount that was
+// left free, or to supply one that the machine stopped for.
+pub fn Machine.fix(edit self, name: Str, weight: Fraction) fails Refusal {
+  claim if fails { identical(self, old self) }
+  claim @keeps_accepted(old self)
+
+  // It's refused only if there's no such amount, or no solution gives the amount this weight.
+  claim if fails and (old @names).position(name) is some(number) {
+    every weights: Weights {
+      not (old self).allows(weights) or weights.of(Unknown(number)) != weight.value()
+    }
+  }
+
+  // The solutions that remain are the earlier ones that give the amount this weight.
+  claim if succeeds {
+    @names.position(name) is some(number) and every weights: Weights {
+      @allows(weights)
+        == ((old self).allows(weights) and weights.of(Unknown(number)) == weight.value())
+    }
+  }
+
+  // The weight is noted even if it was already settled, and the run stays where it is.
+  claim if succeeds and @names.position(name) is some(number) {
+    @has_noted(old self, Unknown(number), weight)
+  }
+
+  claim @has_same_start(old self) and @skip_to == old @skip_to
+  claim if old @choices is none or (old self).has_only_been_fixed() { @has_only_been_fixed() }
+
+  number = @names.position(name) else fail :no_such_amount(name)
+  var difference = copy @memory.solver.amount(Unknown(number)), changes = List<TermChange>()
+  difference.add_multiple(Linear.known(weight), minus_one, edit changes)
+  prove every weights: Weights {
+    not @allows(weights)
+      or (difference.at(weights) == rational.zero())
+        == (weights.of(Unknown(number)) == weight.value())
+  } by {
+    rational.identities(weight.value())
+    rational.difference_is_zero(weights.of(Unknown(number)), weight.value())
+  }
+
+  if difference.is_known() and not difference.constant.is_zero() {
+    fail :contradiction(difference.constant)
+  }
+
+  var room: Room? = none
+  if @bounds is some(bounded) and not difference.is_known() {
+    room = bounded.room_around_zero(difference) catch conflict { fail :out_of_bounds(conflict) }
+  }
+
+  // This may copy the machine, so it comes after the checks and before any change.
+  @note_fixed(Unknown(number), weight)
+  if edit @bounds is some(bounded) and room is some(found) { bounded.accept(difference, found) }
+  _ = @memory.solver.equate(edit difference)
+  proof noting_a_weight_is_right(old self, self, Unknown(number), weight)
 }
 
 fn Machine.note_fixed(edit self, unknown: Unknown, weight: Fraction) {
