@@ -65,23 +65,6 @@ pub fn Bounds.add(edit self, value: Linear, take given_at: Trail) fails Conflict
   if @settle(value) { @settle_tight_bounds() }
 }
 
-// Imposes `difference = 0`.
-pub fn Bounds.equate(edit self, difference: Linear) fails Conflict {
-  claim if succeeds {
-    @tableau.equations == old @tableau.equations + [difference]
-      and @tableau.bounds == old @tableau.bounds
-  }
-
-  claim if fails { identical(self, old self) }
-  claim if fails {
-    every weights: Weights {
-      not @tableau.allows(weights) or difference.at(weights) != zero()
-    }
-  }
-
-  @accept(difference, @room_around_zero(difference))
-}
-
 // Fails if no solution has `difference = 0`.
 pub fn Bounds.room_around_zero(self, difference: Linear) -> Room fails Conflict {
   claim if fails {
@@ -98,7 +81,10 @@ pub fn Bounds.room_around_zero(self, difference: Linear) -> Room fails Conflict 
 }
 
 // Imposes `difference = 0`, given the room that was just found for it.
-pub fn Bounds.accept(edit self, difference: Linear, room: Room) {
+pub fn Bounds.equate(edit self, difference: Linear, room: Room) {
+  claim @tableau.equations == old @tableau.equations + [difference]
+    and @tableau.bounds == old @tableau.bounds
+
   @tableau.equate(difference)
   if @settle(difference) and room is :none_to_spare { @settle_tight_bounds() }
 }

@@ -11,7 +11,7 @@ import ./fraction { Fraction }
 import ./linear { Linear, Term, TermChange, Unknown, Weights }
 import ./memory { Memory, cell_in }
 import ./mentions { Cell }
-import ./problem { Conflict, Place, Problem, Refusal, Stop, TakeBackRefusal }
+import ./problem { Clash, Conflict, Place, Problem, Refusal, Stop, TakeBackRefusal }
 import ./rational
 import ./solution { Formula, Formulas, Range, Solution }
 import ./solver { Solver, satisfies }

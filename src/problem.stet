@@ -120,6 +120,23 @@ Refusal is Shown {
   }
 }
 
+// Why no solution meets an equation. A run reports that as a Problem, and `fix` as a Refusal.
+internal type Clash = contradiction(Fraction) | out_of_bounds(Conflict)
+
+internal fn Clash.problem(take self) -> Problem {
+  match take self {
+    :contradiction(mismatch) => :contradiction(mismatch)
+    :out_of_bounds(conflict) => :out_of_bounds(conflict)
+  }
+}
+
+internal fn Clash.refusal(take self) -> Refusal {
+  match take self {
+    :contradiction(mismatch) => :contradiction(mismatch)
+    :out_of_bounds(conflict) => :out_of_bounds(conflict)
+  }
+}
+
 // Why `Machine.take_back` left a weight as it was.
 pub type TakeBackRefusal =
   | no_such_amount(Text)

@@ -53,8 +53,7 @@ pub fn Machine.fix(edit self, name: Str, weight: Fraction) fails Refusal {
   claim if old @choices is none or (old self).has_only_been_fixed() { @has_only_been_fixed() }
 
   number = @names.position(name) else fail :no_such_amount(name)
-  var difference = copy @memory.solver.amount(Unknown(number)), changes = List<TermChange>()
-  difference.add_multiple(Linear.known(weight), minus_one, edit changes)
+  var difference = @memory.solver.amount(Unknown(number)).minus(Linear.known(weight))
   prove every weights: Weights {
     not @allows(weights)
       or (difference.at(weights) == rational.zero())
@@ -64,19 +63,11 @@ pub fn Machine.fix(edit self, name: Str, weight: Fraction) fails Refusal {
     rational.difference_is_zero(weights.of(Unknown(number)), weight.value())
   }
 
-  if difference.is_known() and not difference.constant.is_zero() {
-    fail :contradiction(difference.constant)
-  }
+  room = @check_equation(difference) catch clash { fail clash.refusal() }
 
-  var room: Room? = none
-  if @bounds is some(bounded) and not difference.is_known() {
-    room = bounded.room_around_zero(difference) catch conflict { fail :out_of_bounds(conflict) }
-  }
-
-  // This may copy the machine, so it comes after the checks and before any change.
+  // This may copy the machine, so it comes after the check and before any change.
   @note_fixed(Unknown(number), weight)
-  if edit @bounds is some(bounded) and room is some(found) { bounded.accept(difference, found) }
-  _ = @memory.solver.equate(edit difference)
+  accept_equation(edit @memory.solver, edit @bounds, edit difference, room)
   proof noting_a_weight_is_right(old self, self, Unknown(number), weight)
 }
 

@@ -24,13 +24,40 @@ fn Machine.equate(edit self) {
       and every weights: Weights { difference.at(weights) == mismatch.value() }
   }
 
-  if edit @bounds is some(bounded) and not @accumulator.is_known() {
-    bounded.equate(@accumulator) catch conflict { fail Problem.out_of_bounds(conflict) }
+  room = @check_equation(@accumulator) catch clash { fail clash.problem() }
+  accept_equation(edit @memory.solver, edit @bounds, edit @accumulator, room)
+}
+
+// Every equation is checked here and then given to `accept_equation`, whether it's the recipe's, a
+// fixed weight, or a least or a greatest. This fails if no solution has `difference = 0`.
+fn Machine.check_equation(self, difference: Linear) -> Room fails Clash {
+  claim if fails {
+    every weights: Weights {
+      not @allows(weights) or difference.at(weights) != rational.zero()
+    }
   }
 
-  if @memory.solver.equate(edit @accumulator) is :contradictory(mismatch) {
-    fail Problem.contradiction(mismatch)
+  proof rational.identities(difference.constant.value())
+  if difference.is_known() {
+    if not difference.constant.is_zero() { fail :contradiction(difference.constant) }
+  } else if @bounds is some(bounded) {
+    return bounded.room_around_zero(difference) catch conflict { fail :out_of_bounds(conflict) }
   }
+
+  :to_spare  // There are no bounds, or the equation says nothing new.
+}
+
+// Imposes `difference = 0`, given the room that `check_equation` has just found, and uses
+// `difference` as scratch space. It isn't a method, so that the accumulator can be the difference.
+fn accept_equation(
+  edit equations: Solver,
+  edit bounds: Bounds?,
+  edit difference: Linear,
+  room: Room,
+) {
+  if difference.is_known() { return }  // It only repeats the earlier equations.
+  if edit bounds is some(bounded) { bounded.equate(difference, room) }
+  _ = equations.equate(edit difference)
 }
 
 fn Machine.at_least(edit self) {
@@ -127,8 +154,8 @@ fn Machine.make_highest(edit self, value: Linear) -> Bool {
   edit bounded = @bounds else return false
   height = bounded.highest(value) else return false
   var difference = value.minus(Linear.known(copy height))
-  bounded.equate(difference) catch _ { panic("a solution reaches the highest value") }
-  if @memory.solver.equate(edit difference) is not :solved { panic("the value wasn't known") }
+  room = @check_equation(difference) catch _ { panic("a solution reaches the highest value") }
+  accept_equation(edit @memory.solver, edit @bounds, edit difference, room)
   prove every weights: Weights {
     @allows(weights) == ((old self).allows(weights) and value.at(weights) == height.value())
   } by {
