@@ -34,10 +34,7 @@ pub type Machine {
   names: Set<Text> = Set(),               // A name's position is its unknown's number.
   fresh_counts: Map<Text, Int> = Map(),   // The last number that each stem was given.
   choices: Choices? = none,
-
-  // A run that stops goes back to the start of its statement. This is where that statement ends, if
-  // the next run is to leave it out.
-  skip_to: Size? = none,
+  on_resuming: Resumption = :try_again,
 }
   claim @names.size == @memory.solver.unknown_count()
   claim if @bounds is some(bounded) {

@@ -20,7 +20,8 @@ pub type Problem =
   | bad_position(Fraction, Size)  // The position, and how many there are.
   | out_of_steps
 
-// Whether a run that resumes leaves the statement out.
+// Whether it's an equation or a bound that no solution meets. A run that resumes leaves such a
+// statement out, unless a weight has been taken back since the stop.
 internal fn Problem.is_refusal(self) -> Bool {
   self is :contradiction(_) | :out_of_bounds(_) | :impossible_bound(_)
 }

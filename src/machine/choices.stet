@@ -49,7 +49,7 @@ pub fn Machine.fix(edit self, name: Str, weight: Fraction) fails Refusal {
     @has_noted(old self, Unknown(number), weight)
   }
 
-  claim @has_same_start(old self) and @skip_to == old @skip_to
+  claim @has_same_start(old self) and @on_resuming == old @on_resuming
   claim if old @choices is none or (old self).has_only_been_fixed() { @has_only_been_fixed() }
 
   number = @names.position(name) else fail :no_such_amount(name)
@@ -92,7 +92,9 @@ pub fn Machine.take_back(edit self, name: Str) fails TakeBackRefusal {
   claim if fails { identical(self, old self) }
 
   // The run stays at its statement, and won't pass over it.
-  claim if succeeds { @point() == (old self).point() and @skip_to is none }
+  claim if succeeds {
+    @point() == (old self).point() and @on_resuming is :try_again
+  }
 
   // Just this amount's weight goes, and the others hold in every solution.
   claim if succeeds {
@@ -123,7 +125,11 @@ pub fn Machine.take_back(edit self, name: Str) fails TakeBackRefusal {
 
   var again = copy choices.before.value
   again.step_limit = @steps
-  again.skip_to = none
+
+  // The weight may be why a statement was just refused, so no refusal stands. The copy has one of
+  // its own if it was made at such a stop. If the run has left that one out since, it's among the
+  // gaps.
+  again.on_resuming = :try_again
   again.fix_again(kept, 0)
   spec at_start = again
   for at, gap in choices.left_out {

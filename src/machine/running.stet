@@ -2,6 +2,10 @@
 
 part of machine
 
+// A run that stops goes back to the start of its statement. This is what the next run does there. A
+// refusal sets it to `leave_out`, with the statement's end, and taking back a weight sets it back.
+type Resumption = try_again | leave_out(Size)
+
 // Runs to the end of the recipe, or stops at a statement that it can't carry out, which then
 // changes nothing. Running again tries that statement again. But a refused equation or bound is
 // left out for good, unless a weight has been taken back since the stop.
@@ -10,12 +14,12 @@ part of machine
 pub fn Machine.run(edit self, max_steps: Size = system.no_limit) fails Stop {
   claim @keeps_accepted(old self)
 
-  if @skip_to.take() is some(end) { @leave_out(end) }
+  if replace(edit @on_resuming, :try_again) is :leave_out(end) { @leave_out(end) }
   @step_limit = @steps + max_steps
   @execute_all() catch problem {
     stop = Stop { problem, places: @places() }
     @memory.clear_stack()
-    if stop.problem.is_refusal() { @skip_to = @next }
+    if stop.problem.is_refusal() { @on_resuming = :leave_out(@next) }
     @next = @program.statement_at(@next - 1).start
     fail stop
   }
