@@ -93,7 +93,7 @@ pub fn Bounds.equate(edit self, difference: Linear, room: Room) {
 pub fn Bounds.highest(edit self, value: Linear) -> Fraction? {
   claim @tableau.follows(old @tableau)
   claim match result {
-    some(height) => @tableau.is_limit(value, height) and @tableau.reaches(value, height)
+    some(height) => @tableau.never_exceeds(value, height) and @tableau.reaches(value, height)
     none => identical(self, old self)
   }
 
@@ -175,7 +175,7 @@ fn Bounds.settle_tight_bounds(edit self) {
 
 // Whether a value is negative in every solution, and the mismatch is the nearest that it gets to 0.
 spec fn Bounds.falls_short(self, value: Linear, mismatch: Fraction) -> Bool {
-  @tableau.is_limit(value, mismatch)
+  @tableau.never_exceeds(value, mismatch)
     and @tableau.reaches(value, mismatch)
     and every weights: Weights { not @tableau.allows(weights) or value.at(weights).sign() < 0 }
 }

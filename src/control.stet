@@ -72,7 +72,7 @@ fn Recipe.fill_placeholder(edit self, position: Target, jump: Op) {
   @program.ops[position] = jump
 }
 
-// Adds a body whose variables end with it. If it fails, everything from `start` on is taken back.
+// Adds a body whose variables end with it. If it fails, everything from `start` on is dropped.
 fn Recipe.add_block<E>(edit self, start: Target, body: fn(edit Recipe) fails E) fails E | Mistake {
   outer = Scope { block: @open_block, slot_count: @slots.size, context: @context }
   block = @history.stamp()
@@ -80,7 +80,7 @@ fn Recipe.add_block<E>(edit self, start: Target, body: fn(edit Recipe) fails E) 
   body(edit self) catch failure {
     if @open_block == block {
       @return_to(outer)
-      @take_back(start)
+      @drop_from(start)
     }
 
     fail failure
@@ -108,8 +108,8 @@ fn Recipe.return_to(edit self, outer: Scope) {
   if @open_block is none { @open_routine = none }
 }
 
-fn Recipe.take_back(edit self, start: Target) {
-  @history.note("taken back from {start}")
+fn Recipe.drop_from(edit self, start: Target) {
+  @history.note("dropped from {start}")
   @program.ops.truncate(start)
   @program.statements.retain(statement => statement.start < start)
 }

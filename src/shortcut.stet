@@ -10,7 +10,7 @@ pub fn Tableau.sketch(self) -> Sketch? { Sketch.of(@slacks.values, @owners) }
 
 // Returns none if the sketch has no guess, or a wrong one.
 pub fn Tableau.shortcut(self, value: Linear, rough: Sketch) -> Ceiling? {
-  claim if result is some(:at(height)) { @is_limit(value, height) and @reaches(value, height) }
+  claim if result is some(:at(height)) { @never_exceeds(value, height) and @reaches(value, height) }
 
   row = @amounts.combined(value)
   @checked(try rough.guess(row), row, proof_only(value))
@@ -18,7 +18,7 @@ pub fn Tableau.shortcut(self, value: Linear, rough: Sketch) -> Ceiling? {
 
 fn Tableau.checked(self, guess: Guess, row: Linear, value: ProofOnly<Linear>) -> Ceiling? {
   proved require @amounts.stands_for(row, value)
-  claim if result is some(:at(height)) { @is_limit(value, height) and @reaches(value, height) }
+  claim if result is some(:at(height)) { @never_exceeds(value, height) and @reaches(value, height) }
 
   match Evidence.of(guess, row, @slacks.values, @owners.size) {
     :peak(point, multiples) => {
@@ -37,7 +37,7 @@ fn Tableau.limit_from(
   value: ProofOnly<Linear>,
 ) -> Fraction? {
   proved require @amounts.stands_for(row, value)
-  claim if result is some(height) { @is_limit(value, height) }
+  claim if result is some(height) { @never_exceeds(value, height) }
 
   var raised = copy row
   for multiple in multiples {

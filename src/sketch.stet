@@ -9,7 +9,7 @@ import ./tableau { BoundNumber }
 pub type Sketch {
   columns: Set<Column>,  // Those of the tableau's that some bound mentions.
   headings: List<Quantity>,
-  rows: List<Row>,  // There's none for a bound that has a column.
+  rows: List<FloatRow>,  // There's none for a bound that has a column.
 }
 
 // What a row or a column stands for. Only an unowned column may be negative.
@@ -17,7 +17,7 @@ type Quantity = unowned(Column) | owned(Column) | slack(BoundNumber)
 
 // The nudge counts as a vanishingly small part of the constant. It breaks ties between bounds, so
 // that moves of no distance don't go round in a circle.
-data Row { quantity: Quantity, constant: F64, nudge: F64, rates: List<F64> }
+data FloatRow { quantity: Quantity, constant: F64, nudge: F64, rates: List<F64> }
 
 // The way from the tableau's corner to a peak: these columns move until these bounds are tight. If
 // there's no peak, they can move forever without changing those bounds' slacks.
@@ -37,9 +37,9 @@ pub fn Sketch.of(slacks: [Linear], owners: [BoundNumber?]) -> Sketch? {
   terms = slacks.sum(slack => slack.terms.size)
   if loose.size * columns.size > max_floats_per_term * terms { return none }
 
-  var rows = List<Row>()
+  var rows = List<FloatRow>()
   for bound in loose {
-    rows.push(Row {
+    rows.push(FloatRow {
       quantity: :slack(bound),
       constant: try rounded(slacks[bound].constant),
       nudge: F64(bound + 2).ln(),
@@ -72,8 +72,8 @@ pub fn Sketch.guess(self, row: Linear) -> Guess? {
 
   // A search that's this long has most likely been led in a circle.
   for _ in 0..=10 * (@rows.size + @columns.size) {
-    column = trial.steepest(gains) else return trial.place(none)
-    blocker = trial.blocker(column, gains[column]) else return trial.place(column)
+    column = trial.steepest(gains) else return trial.to_guess(none)
+    blocker = trial.blocker(column, gains[column]) else return trial.to_guess(column)
     trial.pivot(column, blocker)
     substitute(edit gains, column, trial.rows[blocker].rates)
   }
@@ -108,7 +108,7 @@ fn Sketch.blocker(self, column: Size, gain: F64) -> Size? {
 fn Sketch.pivot(edit self, column: Size, blocker: Size) {
   was = @rows[blocker]
   factor = -1.0 / was.rates[column]
-  var solved = Row {
+  var solved = FloatRow {
     quantity: replace(edit @headings[column], was.quantity),
     constant: was.constant * factor,
     nudge: was.nudge * factor,
@@ -136,8 +136,8 @@ inline fn sum(a: F64, b: F64) -> F64 {
   if (a + b).abs() < 1e-9 * a.abs() { 0.0 } else { a + b }
 }
 
-// Where the search has got to. An open column is one that nothing blocks.
-fn Sketch.place(self, open: Size?) -> Guess {
+// The guess for where the search has got to. An open column is one that nothing blocks.
+fn Sketch.to_guess(self, open: Size?) -> Guess {
   var moving = @rows.map(row => row.quantity), resting = copy @headings
   if open is some(column) { moving.push(resting.remove(column)) }
   var guess = Guess { moved: Set(), tight: [], has_peak: open is none }

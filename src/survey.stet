@@ -49,7 +49,7 @@ pub fn Survey.lowest_weight(edit self, unknown: Unknown) -> Fraction? {
 
 fn Survey.highest(edit self, value: Linear) -> Fraction? {
   claim if result is some(height) {
-    @tableau.is_limit(value, height) and @tableau.reaches(value, height)
+    @tableau.never_exceeds(value, height) and @tableau.reaches(value, height)
   }
 
   if @sketch is some(rough) and @tableau.shortcut(value, rough) is some(ceiling) {

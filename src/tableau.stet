@@ -74,7 +74,7 @@ pub fn Tableau.add_unknown(edit self) {
 pub fn Tableau.highest(edit self, value: Linear) -> Fraction? {
   claim @follows(old self)
   claim if result is some(height) {
-    @is_limit(value, height) and (not @is_feasible() or @reaches(value, height))
+    @never_exceeds(value, height) and (not @is_feasible() or @reaches(value, height))
   }
 
   var row = @amounts.combined(value)
@@ -87,7 +87,7 @@ pub fn Tableau.highest(edit self, value: Linear) -> Fraction? {
 // Returns a value's peak if that's at most 0, or none if some solution makes it positive.
 pub fn Tableau.peak_unless_positive(self, value: Linear) -> Peak? {
   claim if result is some(peak) {
-    @is_limit(value, peak.height) and (not @is_feasible() or @reaches(value, peak.height))
+    @never_exceeds(value, peak.height) and (not @is_feasible() or @reaches(value, peak.height))
   }
 
   var row = @amounts.combined(value)
@@ -160,7 +160,8 @@ pub fn Tableau.equate(edit self, difference: Linear) {
 
 fn Tableau.peak(self, row: Linear, value: ProofOnly<Linear>) -> Peak {
   proved require @amounts.stands_for(row, value) and @is_at_peak(row)
-  claim @is_limit(value, result.height) and (not @is_feasible() or @reaches(value, result.height))
+  claim @never_exceeds(value, result.height)
+    and (not @is_feasible() or @reaches(value, result.height))
 
   proof a_peak_is_a_limit(self, row, value)
   proof a_constant_is_reached(self, row, value)
@@ -313,7 +314,7 @@ pub spec fn Tableau.allows(self, weights: Weights) -> Bool {
   satisfies(weights, @equations) and meets(weights, @bounds)
 }
 
-pub spec fn Tableau.is_limit(self, value: Linear, height: Fraction) -> Bool {
+pub spec fn Tableau.never_exceeds(self, value: Linear, height: Fraction) -> Bool {
   every weights: Weights {
     not @allows(weights) or value.at(weights).is_at_most(height.value())
   }

@@ -34,7 +34,7 @@ fn Machine.multiply(edit self, operand: Operand) {
     @accumulator.copy_from(other)
     @accumulator.scale(factor)
   } else {
-    fail Problem.product_of_unknowns(@report(@accumulator), @report(other))
+    fail Problem.product_of_unknowns(@reduced_formula(@accumulator), @reduced_formula(other))
   }
 }
 
@@ -47,7 +47,7 @@ fn Machine.divide(edit self, operand: Operand) {
   }
 
   other = @memory.get(operand)
-  divisor = @known(other) else fail Problem.division_by_unknown(@report(other))
+  divisor = @known(other) else fail Problem.division_by_unknown(@reduced_formula(other))
   if divisor.is_zero() { fail Problem.division_by_zero }
   reciprocal = divisor.reciprocal()
   @accumulator.scale(reciprocal)

@@ -13,14 +13,14 @@ type Choices {
 }
   claim @before.choices is none
 
-// How far a run has got. It's never at the same point twice, since between steps it only moves
+// How far a run has got. It's never the same twice, since between steps the run only moves
 // forward or returns from a call.
-data Point { next: Size, steps: Int, depth: Size }
+data Progress { next: Size, steps: Int, depth: Size }
 
-data Gap { start: Point, end: Size }
+data Gap { start: Progress, end: Size }
 
-fn Machine.point(self) -> Point {
-  Point { next: @next, steps: @steps, depth: @memory.calls.size }
+fn Machine.progress(self) -> Progress {
+  Progress { next: @next, steps: @steps, depth: @memory.calls.size }
 }
 
 // Imposes the equation `name = weight` from outside the recipe. Use it to choose an amount that was
@@ -79,7 +79,7 @@ fn Machine.note_fixed(edit self, unknown: Unknown, weight: Fraction) {
 
 // Passes over the statement that the run is at.
 fn Machine.leave_out(edit self, end: Size) {
-  gap = Gap { start: @point(), end }
+  gap = Gap { start: @progress(), end }
   if edit @choices is some(choices) { choices.left_out.push(gap) }
   @next = end
 }
@@ -93,7 +93,7 @@ pub fn Machine.take_back(edit self, name: Str) fails TakeBackRefusal {
 
   // The run stays at its statement, and won't pass over it.
   claim if succeeds {
-    @point() == (old self).point() and @on_resuming is :try_again
+    @progress() == (old self).progress() and @on_resuming is :try_again
   }
 
   // Just this amount's weight goes, and the others hold in every solution.
@@ -139,20 +139,20 @@ pub fn Machine.take_back(edit self, name: Str) fails TakeBackRefusal {
     again.leave_out(gap.end)
   }
 
-  again.retrace(self, @point(), kept)
+  again.retrace(self, @progress(), kept)
   self = again
 }
 
 // Runs on to a point that the original has reached. Every solution of the original's is one of this
 // machine's too, so a value that's known here is the number that it was there. That means that no
 // statement is refused, and only a least or a greatest could lead the run another way.
-fn Machine.retrace(edit self, original: Machine, goal: Point, kept: Map<Unknown, Fraction>)
+fn Machine.retrace(edit self, original: Machine, goal: Progress, kept: Map<Unknown, Fraction>)
     fails TakeBackRefusal {
   proved require @has_fixed_again(kept, @names.size)
-  claim if succeeds { @has_fixed_again(kept, @names.size) and @point() == goal }
-  claim if (old self).point() == goal { succeeds and identical(self, old self) }
+  claim if succeeds { @has_fixed_again(kept, @names.size) and @progress() == goal }
+  claim if (old self).progress() == goal { succeeds and identical(self, old self) }
 
-  while @point() != goal {
+  while @progress() != goal {
     op = @program.ops[@next]
     count = @names.size
     @execute_again()
@@ -229,7 +229,7 @@ spec fn Machine.allowed_at_first(self, weights: Weights) -> Bool {
 
 // Whether the run's place, the amounts, and the solutions before any weight was fixed are the same.
 spec fn Machine.has_same_start(self, other: Machine) -> Bool {
-  @point() == other.point() and identical(@names, other.names) and every weights: Weights {
+  @progress() == other.progress() and identical(@names, other.names) and every weights: Weights {
     @allowed_at_first(weights) == other.allowed_at_first(weights)
   }
 }
@@ -239,7 +239,7 @@ spec fn Machine.has_same_start(self, other: Machine) -> Bool {
 spec fn Machine.has_only_been_fixed(self) -> Bool {
   (if @choices is some(choices) {
     choices.left_out.is_empty()
-      and @point() == choices.before.value.point()
+      and @progress() == choices.before.value.progress()
       and identical(@names, choices.before.names)
   } else {
     true

@@ -127,11 +127,13 @@ fn Machine.bound(edit self, value: Linear) fails Conflict {
 }
 
 fn Machine.minimize(edit self) {
-  if not @make_highest(@accumulator.negated()) { fail Problem.no_least(@report(@accumulator)) }
+  if not @make_highest(@accumulator.negated()) {
+    fail Problem.no_least(@reduced_formula(@accumulator))
+  }
 }
 
 fn Machine.maximize(edit self) {
-  if not @make_highest(@accumulator) { fail Problem.no_greatest(@report(@accumulator)) }
+  if not @make_highest(@accumulator) { fail Problem.no_greatest(@reduced_formula(@accumulator)) }
 }
 
 // Equates a value with the highest that it can be. Returns false if there's no limit.

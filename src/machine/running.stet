@@ -100,7 +100,7 @@ fn Machine.load_entry(edit self, grid: Grid, operand: Operand) {
 fn Machine.position(self, value: Linear, size: Size) -> Size {
   claim if succeeds { @knows(value) and result < size }
 
-  number = @known(value) else fail Problem.unknown_position(@report(value))
+  number = @known(value) else fail Problem.unknown_position(@reduced_formula(value))
   if number.to_int() is some(position) and 0 <= position < size { return position }
   fail Problem.bad_position(number, size)
 }
@@ -124,7 +124,8 @@ fn Machine.fresh_name(edit self, stem: Str) -> Text {
 fn Machine.decide(self, comparison: Comparison) -> Bool {
   claim succeeds == @knows(@accumulator)
 
-  difference = @known(@accumulator) else fail Problem.branch_on_unknown(@report(@accumulator))
+  difference =
+    @known(@accumulator) else fail Problem.branch_on_unknown(@reduced_formula(@accumulator))
   comparison.holds(difference.sign())
 }
 
@@ -133,7 +134,7 @@ fn Machine.start_loop(edit self, counter: Cell) -> Bool {
   claim if not (old self).knows(old @accumulator) { fails }
   claim if fails { identical(self, old self) }
 
-  count = @known(@accumulator) else fail Problem.unknown_count(@report(@accumulator))
+  count = @known(@accumulator) else fail Problem.unknown_count(@reduced_formula(@accumulator))
   if not (count.to_int() is some(passes) and passes >= 0) { fail Problem.bad_count(count) }
   @memory.solver.set_known(counter, zero)
   @memory.solver.set_known(counter + 1, count)

@@ -7,12 +7,12 @@ pub fn Machine.solution(self) -> Solution {
   spec count = @memory.solver.unknown_count()
 
   claim result.amounts.size == count
-  claim every number in 0..count { @reports(result.amounts, Unknown(number)) }
+  claim every number in 0..count { @has_formula_for(result.amounts, Unknown(number)) }
   claim @lists_free(result.free, count)
-  claim @are_limits(result.limits)
+  claim @are_exact_ranges(result.limits)
 
   Formulas { amounts, free } = @formulas()
-  Solution { amounts, free, limits: @limits() }
+  Solution { amounts, free, limits: @ranges() }
 }
 
 // Returns the weights, formulas and free amounts that `solution` would, and works out no range.
@@ -21,13 +21,13 @@ pub fn Machine.formulas(self) -> Formulas {
 
   // It has a formula for each amount, and names just those that are free.
   claim result.amounts.size == count
-  claim every number in 0..count { @reports(result.amounts, Unknown(number)) }
+  claim every number in 0..count { @has_formula_for(result.amounts, Unknown(number)) }
   claim @lists_free(result.free, count)
 
   var found = Formulas { amounts: Map(), free: [] }
   for number in 0..@memory.solver.unknown_count() {
     invariant found.amounts.size == number and number <= @names.size
-    invariant every done in 0..number { @reports(found.amounts, Unknown(done)) }
+    invariant every done in 0..number { @has_formula_for(found.amounts, Unknown(done)) }
     invariant every name, _ in found.amounts { @names.position(name) is some(at) and at < number }
 
     invariant @lists_free(found.free, number)
@@ -40,23 +40,23 @@ pub fn Machine.formulas(self) -> Formulas {
   found
 }
 
-fn Machine.limits(self) -> Map<Text, Range> {
-  claim @are_limits(result)
+fn Machine.ranges(self) -> Map<Text, Range> {
+  claim @are_exact_ranges(result)
 
-  var limits = Map<Text, Range>()
-  bounded = @bounds else return limits
+  var found = Map<Text, Range>()
+  bounded = @bounds else return found
   unsettled = List
     .filled_by(@names.size, number => Unknown(number))
     .filter(unknown => not bounded.settled.amount(unknown).is_known())
   for at, range in bounded.ranges(unsettled) {
     if range.lowest is none and range.highest is none { continue }
-    limits[@names.key_at(Int(unsettled[at]))] = range
+    found[@names.key_at(Int(unsettled[at]))] = range
   }
 
-  limits
+  found
 }
 
-fn Machine.report(self, value: Linear) -> Formula { @formula(@reduced(value)) }
+fn Machine.reduced_formula(self, value: Linear) -> Formula { @formula(@reduced(value)) }
 
 fn Machine.formula(self, value: Linear) -> Formula {
   claim describes(result, value, @names)
@@ -81,8 +81,8 @@ fn Machine.formula(self, value: Linear) -> Formula {
 // The claims above are written in terms of these definitions.
 
 // Whether each range is listed under an amount's name, and its ends are that amount's.
-spec fn Machine.are_limits(self, limits: Map<Text, Range>) -> Bool {
-  every name, range in limits {
+spec fn Machine.are_exact_ranges(self, ranges: Map<Text, Range>) -> Bool {
+  every name, range in ranges {
     @bounds is some(bounded)
       and @names.position(name) is some(number)
       and bounded.has_ends(Unknown(number), range)
@@ -102,7 +102,7 @@ spec fn describes(formula: Formula, value: Linear, names: Set<Text>) -> Bool {
   formula.constant == value.constant and has_terms(formula.multiples, value.terms, names)
 }
 
-spec fn Machine.reports(self, amounts: Map<Text, Formula>, unknown: Unknown) -> Bool {
+spec fn Machine.has_formula_for(self, amounts: Map<Text, Formula>, unknown: Unknown) -> Bool {
   Int(unknown) < @names.size
     and amounts.get(@names.key_at(Int(unknown))) is some(formula)
     and describes(formula, @settled().amount(unknown), @names)

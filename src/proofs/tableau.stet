@@ -243,7 +243,7 @@ proof fn a_constant_is_reached(tableau: Tableau, row: Linear, value: Linear) {
 
 pub proof fn a_bound_without_room_is_zero(tableau: Tableau, bound: BoundNumber, height: Fraction) {
   require bound < tableau.bounds.size, height.value().sign() <= 0
-  require tableau.is_limit(tableau.bounds[bound], height)
+  require tableau.never_exceeds(tableau.bounds[bound], height)
   claim every weights: Weights {
     if tableau.allows(weights) { tableau.bounds[bound].at(weights) == zero() }
   } by {
