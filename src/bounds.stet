@@ -11,7 +11,7 @@ import ./rational { zero }
 import ./solution { Range }
 import ./solver { Solver, satisfies }
 import ./survey { Survey }
-import ./tableau { Tableau }
+import ./tableau { Ceiling, Tableau }
 import ./trail { Trail }
 
 pub type Bounds {
@@ -89,18 +89,16 @@ pub fn Bounds.equate(edit self, difference: Linear, room: Room) {
   if @settle(difference) and room is :none_to_spare { @settle_tight_bounds() }
 }
 
-// Returns the highest that a value can be, or none if there's no limit.
-pub fn Bounds.highest(edit self, value: Linear) -> Fraction? {
-  claim @tableau.follows(old @tableau)
-  claim match result {
-    some(height) => @tableau.never_exceeds(value, height) and @tableau.reaches(value, height)
-    none => identical(self, old self)
-  }
+pub fn Bounds.highest(edit self, value: Linear) -> Ceiling {
+  claim @tableau.follows(old @tableau) and @tableau.has_ceiling(value, result)
+  claim if result is :no_limit { identical(self, old self) }
 
   var trial = copy @tableau
-  height = try trial.highest(value)
-  @tableau = trial  // An equation with that height then has no climbing to do.
-  height
+  ceiling = trial.highest(value)
+
+  // An equation with that height then has no climbing to do.
+  if ceiling is :at(_) { @tableau = trial }
+  ceiling
 }
 
 // Returns the range of each of these unknowns.

@@ -3,30 +3,34 @@
 
 part of tableau
 
-pub type Ceiling = at(Fraction) | no_limit
+pub data BadGuess {}
 
 // It's of use only until the tableau next changes.
 pub fn Tableau.sketch(self) -> Sketch? { Sketch.of(@slacks.values, @owners) }
 
-// Returns none if the sketch has no guess, or a wrong one.
-pub fn Tableau.shortcut(self, value: Linear, rough: Sketch) -> Ceiling? {
-  claim if result is some(:at(height)) { @never_exceeds(value, height) and @reaches(value, height) }
+// Fails if the sketch has no guess, or a wrong one.
+pub fn Tableau.shortcut(self, value: Linear, rough: Sketch) -> Ceiling fails BadGuess {
+  claim if succeeds { @has_ceiling(value, result) }
 
   row = @amounts.combined(value)
-  @checked(try rough.guess(row), row, proof_only(value))
+  guess = rough.guess(row) else fail BadGuess {}
+  @checked(guess, row, proof_only(value))
 }
 
-fn Tableau.checked(self, guess: Guess, row: Linear, value: ProofOnly<Linear>) -> Ceiling? {
+fn Tableau.checked(self, guess: Guess, row: Linear, value: ProofOnly<Linear>) -> Ceiling
+    fails BadGuess {
   proved require @amounts.stands_for(row, value)
-  claim if result is some(:at(height)) { @never_exceeds(value, height) and @reaches(value, height) }
+  claim if succeeds { @has_ceiling(value, result) }
 
   match Evidence.of(guess, row, @slacks.values, @owners.size) {
     :peak(point, multiples) => {
-      height = try @limit_from(multiples, row, proof_only(value))
-      if @height_at(point, row, proof_only(value)) == height { :at(height) } else { none }
+      height = @limit_from(multiples, row, proof_only(value))
+      if @height_at(point, row, proof_only(value)) == height { return :at(height) }
     }
-    :no_limit(point) => if @rises_forever(point, row) { :no_limit } else { none }
+    :no_limit(point) => if @rises_forever(point, row) { return :no_limit }
   }
+
+  fail BadGuess {}
 }
 
 // No slack is negative in a solution, so adding them to a row can only raise its limit.
@@ -35,9 +39,9 @@ fn Tableau.limit_from(
   multiples: [Multiple],
   row: Linear,
   value: ProofOnly<Linear>,
-) -> Fraction? {
+) -> Fraction fails BadGuess {
   proved require @amounts.stands_for(row, value)
-  claim if result is some(height) { @never_exceeds(value, height) }
+  claim if succeeds { @never_exceeds(value, result) }
 
   var raised = copy row
   for multiple in multiples {
@@ -51,18 +55,19 @@ fn Tableau.limit_from(
 
   can_rise =
     raised.terms.any(term => @owners[Int(term.unknown)] is none or term.coefficient.sign() > 0)
-  if can_rise { return none }
+  if can_rise { fail BadGuess {} }
   proof a_peak_is_a_limit(self, raised, value)
   raised.constant
 }
 
-// Returns none if the point breaks a bound.
-fn Tableau.height_at(self, point: Point, row: Linear, value: ProofOnly<Linear>) -> Fraction? {
+// Fails if the point breaks a bound.
+fn Tableau.height_at(self, point: Point, row: Linear, value: ProofOnly<Linear>) -> Fraction
+    fails BadGuess {
   proved require @amounts.stands_for(row, value)
-  claim if result is some(height) { @reaches(value, height) }
+  claim if succeeds { @reaches(value, result) }
 
   for slack in @slacks.values {
-    if slack.evaluated(point).sign() < 0 { return none }
+    if slack.evaluated(point).sign() < 0 { fail BadGuess {} }
   }
 
   height = row.evaluated(point)

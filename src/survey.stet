@@ -7,7 +7,7 @@ import ./fraction { Fraction }
 import ./linear { Linear, Unknown, Weights }
 import ./rational
 import ./sketch { Sketch }
-import ./tableau { Tableau }
+import ./tableau { Ceiling, Tableau }
 
 // A shortcut would save little on a climb of this many pivots.
 const max_short_climb = 2
@@ -28,14 +28,15 @@ pub fn Survey.new(take start: Tableau) -> Survey {
 pub fn Survey.highest_weight(edit self, unknown: Unknown) -> Fraction? {
   claim if result is some(end) { @tableau.is_highest(unknown, end) }
 
-  @highest(Linear.unknown(unknown))
+  :at(end) = @highest(Linear.unknown(unknown)) else return none
+  end
 }
 
 pub fn Survey.lowest_weight(edit self, unknown: Unknown) -> Fraction? {
   claim if result is some(end) { @tableau.is_lowest(unknown, end) }
 
   opposite = Linear.unknown(unknown).negated()
-  depth = try @highest(opposite)
+  :at(depth) = @highest(opposite) else return none
   end = depth.negated()
   prove every weights: Weights {
     opposite.at(weights).minus(depth.value()) == end.value().minus(weights.of(unknown))
@@ -47,17 +48,18 @@ pub fn Survey.lowest_weight(edit self, unknown: Unknown) -> Fraction? {
   end
 }
 
-fn Survey.highest(edit self, value: Linear) -> Fraction? {
-  claim if result is some(height) {
-    @tableau.never_exceeds(value, height) and @tableau.reaches(value, height)
-  }
+fn Survey.highest(edit self, value: Linear) -> Ceiling {
+  claim @tableau.has_ceiling(value, result)
 
-  if @sketch is some(rough) and @tableau.shortcut(value, rough) is some(ceiling) {
-    return if ceiling is :at(height) { height } else { none }
-  }
+  rough = @sketch else return @climb(value)
+  @tableau.shortcut(value, rough) catch _ { @climb(value) }
+}
+
+fn Survey.climb(edit self, value: Linear) -> Ceiling {
+  claim @tableau.has_ceiling(value, result)
 
   before = @tableau.pivots
-  height = @tableau.highest(value)
+  ceiling = @tableau.highest(value)
   pivots = @tableau.pivots - before
   if @sketch is not none {
     if pivots > 0 { @sketch = @tableau.sketch() }
@@ -66,5 +68,5 @@ fn Survey.highest(edit self, value: Linear) -> Fraction? {
     @long_climbs += 1
   }
 
-  height
+  ceiling
 }

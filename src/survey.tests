@@ -40,6 +40,10 @@ fn glaze(figures: Figures, seed: u64) -> Tableau {
   mixes
 }
 
+fn Tableau.end_of(edit self, value: Linear) -> Fraction? {
+  if @highest(value) is :at(height) { height } else { none }
+}
+
 test "a survey finds the same ends as climbing does, even where floats go wrong" (
   figures: Figures,
   seed: u64,
@@ -49,8 +53,8 @@ test "a survey finds the same ends as climbing does, even where floats go wrong"
   var survey = Survey.new(climber)
   for number in 0..powders {
     amount = Linear.unknown(Unknown(number))
-    expect survey.highest_weight(Unknown(number)) == climber.highest(amount)
-    expect survey.lowest_weight(Unknown(number)) == climber.highest(amount.negated())?.negated()
+    expect survey.highest_weight(Unknown(number)) == climber.end_of(amount)
+    expect survey.lowest_weight(Unknown(number)) == climber.end_of(amount.negated())?.negated()
   }
 }
 

@@ -40,6 +40,9 @@ pub type Tableau {
 
   claim are_slacks(@slacks.values, @bounds, @amounts)
 
+// How high a value can go, over all solutions.
+pub type Ceiling = at(Fraction) | no_limit
+
 // The highest that a value goes, and the bounds that hold it down, in order. Each of those has a
 // column of its own, so the value would have no limit under the others alone.
 pub data Peak { height: Fraction, bounds: List<BoundNumber> }
@@ -70,18 +73,18 @@ pub fn Tableau.add_unknown(edit self) {
   @owners.push(none)
 }
 
-// Returns none if there's no limit. The tableau is left at the peak, with the same solutions.
-pub fn Tableau.highest(edit self, value: Linear) -> Fraction? {
+// The tableau is left at the peak, if there is one, with the same solutions.
+pub fn Tableau.highest(edit self, value: Linear) -> Ceiling {
   claim @follows(old self)
-  claim if result is some(height) {
+  claim if result is :at(height) {
     @never_exceeds(value, height) and (not @is_feasible() or @reaches(value, height))
   }
 
   var row = @amounts.combined(value)
-  if @climb(edit row, :peak) is not none { return none }
+  if @climb(edit row, :peak) is not none { return :no_limit }
   proof a_peak_is_a_limit(self, row, value)
   proof a_constant_is_reached(self, row, value)
-  row.constant
+  :at(row.constant)
 }
 
 // Returns a value's peak if that's at most 0, or none if some solution makes it positive.
@@ -322,6 +325,15 @@ pub spec fn Tableau.never_exceeds(self, value: Linear, height: Fraction) -> Bool
 
 pub spec fn Tableau.reaches(self, value: Linear, height: Fraction) -> Bool {
   any weights: Weights { @allows(weights) and value.at(weights) == height.value() }
+}
+
+// Whether a ceiling's height is exact. That there's really no limit is only tested.
+pub spec fn Tableau.has_ceiling(self, value: Linear, ceiling: Ceiling) -> Bool {
+  if ceiling is :at(height) {
+    @never_exceeds(value, height) and @reaches(value, height)
+  } else {
+    true
+  }
 }
 
 // Whether some solution gives an unknown this weight, and none gives it more.

@@ -14,15 +14,15 @@ fn triangle() -> Tableau {
 
 test "a value is highest at a corner" {
   var tableau = triangle()
-  expect tableau.highest(row(0, [3, 1])) == Fraction(26)
-  expect tableau.highest(row(0, [1, 3])) == Fraction(28)
-  expect tableau.highest(row(0, [-1, -1])) == Fraction(-3)
+  expect tableau.highest(row(0, [3, 1])) == :at(Fraction(26))
+  expect tableau.highest(row(0, [1, 3])) == :at(Fraction(28))
+  expect tableau.highest(row(0, [-1, -1])) == :at(Fraction(-3))
 }
 
 test "a value that no bound holds down has no highest" {
   var tableau = triangle()
   tableau.add_unknown()
-  expect tableau.highest(row(0, [1, 0, each(1, -1)])) is none
+  expect tableau.highest(row(0, [1, 0, each(1, -1)])) == :no_limit
 }
 
 test "a peak that isn't positive names just the bounds that hold it down" {
@@ -37,18 +37,18 @@ test "a peak that isn't positive names just the bounds that hold it down" {
 test "an equation keeps every bound, whichever way round it's written" {
   var tableau = triangle()
   tableau.equate(each(row(0, [1, -1]), row(0, [-1, 1])))
-  expect tableau.highest(row(0, [1])) == Fraction(5)
-  expect tableau.highest(row(0, [-1])) == Fraction(-2)
+  expect tableau.highest(row(0, [1])) == :at(Fraction(5))
+  expect tableau.highest(row(0, [-1])) == :at(Fraction(-2))
 }
 
 // This is Chvátal's example, on which always taking the steepest column never ends.
 test "moves of no distance don't go round in a circle" {
   var tableau = tableau_with(4, List.filled_by(4, number => Linear.unknown(Unknown(number))))
-  expect tableau.highest(row(0, [-1, -1, -1, -1])) == Fraction(0)
+  expect tableau.highest(row(0, [-1, -1, -1, -1])) == :at(Fraction(0))
   tableau.add_bound(row(0, [-1, 11, 5, -18]).times(Fraction(1, 2)))
   tableau.add_bound(row(0, [-1, 3, 1, -2]).times(Fraction(1, 2)))
   tableau.add_bound(row(1, [-1]))
-  expect tableau.highest(row(0, [10, -57, -9, -24])) == Fraction(1)
+  expect tableau.highest(row(0, [10, -57, -9, -24])) == :at(Fraction(1))
 }
 
 type Digit = Int where -2 <= it <= 2
@@ -75,9 +75,7 @@ fn small_tableau(statements: [(Digit, Multiples)]) -> Tableau {
   tableau
 }
 
-fn Tableau.climbed(take self, value: Linear) -> Ceiling {
-  :at(@highest(value) else return :no_limit)
-}
+fn Tableau.climbed(take self, value: Linear) -> Ceiling { @highest(value) }
 
 test "with small figures, every guess is right" (
   statements: List<(Digit, Multiples)>,
@@ -105,9 +103,11 @@ test "of all the guesses that could be made, none passes with a wrong answer" (
       if (choice & (32 << at)) != 0 { guess.tight.push(at) }
     }
 
-    if tableau.checked(guess, tableau.amounts.combined(value), proof_only(value)) is some(ceiling) {
-      expect ceiling == expected
+    ceiling = tableau.checked(guess, tableau.amounts.combined(value), proof_only(value)) catch _ {
+      continue
     }
+
+    expect ceiling == expected
   }
 }
 
@@ -115,5 +115,5 @@ test "a guess is rejected if floats can't tell which bound comes first" {
   hair = Fraction.parse("1/1" + "0".repeat(30))
   nearer = row(1, [-1]).minus(Linear.known(hair))
   tableau = tableau_with(1, [row(0, [1]), row(1, [-1]), nearer])
-  expect tableau.sketch() is some(rough) and tableau.shortcut(row(0, [1]), rough) is none
+  expect tableau.sketch() is some(rough) and tableau.shortcut(row(0, [1]), rough) fails _
 }

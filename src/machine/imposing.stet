@@ -154,7 +154,7 @@ fn Machine.make_highest(edit self, value: Linear) -> Bool {
   }
 
   edit bounded = @bounds else return false
-  height = bounded.highest(value) else return false
+  :at(height) = bounded.highest(value) else return false
   var difference = value.minus(Linear.known(copy height))
   room = @check_equation(difference) catch _ { panic("a solution reaches the highest value") }
   accept_equation(edit @memory.solver, edit @bounds, edit difference, room)
