@@ -166,7 +166,7 @@ To try several weights for an amount that the run relies on, keep a `copy machin
 ## How it works
 A value is a constant and a list of terms sorted by unknown ([src/linear.stet](src/linear.stet)). Each equation is solved for its newest unknown, and an index leads to just the values that mention it ([src/solver.stet](src/solver.stet), [src/mentions.stet](src/mentions.stet)). Fractions are stored inline until they outgrow 64 bits, and then have no limit. [src/bytecode.stet](src/bytecode.stet) lists the instructions.
 
-From its first bound on, a machine also keeps a simplex tableau in exact fractions ([src/tableau.stet](src/tableau.stet)), and a second solver for the equations that bounds force ([src/bounds.stet](src/bounds.stet)). To find many ranges quickly, a copy of the tableau in floats guesses which bounds meet at each end ([src/sketch.stet](src/sketch.stet)). That end is then worked out and checked in exact fractions ([src/shortcut.stet](src/shortcut.stet)). If the check fails, the exact tableau finds the end instead, so rounding can only cost time.
+From its first bound on, a machine also keeps a simplex tableau in exact fractions ([src/tableau.stet](src/tableau.stet)), and a second solver for the equations that bounds force ([src/bounds.stet](src/bounds.stet)). To find many ranges quickly, a copy of the tableau in floats guesses which bounds meet at each end ([src/ranges/sketch.stet](src/ranges/sketch.stet)). That end is then worked out and checked in exact fractions ([src/evidence.stet](src/evidence.stet)). If the check fails, the exact tableau finds the end instead, so rounding can only cost time.
 
 While any weight is fixed, a machine keeps a copy of itself from before the first one. To take one back, it gives that copy the other weights, and has it retrace any part of the run that came later ([src/machine/choices.stet](src/machine/choices.stet)). So each taking back takes about as long as doing those things again.
 

@@ -5,12 +5,10 @@
 // refusal has to name the bounds that it rests on, and those would be lost in the elimination.
 
 import ./fraction { Fraction }
-import ./linear { Linear, Unknown, Weights }
+import ./linear { Linear, Weights }
 import ./problem { Conflict }
 import ./rational { zero }
-import ./solution { Range }
 import ./solver { Solver, satisfies }
-import ./survey { Survey }
 import ./tableau { Ceiling, Tableau }
 import ./trail { Trail }
 
@@ -101,22 +99,6 @@ pub fn Bounds.highest(edit self, value: Linear) -> Ceiling {
   ceiling
 }
 
-// Returns the range of each of these unknowns.
-pub fn Bounds.ranges(self, unknowns: [Unknown]) -> List<Range> {
-  claim result.size == unknowns.size
-  claim every at, range in result { @has_ends(unknowns[at], range) }
-
-  // Many amounts tend to be lowest in the same solution, so those ends are all found first.
-  var search = Survey.new(@tableau), ranges = List<Range>()
-  for unknown in unknowns {
-    ranges.push(Range { lowest: search.lowest_weight(unknown), highest: none })
-  }
-
-  for at, unknown in unknowns { ranges[at].highest = search.highest_weight(unknown) }
-
-  ranges
-}
-
 // A statement that's met with room to spare cuts through the inside of the solutions, and so can't
 // make any bound tight in all those that remain.
 pub type Room = to_spare | none_to_spare
@@ -176,10 +158,4 @@ spec fn Bounds.falls_short(self, value: Linear, mismatch: Fraction) -> Bool {
   @tableau.never_exceeds(value, mismatch)
     and @tableau.reaches(value, mismatch)
     and every weights: Weights { not @tableau.allows(weights) or value.at(weights).sign() < 0 }
-}
-
-// Whether each end that a range has is exact.
-pub spec fn Bounds.has_ends(self, unknown: Unknown, range: Range) -> Bool {
-  (if range.lowest is some(end) { @tableau.is_lowest(unknown, end) } else { true })
-    and (if range.highest is some(end) { @tableau.is_highest(unknown, end) } else { true })
 }

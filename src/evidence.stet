@@ -1,11 +1,7 @@
-// Turns a guess into exact numbers that a tableau can check. That takes about as long as one or two
-// of its pivots. A bad guess just gives numbers that fail the check.
+// Checks evidence of how high a value can go, in exact fractions and with no pivot. Nothing has to
+// be known about where the evidence came from.
 
-import ./fraction { Fraction }
-import ./linear { Linear, Unknown }
-import ./sketch { Guess }
-import ./solver { Solver }
-import ./tableau { BoundNumber }
+part of tableau
 
 // A number for each of the tableau's columns.
 pub type Point = List<Fraction>
@@ -18,56 +14,69 @@ pub type Evidence =
   // On the line from the tableau's corner through this point, the row rises and no slack falls.
   | no_limit(Point)
 
-pub fn Evidence.of(guess: Guess, row: Linear, slacks: [Linear], columns: Size) -> Evidence {
-  rise = in_moved_columns(row, guess)
-  tight = guess.tight.map(bound => in_moved_columns(slacks[bound], guess))
-  if not guess.has_peak {
-    var changes = tight.map(slack => slack.minus(Linear.known(slack.constant)))
-    changes.push(rise.minus(Linear.known(rise.constant.plus(Fraction.whole(1)))))
-    return :no_limit(point_where_zero(changes, guess, columns))
-  }
+pub data BadEvidence {}
 
-  // The multiples have to cancel the row's term for each column that has moved.
-  var sums = List.filled(guess.moved.size, Linear.zero())
-  for term in rise.terms { sums[Int(term.unknown)] = Linear.known(term.coefficient) }
-  for at, slack in tight {
-    for term in slack.terms {
-      edit sum = sums[Int(term.unknown)]
-      sum = sum.plus_multiple(Linear.unknown(Unknown(at)), term.coefficient)
+// The row is the value in terms of the tableau's columns.
+pub fn Tableau.checked(self, evidence: Evidence, row: Linear, value: ProofOnly<Linear>) -> Ceiling
+    fails BadEvidence {
+  proved require @amounts.stands_for(row, value)
+  claim if succeeds { @has_ceiling(value, result) }
+
+  match evidence {
+    :peak(point, multiples) => {
+      height = @height_never_exceeded(multiples, row, proof_only(value))
+      if @height_at(point, row, proof_only(value)) == height { return :at(height) }
     }
+    :no_limit(point) => if @rises_forever(point, row) { return :no_limit }
   }
 
-  factors = solved(sums, tight.size)
-  multiples =
-    List.filled_by(tight.size, at => Multiple { bound: guess.tight[at], factor: factors[at] })
-  :peak(point_where_zero(tight, guess, columns), multiples)
+  fail BadEvidence {}
 }
 
-// Leaves out the columns that stay at 0, and numbers the others from 0.
-fn in_moved_columns(row: Linear, guess: Guess) -> Linear {
-  var short = Linear.known(row.constant)
-  for term in row.terms {
-    at = guess.moved.position(term.unknown) else continue
-    short = short.plus_multiple(Linear.unknown(Unknown(at)), term.coefficient)
+// Returns a height that the value never exceeds. No slack is negative in a solution, so adding them
+// to a row can only raise it.
+fn Tableau.height_never_exceeded(
+  self,
+  multiples: [Multiple],
+  row: Linear,
+  value: ProofOnly<Linear>,
+) -> Fraction fails BadEvidence {
+  proved require @amounts.stands_for(row, value)
+  claim if succeeds { @never_exceeds(value, result) }
+
+  var raised = copy row
+  for multiple in multiples {
+    invariant @is_never_below(raised, value)
+
+    if multiple.factor.sign() <= 0 { continue }
+    spec before = raised
+    raised = raised.plus_multiple(@slacks.values[multiple.bound], multiple.factor)
+    proof a_slack_only_raises(self, before, raised, multiple, value)
   }
 
-  short
+  can_rise =
+    raised.terms.any(term => @owners[Int(term.unknown)] is none or term.coefficient.sign() > 0)
+  if can_rise { fail BadEvidence {} }
+  proof a_peak_is_a_limit(self, raised, value)
+  raised.constant
 }
 
-fn point_where_zero(values: [Linear], guess: Guess, columns: Size) -> Point {
-  var point = List.filled(columns, Fraction.whole(0))
-  for at, number in solved(values, guess.moved.size) { point[Int(guess.moved.key_at(at))] = number }
-  point
-}
+// Fails if the point breaks a bound.
+fn Tableau.height_at(self, point: Point, row: Linear, value: ProofOnly<Linear>) -> Fraction
+    fails BadEvidence {
+  proved require @amounts.stands_for(row, value)
+  claim if succeeds { @reaches(value, result) }
 
-// The numbers that make each of the values 0, if any do.
-fn solved(values: [Linear], unknowns: Size) -> List<Fraction> {
-  var solver = Solver.new()
-  for _ in 0..unknowns { solver.add_unknown(solver.add_cells(1)) }
-  for value in values {
-    var difference = solver.reduced(value)
-    _ = solver.equate(edit difference)
+  for slack in @slacks.values {
+    if slack.evaluated(point).sign() < 0 { fail BadEvidence {} }
   }
 
-  List.filled_by(unknowns, number => solver.amount(Unknown(number)).constant)
+  height = row.evaluated(point)
+  proof a_point_is_reached(self, Weights.from(point), row, value, height)
+  height
+}
+
+fn Tableau.rises_forever(self, point: Point, row: Linear) -> Bool {
+  row.evaluated(point).compare(row.constant) > 0
+    and @slacks.values.all(slack => slack.evaluated(point).compare(slack.constant) >= 0)
 }

@@ -12,6 +12,7 @@ import ./linear { Linear, Term, TermChange, Unknown, Weights }
 import ./memory { Memory, cell_in }
 import ./mentions { Cell }
 import ./problem { Clash, Conflict, Place, Problem, Refusal, Stop, TakeBackRefusal }
+import ./ranges/survey
 import ./rational
 import ./solution { Formula, Formulas, Range, Solution }
 import ./solver { Solver, satisfies }

@@ -1,5 +1,7 @@
 import ./fraction { Fraction }
 import ./linear { Linear, Unknown }
+import ./solver { Solver }
+import ./tableau { Tableau }
 
 // Returns `constant` plus a multiple of each of the first unknowns.
 pub fn row(constant: Int, multiples: [Int]) -> Linear {
@@ -11,4 +13,11 @@ pub fn row(constant: Int, multiples: [Int]) -> Linear {
   }
 
   sum
+}
+
+pub fn tableau_with(unknowns: Size, bounds: [Linear]) -> Tableau {
+  var tableau = Tableau.new(Solver.new())
+  for _ in 0..unknowns { tableau.add_unknown() }
+  for bound in bounds { tableau.add_bound(bound) }
+  tableau
 }

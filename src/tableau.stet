@@ -4,14 +4,12 @@
 // column at 0, the rows' constants are a solution. A pivot moves to a neighboring solution, by
 // having a column stand for another bound's slack.
 
-part shortcut, proofs/tableau
+part evidence, proofs/tableau
 
-import ./evidence { Evidence, Multiple, Point }
 import ./fraction { Fraction }
 import ./linear { Linear, Term, Unknown, Weights }
 import ./rational { Rational, zero }
 import ./rows { Column, Rows }
-import ./sketch { Guess, Sketch }
 import ./solver { Solver, satisfies }
 
 // Bounds are numbered from 0, in the order that they were added.
@@ -20,12 +18,12 @@ pub type BoundNumber = Size
 pub type Tableau {
   pub readonly bounds: List<Linear> = [],  // Each says that a value is at least 0.
   pub readonly equations: ProofOnly<List<Linear>>,
-  amounts: Rows,
-  slacks: Rows,  // What each bound's value comes to.
+  pub readonly amounts: Rows,
+  pub readonly slacks: Rows,  // What each bound's value comes to.
 
   // The bound whose slack each column stands for. A column that has none stands for the unknown
   // with its own number, and may be negative.
-  owners: List<BoundNumber?>,
+  pub readonly owners: List<BoundNumber?>,
 
   pub readonly pivots: Int = 0,  // How many there have been.
 }

@@ -1,11 +1,4 @@
-import ./sample_rows { row }
-
-fn tableau_with(unknowns: Size, bounds: [Linear]) -> Tableau {
-  var tableau = Tableau.new(Solver.new())
-  for _ in 0..unknowns { tableau.add_unknown() }
-  for bound in bounds { tableau.add_bound(bound) }
-  tableau
-}
+import ./sample_rows { row, tableau_with }
 
 // x >= 1, y >= 2 and x + y <= 10.
 fn triangle() -> Tableau {
@@ -49,71 +42,4 @@ test "moves of no distance don't go round in a circle" {
   tableau.add_bound(row(0, [-1, 3, 1, -2]).times(Fraction(1, 2)))
   tableau.add_bound(row(1, [-1]))
   expect tableau.highest(row(0, [10, -57, -9, -24])) == :at(Fraction(1))
-}
-
-type Digit = Int where -2 <= it <= 2
-type Multiples = [Digit; 4]
-
-fn small_row(constant: Int, multiples: Multiples) -> Linear {
-  row(constant, multiples.map(digit => Int(digit)))
-}
-
-// Small figures make for ties, unowned columns, and values that have no limit.
-fn small_tableau(statements: [(Digit, Multiples)]) -> Tableau {
-  var tableau = tableau_with(4, [])
-  for at, (constant, multiples) in statements {
-    value = small_row(constant, multiples)
-    if tableau.peak_unless_positive(value) is some(peak) {
-      if peak.height.is_zero() { tableau.add_bound(value) }
-    } else if at == 5 and tableau.peak_unless_positive(value.negated()) is none {
-      tableau.equate(value)
-    } else {
-      tableau.add_bound(value)
-    }
-  }
-
-  tableau
-}
-
-fn Tableau.climbed(take self, value: Linear) -> Ceiling { @highest(value) }
-
-test "with small figures, every guess is right" (
-  statements: List<(Digit, Multiples)>,
-  multiples: Multiples,
-) {
-  (tableau, value) = (small_tableau(statements), small_row(1, multiples))
-  rough = tableau.sketch() else panic("the tableau is small")
-  if rough.guess(tableau.amounts.combined(value)) is none {
-    expect tableau.climbed(value) == :no_limit
-  } else {
-    expect tableau.shortcut(value, rough) == tableau.climbed(value)
-  }
-}
-
-test "of all the guesses that could be made, none passes with a wrong answer" (
-  statements: [(Digit, Multiples); 4],
-  multiples: Multiples,
-) {
-  (tableau, value) = (small_tableau(statements), small_row(1, multiples))
-  expected = tableau.climbed(value)
-  for choice in 0..32 << tableau.bounds.size {
-    var guess = Guess { moved: Set(), tight: [], has_peak: (choice & 16) == 0 }
-    for at in 0..4 {
-      if (choice & (1 << at)) != 0 { guess.moved.add(Unknown(at)) }
-      if (choice & (32 << at)) != 0 { guess.tight.push(at) }
-    }
-
-    ceiling = tableau.checked(guess, tableau.amounts.combined(value), proof_only(value)) catch _ {
-      continue
-    }
-
-    expect ceiling == expected
-  }
-}
-
-test "a guess is rejected if floats can't tell which bound comes first" {
-  hair = Fraction.parse("1/1" + "0".repeat(30))
-  nearer = row(1, [-1]).minus(Linear.known(hair))
-  tableau = tableau_with(1, [row(0, [1]), row(1, [-1]), nearer])
-  expect tableau.sketch() is some(rough) and tableau.shortcut(row(0, [1]), rough) fails _
 }

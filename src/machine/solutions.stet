@@ -48,7 +48,7 @@ fn Machine.ranges(self) -> Map<Text, Range> {
   unsettled = List
     .filled_by(@names.size, number => Unknown(number))
     .filter(unknown => not bounded.settled.amount(unknown).is_known())
-  for at, range in bounded.ranges(unsettled) {
+  for at, range in survey.ranges(bounded.tableau, unsettled) {
     if range.lowest is none and range.highest is none { continue }
     found[@names.key_at(Int(unsettled[at]))] = range
   }
@@ -85,7 +85,7 @@ spec fn Machine.are_exact_ranges(self, ranges: Map<Text, Range>) -> Bool {
   every name, range in ranges {
     @bounds is some(bounded)
       and @names.position(name) is some(number)
-      and bounded.has_ends(Unknown(number), range)
+      and survey.has_ends(bounded.tableau, Unknown(number), range)
   }
 }
 

@@ -1,5 +1,5 @@
-import ./linear { Unknown }
-import ./sample_rows { row }
+import ../linear { Unknown }
+import ../sample_rows { row }
 
 // The first two bounds own the two columns.
 fn guess_under(others: [Linear], value: Linear) -> Guess? {

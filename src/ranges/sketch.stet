@@ -1,10 +1,10 @@
 // A tableau in floats, which guesses where a value is highest. Its pivots take a tiny part of the
 // time that exact ones do. Rounding can lead it astray, so nothing may rely on a guess.
 
-import ./fraction { Fraction }
-import ./linear { Linear }
-import ./rows { Column }
-import ./tableau { BoundNumber }
+import ../fraction { Fraction }
+import ../linear { Linear }
+import ../rows { Column }
+import ../tableau { BoundNumber }
 
 pub type Sketch {
   columns: Set<Column>,  // Those of the tableau's that some bound mentions.

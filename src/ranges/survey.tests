@@ -1,6 +1,6 @@
 import random
-import ./sample_rows { row }
-import ./solver { Solver }
+import ../sample_rows { row }
+import ../solver { Solver }
 
 const powders = 10
 
