@@ -42,7 +42,7 @@ pub fn Sketch.of(slacks: [Linear], owners: [BoundNumber?]) -> Sketch? {
     rows.push(FloatRow {
       quantity: :slack(bound),
       constant: try rounded(slacks[bound].constant),
-      nudge: F64(bound + 2).ln(),
+      nudge: first_nudge(bound),
       rates: try rates_of(slacks[bound], columns),
     })
   }
@@ -53,6 +53,11 @@ pub fn Sketch.of(slacks: [Linear], owners: [BoundNumber?]) -> Sketch? {
 
   Sketch { columns, headings, rows }
 }
+
+// A nudge has to be positive, so that a tight bound starts with a little room, and adding 2 sees to
+// that for bound 0. Nudges that rose in even steps would often tie again under a recipe's simple
+// ratios, and logarithms seldom do. A tie that's left can only cost time.
+fn first_nudge(bound: BoundNumber) -> F64 { F64(bound + 2).ln() }
 
 fn rounded(number: Fraction) -> F64? { number.numerator().divide_to_float(number.denominator()) }
 
@@ -131,9 +136,16 @@ fn substitute(edit rates: [F64], column: Size, solved: [F64]) {
   for at, rate in solved { rates[at] = sum(rates[at], factor * rate) }
 }
 
-// Numbers that nearly cancel are taken to cancel, which works whatever the recipe's units are.
+// Rounding leaves a trace where a rate should be 0, and a pivot on that would spoil the guess. A
+// float has about 16 digits, and this allows for errors in the last 7, since they build up with
+// each pivot. The price is that figures which agree to 9 digits look alike. The exact value matters
+// little.
+const rounding_error = 1e-9
+
+// Numbers that nearly cancel are taken to cancel. The test is relative, so it works whatever the
+// recipe's units are.
 inline fn sum(a: F64, b: F64) -> F64 {
-  if (a + b).abs() < 1e-9 * a.abs() { 0.0 } else { a + b }
+  if (a + b).abs() < rounding_error * a.abs() { 0.0 } else { a + b }
 }
 
 // The guess for where the search has got to. An open column is one that nothing blocks.

@@ -1,21 +1,19 @@
-// Finds the ends of many ranges, on its own copy of a tableau.
+// Finds the ends of many ranges, on its own copy of a tableau. There are two ways to find an end.
 //
-// Each climb starts where the last one ended, which is quickest if the peaks are close together.
-// Once they turn out not to be, it takes shortcuts instead.
+// A climb has the tableau pivot to it, from where the last climb ended. That always works, and is
+// quickest if the peaks are close together.
+//
+// Once they turn out not to be, the survey tries a shortcut first. A copy of the tableau in floats
+// guesses the end (sketch.stet), the guess is worked out in exact fractions (shortcut.stet), and
+// the tableau checks that (../evidence.stet).
 
 import ../fraction { Fraction }
 import ../linear { Linear, Unknown, Weights }
 import ../rational
 import ../solution { Range }
-import ./shortcut
-import ./sketch { Sketch }
 import ../tableau { Ceiling, Tableau }
-
-// A shortcut would save little on a climb of this many pivots.
-const max_short_climb = 2
-
-// The first lowest end may be far away even if the peaks are close, and so may the first highest.
-const expected_long_climbs = 2
+import ./shortcut
+import ./sketching { Sketching }
 
 // Returns the range of each of these unknowns.
 pub fn ranges(start: Tableau, unknowns: [Unknown]) -> List<Range> {
@@ -34,7 +32,7 @@ pub fn ranges(start: Tableau, unknowns: [Unknown]) -> List<Range> {
   found
 }
 
-type Survey { tableau: Tableau, long_climbs: Int = 0, sketch: Sketch? = none }
+type Survey { tableau: Tableau, sketching: Sketching = :waiting(0) }
   claim @tableau.is_feasible()
   claim every method { @tableau.follows(old @tableau) }
 
@@ -44,6 +42,7 @@ fn Survey.new(take start: Tableau) -> Survey {
   Survey { tableau: start }
 }
 
+// These two give an end as a Range has it, which is none if there's no limit.
 fn Survey.highest_weight(edit self, unknown: Unknown) -> Fraction? {
   claim if result is some(end) { @tableau.is_highest(unknown, end) }
 
@@ -70,7 +69,7 @@ fn Survey.lowest_weight(edit self, unknown: Unknown) -> Fraction? {
 fn Survey.highest(edit self, value: Linear) -> Ceiling {
   claim @tableau.has_ceiling(value, result)
 
-  rough = @sketch else return @climb(value)
+  :ready(rough) = @sketching else return @climb(value)
   shortcut.ceiling(@tableau, rough, value) catch _ { @climb(value) }
 }
 
@@ -79,17 +78,7 @@ fn Survey.climb(edit self, value: Linear) -> Ceiling {
 
   before = @tableau.pivots
   ceiling = @tableau.highest(value)
-  pivots = @tableau.pivots - before
-  if @sketch is not none {
-    if pivots > 0 { @sketch = Sketch.of(@tableau.slacks.values, @tableau.owners) }
-  } else if pivots > max_short_climb {
-    if @long_climbs == expected_long_climbs {
-      @sketch = Sketch.of(@tableau.slacks.values, @tableau.owners)
-    }
-
-    @long_climbs += 1
-  }
-
+  @sketching.note_climb(@tableau, @tableau.pivots - before)
   ceiling
 }
 
