@@ -106,6 +106,10 @@ pub fn Linear.set_known(edit self, take constant: Fraction) {
   fit(edit @terms, edit @held)
 }
 
+// Lets go of a value that nothing will read again. That leaves 0, and gives back a long one's
+// memory.
+pub fn Linear.discard(edit self) { @set_known(Fraction.whole(0)) }
+
 pub fn Linear.scale(edit self, factor: Fraction) {
   claim every weights: Weights { @at(weights) == (old self).at(weights).times(factor.value()) } by {
     scaled_total(@terms, old @terms, factor, weights)

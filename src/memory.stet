@@ -2,7 +2,6 @@
 // the stack. It's apart from the accumulator, so that one can be read while the other is edited.
 
 import ./bytecode { Operand, Routine, Slot }
-import ./fraction { Fraction }
 import ./linear { Linear }
 import ./mentions { Cell }
 import ./solver { Solver }
@@ -49,7 +48,7 @@ pub fn Memory.push(edit self, edit value: Linear) {
 }
 
 pub fn Memory.pop(edit self, edit value: Linear) {
-  if @depth < @stack.size { @stack[@depth].set_known(Fraction.whole(0)) }  // It's been used.
+  if @depth < @stack.size { @stack[@depth].discard() }  // The last `popped` has been used.
   @depth -= 1
   swap(edit @stack[@depth], edit value)
 }
@@ -59,7 +58,7 @@ pub fn Memory.keep(edit self, number: u32, value: Linear) {
   @kept[number].copy_from(value)
 }
 
-pub fn Memory.release(edit self, number: u32) { @kept[number].set_known(Fraction.whole(0)) }
+pub fn Memory.release(edit self, number: u32) { @kept[number].discard() }
 
 pub fn Memory.clear_stack(edit self) { @depth = 0 }
 
@@ -78,9 +77,7 @@ pub fn Memory.enter(edit self, routine: Routine, return_to: Size) {
 // Ends the running call, and returns the position that it returns to.
 pub fn Memory.leave(edit self) -> Size {
   call = @calls.pop() else panic("only a subroutine's body has a `leave`")
-
-  // The frame is cleared so that later equations don't update values that nobody can read.
-  for cell in @frame..@frame + call.frame_size { @solver.set_known(cell, Fraction.whole(0)) }
+  for cell in @frame..@frame + call.frame_size { @solver.discard(cell) }
   @spare_frames[call.frame_size].push(@frame)
   @frame = call.caller_frame
   call.return_to

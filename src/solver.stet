@@ -115,6 +115,14 @@ pub fn Solver.set_known(edit self, cell: Cell, take number: Fraction) {
   @values[cell].set_known(number)
 }
 
+// Lets go of a value that nothing will read again, so that later equations don't update it.
+pub fn Solver.discard(edit self, cell: Cell) {
+  require not @is_home[cell]
+
+  @mentions.forget(cell, @values[cell])
+  @values[cell].discard()
+}
+
 // The values that are passed to the methods below have to be worked out from cells that were read
 // after the last equation, since a value that's outside the memory isn't updated.
 
