@@ -6,27 +6,33 @@ import ./linear { Linear, TermChange, Unknown }
 // The position of a value in memory.
 pub type Cell = Size
 
-// For each unknown, the cells that are listed for it, or none once it's been eliminated.
-pub type Mentions { cells: List<Set<Cell>?> = [], held: List<Capacity> = [] }
+// Has a listing for each unknown, or none once it's been eliminated.
+pub type Mentions { listings: List<Listing?> = [] }
+
+// The cells that mention one unknown.
+type Listing { cells: Set<Cell> = Set(), held: Capacity = min_capacity }
+
+fn Listing.remove(edit self, cell: Cell) {
+  @cells.swap_remove(cell)
+  if capacity.note_size(edit @held, @cells.size) { @cells.shrink_to_fit() }
+}
 
 pub fn Mentions.new() -> Mentions { Mentions {} }
 
-pub fn Mentions.unknown_count(self) -> Size { @cells.size }
+pub fn Mentions.unknown_count(self) -> Size { @listings.size }
 
 pub fn Mentions.is_free(self, unknown: Unknown) -> Bool {
-  @cells.get(Int(unknown)) is some(some(_))
+  @listings.get(Int(unknown)) is some(some(_))
 }
 
-pub fn Mentions.add_unknown(edit self) {
-  @cells.push(Set<Cell>())
-  @held.push(min_capacity)
-}
+pub fn Mentions.add_unknown(edit self) { @listings.push(Listing {}) }
 
-pub fn Mentions.listed(self, unknown: Unknown) -> read Set<Cell> { @of(unknown) }
+pub fn Mentions.listed(self, unknown: Unknown) -> read Set<Cell> { @of(unknown).cells }
 
 // Returns the cells that were listed.
 pub fn Mentions.eliminate(edit self, unknown: Unknown) -> Set<Cell> {
-  @cells[Int(unknown)].take() else panic("an unknown is eliminated only once")
+  listing = @listings[Int(unknown)].take() else panic("an unknown is eliminated only once")
+  listing.cells
 }
 
 // Lists a cell for each unknown in its new value.
@@ -77,27 +83,23 @@ fn Mentions.record(edit self, cell: Cell, change: TermChange) {
   }
 
   match change {
-    :gained(unknown) => @of(unknown).add(cell)
-    :lost(unknown) => {
-      @of(unknown).swap_remove(cell)
-      size = @of(unknown).size
-      if capacity.note_size(edit @held[Int(unknown)], size) { @of(unknown).shrink_to_fit() }
-    }
+    :gained(unknown) => @of(unknown).cells.add(cell)
+    :lost(unknown) => @of(unknown).remove(cell)
   }
 }
 
-fn Mentions.of(self, unknown: Unknown) -> edit Set<Cell> {
-  @cells[Int(unknown)] else panic("no value mentions an unknown that has been eliminated")
+fn Mentions.of(self, unknown: Unknown) -> edit Listing {
+  @listings[Int(unknown)] else panic("no value mentions an unknown that has been eliminated")
 }
 
 // The claims above are written in terms of these definitions.
 
 pub spec fn Mentions.lists(self, unknown: Unknown, cell: Cell) -> Bool {
-  @cells.get(Int(unknown)) is some(some(cells)) and cells.has(cell)
+  @listings.get(Int(unknown)) is some(some(listing)) and listing.cells.has(cell)
 }
 
 pub spec fn Mentions.has_same_unknowns(self, before: Mentions) -> Bool {
-  @cells.size == before.cells.size
+  @listings.size == before.listings.size
     and every unknown: Unknown { @is_free(unknown) == before.is_free(unknown) }
 }
 
