@@ -46,8 +46,8 @@ pub fn Bounds.add(edit self, value: Linear, take given_at: Trail) fails Conflict
   }
 
   claim if succeeds {
-    @tableau.bounds == old @tableau.bounds + [value]
-      and @tableau.equations == old @tableau.equations
+    identical(@tableau.bounds, old @tableau.bounds + [value])
+      and identical(@tableau.equations, old @tableau.equations)
   }
 
   room = @room_above_zero(value)
@@ -80,8 +80,8 @@ pub fn Bounds.room_around_zero(self, difference: Linear) -> Room fails Conflict 
 
 // Imposes `difference = 0`, given the room that was just found for it.
 pub fn Bounds.equate(edit self, difference: Linear, room: Room) {
-  claim @tableau.equations == old @tableau.equations + [difference]
-    and @tableau.bounds == old @tableau.bounds
+  claim identical(@tableau.equations, old @tableau.equations + [difference])
+    and identical(@tableau.bounds, old @tableau.bounds)
 
   @tableau.equate(difference)
   if @settle(difference) and room is :none_to_spare { @settle_tight_bounds() }

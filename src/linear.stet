@@ -23,6 +23,11 @@ pub type Linear {
   // A value that has got short doesn't keep a long one's memory.
   claim capacity.suits(@held, @terms.size)
 
+// How much memory a value holds is no part of it. Claims that nothing has changed use `identical`.
+Linear is Equal {
+  fn equals(self, other: Self) -> Bool { @constant == other.constant and @terms == other.terms }
+}
+
 pub fn Linear.known(take constant: Fraction) -> Linear { Linear { constant, terms: [] } }
 
 pub fn Linear.zero() -> Linear { Linear.known(Fraction.whole(0)) }

@@ -10,7 +10,7 @@ fn sparse(dense: [Int]) -> Linear {
     }
   }
 
-  Linear { constant: Fraction(dense[0]), terms }
+  Linear { constant: Fraction(dense[0]), held: max(terms.size, min_capacity), terms }
 }
 
 test "adding a multiple agrees with a dense list, and reports what came and went" (
@@ -44,4 +44,12 @@ test "removing a term leaves the others in order" {
   expect value.remove_term(Unknown(1)) == Fraction(2)
   expect value.remove_term(Unknown(1)) is none
   expect value == sparse([5, 1, 0, 3, 4])
+}
+
+test "values are equal just if their constants and terms are, whatever memory they hold" {
+  var was_longer = sparse(List.filled(21, 1))
+  for number in 10..20 { _ = was_longer.remove_term(Unknown(number)) }
+  short = sparse(List.filled(11, 1))
+  expect was_longer.held != short.held and was_longer == short
+  expect sparse([1, 2]) != sparse(each([0, 2], [1, 3]))
 }

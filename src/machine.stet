@@ -39,7 +39,7 @@ pub type Machine {
 }
   claim @names.size == @memory.solver.unknown_count()
   claim if @bounds is some(bounded) {
-    bounded.tableau.equations == @memory.solver.equations
+    identical(bounded.tableau.equations, @memory.solver.equations)
       and bounded.settled.unknown_count() == @names.size
   }
 

@@ -66,7 +66,7 @@ pub fn Rows.combined(self, value: Linear) -> Linear {
 pub fn Rows.shift(edit self, column: Column, offset: Linear) {
   claim @are_shifted(old self, column, offset)
   claim every at, row in old @values {
-    linear.mentions(row.terms, column) or @values.get(at) == row
+    linear.mentions(row.terms, column) or identical(@values.get(at), row)
   }
 
   var changes = List<TermChange>()
@@ -78,7 +78,7 @@ pub fn Rows.shift(edit self, column: Column, offset: Linear) {
       if rows[..done].has(at) {
         is_shifted(value, (old @values)[at], column, offset)
       } else {
-        value == (old @values)[at]
+        identical(value, (old @values)[at])
       }
     }
 

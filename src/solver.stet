@@ -38,7 +38,7 @@ pub type Solver {
   claim every home in @homes { @is_home.get(home) == true }
 
   // Only `equate` adds an equation, and none is ever dropped.
-  claim every pub method except [equate] { @equations == old @equations }
+  claim every pub method except [equate] { identical(@equations, old @equations) }
 
   // The index lists exactly the cells that have a term for each unknown. It lists none for one that
   // has been eliminated, so no cell mentions that.
@@ -163,7 +163,7 @@ pub fn Solver.equate(edit self, edit difference: Linear) -> Verdict {
   }
 
   claim result is :solved or identical(self, old self)
-  claim if result is :solved { @equations == old @equations + [old difference] }
+  claim if result is :solved { identical(@equations, old @equations + [old difference]) }
 
   // An equation that isn't kept is off by the same amount whatever the weights are.
   claim every weights: Weights {
@@ -216,7 +216,7 @@ fn Solver.eliminate(edit self, unknown: Unknown, replacement: Linear, equation: 
     (equation.at(weights) == zero()) == (weights.of(unknown) == replacement.at(weights))
   }
 
-  claim @has_eliminated(old self, unknown) and @equations == old @equations + [equation]
+  claim @has_eliminated(old self, unknown) and identical(@equations, old @equations + [equation])
   claim every weights: Weights {
     if equation.at(weights) == zero() { comes_to_the_same(@values, old @values, weights) }
   }
@@ -231,7 +231,7 @@ fn Solver.eliminate(edit self, unknown: Unknown, replacement: Linear, equation: 
         and if cells.has(at) and not _rest.has(at) {
           is_substituted(value, (old @values)[at], equation)
         } else {
-          value == (old @values)[at]
+          identical(value, (old @values)[at])
         }
     }
 
@@ -297,6 +297,6 @@ spec fn Solver.has_eliminated(self, before: Solver, unknown: Unknown) -> Bool {
     })
     and @values.size == before.values.size
     and every cell, value in before.values {
-      linear.mentions(value.terms, unknown) or @values[cell] == value
+      linear.mentions(value.terms, unknown) or identical(@values[cell], value)
     }
 }

@@ -47,7 +47,7 @@ pub data Peak { height: Fraction, bounds: List<BoundNumber> }
 
 // Starts from a solver's equations.
 pub fn Tableau.new(solver: Solver) -> Tableau {
-  claim result.equations == solver.equations and result.bounds.is_empty()
+  claim identical(result.equations, solver.equations) and result.bounds.is_empty()
 
   count = solver.unknown_count()
   var amounts = Rows.new(count)
@@ -120,7 +120,7 @@ pub fn Tableau.is_always_tight(edit self, bound: BoundNumber) -> Bool {
 
 // Imposes `value >= 0`, which some solution has to meet.
 pub fn Tableau.add_bound(edit self, value: Linear) {
-  claim @bounds == old @bounds + [value] and @equations == old @equations
+  claim identical(@bounds, old @bounds + [value]) and identical(@equations, old @equations)
   claim if (old self).is_feasible() { @is_feasible() }
 
   var row = @amounts.combined(value)
@@ -135,7 +135,7 @@ pub fn Tableau.add_bound(edit self, value: Linear) {
 
 // Imposes `difference = 0`, which some solution has to meet, and the equations mustn't imply.
 pub fn Tableau.equate(edit self, difference: Linear) {
-  claim @equations == old @equations + [difference] and @bounds == old @bounds
+  claim identical(@equations, old @equations + [difference]) and identical(@bounds, old @bounds)
   claim if (old self).is_feasible() { @is_feasible() }
 
   var row = @amounts.combined(difference)
@@ -255,7 +255,7 @@ fn Tableau.nearest_bound(self, column: Column, direction: Int) -> Blocker? {
 // Has a column stand for a bound's slack, and returns the offset that it was shifted by.
 fn Tableau.pivot(edit self, column: Column, bound: BoundNumber) -> ignorable Linear {
   claim @amounts.are_shifted(old @amounts, column, result)
-  claim @equations == old @equations and @bounds == old @bounds
+  claim identical(@equations, old @equations) and identical(@bounds, old @bounds)
   claim if every at, slack in old @slacks.values { at == bound or is_met(slack) } { @is_feasible() }
 
   target = Linear.unknown(column)
@@ -362,8 +362,8 @@ spec fn is_met(slack: Linear) -> Bool { slack.constant.value().sign() >= 0 }
 
 // Whether this has the same solutions as before, and hasn't strayed out of them.
 pub spec fn Tableau.follows(self, before: Tableau) -> Bool {
-  @equations == before.equations
-    and @bounds == before.bounds
+  identical(@equations, before.equations)
+    and identical(@bounds, before.bounds)
     and (not before.is_feasible() or @is_feasible())
 }
 

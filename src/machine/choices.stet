@@ -160,6 +160,9 @@ fn Machine.retrace(edit self, original: Machine, goal: Progress, kept: Map<Unkno
     // A fresh unknown has to be stored before an equation can update it.
     if op is :load_fresh(_) { @execute_again() }
     @fix_again(kept, count)
+
+    // The accumulator still has the value that was made highest or lowest, and both machines have
+    // settled that by now.
     if op is :minimize | :maximize
         and @reduced(@accumulator) != original.settled().reduced(@accumulator) {
       fail :changes_extreme(@places())

@@ -4,7 +4,10 @@ part of tableau
 
 proof fn starts_right(given: Solver, amounts: Rows, owners: [BoundNumber?]) {
   require amounts.values.size == given.unknown_count(), owners.size == given.unknown_count()
-  require every number, amount in amounts.values { amount == given.amount(Unknown(number)) }
+  require every number, amount in amounts.values {
+    identical(amount, given.amount(Unknown(number)))
+  }
+
   require every owner in owners { owner is none }
   claim gives_only_solutions(amounts, given.equations)
   claim gives_every_solution(amounts, given.equations, owners, [])
@@ -133,7 +136,7 @@ spec fn have_same_zeros(a: Linear, b: Linear) -> Bool {
 }
 
 proof fn negating_keeps_zeros(a: Linear, b: Linear) {
-  require a == b
+  require identical(a, b)
     or every weights: Weights { a.at(weights) == b.at(weights).times(rational.minus_one()) }
   claim every weights: Weights { (a.at(weights) == zero()) == (b.at(weights) == zero()) } by {
     rational.signs(b.at(weights))
