@@ -61,7 +61,7 @@ pub data Solution {
 }
 
 // Returns an amount's exact weight, or none if it isn't settled yet, or no amount has that name.
-pub fn Solution.weight(self, name: Str) -> Fraction? { (try @amounts.get(name)).known() }
+pub fn Solution.weight(self, name: Str) -> Fraction? { weight_among(@amounts, name) }
 
 // Returns the weights that an amount can be fixed at, or none if no amount has that name.
 pub fn Solution.range(self, name: Str) -> Range? {
@@ -78,11 +78,15 @@ Solution is Shown {
 pub data Formulas { amounts: Map<Text, Formula>, free: List<Text> }
 
 // Returns an amount's exact weight, or none if it isn't settled yet, or no amount has that name.
-pub fn Formulas.weight(self, name: Str) -> Fraction? { (try @amounts.get(name)).known() }
+pub fn Formulas.weight(self, name: Str) -> Fraction? { weight_among(@amounts, name) }
 
 // Prints as a Solution does, without the ranges.
 Formulas is Shown {
   fn text(self) -> Text { listed(@amounts, Set.of(@free), Map()) }
+}
+
+fn weight_among(amounts: Map<Text, Formula>, name: Str) -> Fraction? {
+  (try amounts.get(name)).known()
 }
 
 fn listed(amounts: Map<Text, Formula>, free: Set<Text>, limits: Map<Text, Range>) -> Text {

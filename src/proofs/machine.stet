@@ -18,16 +18,11 @@ pub proof fn the_weights_satisfy_the_equations(machine: Machine, unknown: Unknow
   require Int(unknown) < machine.names.size
 
   claim if machine.solution() returns solution {
-    match solution.weight(machine.names.key_at(Int(unknown))) {
-      some(weight) => every weights: Weights {
-        not machine.allows(weights) or weights.of(unknown) == weight.value()
-      }
-      none => machine.bounds is not none or any a: Weights {
-        any b: Weights {
-          machine.allows(a) and machine.allows(b) and a.of(unknown) != b.of(unknown)
-        }
-      }
-    }
+    machine.is_right_weight(unknown, solution.weight(machine.names.key_at(Int(unknown))))
+  }
+
+  claim if machine.formulas() returns formulas {
+    machine.is_right_weight(unknown, formulas.weight(machine.names.key_at(Int(unknown))))
   }
 
   settled = machine.settled()
@@ -41,6 +36,17 @@ pub proof fn the_weights_satisfy_the_equations(machine: Machine, unknown: Unknow
     }
   } else {
     solver.an_unknown_amount_is_not_settled(settled, unknown)
+  }
+}
+
+spec fn Machine.is_right_weight(self, unknown: Unknown, given: Fraction?) -> Bool {
+  match given {
+    some(weight) => every weights: Weights {
+      not @allows(weights) or weights.of(unknown) == weight.value()
+    }
+    none => @bounds is not none or any a: Weights {
+      any b: Weights { @allows(a) and @allows(b) and a.of(unknown) != b.of(unknown) }
+    }
   }
 }
 
