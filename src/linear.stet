@@ -70,6 +70,44 @@ pub fn Linear.evaluated(self, numbers: [Fraction]) -> Fraction {
   sum
 }
 
+// Returns the value with each unknown replaced by another value.
+pub fn Linear.substituted(self, replacement: pure fn(Unknown) -> read Linear) -> Linear {
+  claim every point: Weights {
+    every weights: Weights {
+      if are_matched(@terms, replacement, point, weights) { result.at(point) == @at(weights) }
+    }
+  } by {
+    rational.identities(result.at(point))
+  }
+
+  var sum = Linear.known(@constant)
+  proof rational.identities(@constant.value())
+  for at, term in @terms {
+    // The sum so far and the terms that are left come to the value.
+    invariant every point: Weights {
+      every weights: Weights {
+        if are_matched(@terms[..at], replacement, point, weights) {
+          sum.has_added_up(point, self, at, weights)
+        }
+      }
+    }
+
+    spec before = sum
+    sum = sum.plus_multiple(replacement(term.unknown), term.coefficient)
+    prove every point: Weights {
+      every weights: Weights {
+        if are_matched(@terms[..at + 1], replacement, point, weights) {
+          sum.has_added_up(point, self, at + 1, weights)
+        }
+      }
+    } by {
+      rational.sums_regroup(before.at(point), term.at(weights), total(@terms[at + 1..], weights))
+    }
+  }
+
+  sum
+}
+
 pub fn Linear.times(take self, factor: Fraction) -> Linear {
   @scale(factor)
   self
@@ -293,8 +331,20 @@ pub spec fn total(terms: [Term], weights: Weights) -> Rational {
   if terms.size == 0 { zero() } else { terms[0].at(weights).plus(total(terms[1..], weights)) }
 }
 
+// Whether each term's replacement, at the point, is the weight of the term's unknown.
+spec fn are_matched(
+  terms: [Term],
+  replacement: pure fn(Unknown) -> read Linear,
+  point: Weights,
+  weights: Weights,
+) -> Bool {
+  every term in terms {
+    replacement(term.unknown).at(point) == weights.of(term.unknown)
+  }
+}
+
 // Whether this, at the point, is what a value's constant and its first few terms come to.
-pub spec fn Linear.has_added_up(
+spec fn Linear.has_added_up(
   self,
   point: Weights,
   value: Linear,

@@ -31,34 +31,8 @@ pub fn Rows.mentioning(self, column: Column) -> read Set<Size> { @mentions.liste
 pub fn Rows.combined(self, value: Linear) -> Linear {
   claim @stands_for(result, value)
 
-  var sum = Linear.known(value.constant)
-  proof rational.identities(value.constant.value())
-  for at, term in value.terms {
-    invariant every point: Weights {
-      every weights: Weights {
-        if @come_to(point, weights) { sum.has_added_up(point, value, at, weights) }
-      }
-    }
-
-    spec before = sum
-    sum = sum.plus_multiple(@values[Int(term.unknown)], term.coefficient)
-    prove every point: Weights {
-      every weights: Weights {
-        if @come_to(point, weights) { sum.has_added_up(point, value, at + 1, weights) }
-      }
-    } by {
-      rational.sums_regroup(
-        before.at(point),
-        term.at(weights),
-        linear.total(value.terms[at + 1..], weights),
-      )
-    }
-  }
-
-  prove every point: Weights { sum.at(point).plus(rational.zero()) == sum.at(point) } by {
-    rational.identities(sum.at(point))
-  }
-
+  sum = value.substituted(unknown => @values[Int(unknown)])
+  prove every term in value.terms { Int(term.unknown) < @values.size }
   sum
 }
 

@@ -57,31 +57,10 @@ pub fn Solver.amount(self, unknown: Unknown) -> read Linear { @values[@homes[Int
 pub fn Solver.reduced(self, value: Linear) -> Linear {
   claim every weights: Weights {
     if satisfies(weights, @equations) { result.at(weights) == value.at(weights) }
-  } by {
-    rational.identities(result.at(weights))
   }
 
-  var sum = Linear.known(value.constant)
-  proof rational.identities(value.constant.value())
-  for at, term in value.terms {
-    // In every solution, the sum so far and the terms that are left come to the value.
-    invariant every weights: Weights {
-      if satisfies(weights, @equations) { sum.has_added_up(weights, value, at, weights) }
-    }
-
-    spec before = sum
-    sum = sum.plus_multiple(@amount(term.unknown), term.coefficient)
-    prove every weights: Weights {
-      if satisfies(weights, @equations) { sum.has_added_up(weights, value, at + 1, weights) }
-    } by {
-      rational.sums_regroup(
-        before.at(weights),
-        term.at(weights),
-        linear.total(value.terms[at + 1..], weights),
-      )
-    }
-  }
-
+  sum = value.substituted(unknown => @amount(unknown))
+  prove every term in value.terms { Int(term.unknown) < @homes.size }
   sum
 }
 
