@@ -2,11 +2,8 @@
 // two builds can be compared.
 
 import random
-import unknowns { Amount, Fraction, Mistake, Recipe, Row }
-
-fn add_powders(edit recipe: Recipe, count: Size) -> Row {
-  recipe.unknowns(List.filled_by(count, number => "powder {number}"))
-}
+import unknowns { Amount, Fraction, Mistake, Recipe }
+import /samples/recipes { add_powders, limited_glaze, random_share }
 
 // Every powder supplies every oxide, with figures of two decimal places.
 fn dense(size: Size) -> Recipe {
@@ -41,34 +38,15 @@ fn chain(size: Size, is_backward: Bool) -> Recipe {
   recipe
 }
 
-// A kilogram whose twelve oxides are each within limits, and its cost.
-fn limited(size: Size) -> (Recipe, Amount) {
-  var recipe = Recipe.new(), rng = random.new(1)
-  weights = add_powders(edit recipe, size)
-  recipe.repeat(size, (edit pass, powder) => pass.at_least(weights.at(powder), 0))
-  recipe.equate(weights.sum(), 1000)
-  for _ in 0..12 {
-    supplied = random_total(weights, edit rng)
-    recipe.at_least(supplied, 48)
-    recipe.at_most(supplied, 52)
+fn cheapest(size: Size) -> Recipe {
+  var rng = random.new(1), cost = Amount.of(0)
+  var (recipe, weights) = limited_glaze(size, (_, _) => random_share(edit rng))
+  for powder in 0..size {
+    cost = cost.plus(weights.at(powder).times(random_share(edit rng)))
   }
 
-  (recipe, random_total(weights, edit rng))
-}
-
-fn cheapest(size: Size) -> Recipe {
-  var (recipe, cost) = limited(size)
   recipe.minimize(cost)
   recipe
-}
-
-fn random_total(weights: Row, edit rng: random.Rng) -> Amount {
-  var total = Amount.of(0)
-  for powder in 0..weights.size {
-    total = total.plus(weights.at(powder).times(Fraction(rng.below(1000), 10_000)))
-  }
-
-  total
 }
 
 // Known arithmetic in a subroutine, which times the interpreter and not the solver.
@@ -94,7 +72,8 @@ fn time(title: Str, build: fn() -> Recipe fails Mistake) {
 
 // Times `formulas` and then `solution`.
 fn time_ranges(size: Size) {
-  var machine = limited(size).0.start()
+  var rng = random.new(1)
+  var machine = limited_glaze(size, (_, _) => random_share(edit rng)).0.start()
   machine.run()
   before_formulas = Clock.monotonic()
   first = machine.formulas().free[0]

@@ -2,7 +2,8 @@
 // a size that suits a test.
 
 import tasks
-import unknowns { Amount, Fraction, Recipe, Solution }
+import unknowns { Fraction, Recipe, Solution }
+import /samples/recipes { add_powders, add_recursive_sum }
 
 const size = 10_000
 
@@ -14,7 +15,7 @@ fn solve_in_little_memory(recipe: Recipe) -> Solution {
 
 fn settled_backward() -> Recipe {
   var recipe = Recipe.new()
-  weights = recipe.unknowns(List.filled_by(size, number => "powder {number}"))
+  weights = add_powders(edit recipe, size)
   recipe.equate(weights.sum(), size)
   for at in reverse 0..size { recipe.equate(weights.at(at), 1) }
   recipe
@@ -23,16 +24,8 @@ fn settled_backward() -> Recipe {
 fn recursive_sum() -> Recipe {
   var recipe = Recipe.new()
   total = recipe.unknown("total")
-  add_up = recipe.subroutine(1, (edit body, given) => {
-    sum = body.variable(body.fresh_unknown("frit"))
-    body.when(given[0].is_above(1), (edit deeper) => {
-      deeper.increase(sum, deeper.recurse([given[0].minus(1)]))
-    })
-
-    sum.value()
-  })
-
-  recipe.equate(recipe.call(add_up, [Amount.of(size)]), total)
+  sum = add_recursive_sum(edit recipe, size, (edit body, _) => body.fresh_unknown("frit"))
+  recipe.equate(sum, total)
   recipe
 }
 

@@ -1,8 +1,5 @@
-import unknowns { Amount, Fraction, Recipe, Row, Stop }
-
-fn add_powders(edit recipe: Recipe, count: Size) -> Row {
-  recipe.unknowns(List.filled_by(count, number => "powder {number}"))
-}
+import unknowns { Amount, Fraction, Recipe, Stop }
+import /samples/recipes { add_powders, limited_glaze }
 
 // Floats get no digit of this right. With every total 1, the weights add up to the size squared,
 // and the last is n * C(2n - 1, n).
@@ -58,24 +55,7 @@ test "an amount can be reused in each of a thousand steps" {
 
 test "thirty powders get their ranges under limits on twelve oxides" {
   set_time_limit(120s)
-  var recipe = Recipe.new()
-  weights = add_powders(edit recipe, 30)
-  supplies = recipe.table(List.filled_by(30, i => {
-    List.filled_by(12, j => Fraction((i + 1) * (i + 1) * (j + 3) % 101, 1000))
-  }))
-
-  recipe.repeat(30, (edit pass, powder) => pass.at_least(weights.at(powder), 0))
-  recipe.equate(weights.sum(), 1000)
-  recipe.repeat(12, (edit per_oxide, oxide) => {
-    total = per_oxide.variable(0)
-    per_oxide.repeat(30, (edit pass, powder) => {
-      pass.increase(total, weights.at(powder).times(supplies.at(powder, oxide)))
-    })
-
-    per_oxide.at_least(total, 48)
-    per_oxide.at_most(total, 52)
-  })
-
+  (recipe, _) = limited_glaze(30, (i, j) => Fraction((i + 1) * (i + 1) * (j + 3) % 101, 1000))
   solution = recipe.solve()
   expect solution.limits.size == 30
   for (name, highest) in [("powder 0", "526.3241"), ("powder 29", "517.2414")] {

@@ -2,6 +2,7 @@
 
 import tasks
 import unknowns { Amount, Recipe, Row }
+import /samples/recipes { add_powders, add_recursive_sum }
 
 const size = 1000
 
@@ -18,19 +19,6 @@ type Shape =
   | reused
   | passed_down
 
-fn add_recursive_sum(edit recipe: Recipe, weights: Row) {
-  add_up = recipe.subroutine(1, (edit body, given) => {
-    sum = body.variable(weights.at(given[0]))
-    body.when(given[0].is_above(0), (edit deeper) => {
-      deeper.increase(sum, deeper.recurse([given[0].minus(1)]))
-    })
-
-    sum.value()
-  })
-
-  recipe.call(add_up, [Amount.of(size - 1)])
-}
-
 // Here it's each unknown's list of the cells that mention it which gets long.
 fn pass_each_down(edit recipe: Recipe, weights: Row) {
   descend = recipe.subroutine(2, (edit body, given) => {
@@ -46,7 +34,7 @@ fn pass_each_down(edit recipe: Recipe, weights: Row) {
 
 fn recipe_for(shape: Shape) -> Recipe {
   var recipe = Recipe.new(), partial = Amount.of(0)
-  weights = recipe.unknowns(List.filled_by(size, number => "powder {number}"))
+  weights = add_powders(edit recipe, size)
   sum = recipe.variable(weights.sum()).value()
   match shape {
     :settled_backward | :settled_under_a_bound => {
@@ -54,7 +42,7 @@ fn recipe_for(shape: Shape) -> Recipe {
       recipe.equate(sum, size)
       for at in reverse 0..size { recipe.equate(weights.at(at), 1) }
     }
-    :returned => add_recursive_sum(edit recipe, weights)
+    :returned => add_recursive_sum(edit recipe, size, (edit _, at) => weights.at(at))
     :overwritten => for _ in 0..size { recipe.set(recipe.variable(sum), 0) }
     :cancelled => for _ in 0..size { recipe.increase(recipe.variable(sum), sum.times(-1)) }
     :worn_down => for _ in 0..size {
