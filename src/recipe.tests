@@ -1,3 +1,5 @@
+import /tests/helpers { outcome }
+
 test "an amount that's used twice in each step doesn't double the program" {
   var recipe = Recipe.new()
   var ordered = recipe.unknown("clay")
@@ -46,11 +48,6 @@ test "a program grows by a few ops for each call, however amounts are reused" (m
   program = recipe_of(makings, uses_variables: false).program
   expect program.ops.size <= bare.ops.size + 16 * makings.size
   expect program.globals.size <= bare.globals.size + 3 * makings.size
-}
-
-fn outcome(recipe: Recipe) -> Text {
-  solution = recipe.solve() catch stop { return "{stop}" }
-  "{solution}"
 }
 
 test "reusing an amount gives the same answer or stop as keeping it in a variable" (

@@ -1,11 +1,7 @@
 // What bounds settle, where they leave it just one value.
 
 import unknowns { Amount, Conflict, Fraction, Place, Recipe }
-
-fn report(recipe: Recipe) -> Text {
-  solution = recipe.solve() catch stop { return "{stop.problem}" }
-  "{solution}"
-}
+import ./helpers { outcome }
 
 // None of a, b and c is negative, and a + b = 0.
 fn empty_bags() -> (Recipe, Amount, Amount) {
@@ -20,7 +16,7 @@ fn empty_bags() -> (Recipe, Amount, Amount) {
 test "an amount that bounds settle has a weight, and a refusal still names the bound" {
   var (recipe, a, c) = empty_bags()
   recipe.equate(each(a.times(c), c.times(a)), 0)
-  expect report(recipe) == "a = 0\nb = 0\nc is free, at least 0"
+  expect outcome(recipe) == "a = 0\nb = 0\nc is free, at least 0"
 
   recipe.equate(each(a, a.times(3), Amount.of(3).times(a), recipe.variable(a).value()), 1)
   in_the_way: List<List<Place>> = [[Place { label: "stock", counters: [1] }]]
@@ -32,13 +28,13 @@ test "an equation that repeats what bounds force counts as given" {
   var (recipe, a, _) = empty_bags()
   recipe.equate(a, 0)
   recipe.equate(a, 1)
-  expect report(recipe) == "the equation is off by -1"
+  expect outcome(recipe) == "stock: the equation is off by -1"
 }
 
 test "a factor that bounds settle counts as its number" {
   var (recipe, a, c) = empty_bags()
   recipe.equate(a.times(c), 1)
-  expect report(recipe) == "the equation is off by -1"
+  expect outcome(recipe) == "stock: the equation is off by -1"
 }
 
 fn pin(edit recipe: Recipe, amount: Amount, weight: Int) {
@@ -50,14 +46,14 @@ test "a combination that bounds settle eliminates its newest unknown, and can be
   var recipe = Recipe.new()
   (x, y) = (recipe.unknown("x"), recipe.unknown("y"))
   pin(edit recipe, x.plus(y), 10)
-  expect report(recipe) == "x is free\ny = 10 - x"
+  expect outcome(recipe) == "x is free\ny = 10 - x"
 
   var guessing = copy recipe
   guessing.when(y.is_above(9), (edit _) => {})
-  expect report(guessing) == "can't branch on the unknown (1 - x)"
+  expect outcome(guessing) == "can't branch on the unknown (1 - x)"
 
   recipe.when(x.plus(y).is_above(9), (edit body) => body.equate(x, 4))
-  expect report(recipe) == "x = 4\ny = 6"
+  expect outcome(recipe) == "x = 4\ny = 6"
 }
 
 test "an amount that bounds settle can be a divisor, a count and a position" {
@@ -67,16 +63,16 @@ test "an amount that bounds settle can be a divisor, a count and a position" {
   pin(edit recipe, two, 2)
   recipe.repeat(two, (edit pass, _) => pass.increase(total, figures.at(two).over(two).plus(1)))
   recipe.equate(recipe.unknown("total"), total)
-  expect report(recipe) == "two = 2\ntotal = 32"
+  expect outcome(recipe) == "two = 2\ntotal = 32"
   recipe.equate(total.value().over(two.minus(2)), 1)
-  expect report(recipe) == "can't divide by zero"
+  expect outcome(recipe) == "can't divide by zero"
 }
 
 test "a ring of bounds makes all its amounts equal" {
   var recipe = Recipe.new()
   powders = recipe.unknowns(["a", "b", "c"])
   for at in 0..3 { recipe.at_most(powders.at(at), powders.at((at + 1) % 3)) }
-  expect report(recipe) == "a is free\nb = a\nc = a"
+  expect outcome(recipe) == "a is free\nb = a\nc = a"
 }
 
 test "a weight that's fixed at its limit settles the amounts that it leaves no room for" {

@@ -5,6 +5,7 @@ import unknowns {
   Amount, Condition, Formula, Formulas, Fraction, Machine, Place, Problem, Recipe, Row, Solution,
   Stop, Subroutine, Table, Variable,
 }
+import ./helpers { fractions }
 import ./model { Event, Fixed, Model, Bound, Reason, Refused, Session, Spot, run_on_model, unknown }
 import ./plain { Ratio, Vector, ratio, reduced, settled, unit, vector }
 import ./plain_bounds { Span, span }
@@ -126,8 +127,6 @@ fn build_and_fail(edit recipe: Recipe, body: [Statement], handles: Handles) {
   build(edit recipe, body, handles)
   _ = recipe.unknown("not at the top level")
 }
-
-fn fractions(numbers: [Int]) -> List<Fraction> { numbers.map(number => Fraction(number)) }
 
 fn recipe_for(script: Script) -> Recipe {
   var recipe = Recipe.new()

@@ -1,9 +1,5 @@
 import unknowns { Amount, Fraction, Recipe }
-
-fn report(recipe: Recipe) -> Text {
-  _ = recipe.solve() catch stop { return "{stop}" }
-  "solved"
-}
+import ./helpers { outcome }
 
 test "a stop names the pass and the call that it's in" {
   var recipe = Recipe.new()
@@ -18,7 +14,7 @@ test "a stop names the pass and the call that it's in" {
 
   recipe.label("tiles")
   recipe.repeat(9, (edit pass, tile) => { pass.call(divide, [tile]) })
-  expect report(recipe) == "tiles[2]: shares[1]: can't divide by zero"
+  expect outcome(recipe) == "tiles[2]: shares[1]: can't divide by zero"
 }
 
 test "a label and a counter end with their block" {
@@ -26,7 +22,7 @@ test "a label and a counter end with their block" {
   recipe.label("batch")
   recipe.repeat(2, (edit pass, _) => pass.label("tiles"))
   recipe.equate(Fraction(5, 2), 1)
-  expect report(recipe) == "batch: the equation is off by 3/2"
+  expect outcome(recipe) == "batch: the equation is off by 3/2"
 }
 
 test "a problem with an expression names the amounts involved" {
@@ -41,7 +37,7 @@ test "a problem with an expression names the amounts involved" {
   )
 
   recipe.equate(amount, 1)
-  expect report(recipe) == message
+  expect outcome(recipe) == message
 }
 
 test "a problem with a branch or a loop says what it needed" {
@@ -50,8 +46,8 @@ test "a problem with a branch or a loop says what it needed" {
   var looping = copy branching
   branching.repeat_while(ash.is_above(0), (edit _) => {})
   looping.repeat(ash, (edit _, _) => {})
-  expect report(branching) == "can't branch on the unknown (ash)"
-  expect report(looping) == "can't repeat an unknown (ash) times"
+  expect outcome(branching) == "can't branch on the unknown (ash)"
+  expect outcome(looping) == "can't repeat an unknown (ash) times"
 }
 
 test "each call that's under way reports its own counters" {
@@ -70,7 +66,7 @@ test "each call that's under way reports its own counters" {
   })
 
   recipe.call(descend, [Amount.of(0)])
-  expect report(recipe) == "layers[0]: layers[1]: layers[2]: layers: can't divide by zero"
+  expect outcome(recipe) == "layers[0]: layers[1]: layers[2]: layers: can't divide by zero"
 }
 
 test "a call and the bound inside it are both named, even if they print alike" {
@@ -106,7 +102,7 @@ test "a recursion's places are each printed, or else counted" {
 
   recipe.label("glaze")
   recipe.call(descend, [Amount.of(depth)])
-  expect report(recipe) == "glaze: {places}: can't divide by zero"
+  expect outcome(recipe) == "glaze: {places}: can't divide by zero"
 }
 
 test "a powder that's named by a number doesn't print like a weight" {

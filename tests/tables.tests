@@ -1,12 +1,11 @@
 import unknowns { Fraction, Recipe, Stop }
-
-fn figures(numbers: [Int]) -> List<Fraction> { numbers.map(number => Fraction(number)) }
+import ./helpers { fractions }
 
 test "a loop makes an equation from each column of a table" {
   var recipe = Recipe.new()
   weights = recipe.unknowns(["feldspar", "kaolin", "silica"])
-  percent = recipe.table([figures([18, 68]), figures([38, 46]), figures([0, 100])])
-  wanted = recipe.figures(figures([1480, 7640]))
+  percent = recipe.table([fractions([18, 68]), fractions([38, 46]), fractions([0, 100])])
+  wanted = recipe.figures(fractions([1480, 7640]))
   recipe.repeat(percent.columns, (edit per_oxide, oxide) => {
     supplied = per_oxide.variable(0)
     per_oxide.repeat(percent.rows, (edit per_powder, powder) => {
@@ -24,7 +23,7 @@ test "a loop makes an equation from each column of a table" {
 test "a position can be an expression, or an amount that has been solved" {
   var recipe = Recipe.new()
   cone = recipe.unknown("cone")
-  flux = recipe.table([figures([1, 2, 3]), figures([4, 5, 6])])
+  flux = recipe.table([fractions([1, 2, 3]), fractions([4, 5, 6])])
   recipe.equate(cone, 8)
   recipe.equate(recipe.unknown("flux"), flux.at(flux.at(0, 0), cone.minus(6)))
   expect recipe.solve().weight("flux") == Fraction(6)
@@ -32,15 +31,15 @@ test "a position can be an expression, or an amount that has been solved" {
 
 test "a position that's unknown is reported" {
   var recipe = Recipe.new()
-  recipe.equate(recipe.figures(figures([1, 1])).at(recipe.unknown("choice")), 1)
+  recipe.equate(recipe.figures(fractions([1, 1])).at(recipe.unknown("choice")), 1)
   expect recipe.solve() fails Stop { problem: :unknown_position(position), .. }
     and "{position}" == "choice"
 }
 
 test "a position that's outside its row never reads a neighbor" {
   var recipe = Recipe.new()
-  row = recipe.figures(figures([1, 1]))
-  grid = recipe.table([figures([1, 1, 1]), figures([1, 1, 1])])
+  row = recipe.figures(fractions([1, 1]))
+  grid = recipe.table([fractions([1, 1, 1]), fractions([1, 1, 1])])
   empty = recipe.table([])
   recipe.equate(
     each(
@@ -58,15 +57,15 @@ test "a position that's outside its row never reads a neighbor" {
 
 test "an uneven table or a repeated name is refused, and adds nothing" {
   var recipe = Recipe.new()
-  expect recipe.table([figures([1, 2]), figures([3])]) fails :uneven_row(1)
+  expect recipe.table([fractions([1, 2]), fractions([3])]) fails :uneven_row(1)
   expect recipe.unknowns(["ash", "clay", "ash"]) fails :duplicate_name("ash")
   expect recipe.solve().amounts.is_empty()
 }
 
 test "a row or a table that was added to a copy is refused by the original" {
   var recipe = Recipe.new()
-  for _ in 0..each(0, 1) { _ = recipe.figures(figures([1])) }
+  for _ in 0..each(0, 1) { _ = recipe.figures(fractions([1])) }
   var with_row = copy recipe, with_table = copy recipe
-  entry = each(with_row.figures(figures([1])).at(0), with_table.table([figures([1])]).at(0, 0))
+  entry = each(with_row.figures(fractions([1])).at(0), with_table.table([fractions([1])]).at(0, 0))
   expect recipe.equate(entry, 1) fails :out_of_scope
 }
