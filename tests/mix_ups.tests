@@ -1,5 +1,5 @@
 import unknowns { Amount, Fraction, Mistake, Recipe, Row, Subroutine, Table, Variable }
-import ./scripts { Construct }
+import ./random/scripts { Construct }
 
 test "an amount from another recipe is refused, and settles nothing" {
   var a = Recipe.new(), b = Recipe.new()
