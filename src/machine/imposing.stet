@@ -17,6 +17,11 @@ fn Machine.equate(edit self) {
     }
   }
 
+  // One that the earlier equations have already decided changes neither.
+  claim if difference.is_known() {
+    identical(@memory, old @memory) and identical(@bounds, old @bounds)
+  }
+
   // Unless bounds are in the way, a refusal gives how far off it is for any weights at all.
   claim if fails problem and (@bounds is none or problem is not :out_of_bounds(_)) {
     problem is :contradiction(mismatch)
