@@ -32,6 +32,8 @@ pub fn Rows.combined(self, value: Linear) -> Linear {
   claim @stands_for(result, value)
 
   sum = value.substituted(unknown => @values[Int(unknown)])
+
+  // The call has returned, so each unknown has a row, and `come_to` covers it.
   prove every term in value.terms { Int(term.unknown) < @values.size }
   sum
 }

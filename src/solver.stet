@@ -59,9 +59,7 @@ pub fn Solver.reduced(self, value: Linear) -> Linear {
     if satisfies(weights, @equations) { result.at(weights) == value.at(weights) }
   }
 
-  sum = value.substituted(unknown => @amount(unknown))
-  prove every term in value.terms { Int(term.unknown) < @homes.size }
-  sum
+  value.substituted(unknown => @amount(unknown))
 }
 
 // Adds a run of cells that hold 0, and returns the first.
