@@ -1,8 +1,18 @@
 # unknowns
 
-A Stet package for computing with amounts that aren't known yet. You build a recipe by calls, with loops, subroutines, equations and bounds, and a bytecode machine solves each equation as it reaches it. It returns exact weights, and names the amounts that are still free, with their ranges. It was made for glaze recipes, but has no chemistry in it: the figures are yours.
+This Stet package works out the weights in a recipe from what you know about them, such as the proportions of oxides that you want in a glaze. It gives exact weights as fractions, and names the amounts that you can still choose, with their ranges. It has no chemistry in it, so the figures are yours.
 
-Add it to your program with `stet add PATH/TO/THIS/FOLDER glaze/unknowns`.
+You build a recipe by calls, with equations, bounds, loops and subroutines, and a bytecode machine solves each equation as it reaches it. [What's proved, and what's tested](#whats-proved-and-whats-tested) says how far you can rely on each rule.
+
+## Solving a first recipe
+Make a program, and add the package to it.
+
+```sh
+stet new my_glaze tool empty
+cd my_glaze
+stet add PATH/TO/THIS/FOLDER glaze/unknowns
+```
+Put this in src/main.stet, and run it with `stet run src/main.stet`. It finds how much feldspar and flint make a batch that's four fifths silica, and prints the lines below it.
 
 ```stet
 import glaze/unknowns { Fraction, Recipe }
@@ -40,10 +50,10 @@ flint = 23/63 * batch
 Weigh out 36.5 g of flint, or exactly 2300/63
 use up the bag: the equation is off by 220/63
 ```
-[demo/main.stet](demo/main.stet) works out a whole stoneware glaze from its oxides, and then its ranges and its cheapest mix. Build and run it with `stet run demo/main.stet`.
+[demo/main.stet](demo/main.stet) works out a whole stoneware glaze from its oxides, and then its ranges and its cheapest mix. Run it from this folder with `stet run demo/main.stet`. It rounds ranges to the nearest tenth of a gram, so an end that it prints may be refused. Round yours inward, as [Bounds and ranges](#bounds-and-ranges) says.
 
 ## Building a recipe
-An `Amount` is an expression, made with `plus`, `minus`, `times` and `over`. It's worked out each time that the machine reaches a statement that uses it, and a part that it uses twice is worked out just once. An Int, a Fraction or a Variable can be passed for one, and `Amount.of(100)` converts it. `is_below`, `is_at_most`, `is_exactly`, `differs_from`, `is_at_least` and `is_above` make a condition.
+An `Amount` is an expression, made with `plus`, `minus`, `times` and `over`. Its arithmetic is done each time that the machine reaches a statement that uses it, and a part that it uses twice is worked out just once. An Int, a Fraction or a Variable can be passed for one, and `Amount.of(100)` converts it. `is_below`, `is_at_most`, `is_exactly`, `differs_from`, `is_at_least` and `is_above` make a condition.
 
 | Call on a `Recipe` | What it adds |
 |-|-|
@@ -57,10 +67,35 @@ An `Amount` is an expression, made with `plus`, `minus`, `times` and `over`. It'
 | `when(condition, body)`, `when_else(condition, body, otherwise)` | A branch. |
 | `repeat(count, body)`, `repeat_while(condition, body)` | A loop. |
 | `subroutine(parameters, body)` | A subroutine, whose body returns an Amount. Top level only. |
-| `call(subroutine, arguments)`, `recurse(arguments)` | A call, whose result it returns. |
+| `call(subroutine, arguments)`, `recurse(arguments)` | A call, which is made where it's written. It returns an Amount for the result. |
 | `label(text)` | A name for the statements that follow, for reports. |
 
+Using a call's result doesn't make the call again. So a `repeat_while` with a `call` in its condition tests the same result on every pass, and may never end. Put the result in a variable instead, and set that from a new call at the end of the body.
+
+```stet
+import glaze/unknowns { Recipe }
+
+fn main() {
+  var recipe = Recipe.new()
+  (a, v) = (recipe.unknown("a"), recipe.variable(0))
+  twice = recipe.subroutine(1, (edit _, given) => given[0].times(2))
+
+  doubled = recipe.variable(recipe.call(twice, [v.value()]))
+  recipe.repeat_while(doubled.value().is_below(10), (edit pass) => {
+    pass.increase(v, 1)
+    pass.set(doubled, pass.call(twice, [v.value()]))
+  })
+
+  recipe.equate(a, v)
+  Console.print("{recipe.solve()}")
+}
+```
+```text
+a = 5
+```
 A call that makes no sense, such as a second unknown with the same name, fails with a `Mistake`. An Amount, a Variable, a Row, a Table or a Subroutine works with the recipe that made it, or a later copy, and any other recipe refuses it as `out_of_scope`. A recipe that was built by the very same calls up to that point counts as a copy.
+
+Two mistakes panic instead. One is dividing by zero with `Fraction` itself, outside a recipe. The other is calling `solve` or `start` on a body that's still being built, or on a copy of one.
 
 ## Running it
 `recipe.solve()` returns a `Solution`. Its `weight(name)` is a settled amount, `free` names those that you can still choose, and `amounts` gives every amount as a formula in the free ones. Where there's a choice, the unknowns that were declared first stay free.
@@ -78,6 +113,8 @@ A redundant equation or bound is accepted. Otherwise, a statement that can't be 
 | `product_of_unknowns`, `division_by_unknown`, `branch_on_unknown`, `unknown_count`, `unknown_position` | A value had to be known by then. The problem holds its formula. |
 | `division_by_zero`, `bad_count`, `bad_position` | A known value can't be used there. |
 | `out_of_steps` | The run needs more calls and loop passes than the `max_steps` that you gave. There's no limit by default. |
+
+`max_steps` stops a recipe that would never end, but it doesn't limit time. Numbers can grow with each step, and a few contrived bounds can take exponential time.
 
 A printed stop or refusal gives each place that has a label or a counter, outermost first, as in `tiles[1]: tiles[1]`. Four or more in a row that print alike are given once, as in `layers (4 times)`.
 
@@ -118,6 +155,7 @@ feldspar = 4000/63
 flint = 2300/63
 ```
 - `solution.range(name)` gives a `Range`, whose `lowest` or `highest` is none where there's no limit. Fix free amounts one at a time, since each choice may narrow the rest.
+- Round a range's ends inward, with `lowest.to_fixed(1, :ceiling)` and `highest.to_fixed(1, :floor)`. To the nearest tenth, a range from 1/3 to 2/3 has the ends 0.3 and 0.7, and both are refused. Rounded inward they're 0.4 and 0.6, and either is accepted. If the rounded ends cross, you need more places.
 - `solve()` and `solution()` work out every range. To read weights without waiting for those, use `machine.formulas()`. It returns `Formulas`, which has the same `weight(name)`, `free` and `amounts`, and prints without ranges.
 - Where bounds leave an amount or a combination just one value, it's known from then on. A branch on a value that can still vary is reported, whatever its range.
 - A `Conflict` has the `mismatch`, which is left minus right, as near to 0 as any solution brings it. Its `in_the_way` lists bounds that rule the statement out, along with your equations, and wouldn't if any one were dropped. They're in the order accepted, each with the places that a `Stop` there would have. `fix` fails with `out_of_bounds(conflict)` too.
@@ -161,15 +199,16 @@ If it fails, nothing changes, and a `TakeBackRefusal` says why:
 | `needed_by_run(stop)` | With just your other weights, the run would have stopped at a statement that it has passed. So once x = 2 has taken it through x × y = 6, x can't be taken back, unless you fix y first. |
 | `changes_extreme(places)` | With just your other weights, a least or a greatest that the run has passed would have been different. |
 
-To try several weights for an amount that the run relies on, keep a `copy machine` from before you fix it.
+So unlike the batch above, one that a cheapest mix was worked out from can't be taken back. If you fix the batch at 1,000 and the run then makes the cost least, that least is the cost of 1,000 g, and taking back the batch fails with `changes_extreme`. To try several weights for an amount that the run relies on, keep a `copy machine` from before you fix it.
 
 ## How it works
 A value is a constant and a list of terms sorted by unknown ([src/linear.stet](src/linear.stet)). Each equation is solved for its newest unknown, and an index leads to just the values that mention it ([src/solver.stet](src/solver.stet), [src/mentions.stet](src/mentions.stet)). Fractions are stored inline until they outgrow 64 bits, and then have no limit. [src/bytecode.stet](src/bytecode.stet) lists the instructions.
 
-From its first bound on, a machine also keeps a simplex tableau in exact fractions ([src/tableau.stet](src/tableau.stet)), and a second solver for the equations that bounds force ([src/bounds.stet](src/bounds.stet)). To find many ranges quickly, a copy of the tableau in floats guesses which bounds meet at each end ([src/ranges/sketch.stet](src/ranges/sketch.stet)). That end is then worked out and checked in exact fractions ([src/evidence.stet](src/evidence.stet)). If the check fails, the exact tableau finds the end instead, so rounding can only cost time.
+From its first bound on, a machine also keeps a simplex tableau in exact fractions ([src/tableau.stet](src/tableau.stet)), and a second solver for the equations that bounds force ([src/bounds.stet](src/bounds.stet)). To find many ranges quickly ([src/ranges/survey.stet](src/ranges/survey.stet)), a copy of the tableau in floats guesses which bounds meet at each end. That end is then worked out and checked in exact fractions. If the check fails, the exact tableau finds the end instead, so rounding can only cost time.
 
-While any weight is fixed, a machine keeps a copy of itself from before the first one. To take one back, it gives that copy the other weights, and has it retrace any part of the run that came later ([src/machine/choices.stet](src/machine/choices.stet)). So each taking back takes about as long as doing those things again.
+While any weight is fixed, a machine keeps a copy of itself from before the first one. To take one back, it gives that copy the other weights, and has it retrace any part of the run that came later ([src/machine/choices.stet](src/machine/choices.stet)).
 
+## Time and memory
 These are rough times to solve, from [bench/main.stet](bench/main.stet), on one core.
 
 | Recipe | Time |
@@ -183,6 +222,8 @@ These are rough times to solve, from [bench/main.stet](bench/main.stet), on one 
 | 10,000,000 passes of a loop that calls a subroutine | 0.5 s |
 
 Those limits are on shares of four decimal places, with no pattern. Each `solution()` works out every range again. That can take 30 times as long where floats can't guess: if figures differ only after about nine digits, or one recipe has dozens of unrelated glazes. Thousands of bounds can take quadratic time: making each of 2,000 bounded amounts greatest takes 0.4 s.
+
+Taking back a weight redoes the other fixes, oldest amount first, and any part of the run that came after the first fix. If you fixed the newest amounts first, it can take far longer than the fixes did. With 200,000 amounts that have a given sum, it took 60 s, where the fixes took 0.2 s.
 
 A run needs memory for the formulas that it holds at one time, so a sum of 10,000 amounts takes under 20 MB, whether it's settled from last to first or built by recursion. A variable or a call's result holds its formula until it's replaced, or the subroutine that it's in returns.
 
