@@ -201,13 +201,6 @@ If it fails, nothing changes, and a `TakeBackRefusal` says why:
 
 So unlike the batch above, one that a cheapest mix was worked out from can't be taken back. If you fix the batch at 1,000 and the run then makes the cost least, that least is the cost of 1,000 g, and taking back the batch fails with `changes_extreme`. To try several weights for an amount that the run relies on, keep a `copy machine` from before you fix it.
 
-## How it works
-A value is a constant and a list of terms sorted by unknown ([src/linear.stet](src/linear.stet)). Each equation is solved for its newest unknown, and an index leads to just the values that mention it ([src/solver.stet](src/solver.stet), [src/mentions.stet](src/mentions.stet)). Fractions are stored inline until they outgrow 64 bits, and then have no limit. [src/bytecode.stet](src/bytecode.stet) lists the instructions.
-
-From its first bound on, a machine also keeps a simplex tableau in exact fractions ([src/tableau.stet](src/tableau.stet)), and a second solver for the equations that bounds force ([src/bounds.stet](src/bounds.stet)). To find many ranges quickly ([src/ranges/survey.stet](src/ranges/survey.stet)), a copy of the tableau in floats guesses which bounds meet at each end. That end is then worked out and checked in exact fractions. If the check fails, the exact tableau finds the end instead, so rounding can only cost time.
-
-While any weight is fixed, a machine keeps a copy of itself from before the first one. To take one back, it gives that copy the other weights, and has it retrace any part of the run that came later ([src/machine/choices.stet](src/machine/choices.stet)).
-
 ## Time and memory
 These are rough times to solve, from [bench/main.stet](bench/main.stet), on one core.
 
@@ -228,38 +221,50 @@ Taking back a weight redoes the other fixes, oldest amount first, and any part o
 A run needs memory for the formulas that it holds at one time, so a sum of 10,000 amounts takes under 20 MB, whether it's settled from last to first or built by recursion. A variable or a call's result holds its formula until it's replaced, or the subroutine that it's in returns.
 
 ## What's proved, and what's tested
-The proofs take each equation or bound as the machine has worked it out, and say nothing of a call that panics or never ends. These are proved:
-- **The weights meet every accepted equation and bound.** There's always a solution, and a weight that's given is that amount's weight in every solution ([src/proofs/machine.stet](src/proofs/machine.stet)). Running and fixing never drop anything that has been accepted.
-- **An equation, a bound or a fixed weight is refused exactly when no solution meets it,** so one that repeats the others is accepted. Where equations alone rule an equation out, the solver gives exactly how far off it is.
-- **A refusal changes nothing.** A refused equation or bound leaves the stored values and the bounds as they were, and a refused `fix` or `take_back` leaves the whole machine as it was. An equation that repeats earlier equations leaves the solver as it was.
-- **Taking back a weight undoes just that weight, and your other fixed weights stay.** This is proved in full only if you haven't called `run` since your first `fix`. Any fixed weight can then be taken back, which leaves the solutions that you'd have had without it. Fixing the same weight again is accepted, and restores the earlier solutions.
-- **Each end that's found for a range is exact:** some solution has that weight, and none goes beyond it. That holds whatever the floats guess, since each guess is checked as it's used.
-- The step behind `minimize` and `maximize` keeps just the solutions in which a value is greatest. If it finds no limit, nothing changes.
-- Without bounds, an amount is left without a weight, or a stored value has terms, only if two solutions disagree about it. Those named as free can then be chosen in any way, and the other amounts' formulas give a solution.
-- An equation, given or forced, eliminates at most one unknown. It leaves each stored value that doesn't mention that unknown as it was, and the rest come to the same number in every solution. The index lists exactly the values that mention each unknown.
-- A value's terms are sorted, and none is zero. A value counts as known if it has no terms, and never if two solutions disagree about it.
-- The add, subtract, multiply and divide instructions give the exact result in every solution, and without bounds, for any weights at all. Multiply fails exactly when both its values are unknown, and divide when its divisor is unknown or zero.
-- The checks on a branch's condition, a loop's count and a position never accept an unknown value.
-- Adding, subtracting, multiplying and dividing fractions gives the exact answer, at any size. For long numbers this rests on a check at run time, that cancelling a common factor leaves no remainder.
+The proofs are about single instructions, and take each equation or bound as the machine has worked it out. **That the machine runs the statements which your recipe says is only tested.** The proofs also say nothing of a call that panics or never ends.
 
-The proofs stop at single instructions. **That the machine runs the statements which your recipe says is only tested.** That covers the compiler, loading and storing values, the stack, jumps, loops, calls, tables and resuming, and that a partial result is never kept across an equation. These are only tested too:
-- Most of taking back when you've called `run` after a `fix`, as the example of the batch does. It's proved that the other weights on the machine's list of fixes still hold, but only tested that `run` leaves that list alone. It's also only tested when taking back is refused, that the weight really goes, that the run loses no amount, equation or bound, and that fixing the weight again restores the solutions.
-- That resuming tries a refused statement again after a taking back, and otherwise leaves it out. It's proved only that taking back keeps the run's place, and cancels the leaving out.
-- That a weight which is taken back and fixed again gives the same formulas and ranges, as well as the same solutions.
-- That the machine notices whenever bounds leave an amount or a combination just one value.
-- That there's really no limit where a range has no end, or a least or greatest stops the run, and that the weights between a range's ends can be fixed. `range` itself, which looks up the ends that were found, is only tested.
-- That `maximize` makes the amount itself greatest, and `minimize` its negative.
-- Which bounds are in the way, and that the simplex search always ends.
-- Which way a branch goes, and that a run stops when the check on a condition, a count or a position fails.
-- What a `Stop` or a refused `fix` or `take_back` reports, including the mismatch that you're shown, and the names of fresh unknowns.
-- That a part which an amount uses twice is worked out once. Equal parts are found by their SHA-256 hashes, which are trusted not to collide.
-- That an equation doesn't spend time on the values that it leaves alone.
-- That a handle from another recipe is refused. Recipes are told apart by a 64-bit hash, which guards against mistakes and not against forgery.
-- How reports and solutions print, how long ranges take, and how much memory a run needs. `stet test --scripts` tries the last two at full size.
-- Parsing, printing, rounding, reducing and comparing fractions, including `==`.
+| Rule | How far | What's proved | What's only tested |
+|-|-|-|-|
+| The weights meet every accepted equation and bound. | **Proved** | A weight from `solution` or `formulas` is that amount's weight in every solution. Running and fixing never drop anything that has been accepted. | |
+| There's always a solution. | **Proved** without bounds, and **checked** with them | Without bounds, it always holds. With them, it holds because the machine checks every bound after each new one and each move of the tableau. | The search behind each bound always ends. |
+| An equation, a bound or a fixed weight is refused exactly when no solution meets it. | **Proved** | It holds for all three, so one that repeats the others is accepted. | |
+| A refusal changes nothing. | **Proved** | A refused `fix` or `take_back` leaves the whole machine as it was. An equation or a bound that's refused leaves the stored values and the bounds as they were, and so does an equation that repeats earlier equations. | |
+| A refusal says how far off it is, and which bounds are in the way. | **Mostly tested** | The mismatch that's worked out for an equation's `contradiction` is exact. | What you're shown is right, including the mismatch, the places and the bounds in the way. |
+| A settled amount has a weight, and the free ones are named. | **Proved** without bounds, and **tested** with them | Without bounds, an amount has no weight only if two solutions disagree about it. The free amounts can then be chosen in any way, and the others' formulas give a solution. | The machine notices whenever bounds leave an amount or a combination just one value. |
+| A range is exact. | **Partly proved** | Some solution reaches each end that's found, and none goes beyond it. That holds whatever the floats guess, since each guess is checked as it's used. | There's really no limit where no end is given. The weights between the ends can be fixed. `range` looks up the ends that were found. |
+| `minimize` and `maximize` keep just the best solutions. | **Partly proved** | The step behind both keeps just the solutions in which a value is greatest, or changes nothing if it finds no limit. | That value is the amount for `maximize`, and its negative for `minimize`. There's really no limit if the run stops there. |
+| Taking back undoes just that weight, if you haven't called `run` since your first `fix`. | **Proved** | Any fixed weight can be taken back, which leaves the solutions that you'd have had without it. Fixing it again is accepted, and restores the earlier solutions. | The formulas and ranges come back the same too. |
+| Taking back undoes just that weight, after a `run`. | **Mostly tested** | The other weights on the machine's list of fixes still hold. | `run` leaves that list alone. Taking back is refused just when it should be. The weight really goes, no amount, equation or bound is lost, and fixing it again restores everything. |
+| Resuming tries a refused statement again only after a taking back. | **Mostly tested** | Taking back keeps the run's place, and cancels the leaving out. | The next run then tries the statement again, and otherwise leaves it out. |
+| The machine never guesses. | **Partly proved** | A value never counts as known if two solutions disagree about it. Multiply fails exactly when both its values are unknown, and divide when its divisor is unknown or zero. The checks on a condition, a count and a position never accept an unknown value. | A run stops when one of those checks fails, and a branch goes the right way. |
+| Arithmetic is exact, at any size. | **Proved** | Adding, subtracting, multiplying and dividing fractions gives the exact answer. The four instructions for those give the exact result in every solution, and without bounds, for any weights at all. | Fractions are parsed, printed, rounded, reduced and compared rightly, including by `==`. |
+| An equation eliminates at most one unknown, and changes only the values that mention it. | **Proved** | That holds whether it's given or forced. The values that do change come to the same number in every solution. The index lists exactly the values that mention each unknown. A value's terms are sorted, and none is zero. | It spends no time on the values that it leaves alone. |
+| The machine runs what the recipe says. | **Tested** | | That covers the compiler, loading and storing, the stack, jumps, loops, calls, tables, resuming and the names of fresh unknowns. No partial result is kept across an equation. |
+| A part that an amount uses twice is worked out once. | **Tested** | | Equal parts are found by their SHA-256 hashes, which are trusted not to collide. |
+| A handle from another recipe is refused. | **Tested** | | Recipes are told apart by a 64-bit hash, which guards against mistakes and not against forgery. |
+| Reports and solutions print as shown. | **Tested** | | Every place with a label or a counter can be read back from a report. |
+| Ranges are quick, and a run needs little memory. | **Tested** | | Scripts try both at full size. |
 
-Random recipes use every kind of statement, with recursion, limits on steps and bodies that fail to build. They're compared with a plain interpreter that shares no code with the package, down to what each stop reports and where, and their answers are put back into every accepted equation and bound. That interpreter finds ranges by another method, and checks that the bounds said to be in the way are enough, and that each is needed. Weights are also fixed and taken back at random between runs, and after each call the interpreter starts afresh with those that remain.
+The proofs rest on a few checks at run time, which only a bug in this package could fail. Besides the one on bounds, the machine checks its indexes, that only an equation changes an amount, and that no stored value mentions an eliminated unknown. Long fractions check that cancelling a common factor leaves no remainder.
 
-The machine checks its indexes at run time. It also checks that only an equation changes an amount, that no value is stored which mentions an eliminated unknown, and that every bound still holds after each move of the tableau and each new bound. The proofs above rest on those three checks, so with bounds, "there's always a solution" is checked on every statement. Only a bug in this package could fail one.
+The main tests are random recipes, which use every kind of statement, with recursion, limits on steps and bodies that fail to build. They're compared with a plain interpreter that shares no code with the package, down to what each stop reports and where, and their answers are put back into every accepted equation and bound. That interpreter finds ranges by another method, and checks that the bounds said to be in the way are enough, and that each is needed. Weights are also fixed and taken back at random between runs, and after each call the interpreter starts afresh with those that remain.
 
-Two mistakes of yours panic: dividing by zero with `Fraction` itself, outside a recipe, and calling `solve` or `start` on a body that's still being built, or on a copy of one.
+## How it works
+A value is a constant and a list of terms sorted by unknown ([src/linear.stet](src/linear.stet)). Each equation is solved for its newest unknown, and an index leads to just the values that mention it ([src/solver.stet](src/solver.stet), [src/mentions.stet](src/mentions.stet)). Fractions are stored inline until they outgrow 64 bits, and then have no limit. [src/bytecode.stet](src/bytecode.stet) lists the instructions.
+
+From its first bound on, a machine also keeps a simplex tableau in exact fractions ([src/tableau.stet](src/tableau.stet)), and a second solver for the equations that bounds force ([src/bounds.stet](src/bounds.stet)). To find many ranges quickly ([src/ranges/survey.stet](src/ranges/survey.stet)), a copy of the tableau in floats guesses which bounds meet at each end. That end is then worked out and checked in exact fractions. If the check fails, the exact tableau finds the end instead, so rounding can only cost time.
+
+While any weight is fixed, a machine keeps a copy of itself from before the first one. To take one back, it gives that copy the other weights, and has it retrace any part of the run that came later ([src/machine/choices.stet](src/machine/choices.stet)).
+
+## Working on the package
+Check a change with `stet prove --thorough`, and then `stet test --thorough --scripts`. [NOTES.md](NOTES.md) has the rules that must always hold, and the finer ones that this page leaves out.
+
+| Where | What's there |
+|-|-|
+| unknowns.stet | It names everything that's public. |
+| src/ | This is the code, with its claims. A .tests file beside a module tests its insides, and the longer proofs are in src/proofs/. |
+| tests/ | These tests use the package as a caller would. tests/random/ has the random recipes and the plain interpreter. |
+| test/ | These are scripts, which time the ranges and limit memory at full size. A test couldn't do that, since its clock is simulated and it runs more slowly. `stet test --scripts` looks for scripts only in a folder of this name, which is why there's both a test/ and a tests/. |
+| samples/ | The tests, the scripts and the benchmark share these large recipes. |
+| demo/, bench/ | These are an example program and a benchmark. |
+| proofs/ | `stet prove` saves slow searches here. Commit what it writes. |
